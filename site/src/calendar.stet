@@ -1,0 +1,50 @@
+// Days and minutes, as a clock beside the pole shows them. There are no time zones here.
+import time
+
+pub const minutes_a_day = 1440
+
+// The calendar repeats exactly every 400 years.
+const days_in_400_years = 146_097
+
+// Both are counted from the start of January 1, 1970.
+pub type Day = Int
+pub type Minute = Int
+
+// Minutes since midnight.
+pub type ClockTime = Int where 0 <= it < minutes_a_day
+
+pub table Weekday | short: Str | long: Str {
+  monday          | "Mon"      | "Monday"
+  tuesday         | "Tue"      | "Tuesday"
+  wednesday       | "Wed"      | "Wednesday"
+  thursday        | "Thu"      | "Thursday"
+  friday          | "Fri"      | "Friday"
+  saturday        | "Sat"      | "Saturday"
+  sunday          | "Sun"      | "Sunday"
+}
+
+pub fn day_of(minute: Minute) -> Day { minute.floor_div(minutes_a_day) }
+
+pub fn clock_time_of(minute: Minute) -> ClockTime { minute.floor_mod(minutes_a_day) }
+
+pub fn start_of(day: Day) -> Minute { day * minutes_a_day }
+
+// Day 0 was a Thursday.
+fn days_since_monday(day: Day) -> Int { (day + 3).floor_mod(7) }
+
+pub fn weekday_of(day: Day) -> Weekday { Weekday.all[days_since_monday(day)] }
+
+pub fn monday_of(day: Day) -> Day { day - days_since_monday(day) }
+
+// Weeks run from Monday. The count doesn't start over at New Year, when a year of 53 weeks would
+// put two odd ones side by side.
+pub fn is_in_odd_week(day: Day) -> Bool { (day + 3).floor_mod(14) >= 7 }
+
+pub data CalendarDate { year: Int, month: time.Month, day: time.Day }
+
+// Unlike a time.Date, this exists for any day, so a stay can run past the last date in a field.
+pub fn date_of(day: Day) -> CalendarDate {
+  date = time.Date.from_day_number(day.floor_mod(days_in_400_years))
+  year = date.year + 400 * day.floor_div(days_in_400_years)
+  CalendarDate { year, month: date.month, day: date.day }
+}

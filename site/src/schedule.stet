@@ -1,0 +1,64 @@
+// When a clause is in force.
+import time
+import ./calendar { ClockTime, Day, Minute, Weekday, clock_time_of, day_of, minutes_a_day }
+
+// Which of a month's Tuesdays, for instance.
+pub table Ordinal | label: Str {
+  first           | "1st"
+  second          | "2nd"
+  third           | "3rd"
+  fourth          | "4th"
+  last            | "last"
+}
+
+pub type Weeks = weekly | alternate(is_odd: Bool) | monthly(List<Ordinal>)
+
+// The hours include `start` and leave out `end`. If `end` isn't later, they run into the next day,
+// and still belong to the day on which they began. So midnight to midnight is all day.
+pub data Schedule {
+  days: List<Weekday>,
+  start: ClockTime = 0,
+  end: ClockTime = 0,
+  weeks: Weeks = :weekly,
+}
+
+fn Ordinal.includes(self, day: Day) -> Bool {
+  date = calendar.date_of(day)
+  if self == :last {
+    return date.day + 7 > time.days_in_month(date.year, date.month)
+  }
+
+  (date.day - 1) / 7 == Int(self)
+}
+
+fn Weeks.includes(self, day: Day) -> Bool {
+  match self {
+    :weekly => true
+    :alternate(is_odd) => calendar.is_in_odd_week(day) == is_odd
+    :monthly(ordinals) => ordinals.any(ordinal => ordinal.includes(day))
+  }
+}
+
+pub fn Schedule.begins_on(self, day: Day) -> Bool {
+  @days.has(calendar.weekday_of(day)) and @weeks.includes(day)
+}
+
+pub fn Schedule.is_all_day(self) -> Bool { @start == 0 and @end == 0 }
+
+pub fn Schedule.covers(self, minute: Minute) -> Bool {
+  (day, now) = (day_of(minute), clock_time_of(minute))
+  if @start < @end { return @start <= now < @end and @begins_on(day) }
+  (now >= @start and @begins_on(day)) or (now < @end and @begins_on(day - 1))
+}
+
+// Returns the next minute at which the hours could begin or end, or else midnight.
+pub fn Schedule.next_change(self, minute: Minute) -> Minute {
+  claim result > minute
+  claim every later in minute..result { @covers(later) == @covers(minute) }
+
+  now = clock_time_of(minute)
+  var edge: Int = minutes_a_day
+  if now < @start { edge = @start }
+  if now < @end < edge { edge = @end }
+  minute + (edge - now)
+}

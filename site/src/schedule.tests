@@ -1,0 +1,56 @@
+import ./helpers { at, hours, weekdays }
+
+test "hours include their first minute and not their last" {
+  schedule = hours(weekdays, 9, 18)
+  expect not schedule.covers(at("2027-01-11 08:59"))
+  expect schedule.covers(at(each("2027-01-11 09:00", "2027-01-15 17:59")))
+  expect not schedule.covers(at(each("2027-01-11 18:00", "2027-01-16 12:00")))
+}
+
+test "overnight hours belong to the day on which they begin" {
+  schedule = hours([:sunday], 22, 6)
+  expect schedule.covers(at(each("2027-01-10 22:00", "2027-01-11 05:59")))
+  expect not schedule.covers(at(each("2027-01-10 05:00", "2027-01-11 06:00", "2027-01-11 22:00")))
+}
+
+test "all day runs from midnight to midnight" {
+  schedule = Schedule { days: [:sunday] }
+  expect schedule.covers(at(each("2027-01-10 00:00", "2027-01-10 23:59")))
+  expect not schedule.covers(at(each("2027-01-09 23:59", "2027-01-11 00:00")))
+}
+
+// The days of the month on which a Tuesday's schedule begins, from December 2026 to January 2027.
+fn tuesdays(weeks: Weeks) -> List<Int> {
+  var found = List<Int>()
+  for day in day_of(at("2026-12-01 00:00"))..day_of(at("2027-02-01 00:00")) {
+    if (Schedule { days: [:tuesday], weeks }).begins_on(day) {
+      found.push(calendar.date_of(day).day)
+    }
+  }
+
+  found
+}
+
+test "alternate weeks keep their step over the end of a year of 53 weeks" {
+  expect tuesdays(:alternate(is_odd: false)) == [1, 15, 29, 12, 26]
+  expect tuesdays(:alternate(is_odd: true)) == [8, 22, 5, 19]
+}
+
+test "an alternate Sunday night runs on into the week that's off" {
+  schedule = Schedule { ..hours([:sunday], 22, 6), weeks: :alternate(is_odd: false) }
+  expect schedule.covers(at("2027-01-18 03:00"))
+  expect not schedule.covers(at("2027-01-11 03:00"))
+}
+
+test "the fourth Tuesday of a month isn't always its last" {
+  expect tuesdays(:monthly([:first, :third])) == [1, 15, 5, 19]
+  expect tuesdays(:monthly([:fourth])) == [22, 26]
+  expect tuesdays(:monthly([:last])) == [29, 26]
+}
+
+test "a month's first and last weeks are seven days long" {
+  expect Ordinal.first.includes(day_of(at("2027-01-07 00:00")))
+  expect Ordinal.second.includes(day_of(at("2027-01-08 00:00")))
+  expect Ordinal.last.includes(day_of(at("2027-02-22 00:00")))
+  expect not Ordinal.last.includes(day_of(at("2028-02-22 00:00")))
+}
