@@ -1,5 +1,7 @@
 import time
 import ./calendar { Minute, Weekday }
+import ./clause { Clause, Vehicle }
+import ./precedence { Sign }
 import ./schedule { Schedule }
 
 pub const weekdays: List<Weekday> = [:monday, :tuesday, :wednesday, :thursday, :friday]
@@ -13,4 +15,26 @@ pub fn at(text: Str) -> Minute {
 
 pub fn hours(days: [Weekday], start: Int, end: Int) -> Schedule {
   Schedule { days, start: start * 60, end: end * 60 }
+}
+
+pub const car = Vehicle { kind: :car }
+pub const truck = Vehicle { kind: :truck }
+pub const resident = Vehicle { kind: :car, permits: ["ZONE A"] }
+
+pub const two_hours = Clause {
+  rule: :time_limit(120),
+  schedule: hours(weekdays, 8, 18),
+  except_permits: ["ZONE A"],
+}
+
+pub const cleaning = Clause {
+  rule: :street_cleaning,
+  schedule: Schedule { ..hours([:tuesday], 9, 11), weeks: :alternate(is_odd: false) },
+}
+
+pub const loading = Clause { rule: :zone(:truck, 30), schedule: hours(weekdays, 6, 9) }
+
+// Puts each clause on a sign of its own, from the top down.
+pub fn stack(clauses: [Clause]) -> List<Sign> {
+  List.filled_by(clauses.size, i => Sign { id: i, clauses: [clauses[i]] })
 }

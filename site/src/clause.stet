@@ -1,0 +1,71 @@
+// One thing that a sign says, and what it means for a vehicle.
+import ./calendar { Minute }
+import ./schedule { Schedule }
+
+pub table VehicleKind | label: Str   | plural: Str   | zone_name: Str {
+  car                 | "Car"        | "cars"        | "Car zone"
+  motorcycle          | "Motorcycle" | "motorcycles" | "Motorcycle zone"
+  truck               | "Truck"      | "trucks"      | "Loading zone"
+  taxi                | "Taxi"       | "taxis"       | "Taxi stand"
+  bus                 | "Bus"        | "buses"       | "Bus zone"
+}
+
+pub data Vehicle { kind: VehicleKind, permits: List<Text> = [] }
+
+// A time limit, in minutes.
+pub type Limit = Int where it >= 1
+
+pub type Rule =
+  | time_limit(Limit)
+  | no_parking
+  | no_stopping
+  | street_cleaning
+  | permit_only
+  // One kind of vehicle may park, perhaps for a limited time, and the others are banned.
+  | zone(reserved_for: VehicleKind, limit: Limit?)
+  | free_parking
+
+pub data Clause {
+  rule: Rule,
+  schedule: Schedule,
+  // A clause with no kind here is for every vehicle.
+  only_for: VehicleKind? = none,
+  except_permits: List<Text> = [],
+}
+
+pub type Effect = banned | limited(Limit) | allowed
+
+pub table Effect.is_stricter_than(self, other: Effect) -> Bool {
+  _                 | :banned                 => false
+  :banned           | _                       => true
+  :limited(minutes) | :limited(other_minutes) => minutes < other_minutes
+  :limited(_)       | :allowed                => true
+  :allowed          | _                       => false
+}
+
+pub fn Rule.effect_on(self, kind: VehicleKind) -> Effect {
+  match self {
+    :time_limit(minutes) => :limited(minutes)
+    :no_parking | :no_stopping | :street_cleaning | :permit_only => :banned
+    :zone(reserved_for, _) if reserved_for != kind => :banned
+    :zone(_, some(minutes)) => :limited(minutes)
+    :zone(_, none) | :free_parking => :allowed
+  }
+}
+
+pub fn Clause.is_lifted_for(self, vehicle: Vehicle) -> Bool {
+  @except_permits.any(permit => vehicle.permits.has(permit))
+}
+
+// Returns none if the clause has nothing to say to this vehicle at this minute.
+pub fn Clause.effect(self, vehicle: Vehicle, minute: Minute) -> Effect? {
+  // Nothing lets a vehicle off but the time, its kind, or a permit that this clause names.
+  spec has_named_permit = any permit in vehicle.permits { @except_permits.has(permit) }
+  spec is_addressed = @only_for is none or @only_for == vehicle.kind
+  claim (result is not none) == (@schedule.covers(minute) and is_addressed and not has_named_permit)
+  claim if result is some(effect) { effect == @rule.effect_on(vehicle.kind) }
+
+  if @only_for is some(kind) and kind != vehicle.kind { return none }
+  if @is_lifted_for(vehicle) or not @schedule.covers(minute) { return none }
+  @rule.effect_on(vehicle.kind)
+}

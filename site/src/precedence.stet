@@ -1,0 +1,83 @@
+// Which clause rules a vehicle at a given minute. The highest sign that has anything to say to the
+// vehicle decides, and it speaks by its strictest clause.
+import ./calendar { Minute }
+import ./clause { Clause, Effect, Vehicle }
+
+pub data Sign { key id: Int, clauses: List<Clause> } where not clauses.is_empty()
+
+// `sign` and `clause` are positions, counted from the top.
+pub data Ruling { sign: Size, clause: Size, effect: Effect }
+
+pub spec fn is_silent(sign: Sign, vehicle: Vehicle, minute: Minute) -> Bool {
+  every clause in sign.clauses { clause.effect(vehicle, minute) is none }
+}
+
+// The clause at this position has this effect, and no other is stricter. A tie goes to the first.
+pub spec fn is_strictest(
+  sign: Sign,
+  vehicle: Vehicle,
+  minute: Minute,
+  position: Size,
+  effect: Effect,
+) -> Bool {
+  position < sign.clauses.size
+    and sign.clauses[position].effect(vehicle, minute) == effect
+    and every i in 0..sign.clauses.size {
+      if sign.clauses[i].effect(vehicle, minute) is some(other) {
+        if i < position {
+          effect.is_stricter_than(other)
+        } else {
+          not other.is_stricter_than(effect)
+        }
+      }
+    }
+}
+
+pub fn Sign.strictest(self, vehicle: Vehicle, minute: Minute) -> (Size, Effect)? {
+  claim match result {
+    some((position, effect)) => is_strictest(self, vehicle, minute, position, effect)
+    none => is_silent(self, vehicle, minute)
+  }
+
+  var found: (Size, Effect)? = none
+  for position, clause in @clauses {
+    effect = clause.effect(vehicle, minute) else continue
+    if found is some((_, so_far)) and not effect.is_stricter_than(so_far) { continue }
+    found = (position, effect)
+  }
+
+  found
+}
+
+// Returns none if no sign applies, and the curb is free.
+pub fn ruling_at(signs: [Sign], vehicle: Vehicle, minute: Minute) -> Ruling? {
+  claim every i in 0..(result?.sign else signs.size) { is_silent(signs[i], vehicle, minute) }
+  claim if result is some(ruling) {
+    ruling.sign < signs.size
+      and is_strictest(signs[ruling.sign], vehicle, minute, ruling.clause, ruling.effect)
+  }
+
+  for position, sign in signs {
+    if sign.strictest(vehicle, minute) is some((clause, effect)) {
+      return Ruling { sign: position, clause, effect }
+    }
+  }
+
+  none
+}
+
+pub fn Ruling.clause_in(self, signs: [Sign]) -> read Clause { signs[@sign].clauses[@clause] }
+
+// A clause that rules a vehicle still rules it when it gains a permit that the clause doesn't name.
+pub proof fn a_permit_lifts_only_what_names_it(
+  signs: [Sign],
+  plain: Vehicle,
+  holder: Vehicle,
+  permit: Text,
+  minute: Minute,
+) {
+  require holder.kind == plain.kind and holder.permits == plain.permits + [permit]
+  claim if ruling_at(signs, plain, minute) is some(ruling) {
+    ruling.clause_in(signs).except_permits.has(permit) or ruling_at(signs, holder, minute) == ruling
+  }
+}
