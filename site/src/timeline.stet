@@ -1,0 +1,85 @@
+// Cuts time into periods, in each of which one clause rules a vehicle, or none does.
+import ./calendar { Minute }
+import ./clause { Clause, Vehicle }
+import ./precedence { Ruling, Sign, ruling_at }
+
+// It includes `start` and leaves out `end`.
+pub data Period { key start: Minute, end: Minute, ruling: Ruling? }
+
+pub fn Period.minutes(self) -> Int { @end - @start }
+
+// Returns the next minute at which the ruling could change, or else `end`.
+pub fn next_change(signs: [Sign], minute: Minute, end: Minute) -> Minute {
+  require minute < end
+  claim minute < result <= end
+  claim every vehicle: Vehicle {
+    every later in minute..result {
+      ruling_at(signs, vehicle, later) == ruling_at(signs, vehicle, minute)
+    }
+  }
+
+  var earliest = end
+  for i, sign in signs {
+    invariant minute < earliest <= end
+    invariant every above in signs[..i] { are_steady(above.clauses, minute, earliest) }
+
+    spec before = earliest
+    for j, clause in sign.clauses {
+      invariant minute < earliest <= before and are_steady(sign.clauses[..j], minute, earliest)
+
+      earliest = min(earliest, clause.schedule.next_change(minute))
+    }
+  }
+
+  prove every vehicle: Vehicle {
+    every later in minute..earliest {
+      ruling_at(signs, vehicle, later) == ruling_at(signs, vehicle, minute)
+    }
+  } by {
+    ruling_is_steady(signs, vehicle, minute, later)
+  }
+
+  earliest
+}
+
+spec fn are_steady(clauses: [Clause], minute: Minute, until: Minute) -> Bool {
+  every clause in clauses { until <= clause.schedule.next_change(minute) }
+}
+
+proof fn ruling_is_steady(signs: [Sign], vehicle: Vehicle, minute: Minute, later: Minute) {
+  require every sign in signs {
+    every clause in sign.clauses {
+      clause.schedule.covers(later) == clause.schedule.covers(minute)
+    }
+  }
+
+  claim ruling_at(signs, vehicle, later) == ruling_at(signs, vehicle, minute)
+}
+
+pub fn periods(signs: [Sign], vehicle: Vehicle, start: Minute, end: Minute) -> List<Period> {
+  require start <= end
+
+  // They fill the time with no gap or overlap, and each is right for every minute in it.
+  claim (result.first()?.start else end) == start and (result.last()?.end else start) == end
+  claim every i in 1..result.size { result[i - 1].end == result[i].start }
+  claim every period in result {
+    period.start < period.end and every minute in period.start..period.end {
+      ruling_at(signs, vehicle, minute) == period.ruling
+    }
+  }
+
+  var found = List<Period>(), now = start
+  while now < end {
+    ruling = ruling_at(signs, vehicle, now)
+    next = next_change(signs, now, end)
+    if not found.is_empty() and found[found.size - 1].ruling == ruling {
+      found[found.size - 1].end = next
+    } else {
+      found.push(Period { start: now, end: next, ruling })
+    }
+
+    now = next
+  }
+
+  found
+}
