@@ -1,0 +1,120 @@
+import ./calendar { ClockTime, Weekday }
+import ./clause { Clause, Rule, VehicleKind }
+import ./helpers {
+  always, at, car, cleaning, hours, loading, resident, stack, truck, two_hours, weekdays,
+}
+import ./schedule { Schedule }
+
+const rush_hour = Clause { rule: :no_stopping, schedule: hours(weekdays, 16, 18) }
+
+// Gives the first violation's minute and sign.
+fn outcome(clauses: [Clause], vehicle: Vehicle, arrival: Str) -> (Minute, Int)? {
+  violation = try first_violation(stack(clauses), vehicle, at(arrival))
+  (violation.at, violation.ruling.sign)
+}
+
+test "two hours are 120 whole minutes" {
+  expect outcome([two_hours], car, "2027-01-11 10:07") == (at("2027-01-11 12:07"), 0)
+}
+
+test "a limit's clock waits for its hours, and stops for the night and the weekend" {
+  expect outcome([two_hours], car, "2027-01-11 05:00") == (at("2027-01-11 10:00"), 0)
+  expect outcome([two_hours], car, "2027-01-11 17:30") == (at("2027-01-12 09:30"), 0)
+  expect outcome([two_hours], car, "2027-01-15 17:00") == (at("2027-01-18 09:00"), 0)
+}
+
+test "a limit that's used up just as its hours end is broken when they begin again" {
+  expect outcome([two_hours], car, "2027-01-11 16:00") == (at("2027-01-12 08:00"), 0)
+  expect outcome([two_hours], car, "2027-01-11 15:59") == (at("2027-01-11 17:59"), 0)
+}
+
+test "a limit's clock stops while a higher sign rules" {
+  lunch = Clause { rule: :free_parking, schedule: hours(weekdays, 12, 13) }
+  expect outcome([lunch, two_hours], car, "2027-01-11 11:00") == (at("2027-01-11 14:00"), 1)
+}
+
+test "each limit has a clock of its own" {
+  expect outcome([loading, two_hours], truck, "2027-01-11 08:29") == (at("2027-01-11 08:59"), 0)
+  expect outcome([loading, two_hours], truck, "2027-01-11 08:30") == (at("2027-01-11 11:00"), 1)
+}
+
+test "a ban cuts a limit short, even while its clock is stopped" {
+  night = Clause { rule: :no_parking, schedule: hours(weekdays, 2, 4) }
+  expect outcome([rush_hour, two_hours], car, "2027-01-11 15:00") == (at("2027-01-11 16:00"), 0)
+  expect outcome([two_hours, night], car, "2027-01-11 17:00") == (at("2027-01-12 02:00"), 1)
+}
+
+test "arriving during a ban is a violation at once" {
+  expect outcome([rush_hour], car, "2027-01-11 17:59") == (at("2027-01-11 17:59"), 0)
+  expect outcome([rush_hour], car, "2027-01-11 18:00") == (at("2027-01-12 16:00"), 0)
+}
+
+test "a resident outstays the limit, but not the next street cleaning" {
+  expect outcome([cleaning, two_hours], resident, "2027-01-12 11:00") == (at("2027-01-26 09:00"), 0)
+}
+
+test "with nothing to break there's no violation" {
+  expect outcome([], car, "2027-01-11 10:00") is none
+  expect outcome([two_hours], resident, "2027-01-11 10:00") is none
+}
+
+// The claims share `ruling_at` and `covers` with the code. This model doesn't, and instead paints
+// each clause's hours onto a strip of minutes, from the lowest sign up.
+const strip_days = 16
+const first_monday = at("2027-01-11 00:00")
+
+type ShortLimit = Int where 1 <= it <= 600
+type Arrival = Int where 1440 <= it < 8 * 1440
+
+data Plain {
+  limit: ShortLimit?,
+  days: [Bool; 7],
+  start: ClockTime,
+  end: ClockTime,
+  skips_weeks: Bool,
+  names_permit: Bool,
+}
+
+fn Plain.clause(self) -> Clause {
+  Clause {
+    rule: if @limit is some(limit) { :time_limit(limit) } else { :no_parking },
+    schedule: Schedule {
+      days: Weekday.all.filter(day => @days[Int(day)]),
+      start: @start,
+      end: @end,
+      weeks: if @skips_weeks { :alternate(is_odd: false) } else { :weekly },
+    },
+    except_permits: [if @names_permit { "ZONE A" } else { "ZONE B" }],
+  }
+}
+
+fn paint(plains: [Plain]) -> List<Int?> {
+  var strip = List<Int?>.filled((strip_days + 1) * 1440, none)
+  for sign, plain in reverse plains {
+    if plain.names_permit { continue }
+    end = if plain.end > plain.start { plain.end } else { plain.end + 1440 }
+    for day in 0..strip_days {
+      if not plain.days[day % 7] or (plain.skips_weeks and day / 7 == 1) { continue }
+      for minute in plain.start..end { strip[day * 1440 + minute] = sign }
+    }
+  }
+
+  strip
+}
+
+test "a resident's stay matches a walk along the strip" (plains: [Plain; 4], arrival: Arrival) {
+  found =
+    first_violation(stack(plains.map(plain => plain.clause())), resident, first_monday + arrival)
+  strip = paint(plains)
+  var used = [0; 4]
+  for minute in arrival..strip_days * 1440 {
+    sign = strip[minute] else continue
+    used[sign] += 1
+    if used[sign] > (plains[sign].limit else 0) {
+      expect found?.at == first_monday + minute and found?.ruling.sign == sign
+      return
+    }
+  }
+
+  expect (found?.at else Int.max_value()) >= first_monday + strip_days * 1440
+}
