@@ -1,0 +1,91 @@
+// The words on a sign.
+import ./calendar { Weekday }
+import ./clause { Clause, Effect, Limit }
+import ./precedence { Sign }
+import ./schedule { Ordinal, Schedule }
+import ./time_words
+
+pub fn title(clause: Clause) -> Text {
+  match clause.rule {
+    :time_limit(minutes) => "{limit(minutes)} parking"
+    :no_parking => "No parking"
+    :no_stopping => "No stopping"
+    :street_cleaning => "Street cleaning"
+    :permit_only => "Permit parking only"
+    :zone(kind, _) => kind.zone_name
+    :free_parking => "Free parking"
+  }
+}
+
+pub fn sign_title(sign: Sign) -> Text { sign.clauses.map(title).join(" / ") }
+
+// "2 hour" or "90 minute"
+pub fn limit(minutes: Limit) -> Text {
+  (count, unit) = limit_parts(minutes)
+  "{count} {unit}"
+}
+
+pub fn limit_parts(minutes: Limit) -> (Int, Text) {
+  if minutes % 60 == 0 { (minutes / 60, "hour") } else { (minutes, "minute") }
+}
+
+pub fn effect(of_clause: Effect) -> Text {
+  match of_clause {
+    :banned => "banned"
+    :limited(minutes) => "{limit(minutes)} limit"
+    :allowed => "allowed"
+  }
+}
+
+pub fn hours(schedule: Schedule) -> Text {
+  if schedule.is_all_day() { return "All day" }
+  "{time_words.short_clock(schedule.start)} – {time_words.short_clock(schedule.end)}"
+}
+
+pub fn days(schedule: Schedule) -> Text {
+  chosen = Weekday.all.filter(day => schedule.days.has(day))
+  names: Text = if chosen is [only] { only.long } else { day_ranges(chosen) }
+  plural = if chosen.size == 1 { "{names}s" } else { names }
+  match schedule.weeks {
+    :weekly if chosen.size == 7 => "Every day"
+    :weekly => plural
+    :alternate(_) if chosen.size == 1 => "Alternate {plural}"
+    :alternate(_) => "{names}, alternate weeks"
+    :monthly(ordinals) => {
+      labels = Ordinal.all.filter(ordinal => ordinals.has(ordinal)).map(ordinal => ordinal.label)
+      "{labels.join(" & ")} {names} of the month"
+    }
+  }
+}
+
+// Three or more days in a row become a range, as in "Mon–Wed, Sat, Sun".
+fn day_ranges(chosen: [Weekday]) -> Text {
+  var parts = List<Text>(), run_start = 0
+  for i, day in chosen {
+    if chosen.get(i + 1) is some(next) and Int(next) == Int(day) + 1 { continue }
+    if i - run_start >= 2 {
+      parts.push("{chosen[run_start].short}–{day.short}")
+    } else {
+      for single in chosen[run_start..i + 1] { parts.push(single.short) }
+    }
+
+    run_start = i + 1
+  }
+
+  parts.join(", ")
+}
+
+// Says whom the clause is for, unless that's everyone.
+pub fn audience(clause: Clause) -> Text? {
+  match clause.rule {
+    :zone(kind, some(minutes)) => "{kind.plural} only, {limit(minutes)} limit"
+    :zone(kind, none) => "{kind.plural} only"
+    else => clause.only_for.map(kind => "for {kind.plural}")
+  }
+}
+
+pub fn exceptions(clause: Clause) -> Text? {
+  if clause.except_permits.is_empty() { return none }
+  lead = if clause.rule == :permit_only { "With" } else { "Except with" }
+  "{lead} {clause.except_permits.join(" or ")} permit"
+}
