@@ -1,0 +1,28 @@
+// A stack of signs, with the one that takes precedence first.
+import ./clause { Clause, VehicleKind }
+import ./precedence { Sign }
+
+pub type Pole { pub name: Text, pub readonly signs: List<Sign> = [], next_id: Int = 0 }
+  claim every sign in @signs { sign.id < @next_id }
+  claim every later in 0..@signs.size {
+    every earlier in 0..later { @signs[earlier].id != @signs[later].id }
+  }
+
+pub fn Pole.new(name: Str) -> Pole { Pole { name } }
+
+fn can_ban(sign: Sign) -> Bool {
+  sign.clauses.any(clause => VehicleKind.all.any(kind => clause.rule.effect_on(kind) == :banned))
+}
+
+// A new sign goes just under the lowest ban, so it only overrides one if someone moves it up.
+pub fn Pole.add_sign(edit self, take clauses: List<Clause>) -> ignorable Size {
+  require not clauses.is_empty()
+  claim result < @signs.size and @signs[result].clauses == old clauses
+  claim @signs[..result] + @signs[result + 1..] == old @signs
+  claim every below in @signs[result + 1..] { not can_ban(below) }
+
+  position = if @signs.find_last_where(can_ban) is some(lowest) { lowest + 1 } else { 0 }
+  @signs.insert(position, Sign { id: @next_id, clauses })
+  @next_id += 1
+  position
+}

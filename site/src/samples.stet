@@ -1,0 +1,38 @@
+// What a first visit shows.
+import ./calendar { Weekday }
+import ./clause { Clause }
+import ./pole { Pole }
+import ./schedule { Schedule, Weeks }
+
+const weekdays: List<Weekday> = Weekday.all[..5]
+const monday_to_saturday: List<Weekday> = Weekday.all[..6]
+
+fn hours(days: [Weekday], start: Int, end: Int, weeks: Weeks = :weekly) -> Schedule {
+  Schedule { days, start: start * 60, end: end * 60, weeks }
+}
+
+pub fn downtown() -> Pole {
+  var pole = Pole("Market St & 4th")
+  pole.add_sign([Clause { rule: :no_stopping, schedule: hours(weekdays, 16, 18) }])
+  pole.add_sign([
+    Clause {
+      rule: :street_cleaning,
+      schedule: hours([:tuesday], 8, 11, weeks: :alternate(is_odd: false)),
+    },
+  ])
+  pole.add_sign([
+    Clause {
+      rule: :zone(:truck, 30),
+      schedule: hours(weekdays, 6, 9),
+      except_permits: ["CONTRACTOR"],
+    },
+  ])
+  pole.add_sign([
+    Clause {
+      rule: :time_limit(120),
+      schedule: hours(monday_to_saturday, 8, 20),
+      except_permits: ["ZONE A", "DISABLED"],
+    },
+  ])
+  pole
+}

@@ -1,0 +1,4 @@
+// The pole that's being looked at.
+import ../samples
+
+pub var pole = samples.downtown()
