@@ -19,7 +19,7 @@
   }
 }
 
-body { background: var(--page) }
+html, body { background: var(--page) }
 
 .page { max-width: 92rem; margin: 0 auto; padding: 0 1.25rem 2rem }
 
@@ -29,7 +29,42 @@ body { background: var(--page) }
 
 main { display: grid; grid-template-columns: 24rem minmax(0, 1fr); gap: 1rem; align-items: start }
 
+main > .street { order: -1 }
+
+/* The form and the answer share a row if there's room, and the rest each have their own. */
+.desk { display: flex; flex-wrap: wrap; gap: 1rem }
+.desk > * { flex: 1 1 100%; min-width: 0 }
+.desk > :is(.trial, .verdict) { flex-basis: 22rem }
+
+.card { padding: 1rem 1.2rem; border-radius: 1rem }
+.card h2 { margin: 0; font-size: 1.05rem }
+
+fieldset { display: flex; flex-flow: row wrap; align-items: stretch; gap: 0.35rem; min-width: 0; margin: 0; padding: 0; border: 0 }
+legend { margin-bottom: 0.3rem; padding: 0; font-size: inherit; font-weight: 500 }
+
+/* A checkbox or a radio button that looks like a tile. The real one lies over it, unseen. */
+.choice {
+  position: relative;
+  display: flex;
+  align-items: center;
+  justify-content: center;
+  gap: 0.35rem;
+  padding: 0.35rem 0.6rem;
+  border: 1px solid var(--border);
+  border-radius: var(--radius);
+  background: var(--muted);
+  font-size: 0.82rem;
+  font-weight: 600;
+  overflow-wrap: anywhere;
+}
+.choice input { position: absolute; inset: 0; width: 100%; height: 100%; margin: 0; opacity: 0; cursor: pointer }
+.choice:hover { border-color: var(--input) }
+.choice:has(:checked) { border-color: var(--primary); background: var(--primary); color: var(--primary-foreground) }
+.choice:has(:focus-visible) { outline: 2px solid var(--ring); outline-offset: 2px }
+
+/* On a phone, the officer's part comes first. */
 @media (max-width: 62rem) {
+  main > .street { order: 0 }
   .page { padding-inline: 0.6rem }
   main { grid-template-columns: minmax(0, 1fr) }
 }

@@ -48,3 +48,14 @@ pub fn date_of(day: Day) -> CalendarDate {
   year = date.year + 400 * day.floor_div(days_in_400_years)
   CalendarDate { year, month: date.month, day: date.day }
 }
+
+// These three convert for the page's date and time fields.
+pub fn field_date(minute: Minute) -> time.Date? {
+  time.Date.from_day_number(try time.DayNumber.of(day_of(minute)))
+}
+
+pub fn field_time(minute: Minute) -> time.TimeOfDay {
+  time.TimeOfDay.from_ms_since_midnight(clock_time_of(minute) * 60_000)
+}
+
+pub fn from_field_time(of_day: time.TimeOfDay) -> ClockTime { of_day.hour * 60 + of_day.minute }

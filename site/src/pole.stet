@@ -26,3 +26,15 @@ pub fn Pole.add_sign(edit self, take clauses: List<Clause>) -> ignorable Size {
   @next_id += 1
   position
 }
+
+// Lists each permit that a sign names, once.
+pub fn Pole.permits(self) -> List<Text> {
+  var names = List<Text>()
+  for sign in @signs {
+    for permit in sign.clauses.flat_map(clause => clause.except_permits) {
+      if not names.has(permit) { names.push(permit) }
+    }
+  }
+
+  names.sorted()
+}

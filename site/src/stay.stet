@@ -115,3 +115,25 @@ proof fn counts_steadily(
     counts_steadily(signs, vehicle, ruling, arrival, start, end - 1)
   }
 }
+
+// Returns the first minute from `start` on at which the vehicle isn't banned, within the horizon.
+pub fn next_opening(signs: [Sign], vehicle: Vehicle, start: Minute) -> Minute? {
+  claim every minute in start..(result else (start + horizon)) {
+    ruling_at(signs, vehicle, minute)?.effect == :banned
+  }
+
+  claim if result is some(minute) {
+    minute >= start and ruling_at(signs, vehicle, minute)?.effect != :banned
+  }
+
+  var now = start
+  while now < start + horizon {
+    invariant now >= start
+      and every minute in start..now { ruling_at(signs, vehicle, minute)?.effect == :banned }
+
+    if ruling_at(signs, vehicle, now)?.effect != :banned { return now }
+    now = timeline.next_change(signs, now, start + horizon)
+  }
+
+  none
+}

@@ -118,3 +118,9 @@ test "a resident's stay matches a walk along the strip" (plains: [Plain; 4], arr
 
   expect (found?.at else Int.max_value()) >= first_monday + strip_days * 1440
 }
+
+test "the next opening is past every ban in a row" {
+  expect next_opening(stack([cleaning, loading]), car, at("2027-01-12 07:00"))
+    == at("2027-01-12 11:00")
+  expect next_opening(stack([Clause { rule: :no_parking, schedule: always }]), car, 0) is none
+}

@@ -24,6 +24,15 @@ pub fn month_and_day(day: Day) -> Text {
 // "Tue, Jan 12"
 pub fn date(day: Day) -> Text { "{calendar.weekday_of(day).short}, {month_and_day(day)}" }
 
+// "Tue, Jan 12, the next day"
+pub fn date_after(earlier: Day, day: Day) -> Text {
+  match day - earlier {
+    0 => "{date(day)}, the same day"
+    1 => "{date(day)}, the next day"
+    else => "{date(day)}, {day - earlier} days later"
+  }
+}
+
 // "Tue, Jan 12, 9:00 AM"
 pub fn moment(minute: Minute) -> Text { "{date(day_of(minute))}, {clock(clock_time_of(minute))}" }
 

@@ -1,7 +1,7 @@
 // The words on a sign.
 import ./calendar { Weekday }
 import ./clause { Clause, Effect, Limit }
-import ./precedence { Sign }
+import ./precedence { Ruling, Sign }
 import ./schedule { Ordinal, Schedule }
 import ./time_words
 
@@ -88,4 +88,9 @@ pub fn exceptions(clause: Clause) -> Text? {
   if clause.except_permits.is_empty() { return none }
   lead = if clause.rule == :permit_only { "With" } else { "Except with" }
   "{lead} {clause.except_permits.join(" or ")} permit"
+}
+
+// "Sign 2: Street cleaning"
+pub fn source(signs: [Sign], ruling: Ruling) -> Text {
+  "Sign {ruling.sign + 1}: {title(ruling.clause_in(signs))}"
 }

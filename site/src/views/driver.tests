@@ -1,0 +1,18 @@
+// Steps that the page tests share.
+import test_tabs { BrowserTab, css, open_tab }
+
+pub fn arrive(tab: BrowserTab, date: Str, time: Str) {
+  tab.type("Arrival date", date)
+  tab.type("Arrival time", time)
+}
+
+// The downtown pole's street is cleaned on January 12 and 26, 2027.
+pub fn open_at(date: Str, time: Str) -> BrowserTab {
+  tab = open_tab("/")
+  arrive(tab, date, time)
+  tab
+}
+
+pub fn headline(tab: BrowserTab) -> Text { tab.texts(css(".verdict h2")).join("") }
+
+pub fn facts(tab: BrowserTab) -> List<Text> { tab.texts(css(".verdict dd")) }

@@ -1,0 +1,79 @@
+// Where an officer picks a vehicle, its permits and an arrival.
+import icons { Icon }
+import ../clause { Vehicle, VehicleKind }
+import ../state/poles
+import ../state/trial
+import ../stay
+import ../time_words
+import ./sign_face { vehicle_icon }
+
+pub view TrialForm() {
+  <section class="card trial" aria-label="Try a vehicle">
+    <fieldset class="vehicles">
+      <legend>"Vehicle"</legend>
+      for kind in VehicleKind.all { <VehicleChoice kind={kind}/> }
+    </fieldset>
+    <fieldset>
+      <legend>"Arrives"</legend>
+      <input
+        type="date"
+        aria-label="Arrival date"
+        max="9999-12-31"
+        value={trial.date}
+        on.input={trial.set_date(value)}
+      />
+      <input
+        type="time"
+        aria-label="Arrival time"
+        value={trial.time_of_day}
+        on.input={trial.set_time(value)}
+      />
+      <button on.click={trial.arrive_at(trial.now())}>"Now"</button>
+    </fieldset>
+    <Permits/>
+  </section>
+}
+
+// Each choice says how long that kind could stay, so they can be compared at a glance.
+view VehicleChoice(kind: VehicleKind) {
+  <label class="choice vehicle">
+    <input
+      type="radio"
+      name="vehicle"
+      aria-label={kind.label}
+      checked={trial.kind == kind}
+      on.change={trial.set_kind(kind)}
+    />
+    <Icon name={vehicle_icon(kind)}/>
+    <span>{kind.label}</span>
+    if trial.arrival is some(arrival) {
+      match stay.first_violation(poles.pole.signs, Vehicle { ..trial.vehicle, kind }, arrival) {
+        none => <small>"no limit"</small>
+        some(violation) if violation.at == arrival => <small class="danger">"banned"</small>
+        some(violation) => <small>{time_words.length(violation.at - arrival)}</small>
+      }
+    }
+  </label>
+}
+
+view Permits() {
+  live named = poles.pole.permits()
+
+  <fieldset class="permits">
+    <legend>"Permits held"</legend>
+    for permit in @named {
+      <label class="choice">
+        <input
+          type="checkbox"
+          checked={trial.vehicle.permits.has(permit)}
+          on.change={trial.set_permit(permit, checked)}
+        />
+        <Icon
+          name={if trial.vehicle.permits.has(permit) { icons.square_check } else { icons.square }}
+        />
+        {permit}
+      </label>
+    }
+    if @named.is_empty() { <p class="muted">"No sign here names a permit."</p> }
+  </fieldset>
+}

@@ -1,0 +1,75 @@
+// The answer: when staying becomes a violation, and which sign says so.
+import ../calendar { Minute, clock_time_of, day_of }
+import ../state/poles
+import ../state/trial
+import ../stay { Violation }
+import ../time_words
+import ../wording
+
+pub view Verdict() {
+  <section class="verdict" aria-label="The answer" aria-live="polite">
+    match (trial.arrival, trial.violation) {
+      (none, _) => <Headline
+        lead="When does it arrive?"
+        answer="– : –"
+        detail="Enter a date and a time."
+      />
+      (some(_), none) => {
+        <Headline lead="May stay" answer="No limit" detail="No sign makes this vehicle move."/>
+        <dl>
+          <Fact name="First violation">"None in the next {time_words.length(stay.horizon)}"</Fact>
+        </dl>
+      }
+      (some(arrival), some(violation)) if violation.at == arrival => <Banned violation={violation}/>
+      (some(arrival), some(violation)) => <Departure arrival={arrival} violation={violation}/>
+    }
+  </section>
+}
+
+view Departure(arrival: Minute, violation: Violation) {
+  <Headline
+    lead="Leave before"
+    answer={time_words.clock(clock_time_of(violation.at))}
+    detail={time_words.date_after(day_of(arrival), day_of(violation.at))}
+  />
+  <dl>
+    <Cause violation={violation}/>
+    <Fact name="May stay">{time_words.length(violation.at - arrival)}</Fact>
+  </dl>
+}
+
+view Banned(violation: Violation) {
+  <Headline
+    lead="In violation on arrival"
+    answer="Can’t park"
+    detail="This vehicle is banned at that time."
+    is_ban={true}
+  />
+  <dl>
+    <Cause violation={violation}/>
+    <Fact name="May park from">
+      if stay.next_opening(poles.pole.signs, trial.vehicle, violation.at) is some(opening) {
+        <button class="link" on.click={trial.arrive_at(opening)}>
+          {time_words.moment(opening)}
+        </button>
+      } else {
+        "No time in the next {time_words.length(stay.horizon)}"
+      }
+    </Fact>
+  </dl>
+}
+
+view Cause(violation: Violation) {
+  <Fact name="First violation">{time_words.moment(violation.at)}</Fact>
+  <Fact name="Responsible">{wording.source(poles.pole.signs, violation.ruling)}</Fact>
+}
+
+view Headline(lead: Str, answer: Str, detail: Str, is_ban: Bool = false) {
+  <h2 class.ban={is_ban}>
+    <small>{lead}</small>" "<strong>{answer}</strong>" "<span>{detail}</span>
+  </h2>
+}
+
+view Fact(name: Str, children: view()) {
+  <div><dt>{name}</dt><dd>children()</dd></div>
+}

@@ -1,0 +1,65 @@
+import test_tabs { css, open_blank_tab, wait }
+import ./driver { arrive, facts, headline, open_at }
+
+with test_tabs
+
+test "a car gets two hours, unless rush hour comes first" {
+  tab = open_at("2027-01-11", "10:07")
+  expect headline(tab) == "Leave before 12:07 PM Mon, Jan 11, the same day"
+  expect facts(tab) == ["Mon, Jan 11, 12:07 PM", "Sign 4: 2 hour parking", "2 hr"]
+  tab.type("Arrival time", "15:15")
+  expect facts(tab) == ["Mon, Jan 11, 4:00 PM", "Sign 1: No stopping", "45 min"]
+}
+
+test "a permit lifts the sign that names it, for as long as it's ticked" {
+  tab = open_at("2027-01-11", "18:00")
+  expect facts(tab) == ["Tue, Jan 12, 6:00 AM", "Sign 3: Loading zone", "12 hr"]
+  tab.click("ZONE A")
+  expect facts(tab)[1] == "Sign 3: Loading zone"
+  tab.click("CONTRACTOR")
+  expect headline(tab) == "Leave before 8:00 AM Tue, Jan 12, the next day"
+  expect facts(tab)[1] == "Sign 2: Street cleaning"
+  tab.click("CONTRACTOR")
+  expect facts(tab)[1] == "Sign 3: Loading zone"
+}
+
+test "a banned car is told when it could come back" {
+  tab = open_at("2027-01-12", "07:00")
+  expect headline(tab).contains("Can’t park")
+  expect facts(tab) == ["Tue, Jan 12, 7:00 AM", "Sign 3: Loading zone", "Tue, Jan 12, 11:00 AM"]
+  tab.click("Tue, Jan 12, 11:00 AM")
+  expect tab.value("Arrival time") == "11:00" and facts(tab)[0] == "Tue, Jan 12, 1:00 PM"
+}
+
+test "each kind of vehicle shows its own stay" {
+  tab = open_at("2027-01-11", "07:00")
+  expect tab.texts(css(".vehicle small")) == ["banned", "banned", "30 min", "banned", "banned"]
+  tab.click("Truck")
+  expect facts(tab) == ["Mon, Jan 11, 7:30 AM", "Sign 3: Loading zone", "30 min"]
+  tab.click("CONTRACTOR")
+  expect tab.texts(css(".vehicle small")) == ["3 hr", "3 hr", "3 hr", "3 hr", "3 hr"]
+}
+
+test "a blank field gets a question, and no stale answer" {
+  tab = open_at("2027-01-11", "10:00")
+  tab.type(each("Arrival date", "Arrival time"), "")
+  expect headline(tab).contains("Enter a date and a time.") and facts(tab).is_empty()
+  arrive(tab, "2027-01-16", "19:00")
+  expect headline(tab) == "Leave before 6:00 AM Mon, Jan 18, 2 days later"
+}
+
+test "the arrival starts at the device's own time, and Now catches up with it" {
+  // A test's clock starts at 9:00 UTC on March 1, 2027.
+  tab = open_blank_tab()
+  tab.set_time_zone("Pacific/Honolulu")
+  tab.visit("/")
+  expect (tab.value("Arrival date"), tab.value("Arrival time")) == ("2027-02-28", "23:00")
+  wait(90m)
+  tab.click("Now")
+  expect (tab.value("Arrival date"), tab.value("Arrival time")) == ("2027-03-01", "00:30")
+}
+
+test "a stay can run past the last date there is" {
+  tab = open_at("9999-12-31", "21:00")
+  expect facts(tab)[0] == "Sat, Jan 1, 10:00 AM"
+}
