@@ -8,6 +8,9 @@
   --page: #f2f3f0;
   --sky: linear-gradient(#9fd0ee, #e3f0f0);
   --concrete: #d9d7d0;
+  --banned: #f6b9b4;
+  --limited: #fbe3a0;
+  --open: #dff0e3;
   print-color-adjust: exact;
 }
 
@@ -16,6 +19,9 @@
     --page: #0d0f12;
     --sky: linear-gradient(#101c33, #34405a);
     --concrete: #2a2d31;
+    --banned: #752a2c;
+    --limited: #635016;
+    --open: #1c3327;
   }
 }
 
@@ -61,6 +67,11 @@ legend { margin-bottom: 0.3rem; padding: 0; font-size: inherit; font-weight: 500
 .choice:hover { border-color: var(--input) }
 .choice:has(:checked) { border-color: var(--primary); background: var(--primary); color: var(--primary-foreground) }
 .choice:has(:focus-visible) { outline: 2px solid var(--ring); outline-offset: 2px }
+
+/* A ban is striped too, so that it doesn't rest on telling red from green. */
+.tone-banned { background: repeating-linear-gradient(-45deg, #0000 0 5px, #d0303028 5px 8px) var(--banned) }
+.tone-limited { background: var(--limited) }
+.tone-open { background: var(--open) }
 
 /* On a phone, the officer's part comes first. */
 @media (max-width: 62rem) {

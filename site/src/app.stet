@@ -1,7 +1,9 @@
 import icons { Icon }
+import widgets/tooltips
 import ./views/pole_view { PoleView }
 import ./views/trial_form { TrialForm }
 import ./views/verdict { Verdict }
+import ./views/week { Week }
 
 view Page() {
   <div class="page">
@@ -12,8 +14,10 @@ view Page() {
       <div class="desk">
         <TrialForm/>
         <Verdict/>
+        <Week/>
       </div>
       <PoleView/>
     </main>
+    <tooltips.Tooltips/>
   </div>
 }

@@ -15,6 +15,11 @@ pub fn short_clock(of_day: ClockTime) -> Text {
   clock(of_day).replace(":00", "")
 }
 
+// "9 AM – noon"
+pub fn hours(start: ClockTime, end: ClockTime) -> Text {
+  if start == 0 and end == 0 { "All day" } else { "{short_clock(start)} – {short_clock(end)}" }
+}
+
 // "Jan 12"
 pub fn month_and_day(day: Day) -> Text {
   found = calendar.date_of(day)

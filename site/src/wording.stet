@@ -17,6 +17,18 @@ pub fn title(clause: Clause) -> Text {
   }
 }
 
+// For a narrow block in the week.
+pub fn short_title(clause: Clause, its_effect: Effect) -> Text {
+  if its_effect is :limited(minutes) { return "{time_words.length(minutes)} max" }
+  match clause.rule {
+    :no_stopping => "No stop"
+    :street_cleaning => "Cleaning"
+    :permit_only => "Permit only"
+    :zone(:truck, _) => "Loading"
+    else => title(clause)
+  }
+}
+
 pub fn sign_title(sign: Sign) -> Text { sign.clauses.map(title).join(" / ") }
 
 // "2 hour" or "90 minute"
@@ -37,10 +49,7 @@ pub fn effect(of_clause: Effect) -> Text {
   }
 }
 
-pub fn hours(schedule: Schedule) -> Text {
-  if schedule.is_all_day() { return "All day" }
-  "{time_words.short_clock(schedule.start)} – {time_words.short_clock(schedule.end)}"
-}
+pub fn hours(schedule: Schedule) -> Text { time_words.hours(schedule.start, schedule.end) }
 
 pub fn days(schedule: Schedule) -> Text {
   chosen = Weekday.all.filter(day => schedule.days.has(day))

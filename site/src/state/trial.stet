@@ -1,7 +1,7 @@
 // The vehicle and the arrival that an officer is trying.
 import locale
 import time
-import ../calendar { Minute }
+import ../calendar { Day, Minute }
 import ../clause { Vehicle, VehicleKind }
 import ../stay
 import ./poles
@@ -12,6 +12,9 @@ var permits: List<Text> = []
 // Either is none while its field is blank or half typed.
 pub var date: time.Date? = calendar.field_date(now())
 pub var time_of_day: time.TimeOfDay? = calendar.field_time(now())
+
+// The week that's drawn follows the arrival, and can also be turned without moving that.
+pub var monday = calendar.monday_of(calendar.day_of(now()))
 
 pub live vehicle = Vehicle { kind: @kind, permits: @permits }
 
@@ -40,7 +43,10 @@ pub fn set_permit(permit: Str, is_held: Bool) {
   if is_held { @permits.push(permit) }
 }
 
-pub fn set_date(chosen: time.Date?) { @date = chosen }
+pub fn set_date(chosen: time.Date?) {
+  @date = chosen
+  if chosen is some(day) { show_week_of(day.day_number()) }
+}
 
 pub fn set_time(chosen: time.TimeOfDay?) { @time_of_day = chosen }
 
@@ -49,3 +55,5 @@ pub fn arrive_at(minute: Minute) {
   set_date(day)
   set_time(calendar.field_time(minute))
 }
+
+pub fn show_week_of(day: Day) { @monday = calendar.monday_of(day) }

@@ -1,6 +1,6 @@
 // A sign as it looks on the street.
 import icons { Icon }
-import ../clause { Clause, Rule, VehicleKind }
+import ../clause { Clause, Effect, Rule, VehicleKind }
 import ../wording
 
 pub table vehicle_icon(kind: VehicleKind) -> icons.Drawing {
@@ -9,6 +9,13 @@ pub table vehicle_icon(kind: VehicleKind) -> icons.Drawing {
   :truck      => icons.truck
   :taxi       => icons.car_taxi_front
   :bus        => icons.bus
+}
+
+// The class that colors a period.
+pub table tone(effect: Effect?) -> Literal {
+  some(:banned)          => "tone-banned"
+  some(:limited(_))      => "tone-limited"
+  some(:allowed) or none => "tone-open"
 }
 
 table ink(rule: Rule) -> Literal {
