@@ -58,6 +58,7 @@ h3 span { color: var(--muted-foreground); font-weight: 400 }
 
 .key { display: flex; flex-wrap: wrap; gap: 0.2rem 1rem; margin-block: 0.6rem 0; padding: 0; color: var(--muted-foreground); font-size: 0.8rem }
 .key li { display: flex; align-items: center; gap: 0.35rem; margin: 0 }
+.key .hint { margin-left: auto }
 .key i { width: 1.2rem; height: 0.8rem; border-radius: 3px }
 .key .key-stay { height: 0.4rem; background: var(--stay) }
 

@@ -7,6 +7,7 @@ import ../stay
 import ../time_words
 import ../timeline { Period }
 import ../wording
+import ./arrival_pad { ArrivalPad }
 import ./sign_face { tone, vehicle_icon }
 
 pub view Week() {
@@ -17,12 +18,15 @@ pub view Week() {
         <span>{time_words.clock(hour * 60).replace(":00", "")}</span>
       }
     </div>
-    <Days/>
+    <ArrivalPad class="days">
+      for offset in 0..7 { <DayRow day={trial.monday + offset}/> }
+    </ArrivalPad>
     <ul class="key">
       <li><i class="tone-banned"></i>"Banned"</li>
       <li><i class="tone-limited"></i>"Time limit"</li>
       <li><i class="tone-open"></i>"Unrestricted"</li>
       <li><i class="key-stay"></i>"This stay"</li>
+      <li class="hint">"Press or drag on the week to move the arrival."</li>
     </ul>
   </section>
 }
@@ -61,12 +65,6 @@ view WeekLink(minute: Minute, label: Str) {
   if monday_of(day_of(minute)) != trial.monday {
     <button class="small" on.click={trial.show_week_of(day_of(minute))}>{label}</button>
   }
-}
-
-view Days() {
-  <div class="days">
-    for offset in 0..7 { <DayRow day={trial.monday + offset}/> }
-  </div>
 }
 
 // How much of a row's width these minutes take.

@@ -1,0 +1,1 @@
+div { cursor: crosshair; touch-action: pan-y pinch-zoom; user-select: none }

@@ -1,0 +1,55 @@
+import test_tabs { BrowserTab, css, open_blank_tab }
+import ./driver { arrive, facts, open_at }
+
+with test_tabs
+
+fn arrival(tab: BrowserTab) -> Text { "{tab.value("Arrival date")} {tab.value("Arrival time")}" }
+
+fn point(tab: BrowserTab, day: Str, hour: Int) {
+  row = css("[data-day={day}]")
+  tab.point_at(row, tab.bounding_box(row).width * F64(hour) / 24.0, 10.0)
+}
+
+test "the answer follows a drag, and stays where it's let go" {
+  tab = open_at("2027-01-11", "10:00")
+  point(tab, "Wed", 12)
+  tab.pointer_down()
+  expect arrival(tab) == "2027-01-13 12:00"
+  point(tab, "Fri", 15)
+  expect facts(tab) == ["Fri, Jan 15, 4:00 PM", "Sign 1: No stopping", "1 hr"]
+  tab.pointer_up()
+  point(tab, "Mon", 3)
+  expect arrival(tab) == "2027-01-15 15:00"
+}
+
+test "Escape calls off a drag" {
+  tab = open_at("2027-01-11", "10:07")
+  point(tab, "Wed", 12)
+  tab.pointer_down()
+  tab.press("escape")
+  point(tab, "Fri", 15)
+  tab.pointer_up()
+  expect arrival(tab) == "2027-01-11 10:07"
+}
+
+test "a tap sets the arrival, and a finger that scrolls doesn't" {
+  tab = open_blank_tab()
+  tab.add_touch_screen()
+  tab.resize(390, 800)
+  tab.visit("/")
+  arrive(tab, "2027-01-11", "10:07")
+  tab.tap(css("[data-day=Sun]"))
+  expect arrival(tab) == "2027-01-17 12:00"
+  tab.finger_down(css("[data-day=Sat]"), 50, 10)
+  tab.finger_move(css("[data-day=Wed]"), 50, 10)
+  tab.finger_up()
+  expect arrival(tab) == "2027-01-17 12:00"
+}
+
+test "the arrow keys move the arrival, and turn the week" {
+  tab = open_at("2027-01-11", "00:00")
+  tab.press_in(css(".days"), "left")
+  expect arrival(tab) == "2027-01-10 23:45" and tab.has_text(css(".week h2"), "Jan 4")
+  for key in ["down", "down", "up", "right"] { tab.press(key) }
+  expect arrival(tab) == "2027-01-12 00:00"
+}
