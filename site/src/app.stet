@@ -3,6 +3,8 @@ import widgets/tooltips
 import ./views/pole_view { PoleView }
 import ./views/trial_form { TrialForm }
 import ./views/verdict { Verdict }
+import ./views/story_view { Story }
+import ./state/trial
 import ./views/week { Week }
 
 view Page() {
@@ -15,6 +17,9 @@ view Page() {
         <TrialForm/>
         <Verdict/>
         <Week/>
+        if trial.arrival is some(arrival) and trial.violation is some(violation) {
+          <Story arrival={arrival} violation={violation}/>
+        }
       </div>
       <PoleView/>
     </main>

@@ -1,0 +1,62 @@
+// The steps that lead to the answer.
+import locale
+import ../calendar { Minute }
+import ../state/poles
+import ../state/trial
+import ../stay { Violation }
+import ../story { Step }
+import ../time_words
+import ../wording
+import ./sign_face { tone }
+
+// A long stay shows this many steps at each end, until someone asks for the rest.
+const steps_at_each_end = 4
+
+pub view Story(arrival: Minute, violation: Violation) {
+  var shows_all = false
+  live steps = story.steps(poles.pole.signs, trial.vehicle, arrival, violation)
+  live folded = if @shows_all { 0 } else { max(@steps.size - 2 * steps_at_each_end, 0) }
+
+  <section class="card story">
+    <h2>"How the stay adds up"</h2>
+    <ol>
+      for i, step in @steps {
+        if not (steps_at_each_end <= i < steps_at_each_end + @folded) {
+          <StepRow step={step} is_violation={step.start == violation.at}/>
+        } else if i == steps_at_each_end {
+          <li>
+            <button class="link" on.click={@shows_all = true}>
+              "Show {@folded.with_noun("more step", "more steps")}"
+            </button>
+          </li>
+        }
+      }
+    </ol>
+    if utc_offset(arrival) != utc_offset(violation.at) {
+      <p class="alert warning">
+        "The clocks change during this stay. Its minutes are counted by the clock face, so allow for the change."
+      </p>
+    }
+  </section>
+}
+
+fn utc_offset(minute: Minute) -> Duration? {
+  locale.utc_offset(
+    try locale.moment_at(try calendar.field_date(minute), calendar.field_time(minute))
+  )
+}
+
+view StepRow(step: Step, is_violation: Bool) {
+  <li class="step">
+    <time>{time_words.moment(step.start)}</time>
+    <i class={if is_violation { "end-mark" } else { tone(step.ruling?.effect) }}></i>
+    <strong class.danger={is_violation}>
+      if step.ruling is some(ruling) {
+        {wording.source(poles.pole.signs, ruling)}
+      } else {
+        "No sign applies"
+      }
+    </strong>
+    <span>{step.text}</span>
+  </li>
+}

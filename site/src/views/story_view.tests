@@ -1,0 +1,40 @@
+import test_tabs { css, open_blank_tab }
+import ./driver { arrive, open_at }
+
+with test_tabs
+
+test "the steps show a limit's clock stopping for the weekend" {
+  tab = open_at("2027-01-16", "18:30")
+  tab.click("CONTRACTOR")
+  expect tab.texts(css(".step time")) == [
+    "Sat, Jan 16, 6:30 PM",
+    "Sat, Jan 16, 8:00 PM",
+    "Mon, Jan 18, 8:00 AM",
+    "Mon, Jan 18, 8:30 AM",
+  ]
+  expect tab.texts(css(".step strong"))[..2] == ["Sign 4: 2 hour parking", "No sign applies"]
+  expect tab.texts(css(".step span")) == [
+    "1 hr 30 min counted, which leaves 30 min.",
+    "1 day 12 hr, with no clock running.",
+    "30 min counted, which leaves 0 min.",
+    "The 2 hour limit is used up. Permit ZONE A or DISABLED would lift this.",
+  ]
+}
+
+test "a ban on arrival is a single step" {
+  tab = open_at("2027-01-11", "07:00")
+  expect tab.texts(css(".step span"))
+    == ["The curb is reserved for trucks. Permit CONTRACTOR would lift this."]
+  tab.type("Arrival time", "17:00")
+  expect tab.texts(css(".step span")) == ["The vehicle is banned. No permit lifts this."]
+}
+
+test "a stay through a change of the clocks says so" {
+  tab = open_blank_tab()
+  tab.set_time_zone("America/Chicago")
+  tab.visit("/")
+  arrive(tab, "2027-03-13", "21:00")
+  expect tab.has_text(css(".story"), "The clocks change")
+  arrive(tab, "2027-03-20", "21:00")
+  expect not tab.has_text(css(".story"), "The clocks change")
+}
