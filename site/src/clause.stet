@@ -53,6 +53,8 @@ pub fn Rule.effect_on(self, kind: VehicleKind) -> Effect {
   }
 }
 
+pub fn Clause.is_for(self, kind: VehicleKind) -> Bool { (@only_for else kind) == kind }
+
 pub fn Clause.is_lifted_for(self, vehicle: Vehicle) -> Bool {
   @except_permits.any(permit => vehicle.permits.has(permit))
 }
@@ -65,7 +67,9 @@ pub fn Clause.effect(self, vehicle: Vehicle, minute: Minute) -> Effect? {
   claim (result is not none) == (@schedule.covers(minute) and is_addressed and not has_named_permit)
   claim if result is some(effect) { effect == @rule.effect_on(vehicle.kind) }
 
-  if @only_for is some(kind) and kind != vehicle.kind { return none }
-  if @is_lifted_for(vehicle) or not @schedule.covers(minute) { return none }
+  if not @is_for(vehicle.kind) or @is_lifted_for(vehicle) or not @schedule.covers(minute) {
+    return none
+  }
+
   @rule.effect_on(vehicle.kind)
 }

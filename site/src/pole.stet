@@ -38,3 +38,16 @@ pub fn Pole.permits(self) -> List<Text> {
 
   names.sorted()
 }
+
+pub fn Pole.remove_sign(edit self, id: Int) {
+  position = @signs.find_where(sign => sign.id == id) else return
+  _ = @signs.remove(position)
+}
+
+pub fn Pole.move_sign(edit self, id: Int, to: Size) {
+  claim is_permutation(@signs, old @signs)
+
+  from = @signs.find_where(sign => sign.id == id) else return
+  moved = @signs.remove(from)
+  @signs.insert(min(to, @signs.size), moved)
+}

@@ -2,3 +2,7 @@
 import ../samples
 
 pub var pole = samples.downtown()
+
+pub fn move_sign(id: Int, to: Size) { @pole.move_sign(id, to) }
+
+pub fn remove_sign(id: Int) { @pole.remove_sign(id) }

@@ -16,3 +16,11 @@ pub fn open_at(date: Str, time: Str) -> BrowserTab {
 pub fn headline(tab: BrowserTab) -> Text { tab.texts(css(".verdict h2")).join("") }
 
 pub fn facts(tab: BrowserTab) -> List<Text> { tab.texts(css(".verdict dd")) }
+
+pub fn titles(tab: BrowserTab) -> List<Text> { tab.texts(css(".street .legend strong")) }
+
+pub fn move_up(tab: BrowserTab, number: Int, places: Int = 1) {
+  tab.press_in(css(".signs > li:nth-child({number}) > button"), "space")
+  for _ in 0..places { tab.press("up") }
+  tab.press("space")
+}

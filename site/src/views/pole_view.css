@@ -25,7 +25,21 @@
   overflow-wrap: anywhere;
 }
 
-.signs { display: grid; gap: 0.6rem; width: 100%; margin: 0; padding: 0 0.6rem; list-style: none }
+/* A row's handle is as wide as its tools, which keeps the sign centered on the pole. */
+.signs { gap: 0.7rem; width: 100%; min-height: 6rem; padding: 0 0.5rem }
+.signs > :global(li) { gap: 0.3rem; padding: 0; border: 0; background: none; box-shadow: none }
+.signs > :global(li > button) { flex: none; margin: 0 0.35rem; color: var(--foreground) }
+
+.mounted { display: grid; flex: 1; grid-template-columns: minmax(0, 1fr) 2.2rem; gap: 0.3rem }
+.responsible :global(.sign-face) { box-shadow: 0 0 0 4px #171c24, 0 0 0 6px #fff, 0 8px 16px #0006 }
+
+.tags { display: flex; flex-wrap: wrap; justify-content: center; gap: 0.2rem; margin: -0.25rem 0 0 }
+.tag, .blame { padding: 0.1rem 0.55rem; border-radius: 1rem; box-shadow: 0 1px 3px #0005; font-size: 0.72rem }
+.tag { background: var(--card) }
+.blame { background: #171c24; color: #fff; font-weight: 700 }
+
+.tools { display: grid; place-content: center }
+.tools button { color: var(--foreground) }
 
 .sidewalk {
   width: 100%;

@@ -1,4 +1,5 @@
 import test_tabs { css, open_tab }
+import ./driver { facts, move_up, open_at, titles }
 
 with test_tabs
 
@@ -12,4 +13,35 @@ test "a first visit shows the downtown pole" {
   ]
   expect tab.texts(css(".street .exceptions"))
     == ["Except with CONTRACTOR permit", "Except with ZONE A or DISABLED permit"]
+}
+
+test "each sign says what it's doing, and the responsible one is marked" {
+  tab = open_at("2027-01-12", "08:30")
+  tab.click("ZONE A")
+  expect tab.texts(css(".tag")) == [
+    "Sign 1 · Inactive on arrival",
+    "Sign 2 · Rules on arrival",
+    "Sign 3 · Outranked on arrival",
+    "Sign 4 · Lifted by permit",
+  ]
+  expect tab.texts(css(".responsible strong")) == ["Street cleaning"]
+}
+
+test "moving a sign up gives it precedence" {
+  tab = open_at("2027-01-12", "08:00")
+  tab.click("Truck")
+  expect facts(tab)[..2] == ["Tue, Jan 12, 8:00 AM", "Sign 2: Street cleaning"]
+  move_up(tab, 3)
+  expect titles(tab) == ["No stopping", "Loading zone", "Street cleaning", "2 hour parking"]
+  expect facts(tab) == ["Tue, Jan 12, 8:30 AM", "Sign 2: Loading zone", "30 min"]
+}
+
+test "with every sign removed there's no limit" {
+  tab = open_at("2027-01-11", "10:00")
+  tab.click("Remove sign 2")
+  expect titles(tab) == ["No stopping", "Loading zone", "2 hour parking"]
+  for _ in 0..3 { tab.click("Remove sign 1") }
+  expect tab.has_text(css(".street"), "no signs yet")
+  expect facts(tab) == ["None in the next 366 days"]
+  expect tab.count(css(".stay")) == 7
 }
