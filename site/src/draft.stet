@@ -1,0 +1,142 @@
+// A clause while it's being built from menus. It remembers the menus that its kind doesn't use, and
+// may be incomplete.
+import time
+import unicode
+import ./calendar { Weekday }
+import ./clause { Clause, Limit, Rule, VehicleKind }
+import ./schedule { Ordinal, Schedule, Weeks }
+
+pub table Kind    | label: Str {
+  time_limit      | "Time limit"
+  no_parking      | "No parking"
+  no_stopping     | "No stopping"
+  street_cleaning | "Street cleaning"
+  zone            | "Loading or reserved zone"
+  permit_only     | "Permit parking only"
+  free_parking    | "Free parking"
+}
+
+pub table Repeat | label: Str {
+  weekly         | "Every week"
+  alternate      | "Alternate weeks"
+  monthly        | "Certain weeks of the month"
+}
+
+pub table Problem | message: Str {
+  no_days         | "Pick at least one day."
+  no_ordinals     | "Pick at least one week of the month."
+  no_hours        | "Enter both times, or tick All day."
+  same_hours      | "The two times are the same. Change one, or tick All day."
+  no_permit       | "Name the permit that lets a vehicle park."
+}
+
+pub data ClauseDraft {
+  kind: Kind = :time_limit,
+  limit: Limit = 60,
+  reserved_for: VehicleKind = :truck,
+  zone_limit: Limit? = 30,
+  only_for: VehicleKind? = none,
+  days: List<Weekday> = [:monday, :tuesday, :wednesday, :thursday, :friday],
+  is_all_day: Bool = false,
+  start: time.TimeOfDay? = calendar.field_time(9 * 60),
+  end: time.TimeOfDay? = calendar.field_time(18 * 60),
+  repeat: Repeat = :weekly,
+  is_odd: Bool = false,
+  ordinals: List<Ordinal> = [:first, :third],
+  permits: List<Text> = [],
+}
+
+// Permits are compared by name, so each is spelled one way, in capitals as on a sign.
+pub fn permit_names(typed: [Text]) -> List<Text> {
+  var names = List<Text>()
+  for entry in typed {
+    name = unicode.upper(unicode.trim(entry)).words().list().join(" ")
+    if not name.is_empty() and not names.has(name) { names.push(name) }
+  }
+
+  names
+}
+
+// Fails with a Problem if something is still missing.
+pub fn ClauseDraft.clause(self) -> Clause {
+  if @kind == :permit_only and @permits.is_empty() { fail Problem.no_permit }
+  Clause {
+    rule: @rule(),
+    schedule: @schedule(),
+    only_for: if @kind == :zone { none } else { @only_for },
+    except_permits: if @kind == :free_parking { [] } else { @permits },
+  }
+}
+
+pub fn ClauseDraft.finished(self) -> Clause? {
+  some(@clause() catch _ { return none })
+}
+
+pub fn ClauseDraft.problem(self) -> Problem? {
+  _ = @clause() catch problem { return problem }
+  none
+}
+
+fn ClauseDraft.rule(self) -> Rule {
+  match @kind {
+    :time_limit => :time_limit(@limit)
+    :no_parking => :no_parking
+    :no_stopping => :no_stopping
+    :street_cleaning => :street_cleaning
+    :zone => :zone(@reserved_for, @zone_limit)
+    :permit_only => :permit_only
+    :free_parking => :free_parking
+  }
+}
+
+fn ClauseDraft.schedule(self) -> Schedule {
+  if @days.is_empty() { fail Problem.no_days }
+  if @is_all_day { return Schedule { days: @days, weeks: @weeks() } }
+  start = calendar.from_field_time(@start else fail Problem.no_hours)
+  end = calendar.from_field_time(@end else fail Problem.no_hours)
+  if start == end { fail Problem.same_hours }
+  Schedule { days: @days, start, end, weeks: @weeks() }
+}
+
+fn ClauseDraft.weeks(self) -> Weeks {
+  match @repeat {
+    :weekly => :weekly
+    :alternate => :alternate(@is_odd)
+    :monthly if @ordinals.is_empty() => fail Problem.no_ordinals
+    :monthly => :monthly(@ordinals)
+  }
+}
+
+pub fn of_clause(clause: Clause) -> ClauseDraft {
+  var draft = ClauseDraft { only_for: clause.only_for, permits: clause.except_permits }
+  draft.set_rule(clause.rule)
+  draft.set_schedule(clause.schedule)
+  draft
+}
+
+fn ClauseDraft.set_rule(edit self, rule: Rule) {
+  match rule {
+    :time_limit(minutes) => (@kind, @limit) = (:time_limit, minutes)
+    :no_parking => @kind = :no_parking
+    :no_stopping => @kind = :no_stopping
+    :street_cleaning => @kind = :street_cleaning
+    :zone(kind, limit) => (@kind, @reserved_for, @zone_limit) = (:zone, kind, limit)
+    :permit_only => @kind = :permit_only
+    :free_parking => @kind = :free_parking
+  }
+}
+
+fn ClauseDraft.set_schedule(edit self, schedule: Schedule) {
+  @days = schedule.days
+  @is_all_day = schedule.is_all_day()
+  if not @is_all_day {
+    @start = calendar.field_time(schedule.start)
+    @end = calendar.field_time(schedule.end)
+  }
+
+  match schedule.weeks {
+    :weekly => @repeat = :weekly
+    :alternate(is_odd) => (@repeat, @is_odd) = (:alternate, is_odd)
+    :monthly(ordinals) => (@repeat, @ordinals) = (:monthly, ordinals)
+  }
+}

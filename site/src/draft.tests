@@ -1,0 +1,19 @@
+test "opening a clause and saving it changes nothing" (draft: ClauseDraft) {
+  built = draft.finished() else return
+  expect of_clause(built).finished() == built
+}
+
+expect ClauseDraft {}.problem() is none
+expect ClauseDraft { days: [] }.problem() == :no_days
+expect ClauseDraft { repeat: :monthly, ordinals: [] }.problem() == :no_ordinals
+expect ClauseDraft { end: none }.problem() == :no_hours
+expect ClauseDraft { end: calendar.field_time(9 * 60) }.problem() == :same_hours
+expect ClauseDraft { kind: :permit_only }.problem() == :no_permit
+
+test "a menu that's hidden has no effect" {
+  expect ClauseDraft { end: none, is_all_day: true, ordinals: [] }.problem() is none
+  expect ClauseDraft { kind: :zone, only_for: :bus }.clause().only_for is none
+  expect ClauseDraft { kind: :free_parking, permits: ["A"] }.clause().except_permits.is_empty()
+}
+
+expect permit_names([" zone  a ", "Zone A", "  ", "école"]) == ["ZONE A", "ÉCOLE"]
