@@ -1,4 +1,5 @@
 import icons { Icon }
+import widgets/dialog
 import widgets/tooltips
 import ./views/pole_view { PoleView }
 import ./views/trial_form { TrialForm }
@@ -24,5 +25,6 @@ view Page() {
       <PoleView/>
     </main>
     <tooltips.Tooltips/>
+    <dialog.ConfirmDialog/>
   </div>
 }

@@ -51,3 +51,14 @@ pub fn Pole.move_sign(edit self, id: Int, to: Size) {
   moved = @signs.remove(from)
   @signs.insert(min(to, @signs.size), moved)
 }
+
+// Rewrites the sign where it hangs. If it's new, or has been removed meanwhile, it's added.
+pub fn Pole.put_sign(edit self, id: Int?, take clauses: List<Clause>) {
+  require not clauses.is_empty()
+
+  if @signs.find_where(sign => sign.id == id) is some(position) {
+    @signs[position] = Sign { id: @signs[position].id, clauses }
+  } else {
+    @add_sign(clauses)
+  }
+}

@@ -62,3 +62,14 @@ pub fn Schedule.next_change(self, minute: Minute) -> Minute {
   if now < @end < edge { edge = @end }
   minute + (edge - now)
 }
+
+// Lists the first few days on which the hours begin, in the year from `start`.
+pub fn Schedule.next_days(self, start: Day, count: Size) -> List<Day> {
+  var found = List<Day>()
+  for day in start..start + 366 {
+    if found.size == count { break }
+    if @begins_on(day) { found.push(day) }
+  }
+
+  found
+}

@@ -1,5 +1,5 @@
 // The words on a sign.
-import ./calendar { Weekday }
+import ./calendar { Day, Weekday }
 import ./clause { Clause, Effect, Limit }
 import ./precedence { Ruling, Sign }
 import ./schedule { Ordinal, Schedule }
@@ -102,4 +102,9 @@ pub fn exceptions(clause: Clause) -> Text? {
 // "Sign 2: Street cleaning"
 pub fn source(signs: [Sign], ruling: Ruling) -> Text {
   "Sign {ruling.sign + 1}: {title(ruling.clause_in(signs))}"
+}
+
+// "Jan 12, Jan 26, Feb 9…"
+pub fn dates(schedule: Schedule, start: Day) -> Text {
+  "{schedule.next_days(start, 3).map(time_words.month_and_day).join(", ")}…"
 }

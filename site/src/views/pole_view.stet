@@ -6,9 +6,15 @@ import ../standing
 import ../state/poles
 import ../state/trial
 import ../wording
+import ./sign_editor { SignEditor }
 import ./sign_face { SignFace }
 
+// The editor has its own copy of the sign, so it can outlast the one on the pole.
+data Editing { sign: Sign? }
+
 pub view PoleView() {
+  var editing: Editing? = none
+
   <section class="street" aria-label="The pole" tabindex="-1">
     <h2 class="blade">{poles.pole.name}</h2>
     <Sortable
@@ -19,8 +25,13 @@ pub view PoleView() {
       label="Signs, in order of precedence"
       on.move={poles.move_sign(value.id, value.to.index)}
     >
-      view row(sign) { <MountedSign sign={sign}/> }
+      view row(sign) {
+        <MountedSign sign={sign} on.open={@editing = Editing { sign }}/>
+      }
     </Sortable>
+    <button class="primary" on.click={@editing = Editing { sign: none }}>
+      <Icon name={icons.plus}/>"Add a sign"
+    </button>
     <p class="sidewalk">
       if poles.pole.signs.is_empty() {
         "This pole has no signs yet, so anyone may park here."
@@ -29,9 +40,12 @@ pub view PoleView() {
       }
     </p>
   </section>
+  if @editing is some(editing) {
+    <SignEditor key={editing.sign?.id} sign={editing.sign} on.close={@editing = none}/>
+  }
 }
 
-view MountedSign(sign: Sign) {
+view MountedSign(sign: Sign, on.open) {
   position = poles.pole.signs.find_where(other => other.id == sign.id) else return
   number = position + 1
   is_responsible = trial.violation?.ruling.sign == position
@@ -47,9 +61,22 @@ view MountedSign(sign: Sign) {
           }
         </span>
         if is_responsible { <span class="blame">"Responsible"</span> }
+        for i, clause in sign.clauses if clause.schedule.weeks != :weekly key i {
+          <span class="dates">
+            <Icon name={icons.calendar_days}/>{wording.dates(clause.schedule, trial.monday)}
+          </span>
+        }
       </p>
     </div>
     <div class="tools">
+      <button
+        class="icon ghost"
+        aria-label="Edit sign {number}"
+        data-tip="Edit"
+        on.click={on.open()}
+      >
+        <Icon name={icons.pencil}/>
+      </button>
       <button
         class="icon ghost"
         aria-label="Remove sign {number}"

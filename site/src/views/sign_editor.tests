@@ -1,0 +1,101 @@
+import test_tabs { css }
+import ./driver { facts, open_at, titles }
+
+with test_tabs
+
+test "an overnight ban on trucks is built from the menus" {
+  tab = open_at("2027-01-15", "21:00")
+  tab.click("Add a sign")
+  tab.type("Rule", "No parking")
+  tab.type("Applies to", "trucks")
+  tab.type("Until", "05:00")
+  tab.type("From", "22:30")
+  expect tab.is_visible("Until, the next day")
+  expect tab.texts(css(".preview .legend > *"))
+    == ["No parking", "for trucks", "10:30 PM – 5 AM", "Mon–Fri"]
+  tab.click("Save the sign")
+
+  expect facts(tab) == ["Sat, Jan 16, 10:00 AM", "Sign 5: 2 hour parking", "13 hr"]
+  expect tab.texts(css(".tag"))[3] == "Sign 4 · Not for this vehicle"
+  tab.click("Truck")
+  expect facts(tab) == ["Fri, Jan 15, 10:30 PM", "Sign 4: No parking", "1 hr 30 min"]
+}
+
+test "street cleaning moves to the other Tuesdays, and then to certain ones" {
+  tab = open_at("2027-01-19", "10:00")
+  expect tab.texts(css(".dates")) == ["Jan 26, Feb 9, Feb 23…"]
+  tab.click("Edit sign 2")
+  tab.type("Falls on", "Jan 19, Feb 2, Feb 16…")
+  tab.click("Save the sign")
+  expect facts(tab)[1] == "Sign 2: Street cleaning"
+
+  tab.click("Edit sign 2")
+  tab.type("Repeats", "Certain weeks of the month")
+  tab.click("3rd")
+  tab.click("last")
+  tab.click("Save the sign")
+  expect tab.texts(css(".dates")) == ["Jan 26, Feb 2, Feb 23…"]
+}
+
+test "a loading zone becomes a taxi stand with no limit" {
+  tab = open_at("2027-01-11", "06:00")
+  tab.click("Edit sign 3")
+  tab.type("Reserved for", "taxis")
+  tab.type("Longest stay", "no limit")
+  tab.click("Save the sign")
+  expect tab.texts(css(".vehicle small")) == ["banned", "banned", "banned", "5 hr", "banned"]
+}
+
+test "a permit that's typed and not entered is still saved, in one spelling" {
+  tab = open_at("2027-01-11", "17:00")
+  tab.click("Edit sign 1")
+  tab.type("Permit names", " zone a")
+  tab.click("Save the sign")
+  expect tab.texts(css(".permits label")) == ["CONTRACTOR", "DISABLED", "ZONE A"]
+  tab.click("ZONE A")
+  expect facts(tab)[1] == "Sign 3: Loading zone"
+}
+
+test "a sign can have several clauses, and lose its first" {
+  tab = open_at("2027-01-17", "01:00")
+  tab.click("Edit sign 4")
+  tab.click("Add a clause")
+  tab.click(css(".part:nth-child(2) .choice", text: "Sun"))
+  tab.click(css(".part:nth-child(2) .all-day input"))
+  tab.click("Save the sign")
+  expect facts(tab) == ["Sun, Jan 17, 2:00 AM", "Sign 4: 1 hour parking", "1 hr"]
+
+  tab.click("Edit sign 4")
+  tab.click("Remove clause 1")
+  expect not tab.is_visible("Remove clause 1")
+  tab.click("Save the sign")
+  expect titles(tab)[3..] == ["1 hour parking"]
+}
+
+test "an unfinished sign can't be saved, and says what it lacks" {
+  tab = open_at("2027-01-11", "10:00")
+  tab.click("Edit sign 2")
+  tab.click("Tue")
+  expect tab.is_visible("Pick at least one day.") and tab.is_disabled("Save the sign")
+  tab.click("Wed")
+  tab.type("From", "")
+  expect tab.is_visible("Enter both times, or tick All day.")
+  tab.click("All day")
+  expect not tab.is_disabled("Save the sign")
+}
+
+test "Escape asks before it discards changes, and they don't come back" {
+  tab = open_at("2027-01-11", "10:00")
+  tab.click("Edit sign 4")
+  tab.type("Longest stay", "15 minutes")
+  tab.press("escape")
+  tab.click("Keep editing")
+  expect tab.value("Longest stay") == "15"
+  tab.press("escape")
+  tab.click("Discard")
+  expect facts(tab)[2] == "2 hr"
+  tab.click("Edit sign 4")
+  expect tab.value("Longest stay") == "120"
+  tab.press("escape")
+  expect not tab.is_visible("Save the sign")
+}
