@@ -4,6 +4,7 @@ import widgets/tooltips
 import ./views/pole_view { PoleView }
 import ./views/trial_form { TrialForm }
 import ./views/verdict { Verdict }
+import ./views/warnings { Warnings }
 import ./views/story_view { Story }
 import ./state/trial
 import ./views/week { Week }
@@ -17,6 +18,7 @@ view Page() {
       <div class="desk">
         <TrialForm/>
         <Verdict/>
+        <Warnings/>
         <Week/>
         if trial.arrival is some(arrival) and trial.violation is some(violation) {
           <Story arrival={arrival} violation={violation}/>
