@@ -29,10 +29,6 @@ html, body { background: var(--page) }
 
 .page { max-width: 92rem; margin: 0 auto; padding: 0 1.25rem 2rem }
 
-.top-bar { display: flex; flex-wrap: wrap; align-items: center; gap: 0.5rem; padding: 0.8rem 0 }
-.top-bar h1 { display: flex; align-items: center; gap: 0.5rem; margin: 0 auto 0 0; font-size: 1.2rem }
-.top-bar h1 svg { width: 1.8rem; height: 1.8rem; color: var(--primary-text) }
-
 main { display: grid; grid-template-columns: 24rem minmax(0, 1fr); gap: 1rem; align-items: start }
 
 main > .street { order: -1 }

@@ -1,6 +1,8 @@
-import icons { Icon }
 import widgets/dialog
+import widgets/shortcuts
 import widgets/tooltips
+import ./state/poles
+import ./views/top_bar { TopBar }
 import ./views/pole_view { PoleView }
 import ./views/trial_form { TrialForm }
 import ./views/verdict { Verdict }
@@ -9,11 +11,26 @@ import ./views/story_view { Story }
 import ./state/trial
 import ./views/week { Week }
 
+type Shortcut = undo | redo
+
+const commands = [
+  shortcuts.Command { id: Shortcut.undo, label: "Undo", keys: "mod+z" },
+  shortcuts.Command { id: Shortcut.redo, label: "Redo", keys: "mod+shift+z" },
+]
+
 view Page() {
-  <div class="page">
-    <header class="top-bar">
-      <h1><Icon name={icons.square_parking}/>"Curb Sign Rule Reader"</h1>
-    </header>
+  var listener = shortcuts.Listener()
+
+  fn press(key: KeyEvent) {
+    match @listener.press(key, commands) {
+      some(:undo) => poles.step_back()
+      some(:redo) => poles.step_forward()
+      none => {}
+    }
+  }
+
+  <div class="page" on.keydown={press(event)}>
+    <TopBar/>
     <main>
       <div class="desk">
         <TrialForm/>

@@ -1,4 +1,5 @@
 // A stack of signs, with the one that takes precedence first.
+import json { Json }
 import ./clause { Clause, VehicleKind }
 import ./precedence { Sign }
 
@@ -7,6 +8,8 @@ pub type Pole { pub name: Text, pub readonly signs: List<Sign> = [], next_id: In
   claim every later in 0..@signs.size {
     every earlier in 0..later { @signs[earlier].id != @signs[later].id }
   }
+
+pub Pole is Json
 
 pub fn Pole.new(name: Str) -> Pole { Pole { name } }
 

@@ -23,7 +23,7 @@ pub view PoleView() {
       id={sign => sign.id}
       name={sign => wording.sign_title(sign)}
       label="Signs, in order of precedence"
-      on.move={poles.move_sign(value.id, value.to.index)}
+      on.move={poles.apply(:move_sign(value.id, value.to.index))}
     >
       view row(sign) {
         <MountedSign sign={sign} on.open={@editing = Editing { sign }}/>
@@ -81,7 +81,7 @@ view MountedSign(sign: Sign, on.open) {
         class="icon ghost"
         aria-label="Remove sign {number}"
         data-tip="Remove"
-        on.click={poles.remove_sign(sign.id)}
+        on.click={poles.apply(:remove_sign(sign.id))}
       >
         <Icon name={icons.trash_2}/>
       </button>

@@ -25,7 +25,7 @@ pub view SignEditor(sign: Sign?, on.close) {
 
   fn save() {
     if not @is_complete { return }
-    poles.put_sign(sign?.id, @clauses)
+    poles.apply(:put_sign(sign?.id, @clauses))
     on.close()
   }
 
