@@ -1,5 +1,6 @@
 import widgets/dialog
 import widgets/shortcuts
+import widgets/toasts
 import widgets/tooltips
 import ./state/poles
 import ./views/top_bar { TopBar }
@@ -41,9 +42,11 @@ view Page() {
           <Story arrival={arrival} violation={violation}/>
         }
       </div>
-      <PoleView/>
+      // The key closes the editor if its pole goes, so that a sign is never saved to another.
+      <PoleView key={poles.open_id}/>
     </main>
     <tooltips.Tooltips/>
+    <toasts.ToastList/>
     <dialog.ConfirmDialog/>
   </div>
 }

@@ -13,6 +13,8 @@ pub type Change =
   | put_sign(id: Int?, clauses: List<Clause>)
   | move_sign(id: Int, to: Size)
   | remove_sign(id: Int)
+  | rename(Text)
+  | delete
 
 pub fn Beat.new(take first: Pole) -> Beat {
   var poles = Map<Int, Pole>()
@@ -21,11 +23,31 @@ pub fn Beat.new(take first: Pole) -> Beat {
 }
 
 pub fn Beat.apply(edit self, pole_id: Int, change: Change) {
-  if edit @poles.get(pole_id) is some(pole) {
-    match change {
-      :put_sign(id, clauses) => pole.put_sign(id, clauses)
-      :move_sign(id, to) => pole.move_sign(id, to)
-      :remove_sign(id) => pole.remove_sign(id)
-    }
+  claim every id, kept in old @poles { id == pole_id or @poles.get(id) == kept }
+
+  if not @poles.has(pole_id) { return }
+  match change {
+    :put_sign(id, clauses) => @poles[pole_id].put_sign(id, clauses)
+    :move_sign(id, to) => @poles[pole_id].move_sign(id, to)
+    :remove_sign(id) => @poles[pole_id].remove_sign(id)
+    :rename(name) => @poles[pole_id].name = name
+    :delete => if @poles.size > 1 { @poles.swap_remove(pole_id) }
   }
+}
+
+pub fn Beat.add(edit self, take pole: Pole) -> ignorable Int {
+  claim every id, kept in old @poles { id != result and @poles.get(id) == kept }
+
+  @poles[@next_id] = pole
+  @next_id += 1
+  @next_id - 1
+}
+
+// Returns a pole that's new or different since the other version.
+pub fn Beat.changed_since(self, other: Beat) -> Int? {
+  for id, pole in @poles {
+    if other.poles.get(id) != pole { return id }
+  }
+
+  none
 }

@@ -8,14 +8,30 @@ import ../samples
 var history = History<Beat>.new()
 
 // Undo would erase another tab's work, so a change from there ends this tab's history.
-live saved = storage.slot("beat", Beat(samples.downtown()), on.outside_change: @history.clear())
+live saved = storage.slot("beat", samples.first_beat(), on.outside_change: @history.clear())
 
-pub live open_id = @saved.value.poles.keys()[0]
-pub live pole: Pole = @saved.value.poles[@open_id]
+// A tab starts at the pole that was last opened, and then keeps to its own choice.
+live last_opened = storage.slot("last-opened", 0)
+var chosen_id = @last_opened.value
+
+pub live all = @saved.value.poles
+pub live open_id = if @all.has(@chosen_id) { @chosen_id } else { @all.keys()[0] }
+pub live pole: Pole = @all[@open_id]
 pub live is_unreadable = @saved.is_unreadable
 pub live can_undo = @history.can_undo()
 pub live can_redo = @history.can_redo()
 
+pub fn open(id: Int) {
+  @chosen_id = id
+  @last_opened.set(id)
+}
+
+pub fn add(new_pole: Pole) {
+  @history.record(@saved.value)
+  open(@saved.change(it => it.add(new_pole)))
+}
+
+// Changes the pole that's open.
 pub fn apply(change: Change) {
   id = copy @open_id
   before = copy @saved.value
@@ -25,10 +41,16 @@ pub fn apply(change: Change) {
 
 pub fn step_back() {
   var version = copy @saved.value
-  if @history.undo(edit version) { @saved.set(version) }
+  if @history.undo(edit version) { restore(version) }
 }
 
 pub fn step_forward() {
   var version = copy @saved.value
-  if @history.redo(edit version) { @saved.set(version) }
+  if @history.redo(edit version) { restore(version) }
+}
+
+// Opens the pole that this changes, so that nothing is undone out of sight.
+fn restore(version: Beat) {
+  if version.changed_since(@saved.value) is some(id) { open(id) }
+  @saved.set(version)
 }

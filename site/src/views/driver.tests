@@ -24,3 +24,10 @@ pub fn move_up(tab: BrowserTab, number: Int, places: Int = 1) {
   for _ in 0..places { tab.press("up") }
   tab.press("space")
 }
+
+pub fn pole_name(tab: BrowserTab) -> Text { tab.texts(css(".blade")).join("") }
+
+pub fn choose(tab: BrowserTab, item: Str) {
+  tab.click("Poles")
+  tab.click(item)
+}

@@ -1,9 +1,11 @@
 import icons { Icon }
 import ../state/poles
+import ./pole_menu { PoleMenu }
 
 pub view TopBar() {
   <header class="top-bar">
     <h1><Icon name={icons.square_parking}/>"Curb Sign Rule Reader"</h1>
+    <PoleMenu/>
     <button
       class="icon ghost"
       aria-label="Undo"

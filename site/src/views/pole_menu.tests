@@ -1,0 +1,46 @@
+import test_tabs { open_tab }
+import ./driver { choose, facts, open_at, pole_name, titles }
+
+with test_tabs
+
+test "the same arrival is tried at another pole, which is still open after a reload" {
+  tab = open_at("2027-01-11", "16:00")
+  choose(tab, "Alder Ave & 19th")
+  expect facts(tab) == ["Mon, Jan 11, 11:00 PM", "Sign 3: Permit parking only", "7 hr"]
+  tab.reload()
+  expect pole_name(tab) == "Alder Ave & 19th"
+}
+
+test "a pole is added, renamed and deleted" {
+  tab = open_tab("/")
+  choose(tab, "New pole…")
+  tab.type("Where it stands", "  ")
+  expect tab.is_disabled("Save")
+  tab.type("Where it stands", "Elm St")
+  tab.click("Save")
+  expect pole_name(tab) == "Elm St" and titles(tab).is_empty()
+  choose(tab, "Rename this pole…")
+  tab.type("Where it stands", "Oak St")
+  tab.press("enter")
+  choose(tab, "Delete this pole")
+  expect pole_name(tab) == "Market St & 4th"
+  tab.click("Undo")
+  expect pole_name(tab) == "Oak St"
+}
+
+test "Undo goes to the pole that it changes" {
+  tab = open_tab("/")
+  tab.click("Remove sign 1")
+  choose(tab, "Alder Ave & 19th")
+  tab.click("Undo")
+  expect pole_name(tab) == "Market St & 4th" and titles(tab).size == 4
+}
+
+test "when another tab deletes the pole, its editor closes, and the last pole stays" {
+  (first, second) = (open_tab("/"), open_tab("/"))
+  first.click("Edit sign 1")
+  choose(second, "Delete this pole")
+  expect not first.is_visible("Save the sign") and pole_name(first) == "Alder Ave & 19th"
+  first.click("Poles")
+  expect first.is_disabled("Delete this pole")
+}
