@@ -39,7 +39,12 @@ view Page() {
         <Warnings/>
         <Week/>
         if trial.arrival is some(arrival) and trial.violation is some(violation) {
-          <Story arrival={arrival} violation={violation}/>
+          <Story
+            signs={poles.pole.signs}
+            vehicle={trial.vehicle}
+            arrival={arrival}
+            violation={violation}
+          />
         }
       </div>
       // The key closes the editor if its pole goes, so that a sign is never saved to another.

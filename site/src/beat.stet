@@ -38,6 +38,7 @@ pub fn Beat.apply(edit self, pole_id: Int, change: Change) {
 pub fn Beat.add(edit self, take pole: Pole) -> ignorable Int {
   claim every id, kept in old @poles { id != result and @poles.get(id) == kept }
 
+  pole.name = @free_name(pole.name)
   @poles[@next_id] = pole
   @next_id += 1
   @next_id - 1
@@ -47,6 +48,27 @@ pub fn Beat.add(edit self, take pole: Pole) -> ignorable Int {
 pub fn Beat.changed_since(self, other: Beat) -> Int? {
   for id, pole in @poles {
     if other.poles.get(id) != pole { return id }
+  }
+
+  none
+}
+
+// Numbers a name that's taken, so that an updated pole can be told from the old one.
+fn Beat.free_name(self, name: Str) -> Text {
+  var candidate: Text = name, number = 1
+  while @poles.any((_, pole) => pole.name == candidate) {
+    number += 1
+    candidate = "{name} ({number})"
+  }
+
+  candidate
+}
+
+// Finds a pole with the same signs, under the same name or a numbered one.
+pub fn Beat.find_copy(self, wanted: Pole) -> Int? {
+  for id, pole in @poles {
+    is_namesake = pole.name == wanted.name or pole.name.starts_with("{wanted.name} (")
+    if is_namesake and pole.clauses() == wanted.clauses() { return id }
   }
 
   none

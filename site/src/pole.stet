@@ -65,3 +65,6 @@ pub fn Pole.put_sign(edit self, id: Int?, take clauses: List<Clause>) {
     @add_sign(clauses)
   }
 }
+
+// What the signs say, without their ids.
+pub fn Pole.clauses(self) -> List<List<Clause>> { @signs.map(sign => sign.clauses) }

@@ -5,7 +5,8 @@ import ./clause { Clause, Effect, Vehicle }
 
 pub data Sign { key id: Int, clauses: List<Clause> } where not clauses.is_empty()
 
-// `sign` and `clause` are positions, counted from the top.
+// `sign` and `clause` are positions, counted from the top. So a view that takes a Ruling has to
+// take its signs too, since the pole's may have changed before the view is drawn again.
 pub data Ruling { sign: Size, clause: Size, effect: Effect }
 
 pub spec fn is_silent(sign: Sign, vehicle: Vehicle, minute: Minute) -> Bool {

@@ -31,6 +31,11 @@ pub fn add(new_pole: Pole) {
   open(@saved.change(it => it.add(new_pole)))
 }
 
+// Opens a pole that someone has sent, and adds it unless it's already here.
+pub fn receive(sent: Pole) {
+  if @saved.value.find_copy(sent) is some(id) { open(id) } else { add(sent) }
+}
+
 // Changes the pole that's open.
 pub fn apply(change: Change) {
   id = copy @open_id

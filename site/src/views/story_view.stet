@@ -1,8 +1,8 @@
 // The steps that lead to the answer.
 import locale
 import ../calendar { Minute }
-import ../state/poles
-import ../state/trial
+import ../clause { Vehicle }
+import ../precedence { Sign }
 import ../stay { Violation }
 import ../story { Step }
 import ../time_words
@@ -12,9 +12,9 @@ import ./sign_face { tone }
 // A long stay shows this many steps at each end, until someone asks for the rest.
 const steps_at_each_end = 4
 
-pub view Story(arrival: Minute, violation: Violation) {
+pub view Story(signs: [Sign], vehicle: Vehicle, arrival: Minute, violation: Violation) {
   var shows_all = false
-  live steps = story.steps(poles.pole.signs, trial.vehicle, arrival, violation)
+  live steps = story.steps(signs, vehicle, arrival, violation)
   live folded = if @shows_all { 0 } else { max(@steps.size - 2 * steps_at_each_end, 0) }
 
   <section class="card story">
@@ -22,7 +22,7 @@ pub view Story(arrival: Minute, violation: Violation) {
     <ol>
       for i, step in @steps {
         if not (steps_at_each_end <= i < steps_at_each_end + @folded) {
-          <StepRow step={step} is_violation={step.start == violation.at}/>
+          <StepRow signs={signs} step={step} is_violation={step.start == violation.at}/>
         } else if i == steps_at_each_end {
           <li>
             <button class="link" on.click={@shows_all = true}>
@@ -46,16 +46,12 @@ fn utc_offset(minute: Minute) -> Duration? {
   )
 }
 
-view StepRow(step: Step, is_violation: Bool) {
+view StepRow(signs: [Sign], step: Step, is_violation: Bool) {
   <li class="step">
     <time>{time_words.moment(step.start)}</time>
     <i class={if is_violation { "end-mark" } else { tone(step.ruling?.effect) }}></i>
     <strong class.danger={is_violation}>
-      if step.ruling is some(ruling) {
-        {wording.source(poles.pole.signs, ruling)}
-      } else {
-        "No sign applies"
-      }
+      if step.ruling is some(ruling) { {wording.source(signs, ruling)} } else { "No sign applies" }
     </strong>
     <span>{step.text}</span>
   </li>

@@ -1,11 +1,13 @@
 import icons { Icon }
 import ../state/poles
 import ./pole_menu { PoleMenu }
+import ./sharing { ShareButton }
 
 pub view TopBar() {
   <header class="top-bar">
     <h1><Icon name={icons.square_parking}/>"Curb Sign Rule Reader"</h1>
     <PoleMenu/>
+    <ShareButton/>
     <button
       class="icon ghost"
       aria-label="Undo"

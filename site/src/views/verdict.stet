@@ -1,5 +1,6 @@
 // The answer: when staying becomes a violation, and which sign says so.
 import ../calendar { Minute, clock_time_of, day_of }
+import ../precedence { Sign }
 import ../state/poles
 import ../state/trial
 import ../stay { Violation }
@@ -20,25 +21,32 @@ pub view Verdict() {
           <Fact name="First violation">"None in the next {time_words.length(stay.horizon)}"</Fact>
         </dl>
       }
-      (some(arrival), some(violation)) if violation.at == arrival => <Banned violation={violation}/>
-      (some(arrival), some(violation)) => <Departure arrival={arrival} violation={violation}/>
+      (some(arrival), some(violation)) if violation.at == arrival => <Banned
+        signs={poles.pole.signs}
+        violation={violation}
+      />
+      (some(arrival), some(violation)) => <Departure
+        signs={poles.pole.signs}
+        arrival={arrival}
+        violation={violation}
+      />
     }
   </section>
 }
 
-view Departure(arrival: Minute, violation: Violation) {
+view Departure(signs: [Sign], arrival: Minute, violation: Violation) {
   <Headline
     lead="Leave before"
     answer={time_words.clock(clock_time_of(violation.at))}
     detail={time_words.date_after(day_of(arrival), day_of(violation.at))}
   />
   <dl>
-    <Cause violation={violation}/>
+    <Cause signs={signs} violation={violation}/>
     <Fact name="May stay">{time_words.length(violation.at - arrival)}</Fact>
   </dl>
 }
 
-view Banned(violation: Violation) {
+view Banned(signs: [Sign], violation: Violation) {
   <Headline
     lead="In violation on arrival"
     answer="Can’t park"
@@ -46,9 +54,9 @@ view Banned(violation: Violation) {
     is_ban={true}
   />
   <dl>
-    <Cause violation={violation}/>
+    <Cause signs={signs} violation={violation}/>
     <Fact name="May park from">
-      if stay.next_opening(poles.pole.signs, trial.vehicle, violation.at) is some(opening) {
+      if stay.next_opening(signs, trial.vehicle, violation.at) is some(opening) {
         <button class="link" on.click={trial.arrive_at(opening)}>
           {time_words.moment(opening)}
         </button>
@@ -59,9 +67,9 @@ view Banned(violation: Violation) {
   </dl>
 }
 
-view Cause(violation: Violation) {
+view Cause(signs: [Sign], violation: Violation) {
   <Fact name="First violation">{time_words.moment(violation.at)}</Fact>
-  <Fact name="Responsible">{wording.source(poles.pole.signs, violation.ruling)}</Fact>
+  <Fact name="Responsible">{wording.source(signs, violation.ruling)}</Fact>
 }
 
 view Headline(lead: Str, answer: Str, detail: Str, is_ban: Bool = false) {

@@ -1,6 +1,7 @@
 // The week as this vehicle finds it, with a row for each day and its stay laid on top.
 import icons { Icon }
 import ../calendar { Day, Minute, day_of, minutes_a_day, monday_of, start_of }
+import ../precedence { Sign }
 import ../state/poles
 import ../state/trial
 import ../stay
@@ -77,18 +78,17 @@ view DayRow(day: Day) {
   <div class="day" data-day={@weekday.short}>
     <h3>"{@weekday.short} "<span>"{calendar.date_of(day).day}"</span></h3>
     <div class="track">
-      for period in @periods { <Block period={period}/> }
+      for period in @periods { <Block signs={poles.pole.signs} period={period}/> }
     </div>
     if trial.arrival is some(arrival) { <StayLine day={day} arrival={arrival}/> }
   </div>
 }
 
-view Block(period: Period) {
+view Block(signs: [Sign], period: Period) {
   live hours =
     time_words.hours(calendar.clock_time_of(period.start), calendar.clock_time_of(period.end))
   live description = match period.ruling {
-    some(ruling) =>
-      "{@hours}: {wording.effect(ruling.effect)} ({wording.source(poles.pole.signs, ruling)})"
+    some(ruling) => "{@hours}: {wording.effect(ruling.effect)} ({wording.source(signs, ruling)})"
     none => "{@hours}: unrestricted"
   }
 
@@ -101,7 +101,7 @@ view Block(period: Period) {
   >
     if period.ruling is some(ruling) {
       <b>"{ruling.sign + 1}"</b>
-      <span>{wording.short_title(ruling.clause_in(poles.pole.signs), ruling.effect)}</span>
+      <span>{wording.short_title(ruling.clause_in(signs), ruling.effect)}</span>
     }
   </div>
 }

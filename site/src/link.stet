@@ -1,0 +1,30 @@
+// With no server, a supervisor hands a pole to an officer inside a link.
+import codec
+import json { Json }
+import ./clause { Clause }
+import ./draft
+import ./pole { Pole }
+
+data Contents is Json { name: Text, signs: List<List<Clause>> }
+
+pub fn encode(pole: Pole) -> Text {
+  codec.base64_url(json.encode(Contents { name: pole.name, signs: pole.clauses() }))
+}
+
+// Returns none if the link is damaged, or has a sign that the menus couldn't have built.
+pub fn decode(text: Str) -> Pole? {
+  contents = try json.try_decode<Contents>(try (try codec.from_base64(text)).utf8())
+  var pole = Pole(contents.name)
+  for position, clauses in contents.signs {
+    if clauses.is_empty() or not clauses.all(can_be_built) { return none }
+    added = pole.add_sign(clauses)
+    pole.move_sign(pole.signs[added].id, position)
+  }
+
+  pole
+}
+
+fn can_be_built(clause: Clause) -> Bool {
+  draft.of_clause(clause).finished() == clause
+    and draft.permit_names(clause.except_permits) == clause.except_permits
+}
