@@ -5,6 +5,7 @@ import ./precedence { Sign }
 
 pub type Pole { pub name: Text, pub readonly signs: List<Sign> = [], next_id: Int = 0 }
   claim every sign in @signs { sign.id < @next_id }
+  // allow(slow-guard): A pole has a handful of signs, and only this browser's own save is read.
   claim every later in 0..@signs.size {
     every earlier in 0..later { @signs[earlier].id != @signs[later].id }
   }

@@ -82,3 +82,17 @@ pub proof fn a_permit_lifts_only_what_names_it(
     ruling.clause_in(signs).except_permits.has(permit) or ruling_at(signs, holder, minute) == ruling
   }
 }
+
+// Nothing on the same sign or a lower one can let a vehicle park through a ban.
+pub proof fn only_a_higher_sign_sets_a_ban_aside(
+  signs: [Sign],
+  vehicle: Vehicle,
+  minute: Minute,
+  sign: Size,
+  clause: Size,
+) {
+  require sign < signs.size and clause < signs[sign].clauses.size
+  require signs[sign].clauses[clause].effect(vehicle, minute) == :banned
+  claim ruling_at(signs, vehicle, minute) is some(ruling)
+    and (ruling.effect == :banned or ruling.sign < sign)
+}

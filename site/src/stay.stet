@@ -35,6 +35,14 @@ spec fn is_violation(signs: [Sign], vehicle: Vehicle, arrival: Minute, minute: M
   }
 }
 
+spec fn keeps_every_limit(signs: [Sign], vehicle: Vehicle, start: Minute, end: Minute) -> Bool {
+  every ruling: Ruling {
+    if ruling.effect is :limited(limit) {
+      minutes_under(signs, vehicle, ruling, start, end) <= limit
+    }
+  }
+}
+
 // Returns none if there's no violation within the horizon.
 pub fn first_violation(signs: [Sign], vehicle: Vehicle, arrival: Minute) -> Violation? {
   spec departure = result?.at else (arrival + horizon)
@@ -48,10 +56,13 @@ pub fn first_violation(signs: [Sign], vehicle: Vehicle, arrival: Minute) -> Viol
   // Whoever leaves when they're told is never here during a ban.
   claim every minute in arrival..departure { ruling_at(signs, vehicle, minute)?.effect != :banned }
 
+  // Nor do they spend longer under any limit than it gives.
+  claim keeps_every_limit(signs, vehicle, arrival, departure)
+
   end = arrival + horizon
   var now = arrival, counted = Map<Ruling, Int>()
   while now < end {
-    invariant arrival <= now <= end
+    invariant arrival <= now <= end and keeps_every_limit(signs, vehicle, arrival, now)
     invariant every minute in arrival..now { not is_violation(signs, vehicle, arrival, minute) }
     invariant every each: Ruling {
       (counted.get(each) else 0) == minutes_under(signs, vehicle, each, arrival, now)
