@@ -38,11 +38,16 @@ main > .street { order: -1 }
 .desk > * { flex: 1 1 100%; min-width: 0 }
 .desk > :is(.trial, .verdict) { flex-basis: 22rem }
 
+/* The steps under the week shrink and grow during a drag. Keeping room for them stops a page that's
+   scrolled to its end from sliding under the pointer. */
+html { scrollbar-gutter: stable }
+main:has(.days:active) { padding-bottom: 24rem }
+
 .card { padding: 1rem 1.2rem; border-radius: 1rem }
 .card h2 { margin: 0; font-size: 1.05rem }
 
 fieldset { display: flex; flex-flow: row wrap; align-items: stretch; gap: 0.35rem; min-width: 0; margin: 0; padding: 0; border: 0 }
-legend { margin-bottom: 0.3rem; padding: 0; font-size: inherit; font-weight: 500 }
+legend { margin-bottom: 0.3rem; padding: 0; font-size: inherit; font-weight: 500; overflow-wrap: anywhere }
 
 /* A checkbox or a radio button that looks like a tile. The real one lies over it, unseen. */
 .choice {

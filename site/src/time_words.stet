@@ -51,7 +51,17 @@ pub fn length(minutes: Int) -> Text {
   parts.join(" ")
 }
 
+// "2d 1h 30m"
+pub fn short_length(minutes: Int) -> Text {
+  length(minutes)
+    .replace(" days", "d")
+    .replace(" day", "d")
+    .replace(" hr", "h")
+    .replace(" min", "m")
+}
+
 expect clock(0) == "12:00 AM" and clock(725) == "12:05 PM" and clock(1439) == "11:59 PM"
 expect short_clock(540) == "9 AM" and short_clock(570) == "9:30 AM"
 expect moment(-1) == "Wed, Dec 31, 11:59 PM"
 expect length(0) == "0 min" and length(120) == "2 hr" and length(1441) == "1 day 1 min"
+expect short_length(2970) == "2d 1h 30m" and short_length(1440) == "1d"

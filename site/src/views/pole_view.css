@@ -31,13 +31,13 @@
 .signs > :global(li > button) { flex: none; margin: 0 0.35rem; color: var(--foreground) }
 
 .mounted { display: grid; flex: 1; grid-template-columns: minmax(0, 1fr) 2.2rem; gap: 0.3rem }
-.responsible :global(.sign-face) { box-shadow: 0 0 0 4px #171c24, 0 0 0 6px #fff, 0 8px 16px #0006 }
+.responsible :global(.sign-face) { box-shadow: 0 0 0 4px #ff8a1e, 0 0 18px 4px #ff8a1e99 }
 
 .tags { display: flex; flex-wrap: wrap; justify-content: center; gap: 0.2rem; margin: -0.25rem 0 0 }
 .tags > * { padding: 0.1rem 0.55rem; border-radius: 1rem; box-shadow: 0 1px 3px #0005; font-size: 0.72rem }
 .tag, .dates { background: var(--card) }
 .dates { display: flex; align-items: center; gap: 0.3rem }
-.blame { background: #171c24; color: #fff; font-weight: 700 }
+.blame { background: #ff8a1e; color: #171c24; font-weight: 700 }
 
 .tools { display: grid; place-content: center }
 .tools button { color: var(--foreground) }

@@ -43,7 +43,7 @@ test "a loading zone becomes a taxi stand with no limit" {
   tab.type("Reserved for", "taxis")
   tab.type("Longest stay", "no limit")
   tab.click("Save the sign")
-  expect tab.texts(css(".vehicle small")) == ["banned", "banned", "banned", "5 hr", "banned"]
+  expect tab.texts(css(".vehicle small")) == ["banned", "banned", "banned", "5h", "banned"]
 }
 
 test "a permit that's typed and not entered is still saved, in one spelling" {

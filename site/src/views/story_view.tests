@@ -1,5 +1,5 @@
 import test_tabs { css, open_blank_tab }
-import ./driver { arrive, open_at }
+import ./driver { arrive, choose, open_at }
 
 with test_tabs
 
@@ -37,4 +37,17 @@ test "a stay through a change of the clocks says so" {
   expect tab.has_text(css(".story"), "The clocks change")
   arrive(tab, "2027-03-20", "21:00")
   expect not tab.has_text(css(".story"), "The clocks change")
+}
+
+test "a long stay is folded in the middle" {
+  tab = open_at("2027-03-05", "09:00")
+  choose(tab, "Alder Ave & 19th")
+  tab.click("Bus")
+  tab.click("ZONE C")
+  expect tab.count(css(".step")) == 8
+  expect tab.texts(css(".step time")).last() == "Thu, Mar 18, 12:00 PM"
+
+  // There are nine mornings in the bus zone, ten gaps round them, and the violation.
+  tab.click("Show 12 more steps")
+  expect tab.count(css(".step")) == 20
 }

@@ -14,7 +14,7 @@ pub view TrialForm() {
       for kind in VehicleKind.all { <VehicleChoice kind={kind}/> }
     </fieldset>
     <fieldset>
-      <legend>"Arrives"</legend>
+      <legend>"Arrives at "<b>{poles.pole.name}</b></legend>
       <input
         type="date"
         aria-label="Arrival date"
@@ -50,7 +50,7 @@ view VehicleChoice(kind: VehicleKind) {
       match stay.first_violation(poles.pole.signs, Vehicle { ..trial.vehicle, kind }, arrival) {
         none => <small>"no limit"</small>
         some(violation) if violation.at == arrival => <small class="danger">"banned"</small>
-        some(violation) => <small>{time_words.length(violation.at - arrival)}</small>
+        some(violation) => <small>{time_words.short_length(violation.at - arrival)}</small>
       }
     }
   </label>

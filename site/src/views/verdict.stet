@@ -50,7 +50,7 @@ view Banned(signs: [Sign], violation: Violation) {
   <Headline
     lead="In violation on arrival"
     answer="Can’t park"
-    detail="This vehicle is banned at that time."
+    detail="This vehicle is banned then."
     is_ban={true}
   />
   <dl>

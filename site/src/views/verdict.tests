@@ -33,11 +33,11 @@ test "a banned car is told when it could come back" {
 
 test "each kind of vehicle shows its own stay" {
   tab = open_at("2027-01-11", "07:00")
-  expect tab.texts(css(".vehicle small")) == ["banned", "banned", "30 min", "banned", "banned"]
+  expect tab.texts(css(".vehicle small")) == ["banned", "banned", "30m", "banned", "banned"]
   tab.click("Truck")
   expect facts(tab) == ["Mon, Jan 11, 7:30 AM", "Sign 3: Loading zone", "30 min"]
   tab.click("CONTRACTOR")
-  expect tab.texts(css(".vehicle small")) == ["3 hr", "3 hr", "3 hr", "3 hr", "3 hr"]
+  expect tab.texts(css(".vehicle small")) == ["3h", "3h", "3h", "3h", "3h"]
 }
 
 test "a blank field gets a question, and no stale answer" {

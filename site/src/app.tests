@@ -1,0 +1,27 @@
+import test_tabs { css, open_tab }
+import ./views/driver { facts, open_at }
+
+with test_tabs
+
+test "the page and its editor fit a small phone" {
+  tab = open_at("2027-01-16", "23:45")
+  tab.resize(340, 700)
+  expect not tab.overflows_horizontally(css("html"))
+  tab.click("Edit sign 2")
+  expect not tab.overflows_horizontally(css(".editor"))
+}
+
+test "retyping one part of the date keeps the others" {
+  tab = open_at("2027-01-11", "10:00")
+
+  // Asking for a size moves the test to Chromium, where a date field has parts.
+  _ = tab.bounding_box("Arrival date")
+  tab.press_in("Arrival date", "backspace")
+  tab.press("2")
+  expect facts(tab)[0] == "Thu, Feb 11, 12:00 PM"
+}
+
+test "random use never breaks the page" {
+  set_time_limit(120s)
+  open_tab("/").run_random_steps(150)
+}
