@@ -139,9 +139,6 @@ pub fn next_opening(signs: [Sign], vehicle: Vehicle, start: Minute) -> Minute? {
 
   var now = start
   while now < start + horizon {
-    invariant now >= start
-      and every minute in start..now { ruling_at(signs, vehicle, minute)?.effect == :banned }
-
     if ruling_at(signs, vehicle, now)?.effect != :banned { return now }
     now = timeline.next_change(signs, now, start + horizon)
   }

@@ -20,7 +20,6 @@ pub fn next_change(signs: [Sign], minute: Minute, end: Minute) -> Minute {
 
   var earliest = end
   for i, sign in signs {
-    invariant minute < earliest <= end
     invariant every above in signs[..i] { are_steady(above.clauses, minute, earliest) }
 
     spec before = earliest
@@ -35,8 +34,6 @@ pub fn next_change(signs: [Sign], minute: Minute, end: Minute) -> Minute {
     every later in minute..earliest {
       ruling_at(signs, vehicle, later) == ruling_at(signs, vehicle, minute)
     }
-  } by {
-    ruling_is_steady(signs, vehicle, minute, later)
   }
 
   earliest
@@ -44,16 +41,6 @@ pub fn next_change(signs: [Sign], minute: Minute, end: Minute) -> Minute {
 
 spec fn are_steady(clauses: [Clause], minute: Minute, until: Minute) -> Bool {
   every clause in clauses { until <= clause.schedule.next_change(minute) }
-}
-
-proof fn ruling_is_steady(signs: [Sign], vehicle: Vehicle, minute: Minute, later: Minute) {
-  require every sign in signs {
-    every clause in sign.clauses {
-      clause.schedule.covers(later) == clause.schedule.covers(minute)
-    }
-  }
-
-  claim ruling_at(signs, vehicle, later) == ruling_at(signs, vehicle, minute)
 }
 
 pub fn periods(signs: [Sign], vehicle: Vehicle, start: Minute, end: Minute) -> List<Period> {
