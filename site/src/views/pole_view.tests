@@ -11,6 +11,7 @@ test "a first visit shows the downtown pole" {
     "Loading zone", "trucks only, 30 minute limit", "6 AM – 9 AM", "Mon–Fri",
     "2 hour parking", "8 AM – 8 PM", "Mon–Sat",
   ]
+  expect tab.texts(css(".symbol b, .symbol i")) == ["2", "hour"]
   expect tab.texts(css(".street .exceptions"))
     == ["Except with CONTRACTOR permit", "Except with ZONE A or DISABLED permit"]
 }
@@ -44,4 +45,13 @@ test "with every sign removed there's no limit" {
   expect tab.has_text(css(".street"), "no signs yet")
   expect facts(tab) == ["None in the next 366 days"]
   expect tab.count(css(".stay")) == 7
+}
+
+test "a sign is dragged down by its face" {
+  tab = open_at("2027-01-11", "10:00")
+  tab.point_at(css(".signs > li:nth-child(1) .sign-face"), 100, 40)
+  tab.pointer_down()
+  for y in [200.0, 280.0] { tab.point_at(css(".street"), 160.0, y) }
+  tab.pointer_up()
+  expect titles(tab) == ["Street cleaning", "No stopping", "Loading zone", "2 hour parking"]
 }

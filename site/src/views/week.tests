@@ -59,3 +59,11 @@ test "a stay is drawn over midnight, and into the next week" {
   tab.click("Show the arrival")
   expect tab.has_text(css(".week h2"), "Jan 11")
 }
+
+test "the hours and the blocks are labeled and colored" {
+  tab = open_at("2027-01-11", "10:00")
+  expect tab.texts(css(".hours span")).join(",") == "12 AM,3 AM,6 AM,9 AM,12 PM,3 PM,6 PM,9 PM"
+  expect tab.texts(css("[data-day=Tue] .tone-banned span")) == ["Loading", "Cleaning", "No stop"]
+  expect tab.texts(css("[data-day=Tue] .tone-limited span")) == ["2 hr max", "2 hr max"]
+  expect tab.count(css("[data-day=Tue] .tone-open")) == 2
+}
