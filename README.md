@@ -39,7 +39,7 @@ These hold for any signs, vehicle and arrival, whenever the code returns an answ
 
 ## What's only tested
 
-The proofs take two things as given: which minutes a clause's days and hours cover, and whether each kind of rule bans, limits or allows a vehicle. Both are tested with examples, and whole stays under weekly and alternate signs are compared with a separate minute-by-minute model.
+The proofs take three things as given: which minutes a clause's days and hours cover, whether each kind of rule bans, limits or allows a vehicle, and which of two clauses is stricter. Those are tested with examples, and whole stays under weekly and alternate signs are compared with a separate minute-by-minute model.
 
 Everything that the page shows and does is only tested too: its words, the drawing, the steps and their sums, the warnings, the editor, dragging, saving, undo, two tabs at once, and links.
 
