@@ -1,9 +1,8 @@
-import ./calendar { ClockTime, Weekday }
-import ./clause { Clause, Rule, VehicleKind }
+import ./cases
+import ./clause { Clause }
 import ./helpers {
   always, at, car, cleaning, hours, loading, resident, stack, truck, two_hours, weekdays,
 }
-import ./schedule { Schedule }
 
 const rush_hour = Clause { rule: :no_stopping, schedule: hours(weekdays, 16, 18) }
 
@@ -58,65 +57,13 @@ test "with nothing to break there's no violation" {
   expect outcome([two_hours], resident, "2027-01-11 10:00") is none
 }
 
-// The claims share `ruling_at` and `covers` with the code. This model doesn't, and instead paints
-// each clause's hours onto a strip of minutes, from the lowest sign up.
-const strip_days = 16
-const first_monday = at("2027-01-11 00:00")
-
-type ShortLimit = Int where 1 <= it <= 600
-type Arrival = Int where 1440 <= it < 8 * 1440
-
-data Plain {
-  limit: ShortLimit?,
-  days: [Bool; 7],
-  start: ClockTime,
-  end: ClockTime,
-  skips_weeks: Bool,
-  names_permit: Bool,
-}
-
-fn Plain.clause(self) -> Clause {
-  Clause {
-    rule: if @limit is some(limit) { :time_limit(limit) } else { :no_parking },
-    schedule: Schedule {
-      days: Weekday.all.filter(day => @days[Int(day)]),
-      start: @start,
-      end: @end,
-      weeks: if @skips_weeks { :alternate(is_odd: false) } else { :weekly },
-    },
-    except_permits: [if @names_permit { "ZONE A" } else { "ZONE B" }],
+test "a stay matches a walk along the model's strip" (seed: u64) {
+  case = cases.draw(seed)
+  found = first_violation(case.signs, case.vehicle, case.arrival)
+  match case.violation() {
+    some(violation) => expect found == violation
+    none => expect (found?.at else case.end()) >= case.end()
   }
-}
-
-fn paint(plains: [Plain]) -> List<Int?> {
-  var strip = List<Int?>.filled((strip_days + 1) * 1440, none)
-  for sign, plain in reverse plains {
-    if plain.names_permit { continue }
-    end = if plain.end > plain.start { plain.end } else { plain.end + 1440 }
-    for day in 0..strip_days {
-      if not plain.days[day % 7] or (plain.skips_weeks and day / 7 == 1) { continue }
-      for minute in plain.start..end { strip[day * 1440 + minute] = sign }
-    }
-  }
-
-  strip
-}
-
-test "a resident's stay matches a walk along the strip" (plains: [Plain; 4], arrival: Arrival) {
-  found =
-    first_violation(stack(plains.map(plain => plain.clause())), resident, first_monday + arrival)
-  strip = paint(plains)
-  var used = [0; 4]
-  for minute in arrival..strip_days * 1440 {
-    sign = strip[minute] else continue
-    used[sign] += 1
-    if used[sign] > (plains[sign].limit else 0) {
-      expect found?.at == first_monday + minute and found?.ruling.sign == sign
-      return
-    }
-  }
-
-  expect (found?.at else Int.max_value()) >= first_monday + strip_days * 1440
 }
 
 test "the next opening is past every ban in a row" {

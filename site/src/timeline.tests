@@ -1,3 +1,4 @@
+import ./cases
 import ./helpers { at, car, cleaning, stack, two_hours }
 
 test "a ban cuts a time limit in two, and a night is one period" {
@@ -8,3 +9,9 @@ test "a ban cuts a time limit in two, and a night is one period" {
 
 expect periods([], car, 0, 5000) == [Period { start: 0, end: 5000, ruling: none }]
 expect periods(stack([two_hours]), car, 7, 7).is_empty()
+
+test "the periods match the model at every minute" (seed: u64) {
+  case = cases.draw(seed)
+  found = periods(case.signs, case.vehicle, case.arrival, case.end())
+  expect found.flat_map(period => List.filled(period.minutes(), period.ruling)) == case.strip()
+}

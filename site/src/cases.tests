@@ -1,0 +1,91 @@
+// Draws poles, vehicles and arrivals to compare with the model. It has few permits and favors round
+// times, so that clauses often overlap, tie and lift each other.
+import random
+import ./calendar { ClockTime, Weekday }
+import ./clause { Clause, Limit, Rule, Vehicle, VehicleKind }
+import ./helpers { at }
+import ./model { Case }
+import ./precedence { Sign }
+import ./schedule { Ordinal, Schedule, Weeks }
+
+// Arrivals come in the 90 days after one of these: before day 0, a year of 53 weeks, a leap day, a
+// century without one, the end of the calendar's 400 years, and the ends of a date field's range.
+const seasons = [
+  at("1969-11-01 00:00"),
+  at("2026-11-01 00:00"),
+  at("2027-06-01 00:00"),
+  at("2028-01-01 00:00"),
+  at("2100-01-01 00:00"),
+  at("2369-11-01 00:00"),
+  at("0001-01-01 00:00"),
+  at("9999-08-01 00:00"),
+]
+
+pub fn draw(seed: u64) -> Case {
+  var dice = Dice { source: random.new(seed), kind: VehicleKind.all[Int(seed % 5)] }
+  var signs = List<Sign>()
+  for id in 0..1 + dice.below(4) {
+    signs.push(Sign { id, clauses: List.filled_by(1 + dice.below(3), _ => dice.clause()) })
+  }
+
+  day = seasons[dice.below(seasons.size)] + dice.below(90) * 1440
+  vehicle = Vehicle { kind: dice.kind, permits: dice.permits() }
+  Case { signs, vehicle, arrival: day + dice.clock_time() }
+}
+
+// `kind` is the vehicle's, which clauses name more often than the others.
+type Dice { source: random.Rng, kind: VehicleKind }
+
+fn Dice.below(edit self, count: Int) -> Int { @source.below(count) }
+
+fn Dice.one_in(edit self, count: Int) -> Bool { @below(count) == 0 }
+
+fn Dice.clause(edit self) -> Clause {
+  Clause {
+    rule: @rule(),
+    schedule: @schedule(),
+    only_for: if @one_in(4) { @vehicle_kind() } else { none },
+    except_permits: @permits(),
+  }
+}
+
+fn Dice.rule(edit self) -> Rule {
+  match @below(14) {
+    0 => :no_parking
+    1 => :no_stopping
+    2 => :street_cleaning
+    3 => :permit_only
+    4 => :zone(@vehicle_kind(), none)
+    5 | 6 => :zone(@vehicle_kind(), @limit())
+    7 | 8 => :free_parking
+    else => :time_limit(@limit())
+  }
+}
+
+fn Dice.schedule(edit self) -> Schedule {
+  weeks: Weeks = match @below(4) {
+    0 => :alternate(@one_in(2))
+    1 => :monthly(Ordinal.all.filter(_ => @one_in(2)))
+    else => :weekly
+  }
+
+  days = Weekday.all.filter(_ => not @one_in(3))
+  Schedule { days, start: @clock_time(), end: @clock_time(), weeks }
+}
+
+fn Dice.vehicle_kind(edit self) -> VehicleKind {
+  if @one_in(2) { @kind } else { VehicleKind.all[@below(5)] }
+}
+
+fn Dice.permits(edit self) -> List<Text> {
+  names: List<Text> = ["A", "B", "C"]
+  names.filter(_ => @one_in(3))
+}
+
+fn Dice.limit(edit self) -> Limit {
+  if @one_in(2) { 240 * (1 + @below(3)) } else { 1 + @below(if @one_in(2) { 600 } else { 4320 }) }
+}
+
+fn Dice.clock_time(edit self) -> ClockTime {
+  if @one_in(3) { @below(1440) } else { 240 * @below(6) }
+}

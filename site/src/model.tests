@@ -1,0 +1,105 @@
+// A slow model of the rules in README.md, which paints each clause's hours onto a strip of minutes.
+// It shares the program's types, and must call none of its functions.
+import time
+import ./calendar { ClockTime, Day, Minute, Weekday }
+import ./clause { Clause, Effect, Rule, Vehicle, VehicleKind }
+import ./helpers { at }
+import ./precedence { Ruling, Sign }
+import ./schedule { Ordinal, Schedule, Weeks }
+import ./stay { Violation }
+
+// Six weeks from the arrival take in every week of some month.
+pub const strip_minutes = 42 * 1440
+
+const an_even_monday = at("2027-01-11 00:00") / 1440
+
+pub data Case { signs: List<Sign>, vehicle: Vehicle, arrival: Minute }
+
+pub fn Case.end(self) -> Minute { @arrival + strip_minutes }
+
+fn month_of(day: Day) -> Int { time.Date.from_day_number(day).month }
+
+fn is_posted_day(schedule: Schedule, day: Day) -> Bool {
+  weekday = time.Date.from_day_number(day).weekday() - 1
+  if not schedule.days.has(Weekday.all[weekday]) { return false }
+  match schedule.weeks {
+    :weekly => true
+    :alternate(is_odd) => ((day - weekday - an_even_monday) % 14 != 0) == is_odd
+    :monthly(ordinals) => {
+      earlier = [7, 14, 21, 28].count(back => month_of(day - back) == month_of(day))
+      ordinals.any(ordinal => match ordinal {
+        :first => earlier == 0
+        :second => earlier == 1
+        :third => earlier == 2
+        :fourth => earlier == 3
+        :last => month_of(day + 7) != month_of(day)
+      })
+    }
+  }
+}
+
+// Lists the minutes in these hours, counted from the arrival.
+pub fn Case.offsets_in(self, schedule: Schedule) -> List<Int> {
+  var offsets = List<Int>()
+  end = if schedule.end > schedule.start { schedule.end } else { schedule.end + 1440 }
+  for day in @arrival / 1440 - 2..=@end() / 1440 {
+    if not is_posted_day(schedule, day) { continue }
+    for minute in day * 1440 + schedule.start..day * 1440 + end {
+      if @arrival <= minute < @end() { offsets.push(minute - @arrival) }
+    }
+  }
+
+  offsets
+}
+
+// What the clause says to the vehicle during its hours.
+pub fn Case.meaning(self, clause: Clause) -> Effect? {
+  if clause.only_for is some(kind) and kind != @vehicle.kind { return none }
+  if @vehicle.permits.any(permit => clause.except_permits.has(permit)) { return none }
+  match clause.rule {
+    :free_parking => :allowed
+    :time_limit(limit) => :limited(limit)
+    :zone(kind, none) if kind == @vehicle.kind => :allowed
+    :zone(kind, some(limit)) if kind == @vehicle.kind => :limited(limit)
+    else => :banned
+  }
+}
+
+table allowance(effect: Effect) -> Int {
+  :banned         => 0
+  :limited(limit) => limit
+  :allowed        => Int.max_value()
+}
+
+// Gives the ruling at each minute from the arrival. Higher signs paint over lower ones, and on one
+// sign, a clause paints over another that allows longer.
+pub fn Case.strip(self) -> List<Ruling?> {
+  var strip = List<Ruling?>.filled(strip_minutes, none)
+  for sign in reverse 0..@signs.size {
+    for position, clause in @signs[sign].clauses {
+      effect = @meaning(clause) else continue
+      for offset in @offsets_in(clause.schedule) {
+        if strip[offset] is some(under) and under.sign == sign {
+          if allowance(under.effect) <= allowance(effect) { continue }
+        }
+
+        strip[offset] = Ruling { sign, clause: position, effect }
+      }
+    }
+  }
+
+  strip
+}
+
+// Returns none if there's no violation on the strip.
+pub fn Case.violation(self) -> Violation? {
+  var used = Map<(Int, Int), Int>()
+  for offset, painted in @strip() {
+    ruling = painted else continue
+    edit minutes = used.get_or_insert((ruling.sign, ruling.clause), 0)
+    minutes += 1
+    if minutes > allowance(ruling.effect) { return Violation { at: @arrival + offset, ruling } }
+  }
+
+  none
+}
