@@ -83,7 +83,11 @@ fn Dice.permits(edit self) -> List<Text> {
 }
 
 fn Dice.limit(edit self) -> Limit {
-  if @one_in(2) { 240 * (1 + @below(3)) } else { 1 + @below(if @one_in(2) { 600 } else { 4320 }) }
+  if @one_in(2) {
+    240 * (1 + @below(3))
+  } else {
+    1 + @below(if @one_in(2) { 600 } else { 4320 })
+  }
 }
 
 fn Dice.clock_time(edit self) -> ClockTime {

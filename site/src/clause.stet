@@ -43,7 +43,34 @@ pub table Effect.is_stricter_than(self, other: Effect) -> Bool {
   :allowed          | _                       => false
 }
 
+spec fn allows_stay(effect: Effect, minutes: Int) -> Bool {
+  match effect {
+    :banned => minutes <= 0
+    :limited(limit) => minutes <= limit
+    :allowed => true
+  }
+}
+
+// One effect is stricter than another just when it forbids some stay that the other allows.
+pub proof fn stricter_means_a_shorter_stay(first: Effect, second: Effect, minutes: Int) {
+  spec too_long = if first is :limited(limit) { limit + 1 } else { 1 }
+  claim if first.is_stricter_than(second) {
+    allows_stay(second, too_long) and not allows_stay(first, too_long)
+  } else {
+    allows_stay(first, minutes) or not allows_stay(second, minutes)
+  }
+}
+
 pub fn Rule.effect_on(self, kind: VehicleKind) -> Effect {
+  // A vehicle is banned by all but free parking, a time limit and its own zone, and its limit is
+  // the one that's posted.
+  claim match result {
+    :allowed => self == :free_parking or self == :zone(kind, none)
+    :limited(minutes) => self == :time_limit(minutes) or self == :zone(kind, minutes)
+    :banned => self is :no_parking | :no_stopping | :street_cleaning | :permit_only
+      or (self is :zone(reserved_for, _) and reserved_for != kind)
+  }
+
   match self {
     :time_limit(minutes) => :limited(minutes)
     :no_parking | :no_stopping | :street_cleaning | :permit_only => :banned
