@@ -49,6 +49,31 @@ pub fn date_of(day: Day) -> CalendarDate {
   CalendarDate { year, month: date.month, day: date.day }
 }
 
+// One known day, and how each day follows the one before, settle the whole calendar. An i32 reaches
+// five million years each way.
+pub proof fn weeks_follow_on(day: i32) {
+  spec next = Int(day) + 1
+  claim weekday_of(0) == :thursday and not is_in_odd_week(0)
+  claim Int(weekday_of(next)) == (Int(weekday_of(day)) + 1) % 7
+  claim (is_in_odd_week(next) != is_in_odd_week(day)) == (weekday_of(next) == :monday)
+}
+
+pub proof fn dates_follow_on(day: i32) {
+  spec next = Int(day) + 1
+  claim date_of(0) == CalendarDate { year: 1970, month: 1, day: 1 }
+  claim is_day_after(date_of(next), date_of(day))
+}
+
+spec fn is_day_after(next: CalendarDate, date: CalendarDate) -> Bool {
+  if date.day < time.month_length(date.year, date.month) {
+    next.year == date.year and next.month == date.month and next.day == date.day + 1
+  } else if date.month < 12 {
+    next.year == date.year and next.month == date.month + 1 and next.day == 1
+  } else {
+    next.year == date.year + 1 and next.month == 1 and next.day == 1
+  }
+}
+
 // These three convert for the page's date and time fields.
 pub fn field_date(minute: Minute) -> time.Date? {
   time.Date.from_day_number(try time.DayNumber.of(day_of(minute)))

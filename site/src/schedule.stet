@@ -22,6 +22,26 @@ pub data Schedule {
   weeks: Weeks = :weekly,
 }
 
+spec fn is_posted_day(schedule: Schedule, day: Day) -> Bool {
+  date = calendar.date_of(day)
+  days_left = time.month_length(date.year, date.month) - date.day
+  schedule.days.has(calendar.weekday_of(day)) and match schedule.weeks {
+    :weekly => true
+    :alternate(is_odd) => calendar.is_in_odd_week(day) == is_odd
+    :monthly(ordinals) => (ordinals.has(:first) and 1 <= date.day <= 7)
+      or (ordinals.has(:second) and 8 <= date.day <= 14)
+      or (ordinals.has(:third) and 15 <= date.day <= 21)
+      or (ordinals.has(:fourth) and 22 <= date.day <= 28)
+      or (ordinals.has(:last) and days_left < 7)
+  }
+}
+
+// The hours run from `start` on this day until the clock next shows `end`.
+spec fn is_in_hours(schedule: Schedule, day: Day, minute: Minute) -> Bool {
+  last_day = if schedule.end > schedule.start { day } else { day + 1 }
+  day * 24 * 60 + schedule.start <= minute < last_day * 24 * 60 + schedule.end
+}
+
 fn Ordinal.includes(self, day: Day) -> Bool {
   date = calendar.date_of(day)
   if self == :last {
@@ -40,12 +60,16 @@ fn Weeks.includes(self, day: Day) -> Bool {
 }
 
 pub fn Schedule.begins_on(self, day: Day) -> Bool {
+  claim result == is_posted_day(self, day)
+
   @days.has(calendar.weekday_of(day)) and @weeks.includes(day)
 }
 
 pub fn Schedule.is_all_day(self) -> Bool { @start == 0 and @end == 0 }
 
 pub fn Schedule.covers(self, minute: Minute) -> Bool {
+  claim result == any day: Day { is_in_hours(self, day, minute) and is_posted_day(self, day) }
+
   (day, now) = (day_of(minute), clock_time_of(minute))
   if @start < @end { return @start <= now < @end and @begins_on(day) }
   (now >= @start and @begins_on(day)) or (now < @end and @begins_on(day - 1))
@@ -65,8 +89,18 @@ pub fn Schedule.next_change(self, minute: Minute) -> Minute {
 
 // Lists the first few days on which the hours begin, in the year from `start`.
 pub fn Schedule.next_days(self, start: Day, count: Size) -> List<Day> {
+  claim result.size <= count and every day in result { day >= start and @begins_on(day) }
+  claim every i in 1..result.size { result[i - 1] < result[i] }
+
+  // None is skipped.
+  spec end = if result.size < count { start + 366 } else { result.last() else start }
+  claim every day in start..end { result.has(day) or not @begins_on(day) }
+
   var found = List<Day>()
   for day in start..start + 366 {
+    invariant every earlier in start..day { found.has(earlier) or not @begins_on(earlier) }
+    invariant every earlier in found { earlier < day }
+
     if found.size == count { break }
     if @begins_on(day) { found.push(day) }
   }
