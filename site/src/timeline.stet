@@ -18,6 +18,9 @@ pub fn next_change(signs: [Sign], minute: Minute, end: Minute) -> Minute {
     }
   }
 
+  // No clause begins or ends before then, even one that's outranked.
+  claim every sign in signs { are_steady(sign.clauses, minute, result) }
+
   var earliest = end
   for i, sign in signs {
     invariant every above in signs[..i] { are_steady(above.clauses, minute, earliest) }

@@ -1,0 +1,55 @@
+import ./cases
+import ./clause { Clause }
+import ./helpers { always, at, car, cleaning, loading, resident, stack, truck, two_hours }
+
+const monday = at("2027-01-11 00:00")
+const free = Clause { rule: :free_parking, schedule: always }
+const no_parking = Clause { rule: :no_parking, schedule: always }
+
+// Gives the winning sign, the ban's sign and clause, and the minute.
+fn reported(signs: [Sign], vehicle: Vehicle) -> List<(Size, Size, Size, Minute)> {
+  find(signs, vehicle, monday)
+    .map((found, minute) => (found.winner.sign, found.ban.sign, found.ban.clause, minute))
+}
+
+test "a time limit, free parking or the vehicle's own zone can set a ban aside" {
+  expect reported(stack([each(two_hours, free), cleaning]), car)
+    == [(0, 1, 0, at("2027-01-12 09:00"))]
+  zone = Clause { ..loading, rule: :zone(:truck, each(some(30), none)) }
+  expect reported(stack([zone, no_parking]), truck) == [(0, 1, 0, at("2027-01-11 06:00"))]
+}
+
+test "a ban isn't set aside if it holds, is lifted or gives way to another" {
+  expect reported([], car).is_empty()
+  expect reported(stack([cleaning, two_hours]), car).is_empty()
+  expect reported(stack([free, Clause { ..cleaning, except_permits: ["ZONE A"] }]), resident)
+    .is_empty()
+  expect reported(stack([loading, no_parking]), car).is_empty()
+}
+
+test "one ban doesn't hide another on the same sign" {
+  signs = [Sign { id: 0, clauses: [two_hours] }, Sign { id: 1, clauses: [no_parking, cleaning] }]
+  expect reported(signs, car)
+    == [(0, 1, 0, at("2027-01-11 08:00")), (0, 1, 1, at("2027-01-12 09:00"))]
+}
+
+test "the bans that are set aside match the model" (seed: u64) {
+  case = cases.draw(seed)
+  strip = case.strip()
+  var expected = Map<Override, Minute>()
+  for sign, posted in case.signs {
+    for clause, written in posted.clauses {
+      if case.meaning(written) != :banned { continue }
+      for offset in case.offsets_in(written.schedule) {
+        if strip[offset] is some(winner) and winner.effect != :banned {
+          ban = Ruling { sign, clause, effect: :banned }
+          _ = expected.get_or_insert(Override { winner, ban }, case.arrival + offset)
+        }
+      }
+    }
+  }
+
+  var found = find(case.signs, case.vehicle, case.arrival)
+  found.retain((_, minute) => minute < case.end())
+  expect found == expected
+}
