@@ -8,25 +8,61 @@ import ./timeline
 
 pub data Override { winner: Ruling, ban: Ruling }
 
-// The ban applies to the vehicle, but the clause that rules lets it park.
+// The clause bans the vehicle at this minute, whatever the other signs say.
+spec fn is_posted_ban(signs: [Sign], vehicle: Vehicle, ban: Ruling, minute: Minute) -> Bool {
+  ban.sign < signs.size
+    and ban.clause < signs[ban.sign].clauses.size
+    and ban.effect == :banned
+    and signs[ban.sign].clauses[ban.clause].effect(vehicle, minute) == :banned
+}
+
 spec fn Override.happens(self, signs: [Sign], vehicle: Vehicle, minute: Minute) -> Bool {
-  @ban.sign < signs.size
-    and @ban.clause < signs[@ban.sign].clauses.size
-    and @ban.effect == :banned
-    and @ban.clause_in(signs).effect(vehicle, minute) == :banned
+  is_posted_ban(signs, vehicle, @ban, minute)
     and ruling_at(signs, vehicle, minute) == @winner
     and @winner.effect != :banned
 }
 
-// Gives each one the first minute at which it happens, within the horizon.
-pub fn find(signs: [Sign], vehicle: Vehicle, start: Minute) -> Map<Override, Minute> {
-  claim every override, minute in result {
-    start <= minute < start + stay.horizon and override.happens(signs, vehicle, minute)
+// Adds those in the stay to the ones that were found from the week that's drawn. That week can be
+// turned away from the stay, and two monthly clauses may not meet again for over a year.
+pub fn with_stay(
+  known: Map<Override, Minute>,
+  signs: [Sign],
+  vehicle: Vehicle,
+  arrival: Minute,
+) -> Map<Override, Minute> {
+  // Nobody is told to stay through a posted ban, without a warning that names it.
+  spec told = stay.first_violation(signs, vehicle, arrival)?.at else (arrival + stay.horizon)
+  claim every minute in arrival..told {
+    every ban: Ruling {
+      if is_posted_ban(signs, vehicle, ban, minute) {
+        ruling_at(signs, vehicle, minute) is some(winner) and result.has(Override { winner, ban })
+      }
+    }
   }
 
-  claim has_all(result, signs, vehicle, start, start + stay.horizon)
+  claim every override, minute in known { result.get(override) == minute }
+  claim every override, minute in result {
+    known.has(override) or override.happens(signs, vehicle, minute)
+  }
 
-  end = start + stay.horizon
+  departure = stay.first_violation(signs, vehicle, arrival)?.at else (arrival + stay.horizon)
+  var found = known
+  for override, minute in find(signs, vehicle, arrival, departure) {
+    if not found.has(override) { found[override] = minute }
+  }
+
+  found
+}
+
+// Gives each one the first minute at which it happens.
+pub fn find(signs: [Sign], vehicle: Vehicle, start: Minute, end: Minute) -> Map<Override, Minute> {
+  require start <= end
+  claim every override, minute in result {
+    start <= minute < end and override.happens(signs, vehicle, minute)
+  }
+
+  claim has_all(result, signs, vehicle, start, end)
+
   var found = Map<Override, Minute>(), now = start
   while now < end {
     invariant start <= now <= end and has_all(found, signs, vehicle, start, now)

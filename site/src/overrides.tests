@@ -8,7 +8,7 @@ const no_parking = Clause { rule: :no_parking, schedule: always }
 
 // Gives the winning sign, the ban's sign and clause, and the minute.
 fn reported(signs: [Sign], vehicle: Vehicle) -> List<(Size, Size, Size, Minute)> {
-  find(signs, vehicle, monday)
+  find(signs, vehicle, monday, monday + stay.horizon)
     .map((found, minute) => (found.winner.sign, found.ban.sign, found.ban.clause, minute))
 }
 
@@ -49,7 +49,5 @@ test "the bans that are set aside match the model" (seed: u64) {
     }
   }
 
-  var found = find(case.signs, case.vehicle, case.arrival)
-  found.retain((_, minute) => minute < case.end())
-  expect found == expected
+  expect find(case.signs, case.vehicle, case.arrival, case.end()) == expected
 }

@@ -3,11 +3,18 @@ import ../calendar
 import ../overrides
 import ../state/poles
 import ../state/trial
+import ../stay
 import ../time_words
 import ../wording
 
 pub view Warnings() {
-  live found = overrides.find(poles.pole.signs, trial.vehicle, calendar.start_of(trial.monday))
+  live start = calendar.start_of(trial.monday)
+  live ahead = overrides.find(poles.pole.signs, trial.vehicle, @start, @start + stay.horizon)
+  live found = if trial.arrival is some(arrival) {
+    overrides.with_stay(@ahead, poles.pole.signs, trial.vehicle, arrival)
+  } else {
+    @ahead
+  }
 
   if not @found.is_empty() {
     <ul class="alert warning overrides" aria-label="Bans that are set aside">

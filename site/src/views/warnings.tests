@@ -1,5 +1,10 @@
-import test_tabs { css }
-import ./driver { move_up, open_at }
+import test_tabs { css, open_tab }
+import ../clause { Clause }
+import ../helpers { hours }
+import ../link
+import ../pole { Pole }
+import ../schedule { Schedule }
+import ./driver { arrive, facts, move_up, open_at }
 
 with test_tabs
 
@@ -16,4 +21,32 @@ test "moving a limit above a ban brings a warning" {
   // With the limit lifted, nothing outranks the bans.
   tab.click("ZONE A")
   expect tab.count(css(".overrides")) == 0
+}
+
+test "a loading zone above a ban brings a warning for trucks alone" {
+  tab = open_at("2027-01-11", "10:00")
+  move_up(tab, 3)
+  expect tab.count(css(".overrides")) == 0
+  tab.click("Truck")
+  tab.type("Arrival time", each("10:00", ""))
+  expect tab.texts(css(".overrides li")).first()
+    == "Sign 2: Loading zone lets this truck park during Sign 3: Street cleaning, as on Tue, Jan 12, 8:00 AM."
+}
+
+test "the warning about a stay outlasts turning the week" {
+  // These meet when a month begins on a Monday, as in July 2030, and next in September 2031.
+  first_monday = Schedule { ..hours([:monday], 2, 4), weeks: :monthly([:first]) }
+  last_sunday = Schedule { ..hours([:sunday], 22, 6), weeks: :monthly([:last]) }
+  var pole = Pole("Elm")
+  pole.add_sign([Clause { rule: :street_cleaning, schedule: first_monday }])
+  pole.add_sign([Clause { rule: :free_parking, schedule: last_sunday }])
+  pole.move_sign(pole.signs[1].id, 0)
+
+  tab = open_tab("/#{link.encode(pole)}")
+  arrive(tab, "2030-06-30", "23:00")
+  expect facts(tab)[0] == "Mon, Aug 5, 2:00 AM"
+  warning = "Sign 1: Free parking lets this car park during Sign 2: Street cleaning, as on Mon, Jul 1, 2:00 AM."
+  expect tab.texts(css(".overrides li")).first() == warning
+  tab.click("Show the violation")
+  expect tab.texts(css(".overrides li")).first() == warning
 }
