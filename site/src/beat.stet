@@ -1,7 +1,7 @@
 // All the poles that someone keeps. This is what's saved.
 import json { Json }
 import ./clause { Clause }
-import ./pole { Pole }
+import ./pole { Pole, is_moved, is_put, is_removed }
 
 pub type Beat { pub readonly poles: Map<Int, Pole>, next_id: Int }
   claim @poles.size >= 1
@@ -22,8 +22,25 @@ pub fn Beat.new(take first: Pole) -> Beat {
   Beat { poles, next_id: 1 }
 }
 
+spec fn is_changed(before: Pole, after: Pole, change: Change) -> Bool {
+  after.name == (if change is :rename(name) { name } else { before.name }) and match change {
+    :put_sign(id, clauses) => is_put(before.signs, after.signs, id, clauses)
+    :move_sign(id, to) => is_moved(before.signs, after.signs, id, to)
+    :remove_sign(id) => is_removed(before.signs, after.signs, id)
+    :rename(_) | :delete => after.signs == before.signs
+  }
+}
+
 pub fn Beat.apply(edit self, pole_id: Int, change: Change) {
   claim every id, kept in old @poles { id == pole_id or @poles.get(id) == kept }
+  claim every id, _ in @poles { (old @poles).has(id) }
+  claim if (old @poles).get(pole_id) is some(before) {
+    if change == :delete and old @poles.size > 1 {
+      not @poles.has(pole_id)
+    } else {
+      @poles.get(pole_id) is some(after) and is_changed(before, after, change)
+    }
+  }
 
   if not @poles.has(pole_id) { return }
   match change {
@@ -37,6 +54,7 @@ pub fn Beat.apply(edit self, pole_id: Int, change: Change) {
 
 pub fn Beat.add(edit self, take pole: Pole) -> ignorable Int {
   claim every id, kept in old @poles { id != result and @poles.get(id) == kept }
+  claim @poles.get(result)?.signs == old pole.signs
 
   pole.name = @free_name(pole.name)
   @poles[@next_id] = pole

@@ -1,7 +1,8 @@
 // A stack of signs, with the one that takes precedence first.
 import json { Json }
-import ./clause { Clause, VehicleKind }
-import ./precedence { Sign }
+import ./calendar { Minute }
+import ./clause { Clause, Vehicle, VehicleKind }
+import ./precedence { Sign, ruling_at }
 
 pub type Pole { pub name: Text, pub readonly signs: List<Sign> = [], next_id: Int = 0 }
   claim every sign in @signs { sign.id < @next_id }
@@ -18,12 +19,27 @@ fn can_ban(sign: Sign) -> Bool {
   sign.clauses.any(clause => VehicleKind.all.any(kind => clause.rule.effect_on(kind) == :banned))
 }
 
+spec fn is_added(before: [Sign], after: [Sign], position: Size, clauses: [Clause]) -> Bool {
+  position < after.size
+    and after[position].clauses == clauses
+    and after.without(position) == before
+    and (position == 0 or can_ban(after[position - 1]))
+    and every below in after[position + 1..] { not can_ban(below) }
+}
+
 // A new sign goes just under the lowest ban, so it only overrides one if someone moves it up.
 pub fn Pole.add_sign(edit self, take clauses: List<Clause>) -> ignorable Size {
   require not clauses.is_empty()
-  claim result < @signs.size and @signs[result].clauses == old clauses
-  claim @signs[..result] + @signs[result + 1..] == old @signs
-  claim every below in @signs[result + 1..] { not can_ban(below) }
+  claim is_added(old @signs, @signs, result, old clauses) and @name == old @name
+
+  // Whoever was banned still is.
+  claim every vehicle: Vehicle {
+    every minute: Minute {
+      if ruling_at(old @signs, vehicle, minute)?.effect == :banned {
+        ruling_at(@signs, vehicle, minute)?.effect == :banned
+      }
+    }
+  }
 
   position = if @signs.find_last_where(can_ban) is some(lowest) { lowest + 1 } else { 0 }
   @signs.insert(position, Sign { id: @next_id, clauses })
@@ -43,12 +59,31 @@ pub fn Pole.permits(self) -> List<Text> {
   names.sorted()
 }
 
+pub spec fn is_removed(before: [Sign], after: [Sign], id: Int) -> Bool {
+  (before.any(sign => sign.id == id) or after == before) and every i in 0..before.size {
+    if before[i].id == id { after == before.without(i) }
+  }
+}
+
 pub fn Pole.remove_sign(edit self, id: Int) {
+  claim is_removed(old @signs, @signs, id) and @name == old @name
+
   position = @signs.find_where(sign => sign.id == id) else return
   _ = @signs.remove(position)
 }
 
+// The sign is where it was dropped, or last if that's past the end, and the rest keep their order.
+pub spec fn is_moved(before: [Sign], after: [Sign], id: Int, to: Size) -> Bool {
+  place = min(to, before.size - 1)
+  (before.any(sign => sign.id == id) or after == before) and every i in 0..before.size {
+    if before[i].id == id {
+      after.get(place) == before[i] and after.without(place) == before.without(i)
+    }
+  }
+}
+
 pub fn Pole.move_sign(edit self, id: Int, to: Size) {
+  claim is_moved(old @signs, @signs, id, to) and @name == old @name
   claim is_permutation(@signs, old @signs)
 
   from = @signs.find_where(sign => sign.id == id) else return
@@ -56,9 +91,24 @@ pub fn Pole.move_sign(edit self, id: Int, to: Size) {
   @signs.insert(min(to, @signs.size), moved)
 }
 
+pub spec fn is_put(before: [Sign], after: [Sign], id: Int?, clauses: [Clause]) -> Bool {
+  if not before.any(sign => sign.id == id) {
+    return any position in 0..after.size { is_added(before, after, position, clauses) }
+  }
+
+  after.size == before.size and every i in 0..before.size {
+    if before[i].id == id {
+      after[i].id == id and after[i].clauses == clauses
+    } else {
+      after[i] == before[i]
+    }
+  }
+}
+
 // Rewrites the sign where it hangs. If it's new, or has been removed meanwhile, it's added.
 pub fn Pole.put_sign(edit self, id: Int?, take clauses: List<Clause>) {
   require not clauses.is_empty()
+  claim is_put(old @signs, @signs, id, old clauses) and @name == old @name
 
   if @signs.find_where(sign => sign.id == id) is some(position) {
     @signs[position] = Sign { id: @signs[position].id, clauses }
