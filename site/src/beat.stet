@@ -62,6 +62,12 @@ pub fn Beat.add(edit self, take pole: Pole) -> ignorable Int {
   @next_id - 1
 }
 
+pub fn Beat.skip_sign_ids_of(edit self, other: Beat) {
+  for id, pole in other.poles {
+    if @poles.has(id) { @poles[id].skip_ids_of(pole) }
+  }
+}
+
 // Returns a pole that's new or different since the other version.
 pub fn Beat.changed_since(self, other: Beat) -> Int? {
   for id, pole in @poles {

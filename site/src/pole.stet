@@ -117,5 +117,12 @@ pub fn Pole.put_sign(edit self, id: Int?, take clauses: List<Clause>) {
   }
 }
 
+// No sign that's added from now on gets an id that the other version has given out.
+pub fn Pole.skip_ids_of(edit self, other: Pole) {
+  claim @signs == old @signs and @name == old @name and @next_id >= other.next_id
+
+  @next_id = max(@next_id, other.next_id)
+}
+
 // What the signs say, without their ids.
 pub fn Pole.clauses(self) -> List<List<Clause>> { @signs.map(sign => sign.clauses) }

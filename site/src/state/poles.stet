@@ -55,7 +55,9 @@ pub fn step_forward() {
 }
 
 // Opens the pole that this changes, so that nothing is undone out of sight.
-fn restore(version: Beat) {
+fn restore(take version: Beat) {
+  // Another tab may be editing a sign that's undone, and would save over a new one with its id.
+  version.skip_sign_ids_of(@saved.value)
   if version.changed_since(@saved.value) is some(id) { open(id) }
   @saved.set(version)
 }

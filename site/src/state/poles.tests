@@ -57,3 +57,16 @@ test "a damaged save is reported" {
   tab.visit("/")
   expect tab.has_text(css(".top-bar"), "couldn’t be read") and titles(tab).size == 4
 }
+
+test "a sign that's being edited isn't saved over the one that was added after its undo" {
+  (first, second) = (open_tab("/"), open_tab("/"))
+  second.click("Add a sign")
+  second.click("Save the sign")
+  first.click("Edit sign 4")
+  second.click("Undo")
+  second.click("Add a sign")
+  second.type("Rule", "No parking")
+  second.click("Save the sign")
+  first.click("Save the sign")
+  expect titles(second)[3..] == ["No parking", "1 hour parking", "2 hour parking"]
+}

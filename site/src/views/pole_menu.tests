@@ -36,6 +36,17 @@ test "Undo goes to the pole that it changes" {
   expect pole_name(tab) == "Market St & 4th" and titles(tab).size == 4
 }
 
+test "Undo moves on from a pole whose new sign it has taken off" {
+  tab = open_tab("/")
+  choose(tab, "Alder Ave & 19th")
+  tab.click("Remove sign 1")
+  choose(tab, "Market St & 4th")
+  tab.click("Add a sign")
+  tab.click("Save the sign")
+  for _ in 0..2 { tab.click("Undo") }
+  expect pole_name(tab) == "Alder Ave & 19th"
+}
+
 test "when another tab deletes the pole, its editor closes, and the last pole stays" {
   (first, second) = (open_tab("/"), open_tab("/"))
   first.click("Edit sign 1")
