@@ -80,9 +80,15 @@ pub fn Rule.effect_on(self, kind: VehicleKind) -> Effect {
   }
 }
 
-pub fn Clause.is_for(self, kind: VehicleKind) -> Bool { (@only_for else kind) == kind }
+pub fn Clause.is_for(self, kind: VehicleKind) -> Bool {
+  claim result == (@only_for is none or @only_for == kind)
+
+  (@only_for else kind) == kind
+}
 
 pub fn Clause.is_lifted_for(self, vehicle: Vehicle) -> Bool {
+  claim result == any permit in vehicle.permits { @except_permits.has(permit) }
+
   @except_permits.any(permit => vehicle.permits.has(permit))
 }
 

@@ -1,5 +1,5 @@
 import test_tabs { css, open_tab }
-import ./driver { facts, move_up, open_at, titles }
+import ./driver { choose, facts, move_up, open_at, titles }
 
 with test_tabs
 
@@ -54,4 +54,15 @@ test "a sign is dragged down by its face" {
   for y in [200.0, 280.0] { tab.point_at(css(".street"), 160.0, y) }
   tab.pointer_up()
   expect titles(tab) == ["Street cleaning", "No stopping", "Loading zone", "2 hour parking"]
+}
+
+test "a sign whose hours have begun isn't called inactive, though a permit lifts that clause" {
+  tab = open_at("2027-01-11", "12:00")
+  choose(tab, "Alder Ave & 19th")
+  tab.click("VISITOR")
+  expect tab.texts(css(".responsible .tag")) == ["Sign 3 · Lifted on arrival"]
+  tab.type("Arrival time", "18:00")
+  expect tab.texts(css(".responsible .tag")) == ["Sign 3 · Inactive on arrival"]
+  tab.click("ZONE C")
+  expect tab.texts(css(".tag"))[2] == "Sign 3 · Lifted by permit"
 }
