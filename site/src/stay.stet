@@ -12,7 +12,7 @@ pub const horizon = 366 * minutes_a_day
 pub data Violation { at: Minute, ruling: Ruling }
 
 // Counts the minutes from `start` until `end` in which this clause rules the vehicle.
-spec fn minutes_under(
+pub spec fn minutes_under(
   signs: [Sign],
   vehicle: Vehicle,
   ruling: Ruling,
@@ -104,7 +104,7 @@ fn minutes_left(effect: Effect, used: Int) -> Int? {
 }
 
 // While the ruling stays the same, its count goes up with the clock, and every other stands still.
-proof fn counts_steadily(
+pub proof fn counts_steadily(
   signs: [Sign],
   vehicle: Vehicle,
   ruling: Ruling,
