@@ -14,8 +14,23 @@ pub fn encode(pole: Pole) -> Text {
 // Returns none if the link is damaged, or has a sign that the menus couldn't have built.
 pub fn decode(text: Str) -> Pole? {
   contents = try json.try_decode<Contents>(try (try codec.from_base64(text)).utf8())
+  pole_of(contents)
+}
+
+fn pole_of(contents: Contents) -> Pole? {
+  // The signs keep the supervisor's order, though adding one puts it under the bans.
+  claim if result is some(pole) {
+    pole.name == contents.name and pole.clauses() == contents.signs
+  }
+
+  claim (result is not none)
+    == every clauses in contents.signs { not clauses.is_empty() and clauses.all(can_be_built) }
+
   var pole = Pole(contents.name)
   for position, clauses in contents.signs {
+    invariant pole.name == contents.name and pole.signs.size == position
+    invariant every i in 0..position { pole.signs[i].clauses == contents.signs[i] }
+
     if clauses.is_empty() or not clauses.all(can_be_built) { return none }
     added = pole.add_sign(clauses)
     pole.move_sign(pole.signs[added].id, position)
