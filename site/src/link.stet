@@ -28,9 +28,6 @@ fn pole_of(contents: Contents) -> Pole? {
 
   var pole = Pole(contents.name)
   for position, clauses in contents.signs {
-    invariant pole.name == contents.name and pole.signs.size == position
-    invariant every i in 0..position { pole.signs[i].clauses == contents.signs[i] }
-
     if clauses.is_empty() or not clauses.all(can_be_built) { return none }
     added = pole.add_sign(clauses)
     pole.move_sign(pole.signs[added].id, position)

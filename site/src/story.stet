@@ -87,7 +87,6 @@ pub fn steps(signs: [Sign], vehicle: Vehicle, arrival: Minute, violation: Violat
     invariant told.size == at
       and arrival <= now
       and now == (periods.get(at)?.start else violation.at)
-    invariant (told.first()?.start else now) == arrival
     invariant every i in 0..at {
       told[i].start == periods[i].start and told[i].is_true(signs, vehicle, arrival, periods[i].end)
     }

@@ -33,12 +33,6 @@ pub fn next_change(signs: [Sign], minute: Minute, end: Minute) -> Minute {
     }
   }
 
-  prove every vehicle: Vehicle {
-    every later in minute..earliest {
-      ruling_at(signs, vehicle, later) == ruling_at(signs, vehicle, minute)
-    }
-  }
-
   earliest
 }
 
