@@ -57,8 +57,46 @@ pub fn permit_names(typed: [Text]) -> List<Text> {
   names
 }
 
+// The clause says what the menus that are showing say.
+spec fn ClauseDraft.shows(self, clause: Clause) -> Bool {
+  shows_rule = match clause.rule {
+    :time_limit(limit) => @kind == :time_limit and @limit == limit
+    :no_parking => @kind == :no_parking
+    :no_stopping => @kind == :no_stopping
+    :street_cleaning => @kind == :street_cleaning
+    :zone(kind, limit) => @kind == :zone and @reserved_for == kind and @zone_limit == limit
+    :permit_only => @kind == :permit_only
+    :free_parking => @kind == :free_parking
+  }
+
+  shows_rule
+    and @shows_schedule(clause.schedule)
+    and (@kind == :zone or @only_for == clause.only_for)
+    and (@kind == :free_parking or @permits == clause.except_permits)
+}
+
+spec fn ClauseDraft.shows_schedule(self, schedule: Schedule) -> Bool {
+  shows_hours = if @is_all_day {
+    schedule.start == 0 and schedule.end == 0
+  } else {
+    shows_time(@start, schedule.start) and shows_time(@end, schedule.end)
+  }
+
+  shows_hours and @days == schedule.days and match schedule.weeks {
+    :weekly => @repeat == :weekly
+    :alternate(is_odd) => @repeat == :alternate and @is_odd == is_odd
+    :monthly(ordinals) => @repeat == :monthly and @ordinals == ordinals
+  }
+}
+
+spec fn shows_time(field: time.TimeOfDay?, minutes: Int) -> Bool {
+  field is some(shown) and shown.hour == minutes / 60 and shown.minute == minutes % 60
+}
+
 // Fails with a Problem if something is still missing.
 pub fn ClauseDraft.clause(self) -> Clause {
+  claim if succeeds { @shows(result) }
+
   if @kind == :permit_only and @permits.is_empty() { fail Problem.no_permit }
   Clause {
     rule: @rule(),
@@ -108,6 +146,8 @@ fn ClauseDraft.weeks(self) -> Weeks {
 }
 
 pub fn of_clause(clause: Clause) -> ClauseDraft {
+  claim result.shows(clause)
+
   var draft = ClauseDraft { only_for: clause.only_for, permits: clause.except_permits }
   draft.set_rule(clause.rule)
   draft.set_schedule(clause.schedule)
