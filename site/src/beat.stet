@@ -90,6 +90,10 @@ fn Beat.free_name(self, name: Str) -> Text {
 
 // Finds a pole with the same signs, under the same name or a numbered one.
 pub fn Beat.find_copy(self, wanted: Pole) -> Int? {
+  claim if result is some(id) {
+    @poles.get(id) is some(pole) and pole.clauses() == wanted.clauses()
+  }
+
   for id, pole in @poles {
     is_namesake = pole.name == wanted.name or pole.name.starts_with("{wanted.name} (")
     if is_namesake and pole.clauses() == wanted.clauses() { return id }

@@ -31,6 +31,17 @@ test "a banned car is told when it could come back" {
   expect tab.value("Arrival time") == "11:00" and facts(tab)[0] == "Tue, Jan 12, 1:00 PM"
 }
 
+test "a permit can let a banned car come back sooner" {
+  tab = open_at("2027-01-11", "03:00")
+  tab.click("Edit sign 1")
+  tab.type("From", "02:00")
+  tab.type("Until", "07:00")
+  tab.click("Save the sign")
+  expect facts(tab)[2] == "Mon, Jan 11, 9:00 AM"
+  tab.click("CONTRACTOR")
+  expect facts(tab)[2] == "Mon, Jan 11, 7:00 AM"
+}
+
 test "each kind of vehicle shows its own stay" {
   tab = open_at("2027-01-11", "07:00")
   expect tab.texts(css(".vehicle small")) == ["banned", "banned", "30m", "banned", "banned"]

@@ -49,4 +49,8 @@ test "the warning about a stay outlasts turning the week" {
   expect tab.texts(css(".overrides li")).first() == warning
   tab.click("Show the violation")
   expect tab.texts(css(".overrides li")).first() == warning
+
+  // Outside the stay, it looks a year ahead of the week.
+  arrive(tab, "2030-09-03", "12:00")
+  expect tab.has_text(css(".overrides"), "as on Mon, Sep 1, 2:00 AM.")
 }
