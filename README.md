@@ -26,22 +26,39 @@ The brief leaves these open. This is what the page does today.
 
 Hours include their first minute and not their last, and overnight hours belong to the day on which they begin. Alternate weeks run from Monday, and keep their step over New Year. A zone bans every kind of vehicle but its own. Permits' names are put in capitals. The page looks 366 days ahead, and knows no holidays. It counts minutes by the clock face, and warns if the device's clocks change before the departure.
 
+The warning lists each ban that's set aside for the vehicle, during its stay or in the 366 days from the week that's drawn.
+
+The tag under a sign only looks at its clauses for this kind of vehicle. *Lifted by permit* means that the vehicle's permits lift them all, at any hour. *Lifted on arrival* means that they lift those that are in their hours, but another could apply later. *Inactive on arrival* means that none is in its hours.
+
 ## What's proved
 
 These hold for any signs, vehicle and arrival, whenever the code returns an answer.
 
+- A clause covers exactly the minutes in its hours, on its weekdays, in its alternate weeks or weeks of the month. The dates listed for it skip none (schedule.stet). Weekdays, alternate weeks and dates follow on correctly from January 1, 1970, for five million years each way (calendar.stet).
+- A vehicle is banned by every kind of rule but free parking, a time limit and its own zone, and its limit is the posted one. The stricter of two clauses is the one that allows the shorter stay (clause.stet).
 - The clause that rules is the one that rule 1 describes, and only a higher sign can set a ban aside (precedence.stet).
 - A clause lets a vehicle off only because of the time, its kind, or a permit that the clause names. A clause that rules goes on ruling when the vehicle gains any other permit (clause.stet, precedence.stet).
 - The violation that's found is one, no earlier minute is, and the sign that's named rules at that minute. If none is found, there's none in 366 days. Before the departure, no minute is ruled by a ban and no limit is overstayed (stay.stet).
 - "May park from" is the first minute that isn't banned (stay.stet).
+- Every posted ban that a stay runs through is among the warnings, with the clause that sets it aside. Each warning is true at the minute that it gives (overrides.stet).
+- The steps run from the arrival to the violation, and add up to the stay. Each names the clause that rules and gives what's left of its limit, which is never below zero. The last gives the real offense and the permits that lift it, and if a limit is used up, its steps add up to exactly that limit (story.stet).
+- Each sign's tag is true. The responsible sign is never tagged *Lifted by permit* or *Not for this vehicle*, and if the violation is on arrival, it's tagged as ruling (standing.stet).
 - The periods from which a day is drawn have no gap or overlap, and each is right for all its minutes (timeline.stet).
-- A new sign has no ban below it, moving a sign loses none, and changing or adding a pole leaves the other poles alone (pole.stet, beat.stet).
+- A moved sign lands at the place asked for, an edited one is rewritten where it hangs, and a removed one goes. The other signs keep their clauses and their order. A new sign goes just under the lowest ban, and whoever was banned still is. Changing or adding a pole leaves the other poles alone (pole.stet, beat.stet).
+- A finished clause says what was chosen in its menus, and opening a clause fills them from it (draft.stet).
+- Once a link has been unpacked, its signs are put up in their order. A saved pole only counts as a copy if it has the same signs in that order (link.stet, beat.stet).
 
 ## What's only tested
 
-The proofs take three things as given: which minutes a clause's days and hours cover, whether each kind of rule bans, limits or allows a vehicle, and which of two clauses is stricter. Those are tested with examples, and whole stays under weekly and alternate signs are compared with a separate minute-by-minute model.
+The proofs stop at values. It's only tested that the page passes them the chosen pole, vehicle, arrival and week, and shows what comes back. That includes all of the words, such as "1 hr 30 min" for 90 minutes, and the drawing.
 
-Everything that the page shows and does is only tested too: its words, the drawing, the steps and their sums, the warnings, the editor, dragging, saving, undo, two tabs at once, and links.
+So are the editor's controls, which drafts count as finished, how permits are spelled, dragging, saving, undo, two tabs at once, packing and unpacking a link, and the warning that the clocks change. Nothing proves that the code always returns without a panic.
+
+In case a claim misstates a rule, stays, periods and the bans that are set aside are also compared with a separate minute-by-minute model (model.tests). It covers six weeks from the arrival, on generated poles with every kind of rule and schedule, and up to four signs of three clauses.
+
+## What's checked as it runs
+
+A save is refused as it's read if it has no pole, a sign with no clauses, or two signs on a pole with one id. A link is refused if it has a clause that the editor wouldn't save unchanged.
 
 ## The code
 
