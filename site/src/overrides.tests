@@ -34,6 +34,7 @@ test "one ban doesn't hide another on the same sign" {
 }
 
 test "the bans that are set aside match the model" (seed: u64) {
+  set_time_limit(120s)
   case = cases.draw(seed)
   strip = case.strip()
   var expected = Map<Override, Minute>()

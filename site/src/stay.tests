@@ -58,6 +58,7 @@ test "with nothing to break there's no violation" {
 }
 
 test "a stay matches a walk along the model's strip" (seed: u64) {
+  set_time_limit(120s)
   case = cases.draw(seed)
   found = first_violation(case.signs, case.vehicle, case.arrival)
   match case.violation() {

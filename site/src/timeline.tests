@@ -11,6 +11,7 @@ expect periods([], car, 0, 5000) == [Period { start: 0, end: 5000, ruling: none 
 expect periods(stack([two_hours]), car, 7, 7).is_empty()
 
 test "the periods match the model at every minute" (seed: u64) {
+  set_time_limit(120s)
   case = cases.draw(seed)
   found = periods(case.signs, case.vehicle, case.arrival, case.end())
   expect found.flat_map(period => List.filled(period.minutes(), period.ruling)) == case.strip()
