@@ -1,4 +1,4 @@
-import test_tabs { css }
+import test_tabs { css, open_tab }
 import ./driver { facts, open_at }
 
 with test_tabs
@@ -12,4 +12,23 @@ test "permit A isn't taken for CONTRACTOR, which has an A in it" {
   tab.click("CONTRACTOR")
   expect facts(tab)[..2] == ["Mon, Jan 11, 5:00 PM", "Sign 1: No stopping"]
   expect tab.texts(css(".street .exceptions"))[0] == "Except with A permit"
+}
+
+test "a permit is the one that was typed, whatever it resembles and however it's ended" {
+  // These are the start, the middle, the end and all of a name on the pole, and two that are new.
+  name = each("ZONE", "TRACT", "D", "DISABLED", "ZONE A1", "R")
+  tab = open_tab("/")
+  tab.click("Edit sign 1")
+  tab.type("Permit names", name.lower_ascii())
+  if each<Str?>("enter", "tab", ",", none) is some(key) { tab.press(key) }
+  tab.click("Save the sign")
+  expect tab.texts(css(".street .exceptions"))[0] == "Except with {name} permit"
+}
+
+test "a suggested permit is picked by the arrow keys" {
+  tab = open_tab("/")
+  tab.click("Edit sign 1")
+  tab.type("Permit names", "dis")
+  for key in ["down", "enter"] { tab.press(key) }
+  expect tab.texts(css(".preview .exceptions")) == ["Except with DISABLED permit"]
 }
