@@ -116,6 +116,11 @@ view PermitField(edit permits: List<Text>) {
   var search = ""
   live known = poles.pole.permits().filter(name => text_search.contains(name, @search))
 
+  // Enter picks the first name on offer, so that has to be the typed one. A name that's already
+  // chosen is left off the list, and another mustn't move up into its place.
+  live is_chosen = permit_names([@search]).any(name => @permits.has(name))
+  live offered: List<Text> = if @is_chosen { [] } else { permit_names([@search] + @known) }
+
   <fieldset class="permit-field">
     <legend>"Permits that lift it"</legend>
     <combobox.MultiSelect
@@ -123,7 +128,7 @@ view PermitField(edit permits: List<Text>) {
       placeholder="Type a name, then Enter"
       allows_custom={true}
       no_options=""
-      options={@known.map(option)}
+      options={@offered.map(option)}
       chosen={@permits.map(option)}
       on.search={@search = value}
       on.change={@permits = permit_names(value.map(chosen => chosen.value))}

@@ -15,14 +15,20 @@ test "permit A isn't taken for CONTRACTOR, which has an A in it" {
 }
 
 test "a permit is the one that was typed, whatever it resembles and however it's ended" {
+  set_time_limit(120s)
+
   // These are the start, the middle, the end and all of a name on the pole, and two that are new.
-  name = each("ZONE", "TRACT", "D", "DISABLED", "ZONE A1", "R")
+  names: List<Text> = ["ZONE", "TRACT", "D", "DISABLED", "ZONE A1", "R"]
+  ending = each("enter", "tab", ",", "a click elsewhere")
   tab = open_tab("/")
   tab.click("Edit sign 1")
-  tab.type("Permit names", name.lower_ascii())
-  if each<Str?>("enter", "tab", ",", none) is some(key) { tab.press(key) }
+  for name in names {
+    tab.type("Permit names", name.lower_ascii())
+    if ending == "a click elsewhere" { tab.click(css(".editor h2")) } else { tab.press(ending) }
+  }
+
   tab.click("Save the sign")
-  expect tab.texts(css(".street .exceptions"))[0] == "Except with {name} permit"
+  expect tab.texts(css(".street .exceptions"))[0] == "Except with {names.join(" or ")} permit"
 }
 
 test "a suggested permit is picked by the arrow keys" {
@@ -31,4 +37,20 @@ test "a suggested permit is picked by the arrow keys" {
   tab.type("Permit names", "dis")
   for key in ["down", "enter"] { tab.press(key) }
   expect tab.texts(css(".preview .exceptions")) == ["Except with DISABLED permit"]
+}
+
+test "entering a permit again, or pressing Enter once more, adds no other" {
+  tab = open_tab("/")
+  tab.click("Edit sign 1")
+  tab.type("Permit names", "A")
+  tab.press("enter")
+  match each("retype", "reopen", "nothing") {
+    "retype" => tab.type("Permit names", "A")
+    "reopen" => tab.press("backspace")
+    else => {}
+  }
+
+  tab.press("enter")
+  if tab.is_visible("Save the sign") { tab.click("Save the sign") }
+  expect tab.texts(css(".street .exceptions"))[0] == "Except with A permit"
 }
