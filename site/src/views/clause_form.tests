@@ -54,3 +54,13 @@ test "entering a permit again, or pressing Enter once more, adds no other" {
   if tab.is_visible("Save the sign") { tab.click("Save the sign") }
   expect tab.texts(css(".street .exceptions"))[0] == "Except with A permit"
 }
+
+test "a permit that's pasted with a no-break space is the same permit" {
+  tab = open_at("2027-01-11", "17:00")
+  tab.click("Edit sign 1")
+  tab.type("Permit names", "Zone\u{a0}A")
+  tab.click("Save the sign")
+  expect tab.count(css(".permits label")) == 3
+  tab.click("ZONE A")
+  expect facts(tab)[1] == "Sign 3: Loading zone"
+}
