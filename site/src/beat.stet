@@ -1,6 +1,7 @@
 // All the poles that someone keeps. This is what's saved.
 import json { Json }
 import ./clause { Clause }
+import ./draft
 import ./pole { Pole, is_moved, is_put, is_removed }
 
 pub type Beat { pub readonly poles: Map<Int, Pole>, next_id: Int }
@@ -20,6 +21,19 @@ pub fn Beat.new(take first: Pole) -> Beat {
   var poles = Map<Int, Pole>()
   poles[0] = first
   Beat { poles, next_id: 1 }
+}
+
+// Returns none if the save is damaged.
+pub fn from_save(text: Str) -> Beat? {
+  saved = try json.try_decode<Beat>(text)
+  var beat = saved
+  for id, pole in saved.poles {
+    for sign in pole.signs {
+      beat.apply(id, :put_sign(sign.id, draft.respelled(sign.clauses)))
+    }
+  }
+
+  beat
 }
 
 spec fn is_changed(before: Pole, after: Pole, change: Change) -> Bool {

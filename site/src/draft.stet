@@ -50,11 +50,26 @@ pub data ClauseDraft {
 pub fn permit_names(typed: [Text]) -> List<Text> {
   var names = List<Text>()
   for entry in typed {
-    name = unicode.upper(unicode.trim(entry)).words().list().join(" ")
+    name = unicode.words(unicode.nfc(unicode.upper(unicode.nfd(visible(entry))))).join(" ")
     if not name.is_empty() and not names.has(name) { names.push(name) }
   }
 
   names
+}
+
+// Pasted text can carry soft hyphens and other characters that don't show.
+fn visible(text: Str) -> Text {
+  var shown = ""
+  for character in text.chars {
+    if not unicode.is_default_ignorable(character) { shown.push_char(character) }
+  }
+
+  shown
+}
+
+// A save or a link from an earlier version of the page may spell a permit another way.
+pub fn respelled(clauses: [Clause]) -> List<Clause> {
+  clauses.map(clause => Clause { ..clause, except_permits: permit_names(clause.except_permits) })
 }
 
 // The clause says what the menus that are showing say.

@@ -27,7 +27,7 @@ test "names that read alike are one permit" (first: Text, second: Text, gap: Gap
   expect permit_names([plain, pasted]).size == 1
 }
 
-// A link is refused if this fails.
+// Names are spelled again whenever a save or a link is read.
 test "a permit's spelling is final" (typed: List<Text>) {
   expect permit_names(permit_names(typed)) == permit_names(typed)
 }

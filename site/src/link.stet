@@ -14,7 +14,10 @@ pub fn encode(pole: Pole) -> Text {
 // Returns none if the link is damaged, or has a sign that the menus couldn't have built.
 pub fn decode(text: Str) -> Pole? {
   contents = try json.try_decode<Contents>(try (try codec.from_base64(text)).utf8())
-  pole_of(contents)
+  pole_of(Contents {
+    name: contents.name,
+    signs: contents.signs.map(clauses => draft.respelled(clauses)),
+  })
 }
 
 fn pole_of(contents: Contents) -> Pole? {
@@ -36,7 +39,4 @@ fn pole_of(contents: Contents) -> Pole? {
   pole
 }
 
-fn can_be_built(clause: Clause) -> Bool {
-  draft.of_clause(clause).finished() == clause
-    and draft.permit_names(clause.except_permits) == clause.except_permits
-}
+fn can_be_built(clause: Clause) -> Bool { draft.of_clause(clause).finished() == clause }

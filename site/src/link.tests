@@ -21,4 +21,9 @@ expect decode(link_to([[cleaning]])) is not none
 expect decode(link_to([[cleaning]]).first_bytes(40)) is none
 expect decode(link_to([[]])) is none
 expect decode(link_to([[Clause { ..cleaning, schedule: Schedule { days: [] } }]])) is none
-expect decode(link_to([[Clause { ..cleaning, except_permits: ["zone a"] }]])) is none
+
+test "a link's permits are spelled as the editor spells them" {
+  sent = Clause { ..cleaning, except_permits: [each("zone a", "ZONE\u{a0}A")] }
+  expect decode(link_to([[sent]]))?.clauses()
+    == [[Clause { ..cleaning, except_permits: ["ZONE A"] }]]
+}

@@ -8,7 +8,12 @@ import ../samples
 var history = History<Beat>.new()
 
 // Undo would erase another tab's work, so a change from there ends this tab's history.
-live saved = storage.slot("beat", samples.first_beat(), on.outside_change: @history.clear())
+live saved = storage.slot(
+  "beat",
+  samples.first_beat(),
+  from_text: beat.from_save,
+  on.outside_change: @history.clear(),
+)
 
 // A tab starts at the pole that was last opened, and then keeps to its own choice.
 live last_opened = storage.slot("last-opened", 0)

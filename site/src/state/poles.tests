@@ -1,4 +1,6 @@
+import json
 import test_tabs { css, open_blank_tab, open_tab }
+import ../samples
 import ../views/driver { titles }
 
 with test_tabs
@@ -56,6 +58,13 @@ test "a damaged save is reported" {
   tab.store(:local, "beat", `{"poles":[],"next_id":0}`)
   tab.visit("/")
   expect tab.has_text(css(".top-bar"), "couldn’t be read") and titles(tab).size == 4
+}
+
+test "a permit that was saved in two spellings is read as one" {
+  tab = open_blank_tab()
+  tab.store(:local, "beat", json.encode(samples.first_beat()).replace("CONTRACTOR", "ZONE\u{a0}A"))
+  tab.visit("/")
+  expect tab.texts(css(".permits label")) == ["DISABLED", "ZONE A"]
 }
 
 test "a sign that's being edited isn't saved over the one that was added after its undo" {
