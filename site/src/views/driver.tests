@@ -27,6 +27,12 @@ pub fn move_up(tab: BrowserTab, number: Int, places: Int = 1) {
 
 pub fn pole_name(tab: BrowserTab) -> Text { tab.texts(css(".blade")).join("") }
 
+pub fn add_pole(tab: BrowserTab, name: Str) {
+  choose(tab, "New pole…")
+  tab.type("Where it stands", name)
+  tab.click("Save")
+}
+
 pub fn choose(tab: BrowserTab, item: Str) {
   tab.click("Poles")
   tab.click(item)

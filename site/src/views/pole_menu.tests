@@ -1,5 +1,5 @@
 import test_tabs { open_tab }
-import ./driver { choose, facts, open_at, pole_name, titles }
+import ./driver { add_pole, choose, facts, open_at, pole_name, titles }
 
 with test_tabs
 
@@ -54,4 +54,12 @@ test "when another tab deletes the pole, its editor closes, and the last pole st
   expect not first.is_visible("Save the sign") and pole_name(first) == "Alder Ave & 19th"
   first.click("Poles")
   expect first.is_disabled("Delete this pole")
+}
+
+test "a tab that has undone a new pole doesn't jump to the next one that's added" {
+  (first, second) = (open_tab("/"), open_tab("/"))
+  add_pole(first, "Elm St")
+  first.click("Undo")
+  add_pole(second, "Oak St")
+  expect pole_name(first) == "Market St & 4th" and pole_name(second) == "Oak St"
 }
