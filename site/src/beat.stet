@@ -77,9 +77,10 @@ pub fn Beat.add(edit self, take pole: Pole) -> ignorable Int {
 }
 
 // No pole or sign that's added from now on gets an id that the other version has given out.
-pub fn Beat.skip_sign_ids_of(edit self, other: Beat) {
+pub fn Beat.skip_ids_of(edit self, other: Beat) {
   claim @next_id >= other.next_id and @next_id >= old @next_id
 
+  @next_id = max(@next_id, other.next_id)
   for id, pole in other.poles {
     if @poles.has(id) { @poles[id].skip_ids_of(pole) }
   }

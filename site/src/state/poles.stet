@@ -61,8 +61,8 @@ pub fn step_forward() {
 
 // Opens the pole that this changes, so that nothing is undone out of sight.
 fn restore(take version: Beat) {
-  // Another tab may be editing a sign that's undone, and would save over a new one with its id.
-  version.skip_sign_ids_of(@saved.value)
+  // A tab may still hold the id of a pole or a sign that's undone, and would take a new one for it.
+  version.skip_ids_of(@saved.value)
   if version.changed_since(@saved.value) is some(id) { open(id) }
   @saved.set(version)
 }
