@@ -1,5 +1,7 @@
-import test_tabs { css }
-import ./driver { facts, open_at, titles }
+import test_tabs { css, open_tab }
+import ../link
+import ../pole { Pole }
+import ./driver { choose, facts, open_at, pole_name, titles }
 
 with test_tabs
 
@@ -98,4 +100,39 @@ test "Escape asks before it discards changes, and they don't come back" {
   expect tab.value("Longest stay") == "120"
   tab.press("escape")
   expect not tab.is_visible("Save the sign")
+}
+
+test "a half-built sign outlasts a link that's opened in its tab" {
+  tab = open_tab("/")
+  tab.click("Edit sign 4")
+  tab.type("Longest stay", "3 hours")
+  tab.visit("/#{link.encode(Pole("Elm"))}")
+  expect tab.is_visible("Save the sign")
+  tab.click("Save the sign")
+  expect pole_name(tab) == "Market St & 4th" and titles(tab)[3..] == ["3 hour parking"]
+  choose(tab, "Elm")
+  expect titles(tab).is_empty()
+}
+
+test "the browser asks before a reload, if the sign has been changed" {
+  tab = open_tab("/")
+  tab.click("Edit sign 4")
+  tab.reload()
+  expect tab.browser_messages().is_empty()
+  tab.click("Edit sign 4")
+  tab.type("Longest stay", "3 hours")
+  tab.reload()
+  expect tab.browser_messages() == ["Leave site?"]
+}
+
+test "the editor says so if saving would replace another tab's change" {
+  (first, second) = (open_tab("/"), open_tab("/"))
+  first.click("Edit sign 4")
+  second.click("Remove sign 1")
+  expect first.count(css(".editor .warning")) == 0
+  second.click("Edit sign 3")
+  second.click("Add a clause")
+  second.click("Save the sign")
+  expect first.texts(css(".editor .warning"))
+    == ["This sign has been changed in another tab. Saving here will replace that change."]
 }
