@@ -1,6 +1,10 @@
+import json
 import test_tabs { css, open_tab }
+import ../beat { Beat }
+import ../helpers { cleaning }
 import ../link
 import ../pole { Pole }
+import ../samples
 import ./driver { choose, facts, open_at, pole_name, titles }
 
 with test_tabs
@@ -135,4 +139,38 @@ test "the editor says so if saving would replace another tab's change" {
   second.click("Save the sign")
   expect first.texts(css(".editor .warning"))
     == ["This sign has been changed in another tab. Saving here will replace that change."]
+}
+
+type Meddling = add_a_pole | delete | remove_the_sign | move_the_sign | rewrite_the_sign
+
+// The first pole's fourth sign is the one that's being edited.
+fn meddle(edit saved: Beat, step: Meddling) {
+  match step {
+    :add_a_pole => _ = saved.add(Pole("Oak St"))
+    :delete => saved.apply(0, :delete)
+    :remove_the_sign => saved.apply(0, :remove_sign(3))
+    :move_the_sign => saved.apply(0, :move_sign(3, 0))
+    :rewrite_the_sign => saved.apply(0, :put_sign(3, [cleaning]))
+  }
+}
+
+test "whatever another tab saves, a half-built sign is saved to its own pole and no other" {
+  set_time_limit(120s)
+  tab = open_tab("/")
+  tab.click("Edit sign 4")
+  tab.type("Longest stay", "3 hours")
+  var theirs = samples.first_beat()
+  for _ in 0..2 {
+    meddle(edit theirs, each(Meddling.all))
+    tab.store(:local, "beat", json.encode(theirs))
+  }
+
+  expect tab.is_visible("Save the sign")
+  tab.click("Save the sign")
+  expect pole_name(tab) == "Market St & 4th"
+  expect titles(tab).sorted()
+    == ["3 hour parking", "Loading zone", "No stopping", "Street cleaning"]
+
+  saved = json.decode<Beat>(tab.stored(:local, "beat") else panic("nothing is saved"))
+  expect theirs.poles.all((id, pole) => id == 0 or saved.poles.get(id) == pole)
 }
