@@ -47,8 +47,7 @@ view Page() {
           />
         }
       </div>
-      // The key closes the editor if its pole goes, so that a sign is never saved to another.
-      <PoleView key={poles.open_id}/>
+      <PoleView/>
     </main>
     <tooltips.Tooltips/>
     <toasts.ToastList/>

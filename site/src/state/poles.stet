@@ -2,6 +2,7 @@
 import storage
 import extra/undo { History }
 import ../beat { Beat, Change }
+import ../clause { Clause }
 import ../pole { Pole }
 import ../samples
 
@@ -47,6 +48,17 @@ pub fn apply(change: Change) {
   before = copy @saved.value
   @saved.change(it => it.apply(id, change))
   if @saved.value != before { @history.record(before) }
+}
+
+// Saves a sign to its own pole, and opens that. If it has been deleted, `as_it_was` is put back.
+pub fn put_sign(pole_id: Int, take as_it_was: Pole, sign_id: Int?, clauses: [Clause]) {
+  if @all.has(pole_id) {
+    open(pole_id)
+    apply(:put_sign(sign_id, clauses))
+  } else {
+    as_it_was.put_sign(sign_id, clauses)
+    add(as_it_was)
+  }
 }
 
 pub fn step_back() {

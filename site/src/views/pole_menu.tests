@@ -47,11 +47,15 @@ test "Undo moves on from a pole whose new sign it has taken off" {
   expect pole_name(tab) == "Alder Ave & 19th"
 }
 
-test "when another tab deletes the pole, its editor closes, and the last pole stays" {
+test "when another tab deletes the pole, its editor says so, and the last pole stays" {
   (first, second) = (open_tab("/"), open_tab("/"))
   first.click("Edit sign 1")
   choose(second, "Delete this pole")
-  expect not first.is_visible("Save the sign") and pole_name(first) == "Alder Ave & 19th"
+  expect first.is_visible(
+    "Market St & 4th has been deleted in another tab. Saving here will put it back."
+  )
+  first.click("Cancel")
+  expect pole_name(first) == "Alder Ave & 19th"
   first.click("Poles")
   expect first.is_disabled("Delete this pole")
 }

@@ -6,18 +6,20 @@ import ../standing
 import ../state/poles
 import ../state/trial
 import ../wording
-import ./sign_editor { SignEditor }
+import ./sign_editor { Editing, SignEditor }
 import ./sign_face { SignFace }
-
-// The editor has its own copy of the sign, so it can outlast the one on the pole.
-data Editing { sign: Sign? }
 
 pub view PoleView() {
   var editing: Editing? = none
 
+  fn open_editor(sign: Sign?) {
+    @editing = Editing { pole_id: poles.open_id, pole: poles.pole, sign }
+  }
+
   <section class="street" aria-label="The pole" tabindex="-1">
     <h2 class="blade">{poles.pole.name}</h2>
     <Sortable
+      key={poles.open_id}
       class="signs"
       items={poles.pole.signs}
       id={sign => sign.id}
@@ -26,10 +28,10 @@ pub view PoleView() {
       on.move={poles.apply(:move_sign(value.id, value.to.index))}
     >
       view row(sign) {
-        <MountedSign sign={sign} on.open={@editing = Editing { sign }}/>
+        <MountedSign sign={sign} on.open={open_editor(sign)}/>
       }
     </Sortable>
-    <button class="primary" on.click={@editing = Editing { sign: none }}>
+    <button class="primary" on.click={open_editor(none)}>
       <Icon name={icons.plus}/>"Add a sign"
     </button>
     <p class="sidewalk">
@@ -41,7 +43,11 @@ pub view PoleView() {
     </p>
   </section>
   if @editing is some(editing) {
-    <SignEditor key={editing.sign?.id} sign={editing.sign} on.close={@editing = none}/>
+    <SignEditor
+      key={(editing.pole_id, editing.sign?.id)}
+      editing={editing}
+      on.close={@editing = none}
+    />
   }
 }
 

@@ -1,7 +1,8 @@
 .editor { width: min(62rem, 100vw - 1rem); max-width: none }
 
 form { display: grid; grid-template-columns: minmax(0, 1fr) 20rem; align-items: start; gap: 1rem; max-width: none }
-footer { grid-column: 1 / -1; justify-content: end }
+footer, form > .warning { grid-column: 1 / -1 }
+footer { justify-content: end }
 
 .parts, .part { display: grid; grid-template-columns: minmax(0, 1fr); gap: 0.8rem }
 .part { padding: 0.9rem; border: 1px solid var(--border); border-radius: 0.8rem }

@@ -1,11 +1,17 @@
 // The dialog in which a sign is built. Nothing on the pole changes until it's saved.
 import icons { Icon }
+import router
 import widgets/dialog
 import ../draft { ClauseDraft }
+import ../pole { Pole }
 import ../precedence { Sign }
 import ../state/poles
 import ./clause_form { ClauseForm }
 import ./sign_face { SignFace }
+
+// The editor keeps the pole and the sign as it found them, since another tab may change or delete
+// either, and a link may open another pole. With no `sign`, it builds a new one.
+pub data Editing { pole_id: Int, pole: Pole, sign: Sign? }
 
 data Part { key id: Int, draft: ClauseDraft = ClauseDraft {} }
 
@@ -14,25 +20,31 @@ fn parts_of(sign: Sign?) -> List<Part> {
   List.filled_by(clauses.size, i => Part { id: i, draft: draft.of_clause(clauses[i]) })
 }
 
-// With no `sign`, it builds a new one.
-pub view SignEditor(sign: Sign?, on.close) {
-  var parts = parts_of(sign)
+pub view SignEditor(editing: Editing, on.close) {
+  var parts = parts_of(editing.sign)
+  live is_changed = @parts != parts_of(editing.sign)
   live clauses = @parts.filter_map(part => part.draft.finished())
   live is_complete = @clauses.size == @parts.size
-  live title = if sign is none { "Build a sign" } else { "Edit the sign" }
+  live title = if editing.sign is none { "Build a sign" } else { "Edit the sign" }
+
+  task guard_changes {
+    run while @is_changed
+
+    await router.ask_before_leaving("Discard your changes?")
+  }
 
   fn add_part() { @parts.push(Part { id: @parts[@parts.size - 1].id + 1 }) }
 
   fn save() {
     if not @is_complete { return }
-    poles.apply(:put_sign(sign?.id, @clauses))
+    poles.put_sign(editing.pole_id, editing.pole, editing.sign?.id, @clauses)
     on.close()
   }
 
   action escape() {
     skip if running
 
-    if @parts == parts_of(sign)
+    if not @is_changed
         or await dialog.confirm(
           "Discard your changes?",
           accept: "Discard",
@@ -76,10 +88,26 @@ pub view SignEditor(sign: Sign?, on.close) {
           <p>"Where clauses on one sign overlap, the strictest rules."</p>
         }
       </aside>
+      <Conflict editing={editing}/>
       <footer>
         <button type="button" on.click={on.close()}>"Cancel"</button>
         <button class="primary" disabled={not @is_complete}>"Save the sign"</button>
       </footer>
     </form>
   </dialog.AlertDialog>
+}
+
+// Says what saving would do to another tab's work.
+view Conflict(editing: Editing) {
+  if poles.all.get(editing.pole_id) is some(pole) {
+    if pole.signs.any(sign => sign.id == editing.sign?.id and sign != editing.sign) {
+      <p class="alert warning" role="alert">
+        "This sign has been changed in another tab. Saving here will replace that change."
+      </p>
+    }
+  } else {
+    <p class="alert warning" role="alert">
+      "{editing.pole.name} has been deleted in another tab. Saving here will put it back."
+    </p>
+  }
 }

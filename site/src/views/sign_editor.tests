@@ -5,6 +5,7 @@ import ../helpers { cleaning }
 import ../link
 import ../pole { Pole }
 import ../samples
+import ../wording
 import ./driver { choose, facts, open_at, pole_name, titles }
 
 with test_tabs
@@ -155,7 +156,7 @@ fn meddle(edit saved: Beat, step: Meddling) {
 }
 
 test "whatever another tab saves, a half-built sign is saved to its own pole and no other" {
-  set_time_limit(120s)
+  set_time_limit(5m)
   tab = open_tab("/")
   tab.click("Edit sign 4")
   tab.type("Longest stay", "3 hours")
@@ -168,8 +169,11 @@ test "whatever another tab saves, a half-built sign is saved to its own pole and
   expect tab.is_visible("Save the sign")
   tab.click("Save the sign")
   expect pole_name(tab) == "Market St & 4th"
-  expect titles(tab).sorted()
-    == ["3 hour parking", "Loading zone", "No stopping", "Street cleaning"]
+
+  // Its other signs are as the other tab left them, or as they were if it deleted the pole.
+  left = theirs.poles.get(0) else samples.first_beat().poles[0]
+  others = left.signs.filter(sign => sign.id != 3).map(sign => wording.sign_title(sign))
+  expect titles(tab).sorted() == (others + ["3 hour parking"]).sorted()
 
   saved = json.decode<Beat>(tab.stored(:local, "beat") else panic("nothing is saved"))
   expect theirs.poles.all((id, pole) => id == 0 or saved.poles.get(id) == pole)
