@@ -1,4 +1,8 @@
-import test_tabs { css, open_blank_tab, wait }
+import test_tabs { css, open_blank_tab, open_tab, wait }
+import ../clause { Clause }
+import ../helpers { hours }
+import ../link
+import ../pole { Pole }
 import ./driver { arrive, facts, headline, open_at }
 
 with test_tabs
@@ -73,4 +77,18 @@ test "the arrival starts at the device's own time, and Now catches up with it" {
 test "a stay can run past the last date there is" {
   tab = open_at("9999-12-31", "21:00")
   expect facts(tab)[0] == "Sat, Jan 1, 10:00 AM"
+}
+
+test "a limit that outlasts the search isn't called no limit" {
+  // An hour a week uses up 72 hours in 72 weeks.
+  var pole = Pole("Elm")
+  pole.add_sign([
+    Clause { rule: :time_limit(72 * 60), schedule: hours([:sunday], 8, 9), except_permits: ["A"] },
+  ])
+  tab = open_tab("/#{link.encode(pole)}")
+  expect headline(tab) == "May stay A year That’s as far ahead as this page looks."
+  expect tab.texts(css(".vehicle small"))[0] == "a year"
+  tab.click("A")
+  expect headline(tab) == "May stay No limit No sign makes this vehicle move."
+  expect tab.texts(css(".vehicle small"))[0] == "no limit"
 }
