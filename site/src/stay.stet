@@ -94,6 +94,15 @@ pub fn first_violation(signs: [Sign], vehicle: Vehicle, arrival: Minute) -> Viol
   none
 }
 
+// Whether the page may say "No limit", which has to hold past the horizon too.
+pub fn is_endless(signs: [Sign], vehicle: Vehicle, arrival: Minute) -> Bool {
+  claim if result {
+    every minute: Minute { minute < arrival or not is_violation(signs, vehicle, arrival, minute) }
+  }
+
+  first_violation(signs, vehicle, arrival) is none
+}
+
 // Returns none if there's no end to them.
 fn minutes_left(effect: Effect, used: Int) -> Int? {
   match effect {
