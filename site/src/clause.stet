@@ -92,6 +92,10 @@ pub fn Clause.is_lifted_for(self, vehicle: Vehicle) -> Bool {
   @except_permits.any(permit => vehicle.permits.has(permit))
 }
 
+pub fn Clause.can_restrict(self, vehicle: Vehicle) -> Bool {
+  @is_for(vehicle.kind) and not @is_lifted_for(vehicle) and @rule.effect_on(vehicle.kind) != :allowed
+}
+
 // Returns none if the clause has nothing to say to this vehicle at this minute.
 pub fn Clause.effect(self, vehicle: Vehicle, minute: Minute) -> Effect? {
   // Nothing lets a vehicle off but the time, its kind, or a permit that this clause names.

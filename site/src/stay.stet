@@ -95,12 +95,14 @@ pub fn first_violation(signs: [Sign], vehicle: Vehicle, arrival: Minute) -> Viol
 }
 
 // Whether the page may say "No limit", which has to hold past the horizon too.
-pub fn is_endless(signs: [Sign], vehicle: Vehicle, arrival: Minute) -> Bool {
+pub fn is_endless(signs: [Sign], vehicle: Vehicle) -> Bool {
   claim if result {
-    every minute: Minute { minute < arrival or not is_violation(signs, vehicle, arrival, minute) }
+    every arrival: Minute {
+      every minute: Minute { not is_violation(signs, vehicle, arrival, minute) }
+    }
   }
 
-  first_violation(signs, vehicle, arrival) is none
+  signs.all(sign => sign.clauses.all(clause => not clause.can_restrict(vehicle)))
 }
 
 // Returns none if there's no end to them.

@@ -57,6 +57,13 @@ test "with nothing to break there's no violation" {
   expect outcome([two_hours], resident, "2027-01-11 10:00") is none
 }
 
+test "free parking, a lifted limit and another kind's ban leave a stay endless" {
+  free = Clause { rule: :free_parking, schedule: always }
+  signs = stack([free, two_hours, Clause { ..cleaning, only_for: :truck }])
+  expect is_endless(signs, resident) and not is_endless(signs, car)
+  expect not is_endless(signs, Vehicle { ..resident, kind: :truck })
+}
+
 test "a stay matches a walk along the model's strip" (seed: u64) {
   set_time_limit(120s)
   case = cases.draw(seed)

@@ -36,6 +36,8 @@ pub view TrialForm() {
 
 // Each choice says how long that kind could stay, so they can be compared at a glance.
 view VehicleChoice(kind: VehicleKind) {
+  live vehicle = Vehicle { ..trial.vehicle, kind }
+
   <label class="choice vehicle">
     <input
       type="radio"
@@ -47,8 +49,9 @@ view VehicleChoice(kind: VehicleKind) {
     <Icon name={vehicle_icon(kind)}/>
     <span>{kind.label}</span>
     if trial.arrival is some(arrival) {
-      match stay.first_violation(poles.pole.signs, Vehicle { ..trial.vehicle, kind }, arrival) {
-        none => <small>"no limit"</small>
+      match stay.first_violation(poles.pole.signs, @vehicle, arrival) {
+        none if stay.is_endless(poles.pole.signs, @vehicle) => <small>"no limit"</small>
+        none => <small>"a year"</small>
         some(violation) if violation.at == arrival => <small class="danger">"banned"</small>
         some(violation) => <small>{time_words.short_length(violation.at - arrival)}</small>
       }

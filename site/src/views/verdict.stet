@@ -16,7 +16,15 @@ pub view Verdict() {
         detail="Enter a date and a time."
       />
       (some(_), none) => {
-        <Headline lead="May stay" answer="No limit" detail="No sign makes this vehicle move."/>
+        if stay.is_endless(poles.pole.signs, trial.vehicle) {
+          <Headline lead="May stay" answer="No limit" detail="No sign makes this vehicle move."/>
+        } else {
+          <Headline
+            lead="May stay"
+            answer="A year"
+            detail="That’s as far ahead as this page looks."
+          />
+        }
         <dl>
           <Fact name="First violation">"None in the next {time_words.length(stay.horizon)}"</Fact>
         </dl>
