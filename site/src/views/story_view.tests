@@ -1,4 +1,8 @@
-import test_tabs { css, open_blank_tab }
+import test_tabs { BrowserTab, css, open_blank_tab }
+import ../clause { Clause }
+import ../helpers { hours }
+import ../link
+import ../pole { Pole }
 import ./driver { arrive, choose, open_at }
 
 with test_tabs
@@ -37,6 +41,23 @@ test "a stay through a change of the clocks says so" {
   expect tab.has_text(css(".story"), "The clocks change")
   arrive(tab, "2027-03-20", "21:00")
   expect not tab.has_text(css(".story"), "The clocks change")
+}
+
+// At two hours a week, this pole's limit lasts 36 weeks.
+fn open_slow_pole(zone: Str) -> BrowserTab {
+  var pole = Pole("Elm")
+  pole.add_sign([Clause { rule: :time_limit(72 * 60), schedule: hours([:sunday], 8, 10) }])
+  tab = open_blank_tab()
+  tab.set_time_zone(zone)
+  tab.visit("/#{link.encode(pole)}")
+  tab
+}
+
+test "a stay in which the clocks change and change back says so too" {
+  tab = open_slow_pole("America/Chicago")
+  arrive(tab, "2027-03-10", "12:00")
+  expect tab.texts(css(".step time")).last() == "Sun, Nov 21, 8:00 AM"
+  expect tab.has_text(css(".story"), "The clocks change")
 }
 
 test "a long stay is folded in the middle" {
