@@ -60,6 +60,16 @@ test "a stay in which the clocks change and change back says so too" {
   expect tab.has_text(css(".story"), "The clocks change")
 }
 
+test "a stay of 36 weeks is warned of in any month, just where the clocks change" {
+  set_time_limit(120s)
+  zone = each("America/Chicago", "Australia/Sydney", "America/Phoenix")
+  tab = open_slow_pole(zone)
+  for month in 1..=12 {
+    arrive(tab, "2027-{month.zero_pad(2)}-10", "12:00")
+    expect tab.has_text(css(".story"), "The clocks change") == (zone != "America/Phoenix")
+  }
+}
+
 test "a long stay is folded in the middle" {
   tab = open_at("2027-03-05", "09:00")
   choose(tab, "Alder Ave & 19th")
