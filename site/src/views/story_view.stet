@@ -1,6 +1,6 @@
 // The steps that lead to the answer.
 import locale
-import ../calendar { Minute }
+import ../calendar { Minute, minutes_a_day }
 import ../clause { Vehicle }
 import ../precedence { Sign }
 import ../stay { Violation }
@@ -32,12 +32,22 @@ pub view Story(signs: [Sign], vehicle: Vehicle, arrival: Minute, violation: Viol
         }
       }
     </ol>
-    if utc_offset(arrival) != utc_offset(violation.at) {
+    if do_clocks_change(arrival, violation.at) {
       <p class="alert warning">
         "The clocks change during this stay. Its minutes are counted by the clock face, so allow for the change."
       </p>
     }
   </section>
+}
+
+// It looks at each day, since the clocks can change and change back during a long stay.
+fn do_clocks_change(arrival: Minute, departure: Minute) -> Bool {
+  last = utc_offset(departure)
+  for minute in arrival..departure by minutes_a_day {
+    if utc_offset(minute) != last { return true }
+  }
+
+  false
 }
 
 fn utc_offset(minute: Minute) -> Duration? {
