@@ -1,4 +1,6 @@
 import test_tabs { css, open_tab }
+import ../link
+import ../pole { Pole }
 import ./driver { choose, pole_name, titles }
 
 with test_tabs
@@ -24,4 +26,10 @@ test "an officer gets the supervisor's pole once, beside their own" {
 test "a damaged link says so" {
   tab = open_tab("/#eyJuYW1l")
   expect tab.has_text(css(".toast"), "That link is damaged") and titles(tab).size == 4
+}
+
+test "a link doesn't open another pole whose name begins the same way" {
+  tab = open_tab("/#{link.encode(Pole("Elm St (north side)"))}")
+  tab.visit("/#{link.encode(Pole("Elm St"))}")
+  expect pole_name(tab) == "Elm St"
 }
