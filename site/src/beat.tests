@@ -1,3 +1,4 @@
+import ./helpers { cleaning }
 import ./samples
 
 const saved = json.encode(samples.first_beat())
@@ -8,4 +9,19 @@ expect from_save(saved) == samples.first_beat()
 test "a save is refused if a sign's id is repeated, or could be given out again" {
   damaged = saved.replace(`"id":1,`, each(`"id":0,`, `"id":9,`))
   expect damaged != saved and from_save(damaged) is none
+}
+
+test "a pole that's added again is a copy, whatever number its name was given" (name: Text) {
+  var beat = Beat(Pole(name))
+  for _ in 0..each(0, 1, 11) { beat.add(Pole(name)) }
+  var sent = Pole(name)
+  sent.add_sign([cleaning])
+  expect beat.find_copy(sent) is none
+  id = beat.add(sent)
+  expect beat.find_copy(sent) == id
+}
+
+test "a pole whose name has any other ending isn't a copy" (name: Text, words: Text) {
+  ending = each(" ({words}a)", " (2{words} )", " (2){words}.", " ()", " (2", " 2", " (+2)", "s (2)")
+  expect Beat(Pole("{name}{ending}")).find_copy(Pole(name)) is none
 }
