@@ -113,9 +113,13 @@ pub fn Beat.find_copy(self, wanted: Pole) -> Int? {
   }
 
   for id, pole in @poles {
-    is_namesake = pole.name == wanted.name or pole.name.starts_with("{wanted.name} (")
+    is_namesake = pole.name == wanted.name or is_numbered(pole.name, wanted.name)
     if is_namesake and pole.clauses() == wanted.clauses() { return id }
   }
 
   none
+}
+
+fn is_numbered(name: Str, base: Str) -> Bool {
+  name.strip_prefix("{base} (")?.strip_suffix(")")?.parse_digits(10) is not none
 }
