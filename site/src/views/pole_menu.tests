@@ -1,4 +1,4 @@
-import test_tabs { open_tab }
+import test_tabs { css, open_tab }
 import ./driver { add_pole, choose, facts, open_at, pole_name, titles }
 
 with test_tabs
@@ -66,4 +66,12 @@ test "a tab that has undone a new pole doesn't jump to the next one that's added
   first.click("Undo")
   add_pole(second, "Oak St")
   expect pole_name(first) == "Market St & 4th" and pole_name(second) == "Oak St"
+}
+
+test "Undo says so when it takes away a pole that isn't showing" {
+  tab = open_tab("/")
+  add_pole(tab, "Elm St")
+  choose(tab, "Alder Ave & 19th")
+  tab.click("Undo")
+  expect tab.is_visible("Removed Elm St.")
 }
