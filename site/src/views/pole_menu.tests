@@ -1,4 +1,4 @@
-import test_tabs { css, open_tab }
+import test_tabs { open_tab, wait }
 import ./driver { add_pole, choose, facts, open_at, pole_name, titles }
 
 with test_tabs
@@ -74,4 +74,22 @@ test "Undo says so when it takes away a pole that isn't showing" {
   choose(tab, "Alder Ave & 19th")
   tab.click("Undo")
   expect tab.is_visible("Removed Elm St.")
+}
+
+test "Undo and Redo either show the pole that they change, or say that it's gone" {
+  set_time_limit(120s)
+  tab = open_tab("/")
+  add_pole(tab, "Elm St")
+  tab.click("Add a sign")
+  tab.click("Save the sign")
+  choose(tab, "Delete this pole")
+
+  // They go back over the deletion, the sign and the new pole, and then forward again.
+  for step, keeps_it in [true, true, false, true, true, false] {
+    wait(10s)
+    choose(tab, "Alder Ave & 19th")
+    tab.click(if step < 3 { "Undo" } else { "Redo" })
+    expect (pole_name(tab) == "Elm St") == keeps_it
+    expect tab.is_visible("Removed Elm St.") == not keeps_it
+  }
 }
