@@ -1,6 +1,7 @@
 // The saved poles, the one that this tab has open, and the changes that it can undo.
 import storage
 import extra/undo { History }
+import widgets/toasts
 import ../beat { Beat, Change }
 import ../clause { Clause }
 import ../pole { Pole }
@@ -71,10 +72,14 @@ pub fn step_forward() {
   if @history.redo(edit version) { restore(version) }
 }
 
-// Opens the pole that this changes, so that nothing is undone out of sight.
+// Opens the pole that this changes, or says that it's gone, so that nothing is undone out of sight.
 fn restore(take version: Beat) {
   // A tab may still hold the id of a pole or a sign that's undone, and would take a new one for it.
   version.skip_ids_of(@saved.value)
   if version.changed_since(@saved.value) is some(id) { open(id) }
+  for id, removed in @all {
+    if not version.poles.has(id) { toasts.show("Removed {removed.name}.") }
+  }
+
   @saved.set(version)
 }
