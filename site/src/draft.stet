@@ -112,6 +112,10 @@ spec fn shows_time(field: time.TimeOfDay?, minutes: Int) -> Bool {
 pub fn ClauseDraft.clause(self) -> Clause {
   claim if succeeds { @shows(result) }
 
+  // What was chosen in a menu that's now hidden is left out.
+  claim if succeeds and @kind == :zone { result.only_for is none }
+  claim if succeeds and @kind == :free_parking { result.except_permits.is_empty() }
+
   if @kind == :permit_only and @permits.is_empty() { fail Problem.no_permit }
   Clause {
     rule: @rule(),
