@@ -37,6 +37,22 @@ test "each limit has a clock of its own" {
   expect outcome([loading, two_hours], truck, "2027-01-11 08:30") == (at("2027-01-11 11:00"), 1)
 }
 
+// These two pin the examples in README.md's open questions.
+test "two limits on one sign have a clock each, and the stricter one pauses the other" {
+  lunch = Clause { rule: :time_limit(60), schedule: hours(weekdays, 11, 12) }
+  saturday = Clause { ..two_hours, schedule: hours([:saturday], 8, 12) }
+  signs = [Sign { id: 0, clauses: [two_hours, lunch, saturday] }]
+  expect first_violation(signs, car, at("2027-01-11 10:00"))?.at == at("2027-01-11 13:00")
+  expect first_violation(signs, car, at("2027-01-15 17:00"))?.at == at("2027-01-16 10:00")
+}
+
+test "a permit that lifts a higher sign starts a lower limit sooner" {
+  signs = [Clause { ..loading, except_permits: ["CONTRACTOR"] }, two_hours]
+  contractor = Vehicle { ..truck, permits: ["CONTRACTOR"] }
+  expect outcome(signs, truck, "2027-01-11 08:30") == (at("2027-01-11 11:00"), 1)
+  expect outcome(signs, contractor, "2027-01-11 08:30") == (at("2027-01-11 10:30"), 1)
+}
+
 test "a ban cuts a limit short, even while its clock is stopped" {
   night = Clause { rule: :no_parking, schedule: hours(weekdays, 2, 4) }
   expect outcome([rush_hour, two_hours], car, "2027-01-11 15:00") == (at("2027-01-11 16:00"), 0)
