@@ -6,16 +6,17 @@ A web page that reads a stack of parking signs. It draws the week for a vehicle,
     stet prove --thorough && stet test --thorough --scripts
     stet release        # writes the site to site/dist
 
-- **A supervisor** presses *Add a sign*, builds its clauses from menus, and drags the signs into their order of precedence. *Poles* keeps several poles, and *Share* puts a copy of one in a link. Changes are saved in the browser, and can be undone.
+- **A supervisor** presses *Add a sign*, builds its clauses from menus, and drags the signs into their order of precedence. *Poles* keeps several poles, and *Share* puts a copy of one in a link. Changes are saved in the browser. They can be undone until the page is reloaded or another tab makes a change, and that goes for deleting a pole too.
 - **An officer** picks a vehicle, ticks its permits, and types an arrival or drags it along the week. The steps under the week show how the stay adds up.
 
 ## Open questions
 
-The brief leaves these open. This is what the page does today.
+The brief leaves these open, and this is what the page does today. The first three can give a later departure than a sign seems to allow, so the owner should settle them before officers rely on the page.
 
+- **Does an outranked limit still apply?** No, its clock pauses while another clause rules, even one on the same sign. So adding "1 hour, 11 AM to noon" to a 2 hour sign lets a car that arrives at 10 AM stay until 1 PM. A permit can also shorten a stay: downtown, a truck that arrives at 8:30 AM has until 11 AM, or 10:30 AM with CONTRACTOR. The alternative is to count every minute in the limit's own hours.
+- **Do the limits on one sign share a clock?** No. If a sign gives 2 hours on weekdays until 6 PM, and in another clause 2 hours on Saturday from 8 AM, a car that arrives at 5 PM on Friday has until 10 AM. With one clock it would have until 9 AM.
+- **Can a time limit take precedence over a ban?** Yes, if its sign is higher, since a loading zone above "No parking" needs that. The vehicle then doesn't count as banned, and the page shows a warning that names both signs, but only while that kind of vehicle is chosen. A new sign goes under every sign that has a ban, so it never overrides one, but it can start out overridden: a "No stopping" that's added at Alder Ave yields to the 4 hour limit until it's dragged up. The alternative is to let only a zone or free parking override a ban.
 - **Does a limit start over each day?** No, its clock pauses. Under "2 hours, 8 AM to 6 PM", a car that arrives at 5 PM has until 9 AM, and one that arrives at 4 PM has until 8 AM. Starting over would give a later departure, so this is the safer reading.
-- **Can a time limit take precedence over a ban?** Yes, if its sign is higher, since a loading zone above "No parking" needs that. The vehicle then doesn't count as banned, and the page shows a warning that names both signs. A new sign goes under every existing ban, so adding one never overrides those.
-- **Does an outranked limit still apply?** No, its clock pauses while another clause rules.
 
 ## The rules
 
@@ -24,9 +25,11 @@ The brief leaves these open. This is what the page does today.
 3. A permit lifts only the clauses that name it. Whatever they outranked then applies.
 4. The departure time never runs into a ban. It's the first minute in violation, so two hours from 10:00 is "leave before 12:00".
 
-Hours include their first minute and not their last, and overnight hours belong to the day on which they begin. Alternate weeks run from Monday, and keep their step over New Year. A zone bans every kind of vehicle but its own. Permits' names are put in capitals. The page looks 366 days ahead, and knows no holidays. It counts minutes by the clock face, and warns if the device's clocks change before the departure.
+Hours include their first minute and not their last, and overnight hours belong to the day on which they begin. Alternate weeks run from Monday, and keep their step over New Year. A zone bans every kind of vehicle but its own. Permits' names are put in capitals, with plain spaces and no invisible characters. The page looks 366 days ahead, and knows no holidays. If it finds no violation, it says *No limit* where no clause can restrict the vehicle, and otherwise *A year*. It counts minutes by the clock face, and warns if the device's clocks change before the departure.
 
 The warning lists each ban that's set aside for the vehicle, during its stay or in the 366 days from the week that's drawn.
+
+A sign that's being built stays open whatever happens to its pole, and is saved to that pole. Saving puts back a sign or a pole that another tab has deleted, and the editor warns before it replaces another tab's change.
 
 The tag under a sign only looks at its clauses for this kind of vehicle. *Lifted by permit* means that the vehicle's permits lift them all, at any hour. *Lifted on arrival* means that they lift those that are in their hours, but another could apply later. *Inactive on arrival* means that none is in its hours.
 
@@ -38,27 +41,28 @@ These hold for any signs, vehicle and arrival, whenever the code returns an answ
 - A vehicle is banned by every kind of rule but free parking, a time limit and its own zone, and its limit is the posted one. The stricter of two clauses is the one that allows the shorter stay (clause.stet).
 - The clause that rules is the one that rule 1 describes, and only a higher sign can set a ban aside (precedence.stet).
 - A clause lets a vehicle off only because of the time, its kind, or a permit that the clause names. A clause that rules goes on ruling when the vehicle gains any other permit (clause.stet, precedence.stet).
-- The violation that's found is one, no earlier minute is, and the sign that's named rules at that minute. If none is found, there's none in 366 days. Before the departure, no minute is ruled by a ban and no limit is overstayed (stay.stet).
+- The violation that's found is one, no earlier minute is, and the sign that's named rules at that minute. If none is found, there's none in 366 days. Before the departure, no minute is ruled by a ban, and no limit is overstayed as rule 2 counts it (stay.stet).
+- Where the answer is *No limit*, the vehicle is never in violation, however long it stays (stay.stet).
 - "May park from" is the first minute that isn't banned (stay.stet).
 - Every posted ban that a stay runs through is among the warnings, with the clause that sets it aside. Each warning is true at the minute that it gives (overrides.stet).
 - The steps run from the arrival to the violation, and add up to the stay. Each names the clause that rules and gives what's left of its limit, which is never below zero. The last gives the real offense and the permits that lift it, and if a limit is used up, its steps add up to exactly that limit (story.stet).
 - Each sign's tag is true. The responsible sign is never tagged *Lifted by permit* or *Not for this vehicle*, and if the violation is on arrival, it's tagged as ruling (standing.stet).
 - The periods from which a day is drawn have no gap or overlap, and each is right for all its minutes (timeline.stet).
 - A moved sign lands at the place asked for, an edited one is rewritten where it hangs, and a removed one goes. The other signs keep their clauses and their order. A new sign has no ban below it, and whoever was banned still is. Changing or adding a pole leaves the other poles alone (pole.stet, beat.stet).
-- A finished clause says what was chosen in its menus, and opening a clause fills them from it (draft.stet).
+- A finished clause says what was chosen in the menus that are showing, and opening a clause fills them from it (draft.stet).
 - Once a link has been unpacked, its signs are put up in their order. A saved pole only counts as a copy if it has the same signs in that order (link.stet, beat.stet).
 
 ## What's only tested
 
 The proofs stop at values. It's only tested that the page passes them the chosen pole, vehicle, arrival and week, and shows what comes back. That includes all of the words, such as "1 hr 30 min" for 90 minutes, and the drawing.
 
-So are the editor's controls, which drafts count as finished, how permits are spelled, dragging, saving, undo, two tabs at once, packing and unpacking a link, and the warning that the clocks change. Nothing proves that the code always returns without a panic.
+So are the editor's controls, which drafts count as finished, how permits are spelled, which ones an officer is offered, dragging, saving, undo, two tabs at once, packing and unpacking a link, matching its name to a saved pole's, and the warning that the clocks change. Nothing proves that the code always returns without a panic.
 
 In case a claim misstates a rule, stays, periods and the bans that are set aside are also compared with a separate minute-by-minute model (model.tests). It covers six weeks from the arrival, on generated poles with every kind of rule and schedule, and up to four signs of three clauses.
 
 ## What's checked as it runs
 
-A save is refused as it's read if it has no pole, a sign with no clauses, or two signs on a pole with one id. A link is refused if it has a clause that the editor wouldn't save unchanged.
+A save is refused as it's read if it has no pole, a sign with no clauses, or two signs on a pole with one id. A link is refused if it has a clause that the editor wouldn't save unchanged. Permits in both are respelled as they're read.
 
 ## The code
 
