@@ -93,7 +93,9 @@ pub fn Clause.is_lifted_for(self, vehicle: Vehicle) -> Bool {
 }
 
 pub fn Clause.can_restrict(self, vehicle: Vehicle) -> Bool {
-  @is_for(vehicle.kind) and not @is_lifted_for(vehicle) and @rule.effect_on(vehicle.kind) != :allowed
+  @is_for(vehicle.kind)
+    and not @is_lifted_for(vehicle)
+    and @rule.effect_on(vehicle.kind) != :allowed
 }
 
 // Returns none if the clause has nothing to say to this vehicle at this minute.

@@ -12,7 +12,7 @@ import ./sign_face { SignFace }
 pub view PoleView() {
   var editing: Editing? = none
 
-  fn open_editor(sign: Sign?) {
+  fn open_editor(take sign: Sign?) {
     @editing = Editing { pole_id: poles.open_id, pole: poles.pole, sign }
   }
 
