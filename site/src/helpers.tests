@@ -1,6 +1,6 @@
 import time
 import ./calendar { Minute, Weekday }
-import ./clause { Clause, Vehicle }
+import ./clause { Clause, Limit, Vehicle }
 import ./precedence { Sign }
 import ./schedule { Schedule }
 
@@ -33,6 +33,10 @@ pub const cleaning = Clause {
 }
 
 pub const loading = Clause { rule: :zone(:truck, 30), schedule: hours(weekdays, 6, 9) }
+
+pub fn posted_limit(minutes: Limit, days: [Weekday], start: Int, end: Int) -> Clause {
+  Clause { rule: :time_limit(minutes), schedule: hours(days, start, end) }
+}
 
 // Puts each clause on a sign of its own, from the top down.
 pub fn stack(clauses: [Clause]) -> List<Sign> {

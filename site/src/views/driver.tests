@@ -1,5 +1,8 @@
 // Steps that the page tests share.
 import test_tabs { BrowserTab, css, open_tab }
+import ../clause { Clause }
+import ../link
+import ../pole { Pole }
 
 pub fn arrive(tab: BrowserTab, date: Str, time: Str) {
   tab.type("Arrival date", date)
@@ -12,6 +15,21 @@ pub fn open_at(date: Str, time: Str) -> BrowserTab {
   arrive(tab, date, time)
   tab
 }
+
+// Opens a pole that has these signs, from the top down.
+pub fn open_signs(signs: [List<Clause>], date: Str, time: Str) -> BrowserTab {
+  var pole = Pole("Elm")
+  for position, clauses in signs {
+    added = pole.add_sign(clauses)
+    pole.move_sign(pole.signs[added].id, position)
+  }
+
+  tab = open_tab("/#{link.encode(pole)}")
+  arrive(tab, date, time)
+  tab
+}
+
+pub fn step_notes(tab: BrowserTab) -> List<Text> { tab.texts(css(".step span")) }
 
 pub fn headline(tab: BrowserTab) -> Text { tab.texts(css(".verdict h2")).join("") }
 

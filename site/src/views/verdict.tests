@@ -1,9 +1,9 @@
 import test_tabs { css, open_blank_tab, open_tab, wait }
 import ../clause { Clause }
-import ../helpers { hours }
+import ../helpers { hours, posted_limit, weekdays }
 import ../link
 import ../pole { Pole }
-import ./driver { arrive, facts, headline, open_at }
+import ./driver { arrive, facts, headline, open_at, open_signs, step_notes }
 
 with test_tabs
 
@@ -91,4 +91,31 @@ test "a limit that outlasts the search isn't called no limit" {
   tab.click("A")
   expect headline(tab) == "May stay No limit No sign makes this vehicle move."
   expect tab.texts(css(".vehicle small"))[0] == "no limit"
+}
+
+const workday_limit = posted_limit(120, weekdays, 8, 18)
+const lunch_limit = posted_limit(60, weekdays, 11, 12)
+
+test "a limit goes on counting while a shorter one on its sign rules" {
+  tab = open_signs([[workday_limit, lunch_limit]], "2027-01-11", "10:00")
+  expect facts(tab) == ["Mon, Jan 11, 12:00 PM", "Sign 1: 2 hour parking", "2 hr"]
+  expect step_notes(tab).last() == "The 2 hour limit is used up. No permit lifts this."
+  tab.type("Arrival time", "09:30")
+  expect facts(tab) == ["Mon, Jan 11, 11:30 AM", "Sign 1: 2 hour parking", "2 hr"]
+  expect step_notes(tab).last() == "The 2 hour limit is used up. No permit lifts this."
+}
+
+test "a limit pauses while a shorter one on a higher sign rules" {
+  tab = open_signs([[lunch_limit], [workday_limit]], "2027-01-11", "10:00")
+  expect facts(tab) == ["Mon, Jan 11, 1:00 PM", "Sign 2: 2 hour parking", "3 hr"]
+}
+
+test "limits of one length on one sign share a clock" {
+  tab = open_signs([[workday_limit, posted_limit(120, [:saturday], 8, 13)]], "2027-01-15", "17:00")
+  expect facts(tab) == ["Sat, Jan 16, 9:00 AM", "Sign 1: 2 hour parking", "16 hr"]
+}
+
+test "a limit of another length on that sign has its own clock" {
+  tab = open_signs([[workday_limit, posted_limit(60, [:saturday], 8, 13)]], "2027-01-15", "17:30")
+  expect facts(tab) == ["Sat, Jan 16, 9:00 AM", "Sign 1: 1 hour parking", "15 hr 30 min"]
 }
