@@ -33,6 +33,19 @@ pub fn draw(seed: u64) -> Case {
   Case { signs, vehicle, arrival: day + dice.clock_time() }
 }
 
+// Draws signs that are crowded with limits of a few lengths, which often share a clock or run out
+// together.
+pub fn draw_crowded(seed: u64) -> Case {
+  var dice = Dice { source: random.new(seed), kind: :truck }
+  var signs = List<Sign>()
+  for id in 0..1 + dice.below(2) {
+    signs.push(Sign { id, clauses: List.filled_by(2 + dice.below(4), _ => dice.crowded_clause()) })
+  }
+
+  vehicle = Vehicle { kind: dice.kind, permits: dice.permits() }
+  Case { signs, vehicle, arrival: at("2027-01-11 00:00") + 240 * dice.below(42) }
+}
+
 // `kind` is the vehicle's, which clauses name more often than the others.
 type Dice { source: random.Rng, kind: VehicleKind }
 
@@ -47,6 +60,19 @@ fn Dice.clause(edit self) -> Clause {
     only_for: if @one_in(4) { @vehicle_kind() } else { none },
     except_permits: @permits(),
   }
+}
+
+fn Dice.crowded_clause(edit self) -> Clause {
+  limit = 240 * (1 + @below(3))
+  rule: Rule = match @below(8) {
+    0 => @rule()
+    1 => :zone(@kind, limit)
+    else => :time_limit(limit)
+  }
+
+  days = Weekday.all.filter(_ => not @one_in(4))
+  schedule = Schedule { days, start: 240 * @below(6), end: 240 * @below(6) }
+  Clause { rule, schedule, except_permits: @permits() }
 }
 
 fn Dice.rule(edit self) -> Rule {

@@ -91,14 +91,41 @@ pub fn Case.strip(self) -> List<Ruling?> {
   strip
 }
 
+// Gives the limits that count each minute from the arrival, in their order on the sign.
+pub fn Case.counting(self, strip: [Ruling?]) -> List<List<Ruling>> {
+  var counting = List<List<Ruling>>.filled(strip_minutes, [])
+  for sign, posted in @signs {
+    for position, clause in posted.clauses {
+      some(:limited(limit)) = @meaning(clause) else continue
+      for offset in @offsets_in(clause.schedule) {
+        if strip[offset]?.sign == sign {
+          counting[offset].push(Ruling { sign, clause: position, effect: :limited(limit) })
+        }
+      }
+    }
+  }
+
+  counting
+}
+
 // Returns none if there's no violation on the strip.
 pub fn Case.violation(self) -> Violation? {
+  strip = @strip()
   var used = Map<(Int, Int), Int>()
-  for offset, painted in @strip() {
-    ruling = painted else continue
-    edit minutes = used.get_or_insert((ruling.sign, ruling.clause), 0)
-    minutes += 1
-    if minutes > allowance(ruling.effect) { return Violation { at: @arrival + offset, ruling } }
+  for offset, limits in @counting(strip) {
+    ruling = strip[offset] else continue
+    if ruling.effect == :banned { return Violation { at: @arrival + offset, ruling } }
+    for length in Set.of(limits.map(limit => allowance(limit.effect))) {
+      used.get_or_insert((ruling.sign, length), 0) += 1
+    }
+
+    broken = limits.filter(limit => {
+      used[(limit.sign, allowance(limit.effect))] > allowance(limit.effect)
+    })
+
+    if broken.min_by(limit => (allowance(limit.effect), limit.clause)) is some(named) {
+      return Violation { at: @arrival + offset, ruling: named }
+    }
   }
 
   none

@@ -2,6 +2,7 @@
 // `first_violation` is proved to agree with them, though it jumps from one change to the next.
 import ./calendar { Minute, minutes_a_day }
 import ./clause { Effect, Vehicle }
+import ./clocks { LimitClock, minutes_on }
 import ./precedence { Ruling, Sign, ruling_at }
 import ./timeline
 
@@ -58,6 +59,9 @@ pub fn first_violation(signs: [Sign], vehicle: Vehicle, arrival: Minute) -> Viol
 
   // Nor do they spend longer under any limit than it gives.
   claim keeps_every_limit(signs, vehicle, arrival, departure)
+  claim every clock: LimitClock {
+    minutes_on(signs, vehicle, clock, arrival, departure) <= clock.limit
+  }
 
   end = arrival + horizon
   var now = arrival, counted = Map<Ruling, Int>()

@@ -82,7 +82,7 @@ test "free parking, a lifted limit and another kind's ban leave a stay endless" 
 
 test "a stay matches a walk along the model's strip" (seed: u64) {
   set_time_limit(120s)
-  case = cases.draw(seed)
+  case = if each(false, true) { cases.draw_crowded(seed) } else { cases.draw(seed) }
   found = first_violation(case.signs, case.vehicle, case.arrival)
   match case.violation() {
     some(violation) => expect found == violation
