@@ -11,19 +11,21 @@ A web page that reads a stack of parking signs. It draws the week for a vehicle,
 
 ## Open questions
 
-The brief leaves these open, and this is what the page does today. The first three can give a later departure than a sign seems to allow, so the owner should settle them before officers rely on the page.
+The brief leaves this open, and this is what the page does today.
 
-- **Does an outranked limit still apply?** No, its clock pauses while another clause rules, even one on the same sign. So adding "1 hour, 11 AM to noon" to a 2 hour sign lets a car that arrives at 10 AM stay until 1 PM. A permit can also shorten a stay: downtown, a truck that arrives at 8:30 AM has until 11 AM, or 10:30 AM with CONTRACTOR. The alternative is to count every minute in the limit's own hours.
-- **Do the limits on one sign share a clock?** No. If a sign gives 2 hours on weekdays until 6 PM, and in another clause 2 hours on Saturday from 8 AM, a car that arrives at 5 PM on Friday has until 10 AM. With one clock it would have until 9 AM.
 - **Can a time limit take precedence over a ban?** Yes, if its sign is higher, since a loading zone above "No parking" needs that. The vehicle then doesn't count as banned, and the page shows a warning that names both signs, but only while that kind of vehicle is chosen. A new sign goes under every sign that has a ban, so it never overrides one, but it can start out overridden: a "No stopping" that's added at Alder Ave yields to the 4 hour limit until it's dragged up. The alternative is to let only a zone or free parking override a ban.
-- **Does a limit start over each day?** No, its clock pauses. Under "2 hours, 8 AM to 6 PM", a car that arrives at 5 PM has until 9 AM, and one that arrives at 4 PM has until 8 AM. Starting over would give a later departure, so this is the safer reading.
 
 ## The rules
 
 1. At each minute, the highest sign that applies to the vehicle decides. On that sign, the strictest clause that applies rules: a ban, then the shortest limit, then free parking.
-2. A time limit counts only the minutes in which its clause rules. Each clause has its own clock.
+2. While a sign decides, each of its limits that applies to the vehicle counts the minute, even where a shorter one rules. A zone's limit is a limit like any other. Limits of the same length on one sign share a clock, which counts a minute once. Other lengths, and other signs, have their own.
 3. A permit lifts only the clauses that name it. Whatever they outranked then applies.
-4. The departure time never runs into a ban. It's the first minute in violation, so two hours from 10:00 is "leave before 12:00".
+4. A minute is a violation if a ban rules, or if a limit that would count it is used up. The answer names the ban, or else the shortest such limit, and of equals the first on the sign.
+5. The departure time never runs into a ban. It's the first minute in violation, so two hours from 10:00 is "leave before 12:00".
+
+A clock pauses outside its hours, and doesn't start over each day. Under "2 hours, 8 AM to 6 PM", a car that arrives at 5 PM has until 9 AM. A sign's clocks also pause while a higher sign decides, so a permit can shorten a stay: downtown, a truck that arrives at 8:30 AM has until 11 AM, or 10:30 AM with CONTRACTOR.
+
+The week shows the clause that rules. A step lasts until another clause rules or a clock starts or stops, and shows what's left on each clock that counted.
 
 Hours include their first minute and not their last, and overnight hours belong to the day on which they begin. Alternate weeks run from Monday, and keep their step over New Year. A zone bans every kind of vehicle but its own. Permits' names are put in capitals, with plain spaces and no invisible characters. The page looks 366 days ahead, and knows no holidays. If it finds no violation, it says *No limit* where no clause can restrict the vehicle, and otherwise *A year*. It counts minutes by the clock face, and warns if the device's clocks change before the departure.
 
@@ -41,11 +43,11 @@ These hold for any signs, vehicle and arrival, whenever the code returns an answ
 - A vehicle is banned by every kind of rule but free parking, a time limit and its own zone, and its limit is the posted one. The stricter of two clauses is the one that allows the shorter stay (clause.stet).
 - The clause that rules is the one that rule 1 describes, and only a higher sign can set a ban aside (precedence.stet).
 - A clause lets a vehicle off only because of the time, its kind, or a permit that the clause names. A clause that rules goes on ruling when the vehicle gains any other permit (clause.stet, precedence.stet).
-- The violation that's found is one, no earlier minute is, and the sign that's named rules at that minute. If none is found, there's none in 366 days. Before the departure, no minute is ruled by a ban, and no limit is overstayed as rule 2 counts it (stay.stet).
+- The violation that's found is one, no earlier minute is, and the clause that's named is the one that rule 4 gives. If none is found, there's none in 366 days. Before the departure, no minute is ruled by a ban, and no clock counts more than its limit, where a clock counts exactly the minutes that rule 2 says (clocks.stet, stay.stet).
 - Where the answer is *No limit*, the vehicle is never in violation, however long it stays (stay.stet).
 - "May park from" is the first minute that isn't banned (stay.stet).
 - Every posted ban that a stay runs through is among the warnings, with the clause that sets it aside. Each warning is true at the minute that it gives (overrides.stet).
-- The steps run from the arrival to the violation, and add up to the stay. Each names the clause that rules and gives what's left of its limit, which is never below zero. The last gives the real offense and the permits that lift it, and if a limit is used up, its steps add up to exactly that limit (story.stet).
+- The steps run from the arrival to the violation, and add up to the stay. Each names the clause that rules, and gives what's left on just the clocks that ran, which is never below zero. The last gives the real offense and the permits that its clause names, and if a limit is used up, its clock's steps add up to exactly that limit (story.stet).
 - Each sign's tag is true. The responsible sign is never tagged *Lifted by permit* or *Not for this vehicle*, and if the violation is on arrival, it's tagged as ruling (standing.stet).
 - The periods from which a day is drawn have no gap or overlap, and each is right for all its minutes (timeline.stet).
 - A moved sign lands at the place asked for, an edited one is rewritten where it hangs, and a removed one goes. The other signs keep their clauses and their order. A new sign has no ban below it, and whoever was banned still is. Changing or adding a pole leaves the other poles alone (pole.stet, beat.stet).
@@ -58,7 +60,7 @@ The proofs stop at values. It's only tested that the page passes them the chosen
 
 So are the editor's controls, which drafts count as finished, how permits are spelled, which ones an officer is offered, dragging, saving, undo, two tabs at once, packing and unpacking a link, matching its name to a saved pole's, and the warning that the clocks change. Nothing proves that the code always returns without a panic.
 
-In case a claim misstates a rule, stays, periods and the bans that are set aside are also compared with a separate minute-by-minute model (model.tests). It covers six weeks from the arrival, on generated poles with every kind of rule and schedule, and up to four signs of three clauses.
+In case a claim misstates a rule, stays, periods and the bans that are set aside are also compared with a separate minute-by-minute model (model.tests). It covers six weeks from the arrival, on generated poles with every kind of rule and schedule, and up to four signs of three clauses. Stays are also compared on signs that are crowded with up to five limits.
 
 ## What's checked as it runs
 

@@ -2,7 +2,7 @@
 // `first_violation` is proved to agree with them, though it jumps from one change to the next.
 import ./calendar { Minute, minutes_a_day }
 import ./clause { Effect, Vehicle }
-import ./clocks { LimitClock, minutes_on }
+import ./clocks { LimitClock, Tally, is_running, minutes_on }
 import ./precedence { Ruling, Sign, ruling_at }
 import ./timeline
 
@@ -10,38 +10,48 @@ import ./timeline
 pub const horizon = 366 * minutes_a_day
 
 // `at` is the first minute that the vehicle may not spend here, so it's also when to be gone by.
+// `ruling` is the clause that it would break, which needn't be the strictest on its sign.
 pub data Violation { at: Minute, ruling: Ruling }
 
-// Counts the minutes from `start` until `end` in which this clause rules the vehicle.
-pub spec fn minutes_under(
-  signs: [Sign],
-  vehicle: Vehicle,
-  ruling: Ruling,
-  start: Minute,
-  end: Minute,
-) -> Int {
-  decreases max(end - start, 0)
-
-  if end <= start { return 0 }
-  earlier = minutes_under(signs, vehicle, ruling, start, end - 1)
-  if ruling_at(signs, vehicle, end - 1) == ruling { earlier + 1 } else { earlier }
+spec fn is_violation(signs: [Sign], vehicle: Vehicle, arrival: Minute, minute: Minute) -> Bool {
+  ruling_at(signs, vehicle, minute)?.effect == :banned or any clock: LimitClock {
+    is_running(signs, vehicle, clock, minute)
+      and minutes_on(signs, vehicle, clock, arrival, minute) >= clock.limit
+  }
 }
 
-spec fn is_violation(signs: [Sign], vehicle: Vehicle, arrival: Minute, minute: Minute) -> Bool {
-  ruling = ruling_at(signs, vehicle, minute) else return false
-  match ruling.effect {
-    :banned => true
-    :limited(limit) => minutes_under(signs, vehicle, ruling, arrival, minute) >= limit
-    :allowed => false
+// The clause is on the sign that decides, and either bans the vehicle or has a used-up limit.
+pub spec fn Violation.is_real(self, signs: [Sign], vehicle: Vehicle, arrival: Minute) -> Bool {
+  Ruling { sign, clause, effect } = @ruling
+  ruling_at(signs, vehicle, @at)?.sign == sign
+    and clause < signs[sign].clauses.size
+    and signs[sign].clauses[clause].effect(vehicle, @at) == effect
+    and match effect {
+      :banned => true
+      :limited(limit) =>
+        minutes_on(signs, vehicle, LimitClock { sign, limit }, arrival, @at) >= limit
+      :allowed => false
+    }
+}
+
+// Of the clauses that are broken at once, a ban is named, or else the shortest limit. A tie goes to
+// the first on the sign.
+spec fn Violation.names_the_strictest(
+  self,
+  signs: [Sign],
+  vehicle: Vehicle,
+  arrival: Minute,
+) -> Bool {
+  every other: Ruling {
+    if (Violation { at: @at, ruling: other }).is_real(signs, vehicle, arrival) {
+      @ruling.effect.is_stricter_than(other.effect)
+        or (@ruling.effect == other.effect and @ruling.clause <= other.clause)
+    }
   }
 }
 
 spec fn keeps_every_limit(signs: [Sign], vehicle: Vehicle, start: Minute, end: Minute) -> Bool {
-  every ruling: Ruling {
-    if ruling.effect is :limited(limit) {
-      minutes_under(signs, vehicle, ruling, start, end) <= limit
-    }
-  }
+  every clock: LimitClock { minutes_on(signs, vehicle, clock, start, end) <= clock.limit }
 }
 
 // Returns none if there's no violation within the horizon.
@@ -51,7 +61,8 @@ pub fn first_violation(signs: [Sign], vehicle: Vehicle, arrival: Minute) -> Viol
   claim if result is some(violation) {
     violation.at >= arrival
       and is_violation(signs, vehicle, arrival, violation.at)
-      and ruling_at(signs, vehicle, violation.at) == violation.ruling
+      and violation.is_real(signs, vehicle, arrival)
+      and violation.names_the_strictest(signs, vehicle, arrival)
   }
 
   // Whoever leaves when they're told is never here during a ban.
@@ -59,43 +70,58 @@ pub fn first_violation(signs: [Sign], vehicle: Vehicle, arrival: Minute) -> Viol
 
   // Nor do they spend longer under any limit than it gives.
   claim keeps_every_limit(signs, vehicle, arrival, departure)
-  claim every clock: LimitClock {
-    minutes_on(signs, vehicle, clock, arrival, departure) <= clock.limit
-  }
 
   end = arrival + horizon
-  var now = arrival, counted = Map<Ruling, Int>()
+  var now = arrival, tally = Tally()
   while now < end {
     invariant arrival <= now <= end and keeps_every_limit(signs, vehicle, arrival, now)
     invariant every minute in arrival..now { not is_violation(signs, vehicle, arrival, minute) }
-    invariant every each: Ruling {
-      (counted.get(each) else 0) == minutes_under(signs, vehicle, each, arrival, now)
+    invariant tally.is_right(signs, vehicle, arrival, now)
+
+    current = clocks.in_force(signs, vehicle, now)
+    if current.ruling is some(ruling) and ruling.effect == :banned {
+      return Violation { at: now, ruling }
     }
 
     next = timeline.next_change(signs, now, end)
-    prove every each: Ruling {
+    prove every clock: LimitClock {
       every minute in now..=next {
-        minutes_under(signs, vehicle, each, arrival, minute)
-          == minutes_under(signs, vehicle, each, arrival, now)
-            + (if ruling_at(signs, vehicle, now) == each { minute - now } else { 0 })
+        minutes_on(signs, vehicle, clock, arrival, minute)
+          == minutes_on(signs, vehicle, clock, arrival, now)
+            + (if is_running(signs, vehicle, clock, now) { minute - now } else { 0 })
       }
     } by {
-      counts_steadily(signs, vehicle, each, arrival, now, minute)
+      clocks.counts_steadily(signs, vehicle, clock, arrival, now, minute)
     }
 
-    if ruling_at(signs, vehicle, now) is some(ruling) {
-      used = counted.get(ruling) else 0
-      if minutes_left(ruling.effect, used) is some(left) and left < next - now {
-        return Violation { at: now + left, ruling }
+    if current.clocks.min_by(clock => (tally.left(clock), clock.limit)) is some(soonest)
+        and tally.left(soonest) < next - now {
+      at = now + tally.left(soonest)
+      prove every clock: LimitClock {
+        if is_running(signs, vehicle, clock, at)
+            and minutes_on(signs, vehicle, clock, arrival, at) >= clock.limit {
+          clock.limit >= soonest.limit
+        }
       }
 
-      counted[ruling] = used + (next - now)
+      return Violation { at, ruling: first_limit_on(signs, vehicle, soonest, at) }
     }
 
+    tally.run(current.clocks, next - now)
     now = next
   }
 
   none
+}
+
+// Finds the first clause that keeps this clock running.
+fn first_limit_on(signs: [Sign], vehicle: Vehicle, clock: LimitClock, minute: Minute) -> Ruling {
+  proved require is_running(signs, vehicle, clock, minute)
+
+  effect = Effect.limited(clock.limit)
+  position =
+    signs[clock.sign].clauses.find_where(clause => clause.effect(vehicle, minute) == effect)
+  Ruling { sign: clock.sign, clause: position else panic("the clock isn't running"), effect }
 }
 
 // Whether the page may say "No limit", which has to hold past the horizon too.
@@ -107,39 +133,6 @@ pub fn is_endless(signs: [Sign], vehicle: Vehicle) -> Bool {
   }
 
   signs.all(sign => sign.clauses.all(clause => not clause.can_restrict(vehicle)))
-}
-
-// Returns none if there's no end to them.
-fn minutes_left(effect: Effect, used: Int) -> Int? {
-  match effect {
-    :banned => 0
-    :limited(limit) => max(limit - used, 0)
-    :allowed => none
-  }
-}
-
-// While the ruling stays the same, its count goes up with the clock, and every other stands still.
-pub proof fn counts_steadily(
-  signs: [Sign],
-  vehicle: Vehicle,
-  ruling: Ruling,
-  arrival: Minute,
-  start: Minute,
-  end: Minute,
-) {
-  require arrival <= start <= end
-  decreases end - start
-  require every minute in start..end {
-    ruling_at(signs, vehicle, minute) == ruling_at(signs, vehicle, start)
-  }
-
-  claim minutes_under(signs, vehicle, ruling, arrival, end)
-    == minutes_under(signs, vehicle, ruling, arrival, start)
-      + (if ruling_at(signs, vehicle, start) == ruling { end - start } else { 0 })
-
-  if start < end {
-    counts_steadily(signs, vehicle, ruling, arrival, start, end - 1)
-  }
 }
 
 // Returns the first minute from `start` on at which the vehicle isn't banned, within the horizon.

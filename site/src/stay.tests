@@ -1,7 +1,8 @@
 import ./cases
 import ./clause { Clause }
 import ./helpers {
-  always, at, car, cleaning, hours, loading, resident, stack, truck, two_hours, weekdays,
+  always, at, car, cleaning, hours, loading, posted_limit, resident, stack, truck, two_hours,
+  weekdays,
 }
 
 const rush_hour = Clause { rule: :no_stopping, schedule: hours(weekdays, 16, 18) }
@@ -32,18 +33,42 @@ test "a limit's clock stops while a higher sign rules" {
   expect outcome([lunch, two_hours], car, "2027-01-11 11:00") == (at("2027-01-11 14:00"), 1)
 }
 
-test "each limit has a clock of its own" {
+test "each sign has a clock of its own" {
   expect outcome([loading, two_hours], truck, "2027-01-11 08:29") == (at("2027-01-11 08:59"), 0)
   expect outcome([loading, two_hours], truck, "2027-01-11 08:30") == (at("2027-01-11 11:00"), 1)
 }
 
-// These two pin the examples in README.md's open questions.
-test "two limits on one sign have a clock each, and the stricter one pauses the other" {
-  lunch = Clause { rule: :time_limit(60), schedule: hours(weekdays, 11, 12) }
-  saturday = Clause { ..two_hours, schedule: hours([:saturday], 8, 12) }
-  signs = [Sign { id: 0, clauses: [two_hours, lunch, saturday] }]
-  expect first_violation(signs, car, at("2027-01-11 10:00"))?.at == at("2027-01-11 13:00")
-  expect first_violation(signs, car, at("2027-01-15 17:00"))?.at == at("2027-01-16 10:00")
+// Gives the first violation's minute and clause, for a truck under a single sign.
+fn outcome_on_one_sign(clauses: [Clause], arrival: Str) -> (Minute, Int)? {
+  violation = try first_violation([Sign { id: 0, clauses }], truck, at(arrival))
+  (violation.at, violation.ruling.clause)
+}
+
+test "a sign's limits count together, and those of one length share a clock" {
+  clauses = [two_hours, posted_limit(60, weekdays, 11, 12), posted_limit(120, [:saturday], 8, 12)]
+  expect outcome_on_one_sign(clauses, "2027-01-11 10:00") == (at("2027-01-11 12:00"), 0)
+  expect outcome_on_one_sign(clauses, "2027-01-15 17:00") == (at("2027-01-16 09:00"), 2)
+}
+
+test "a shared clock counts a minute once" {
+  expect outcome_on_one_sign([two_hours, two_hours], "2027-01-11 10:00")
+    == (at("2027-01-11 12:00"), 0)
+}
+
+test "a zone's limit is a limit like any other" {
+  half_hour = posted_limit(30, weekdays, 9, 18)
+  expect outcome_on_one_sign([loading, half_hour], "2027-01-11 08:40")
+    == (at("2027-01-11 09:10"), 1)
+  expect outcome_on_one_sign([loading, two_hours], "2027-01-11 08:30")
+    == (at("2027-01-11 10:30"), 1)
+}
+
+test "a ban is named before a used-up limit, and a shorter limit before a longer" {
+  from_eleven = posted_limit(60, weekdays, 11, 18)
+  expect outcome_on_one_sign([two_hours, rush_hour], "2027-01-11 14:00")
+    == (at("2027-01-11 16:00"), 1)
+  expect outcome_on_one_sign([two_hours, from_eleven], "2027-01-11 10:00")
+    == (at("2027-01-11 12:00"), 1)
 }
 
 test "a permit that lifts a higher sign starts a lower limit sooner" {

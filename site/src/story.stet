@@ -1,17 +1,20 @@
 // Tells a stay step by step, so that an officer can explain the answer to a driver.
 import ./calendar { Minute }
 import ./clause { Limit, Vehicle, VehicleKind }
+import ./clocks { InForce, LimitClock, Tally, minutes_on }
 import ./precedence { Ruling, Sign, ruling_at }
-import ./stay { Violation, minutes_under }
+import ./stay { Violation }
 import ./time_words { length }
 import ./timeline
 import ./wording
 
 pub type Offense = used_up(Limit) | reserved_for(VehicleKind) | banned
 
+pub data Reading { clock: LimitClock, left: Int }
+
 pub type Note =
   | uncounted(minutes: Int)
-  | counted(minutes: Int, left: Int)
+  | counted(minutes: Int, readings: List<Reading>)
   | violation(offense: Offense, lifted_by: List<Text>)
 
 pub data Step { key start: Minute, ruling: Ruling?, note: Note }
@@ -23,27 +26,39 @@ spec fn Step.minutes(self) -> Int {
   }
 }
 
-spec fn counted_under(told: [Step], ruling: Ruling) -> Int {
-  told.sum(step => if step.ruling == ruling { step.minutes() } else { 0 })
+spec fn Step.readings(self) -> [Reading] {
+  if @note is :counted(_, readings) { readings } else { [] }
 }
 
-// The step's clause rules throughout. If that's a limit, the step counts, and says what's left.
+spec fn Step.counts(self, clock: LimitClock) -> Bool {
+  any reading in @readings() { reading.clock == clock }
+}
+
+spec fn counted_on(told: [Step], clock: LimitClock) -> Int {
+  told.sum(step => if step.counts(clock) { step.minutes() } else { 0 })
+}
+
+// The step's clause rules throughout. It says what's left on each clock that runs, and on no other.
 spec fn Step.is_true(self, signs: [Sign], vehicle: Vehicle, arrival: Minute, end: Minute) -> Bool {
   @start < end
     and @minutes() == end - @start
-    and (every minute in @start..end { ruling_at(signs, vehicle, minute) == @ruling })
-    and if @ruling is some(ruling) and ruling.effect is :limited(limit) {
-      @note is :counted(_, left)
-        and left == limit - minutes_under(signs, vehicle, ruling, arrival, end)
-    } else {
-      @note is :uncounted(_)
+    and (@note is :uncounted(_)) == @readings().is_empty()
+    and (every minute in @start..end {
+      ruling_at(signs, vehicle, minute) == @ruling and every clock: LimitClock {
+        @counts(clock) == clocks.is_running(signs, vehicle, clock, minute)
+      }
+    })
+    and every reading in @readings() {
+      reading.left == reading.clock.limit - minutes_on(signs, vehicle, reading.clock, arrival, end)
     }
 }
 
-// The offense and the permits are those of the clause that rules, and the vehicle has none of them.
-spec fn Step.gives_reason(self, signs: [Sign], vehicle: Vehicle) -> Bool {
+// The offense and the permits are those of a clause that's broken, and the vehicle has none of
+// them.
+spec fn Step.gives_reason(self, signs: [Sign], vehicle: Vehicle, arrival: Minute) -> Bool {
   :violation(offense, lifted_by) = @note else return false
-  ruling = ruling_at(signs, vehicle, @start) else return false
+  ruling = @ruling else return false
+  if not (Violation { at: @start, ruling }).is_real(signs, vehicle, arrival) { return false }
   clause = signs[ruling.sign].clauses[ruling.clause]
   is_right_offense = match offense {
     :used_up(limit) => ruling.effect == :limited(limit)
@@ -57,6 +72,7 @@ spec fn Step.gives_reason(self, signs: [Sign], vehicle: Vehicle) -> Bool {
 
 // The last step is the violation.
 pub fn steps(signs: [Sign], vehicle: Vehicle, arrival: Minute, violation: Violation) -> List<Step> {
+  require arrival <= violation.at
   claim result.first()?.start == arrival
   claim every i in 1..result.size {
     result[i - 1].is_true(signs, vehicle, arrival, result[i].start)
@@ -71,60 +87,55 @@ pub fn steps(signs: [Sign], vehicle: Vehicle, arrival: Minute, violation: Violat
   // used up was counted to its last minute.
   claim if stay.first_violation(signs, vehicle, arrival) returns some(answer)
       and answer == violation {
-    result[result.size - 1].gives_reason(signs, vehicle)
+    result[result.size - 1].gives_reason(signs, vehicle, arrival)
       and (every step in result {
-        if step.note is :counted(_, left) { left >= 0 }
+        every reading in step.readings() { reading.left >= 0 }
       })
       and if answer.ruling.effect is :limited(limit) {
-        counted_under(result, answer.ruling) == limit
+        counted_on(result, LimitClock { sign: answer.ruling.sign, limit }) == limit
       }
   }
 
-  var told = List<Step>(), counted = Map<Ruling, Int>()
-  spec var now = arrival
-  periods = timeline.periods(signs, vehicle, arrival, violation.at)
-  for at, period in periods {
-    invariant told.size == at
-      and arrival <= now
-      and now == (periods.get(at)?.start else violation.at)
-    invariant every i in 0..at {
-      told[i].start == periods[i].start and told[i].is_true(signs, vehicle, arrival, periods[i].end)
+  var told = List<Step>(), tally = Tally(), now = arrival
+  while now < violation.at {
+    invariant arrival <= now <= violation.at and (told.first()?.start else now) == arrival
+    invariant every i in 0..told.size {
+      told[i].is_true(signs, vehicle, arrival, told.get(i + 1)?.start else now)
     }
 
     invariant told.sum(step => step.minutes()) == now - arrival
-    invariant counted_under(told, violation.ruling)
-      == minutes_under(signs, vehicle, violation.ruling, arrival, now)
-    invariant every each: Ruling {
-      if each.effect is :limited(_) {
-        (counted.get(each) else 0) == minutes_under(signs, vehicle, each, arrival, now)
-      }
+    invariant tally.is_right(signs, vehicle, arrival, now)
+    invariant if violation.ruling.effect is :limited(limit) {
+      clock = LimitClock { sign: violation.ruling.sign, limit }
+      counted_on(told, clock) == minutes_on(signs, vehicle, clock, arrival, now)
     }
 
     invariant every step in told {
-      if step.note is :counted(_, left) {
-        step.ruling is some(ruling)
-          and ruling.effect is :limited(limit)
-          and left >= limit - (counted.get(ruling) else 0)
+      every reading in step.readings() {
+        reading.left >= reading.clock.limit - tally.used(reading.clock)
       }
     }
 
-    prove every each: Ruling {
-      minutes_under(signs, vehicle, each, arrival, period.end)
-        == minutes_under(signs, vehicle, each, arrival, period.start)
-          + (if period.ruling == each { period.end - period.start } else { 0 })
+    current = clocks.in_force(signs, vehicle, now)
+    next = end_of(current, signs, vehicle, now, violation.at)
+    prove every clock: LimitClock {
+      minutes_on(signs, vehicle, clock, arrival, next)
+        == minutes_on(signs, vehicle, clock, arrival, now)
+          + (if current.clocks.has(clock) { next - now } else { 0 })
     } by {
-      stay.counts_steadily(signs, vehicle, each, arrival, period.start, period.end)
+      clocks.counts_steadily(signs, vehicle, clock, arrival, now, next)
     }
 
-    var note = Note.uncounted(period.minutes())
-    if period.ruling is some(ruling) and ruling.effect is :limited(limit) {
-      used = (counted.get(ruling) else 0) + period.minutes()
-      counted[ruling] = used
-      note = :counted(period.minutes(), limit - used)
+    tally.run(current.clocks, next - now)
+    readings = current.clocks.map(clock => Reading { clock, left: tally.left(clock) })
+    note: Note = if readings.is_empty() {
+      :uncounted(next - now)
+    } else {
+      :counted(next - now, readings)
     }
 
-    told.push(Step { start: period.start, ruling: period.ruling, note })
-    spec now = period.end
+    told.push(Step { start: now, ruling: current.ruling, note })
+    now = next
   }
 
   told.push(Step {
@@ -134,6 +145,20 @@ pub fn steps(signs: [Sign], vehicle: Vehicle, arrival: Minute, violation: Violat
   })
 
   told
+}
+
+// A step lasts until another clause rules, or a clock starts or stops, or else until `end`.
+fn end_of(current: InForce, signs: [Sign], vehicle: Vehicle, start: Minute, end: Minute) -> Minute {
+  proved require start < end and current.holds(signs, vehicle, start)
+  claim start < result <= end
+  claim every minute in start..result { current.holds(signs, vehicle, minute) }
+
+  var now = timeline.next_change(signs, start, end)
+  while now < end and clocks.in_force(signs, vehicle, now) == current {
+    now = timeline.next_change(signs, now, end)
+  }
+
+  now
 }
 
 fn reason(signs: [Sign], ruling: Ruling) -> Note {
@@ -150,12 +175,15 @@ fn reason(signs: [Sign], ruling: Ruling) -> Note {
 pub fn Note.text(self) -> Text {
   match self {
     :uncounted(minutes) => "{length(minutes)}, with no clock running."
-    :counted(minutes, left) => "{length(minutes)} counted, which leaves {length(left)}."
+    :counted(minutes, [only]) => "{length(minutes)} counted, which leaves {length(only.left)}."
+    :counted(minutes, readings) => "{length(minutes)} counted, which leaves {readings.map(reading => reading.text()).join(" and ")}."
     :violation(offense, []) => "{offense.text()} No permit lifts this."
     :violation(offense, permits) =>
       "{offense.text()} Permit {permits.join(" or ")} would lift this."
   }
 }
+
+fn Reading.text(self) -> Text { "{length(@left)} of the {wording.limit(@clock.limit)} limit" }
 
 fn Offense.text(self) -> Text {
   match self {

@@ -1,15 +1,14 @@
 import ./clause { Clause }
-import ./helpers { at, hours, loading, stack, truck, two_hours, weekdays }
+import ./helpers { at, hours, loading, posted_limit, stack, truck, two_hours, weekdays }
 
-fn told_to_a_truck(clauses: [Clause], arrival: Str) -> List<Text> {
-  signs = stack(clauses)
+fn told_to_a_truck(signs: [Sign], arrival: Str) -> List<Text> {
   violation = stay.first_violation(signs, truck, at(arrival)) else panic("no violation")
   steps(signs, truck, at(arrival), violation).map(step => step.note.text())
 }
 
 test "two limits keep their own sums, and free parking adds to neither" {
   free = Clause { rule: :free_parking, schedule: hours(weekdays, 10, 11) }
-  expect told_to_a_truck([free, loading, two_hours], "2027-01-11 08:40") == [
+  expect told_to_a_truck(stack([free, loading, two_hours]), "2027-01-11 08:40") == [
     "20 min counted, which leaves 10 min.",
     "1 hr counted, which leaves 1 hr.",
     "1 hr, with no clock running.",
@@ -19,9 +18,25 @@ test "two limits keep their own sums, and free parking adds to neither" {
 }
 
 test "a truck that overstays its own zone is told of the limit" {
-  expect told_to_a_truck([loading], "2027-01-11 08:30") == [
+  expect told_to_a_truck(stack([loading]), "2027-01-11 08:30") == [
     "30 min counted, which leaves 0 min.",
     "21 hr, with no clock running.",
     "The 30 minute limit is used up. No permit lifts this.",
   ]
+}
+
+test "a step ends when a clock starts or stops, though the same clause rules" {
+  clauses = [posted_limit(240, weekdays, 10, 11), posted_limit(180, weekdays, 8, 18)]
+  expect told_to_a_truck([Sign { id: 0, clauses }], "2027-01-11 09:30") == [
+    "30 min counted, which leaves 2 hr 30 min.",
+    "1 hr counted, which leaves 1 hr 30 min of the 3 hour limit and 3 hr of the 4 hour limit.",
+    "1 hr 30 min counted, which leaves 0 min.",
+    "The 3 hour limit is used up. No permit lifts this.",
+  ]
+}
+
+test "a step goes on when another clause takes over a clock that doesn't rule" {
+  clauses = [posted_limit(240, weekdays, 8, 10), two_hours, posted_limit(240, weekdays, 10, 18)]
+  expect told_to_a_truck([Sign { id: 0, clauses }], "2027-01-11 09:00")[..1]
+    == ["2 hr counted, which leaves 0 min of the 2 hour limit and 2 hr of the 4 hour limit."]
 }

@@ -1,6 +1,7 @@
 // Cuts time into periods, in each of which one clause rules a vehicle, or none does.
 import ./calendar { Minute }
 import ./clause { Clause, Vehicle }
+import ./clocks { LimitClock, is_running }
 import ./precedence { Ruling, Sign, ruling_at }
 
 // It includes `start` and leaves out `end`.
@@ -15,6 +16,14 @@ pub fn next_change(signs: [Sign], minute: Minute, end: Minute) -> Minute {
   claim every vehicle: Vehicle {
     every later in minute..result {
       ruling_at(signs, vehicle, later) == ruling_at(signs, vehicle, minute)
+    }
+  }
+
+  claim every vehicle: Vehicle {
+    every clock: LimitClock {
+      every later in minute..result {
+        is_running(signs, vehicle, clock, later) == is_running(signs, vehicle, clock, minute)
+      }
     }
   }
 

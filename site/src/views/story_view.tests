@@ -1,9 +1,9 @@
 import test_tabs { BrowserTab, css, open_blank_tab }
 import ../clause { Clause }
-import ../helpers { hours }
+import ../helpers { hours, posted_limit, weekdays }
 import ../link
 import ../pole { Pole }
-import ./driver { arrive, choose, open_at }
+import ./driver { arrive, choose, open_at, open_signs, step_notes }
 
 with test_tabs
 
@@ -23,6 +23,20 @@ test "the steps show a limit's clock stopping for the weekend" {
     "30 min counted, which leaves 0 min.",
     "The 2 hour limit is used up. Permit ZONE A or DISABLED would lift this.",
   ]
+}
+
+test "the steps show each clock that counted, and the week shows the clause that rules" {
+  sign = [posted_limit(120, weekdays, 8, 18), posted_limit(60, weekdays, 11, 12)]
+  tab = open_signs([sign], "2027-01-11", "09:30")
+  expect tab.texts(css(".step strong"))
+    == ["Sign 1: 2 hour parking", "Sign 1: 1 hour parking", "Sign 1: 2 hour parking"]
+  expect step_notes(tab) == [
+    "1 hr 30 min counted, which leaves 30 min.",
+    "30 min counted, which leaves 30 min of the 1 hour limit and 0 min of the 2 hour limit.",
+    "The 2 hour limit is used up. No permit lifts this.",
+  ]
+  expect tab.attribute(css(".day[data-day=Mon] .block:nth-child(3)"), "aria-label")
+    == "11 AM – noon: 1 hour limit (Sign 1: 1 hour parking)"
 }
 
 test "a ban on arrival is a single step" {
