@@ -28,6 +28,34 @@ test "an overnight ban on trucks is built from the menus" {
   expect facts(tab) == ["Fri, Jan 15, 10:30 PM", "Sign 4: No parking", "1 hr 30 min"]
 }
 
+test "a new ban goes on top, where no old limit can set it aside" {
+  tab = open_at("2027-01-11", "10:00")
+  choose(tab, "Alder Ave & 19th")
+  tab.click("Add a sign")
+  tab.type("Rule", "No stopping")
+  tab.click("Save the sign")
+  expect facts(tab) == ["Mon, Jan 11, 10:00 AM", "Sign 1: No stopping", "Mon, Jan 11, 6:00 PM"]
+  expect tab.count(css(".overrides")) == 0
+}
+
+test "a new limit goes under a shorter one" {
+  tab = open_at("2027-01-11", "10:00")
+  tab.click("Add a sign")
+  tab.type("Longest stay", "72 hours")
+  for choice in ["Sat", "Sun", "All day"] { tab.click(choice) }
+  tab.click("Save the sign")
+  expect titles(tab)[3..] == ["2 hour parking", "72 hour parking"]
+  expect facts(tab) == ["Mon, Jan 11, 12:00 PM", "Sign 4: 2 hour parking", "2 hr"]
+}
+
+test "a new limit goes over a longer one" {
+  tab = open_at("2027-01-11", "10:00")
+  tab.click("Add a sign")
+  tab.type("Longest stay", "15 minutes")
+  tab.click("Save the sign")
+  expect facts(tab) == ["Mon, Jan 11, 10:15 AM", "Sign 4: 15 minute parking", "15 min"]
+}
+
 test "street cleaning moves to the other Tuesdays, and then to certain ones" {
   tab = open_at("2027-01-19", "10:00")
   expect tab.texts(css(".dates")) == ["Jan 26, Feb 9, Feb 23…"]
