@@ -1,7 +1,7 @@
 // A stack of signs, with the one that takes precedence first.
 import json { Json }
 import ./calendar { Minute }
-import ./clause { Clause, Vehicle, VehicleKind }
+import ./clause { Clause, Limit, Vehicle, VehicleKind }
 import ./precedence { Sign, ruling_at }
 
 pub type Pole { pub name: Text, pub readonly signs: List<Sign> = [], next_id: Int = 0 }
@@ -17,6 +17,15 @@ pub fn Pole.new(name: Str) -> Pole { Pole { name } }
 
 fn can_ban(sign: Sign) -> Bool {
   sign.clauses.any(clause => VehicleKind.all.any(kind => clause.rule.effect_on(kind) == :banned))
+}
+
+// A zone isn't among these, since it lets its own vehicles park.
+fn are_all_bans(clauses: [Clause]) -> Bool {
+  clauses.all(clause => clause.rule is :no_parking | :no_stopping | :street_cleaning | :permit_only)
+}
+
+fn are_all_limits(clauses: [Clause]) -> Bool {
+  clauses.all(clause => clause.rule is :time_limit(_))
 }
 
 spec fn is_added(before: [Sign], after: [Sign], position: Size, clauses: [Clause]) -> Bool {
@@ -45,6 +54,36 @@ pub fn Pole.add_sign(edit self, take clauses: List<Clause>) -> ignorable Size {
   @signs.insert(position, Sign { id: @next_id, clauses })
   @next_id += 1
   position
+}
+
+// Whoever is banned by a new sign of bans is banned by the pole.
+pub proof fn a_new_ban_holds(
+  before: [Sign],
+  after: [Sign],
+  position: Size,
+  clauses: [Clause],
+  vehicle: Vehicle,
+  minute: Minute,
+) {
+  require is_added(before, after, position, clauses) and are_all_bans(clauses)
+  require any clause in clauses { clause.effect(vehicle, minute) is not none }
+  claim ruling_at(after, vehicle, minute)?.effect == :banned
+}
+
+// A limit that ruled still does, if a new sign of limits has a longer one.
+pub proof fn a_new_limit_cancels_no_shorter_one(
+  before: [Sign],
+  after: [Sign],
+  position: Size,
+  clauses: [Clause],
+  vehicle: Vehicle,
+  minute: Minute,
+  limit: Limit,
+) {
+  require is_added(before, after, position, clauses) and are_all_limits(clauses)
+  require any clause in clauses { clause.rule is :time_limit(longer) and longer > limit }
+  require ruling_at(before, vehicle, minute)?.effect == :limited(limit)
+  claim ruling_at(after, vehicle, minute) == ruling_at(before, vehicle, minute)
 }
 
 // Lists each permit that a sign names, once.
