@@ -9,12 +9,6 @@ A web page that reads a stack of parking signs. It draws the week for a vehicle,
 - **A supervisor** presses *Add a sign*, builds its clauses from menus, and drags the signs into their order of precedence. *Poles* keeps several poles, and *Share* puts a copy of one in a link. Changes are saved in the browser. They can be undone until the page is reloaded or another tab makes a change, and that goes for deleting a pole too.
 - **An officer** picks a vehicle, ticks its permits, and types an arrival or drags it along the week. The steps under the week show how the stay adds up.
 
-## Open questions
-
-The brief leaves this open, and this is what the page does today.
-
-- **Can a time limit take precedence over a ban?** Yes, if its sign is higher, since a loading zone above "No parking" needs that. The vehicle then doesn't count as banned, and the page shows a warning that names both signs, but only while that kind of vehicle is chosen. A new sign goes under every sign that has a ban, so it never overrides one, but it can start out overridden: a "No stopping" that's added at Alder Ave yields to the 4 hour limit until it's dragged up. The alternative is to let only a zone or free parking override a ban.
-
 ## The rules
 
 1. At each minute, the highest sign that applies to the vehicle decides. On that sign, the strictest clause that applies rules: a ban, then the shortest limit, then free parking.
@@ -29,7 +23,9 @@ The week shows the clause that rules. A step lasts until another clause rules or
 
 Hours include their first minute and not their last, and overnight hours belong to the day on which they begin. Alternate weeks run from Monday, and keep their step over New Year. A zone bans every kind of vehicle but its own. Permits' names are put in capitals, with plain spaces and no invisible characters. The page looks 366 days ahead, and knows no holidays. If it finds no violation, it says *No limit* where no clause can restrict the vehicle, and otherwise *A year*. It counts minutes by the clock face, and warns if the device's clocks change before the departure.
 
-The warning lists each ban that's set aside for the vehicle, during its stay or in the 366 days from the week that's drawn.
+A new sign that has only No parking, No stopping, Street cleaning or Permit parking only clauses goes on top. One that has only time limits goes just under the lowest sign that can ban or that has a time limit shorter than its own longest. Any other goes just under the lowest sign that can ban. If there's no such sign, it goes on top. The sample poles, saved poles, links and edited signs keep their order, but a sign that's saved after another tab has removed it is placed as a new one.
+
+A higher sign's limit, zone or free parking may set a ban aside, and the vehicle then doesn't count as banned. The warning lists each ban that's set aside for the vehicle, during its stay or in the 366 days from the week that's drawn.
 
 A sign that's being built stays open whatever happens to its pole, and is saved to that pole. Saving puts back a sign or a pole that another tab has deleted, and the editor warns before it replaces another tab's change.
 
@@ -50,7 +46,7 @@ These hold for any signs, vehicle and arrival, whenever the code returns an answ
 - The steps run from the arrival to the violation, and add up to the stay. Each names the clause that rules, and gives what's left on just the clocks that ran, which is never below zero. The last gives the real offense and the permits that its clause names, and if a limit is used up, its clock's steps add up to exactly that limit (story.stet).
 - Each sign's tag is true. The responsible sign is never tagged *Lifted by permit* or *Not for this vehicle*, and if the violation is on arrival, it's tagged as ruling (standing.stet).
 - The periods from which a day is drawn have no gap or overlap, and each is right for all its minutes (timeline.stet).
-- A moved sign lands at the place asked for, an edited one is rewritten where it hangs, and a removed one goes. The other signs keep their clauses and their order. A new sign has no ban below it, and whoever was banned still is. Changing or adding a pole leaves the other poles alone (pole.stet, beat.stet).
+- A moved sign lands at the place asked for, an edited one is rewritten where it hangs, and a removed one goes. The other signs keep their clauses and their order. A new sign goes where the rules say, and whoever was banned still is. A new sign of only the four bans is never set aside, and a new sign of only time limits never takes over from a limit that's shorter than its longest. Changing or adding a pole leaves the other poles alone (pole.stet, beat.stet).
 - A finished clause says what was chosen in the menus that are showing, and opening a clause fills them from it (draft.stet).
 - Once a link has been unpacked, its signs are put up in their order. A saved pole only counts as a copy if it has the same signs in that order (link.stet, beat.stet).
 

@@ -21,7 +21,7 @@ pub fn decode(text: Str) -> Pole? {
 }
 
 fn pole_of(contents: Contents) -> Pole? {
-  // The signs keep the supervisor's order, though adding one puts it under the bans.
+  // The signs keep the supervisor's order.
   claim if result is some(pole) {
     pole.name == contents.name and pole.clauses() == contents.signs
   }
@@ -30,10 +30,9 @@ fn pole_of(contents: Contents) -> Pole? {
     == every clauses in contents.signs { not clauses.is_empty() and clauses.all(can_be_built) }
 
   var pole = Pole(contents.name)
-  for position, clauses in contents.signs {
+  for clauses in contents.signs {
     if clauses.is_empty() or not clauses.all(can_be_built) { return none }
-    added = pole.add_sign(clauses)
-    pole.move_sign(pole.signs[added].id, position)
+    pole.append_sign(clauses)
   }
 
   pole

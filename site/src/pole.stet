@@ -28,15 +28,29 @@ fn are_all_limits(clauses: [Clause]) -> Bool {
   clauses.all(clause => clause.rule is :time_limit(_))
 }
 
+fn has_shorter_limit(sign: Sign, clauses: [Clause]) -> Bool {
+  sign.clauses.any(
+    posted => posted.rule is :time_limit(limit)
+      and clauses.any(added => added.rule is :time_limit(longer) and limit < longer)
+  )
+}
+
+// Whether a new sign with these clauses has to go under this one.
+fn stays_above(sign: Sign, clauses: [Clause]) -> Bool {
+  if are_all_bans(clauses) { return false }
+  can_ban(sign) or (are_all_limits(clauses) and has_shorter_limit(sign, clauses))
+}
+
 spec fn is_added(before: [Sign], after: [Sign], position: Size, clauses: [Clause]) -> Bool {
   position < after.size
     and after[position].clauses == clauses
     and after.without(position) == before
-    and (position == 0 or can_ban(after[position - 1]))
-    and every below in after[position + 1..] { not can_ban(below) }
+    and (position == 0 or stays_above(after[position - 1], clauses))
+    and every below in after[position + 1..] { not stays_above(below, clauses) }
 }
 
-// A new sign goes just under the lowest ban, so it only overrides one if someone moves it up.
+// A new sign goes as high as it can without setting a ban aside, or if it has only time limits, a
+// shorter one of those.
 pub fn Pole.add_sign(edit self, take clauses: List<Clause>) -> ignorable Size {
   require not clauses.is_empty()
   claim is_added(old @signs, @signs, result, old clauses) and @name == old @name
@@ -50,10 +64,19 @@ pub fn Pole.add_sign(edit self, take clauses: List<Clause>) -> ignorable Size {
     }
   }
 
-  position = if @signs.find_last_where(can_ban) is some(lowest) { lowest + 1 } else { 0 }
+  lowest = @signs.find_last_where(sign => stays_above(sign, clauses))
+  position = if lowest is some(above) { above + 1 } else { 0 }
   @signs.insert(position, Sign { id: @next_id, clauses })
   @next_id += 1
   position
+}
+
+// Puts a sign at the bottom, for a pole whose order is already settled.
+pub fn Pole.append_sign(edit self, take clauses: List<Clause>) {
+  require not clauses.is_empty()
+
+  @signs.push(Sign { id: @next_id, clauses })
+  @next_id += 1
 }
 
 // Whoever is banned by a new sign of bans is banned by the pole.

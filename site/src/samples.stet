@@ -20,21 +20,21 @@ pub fn first_beat() -> Beat {
 
 fn downtown() -> Pole {
   var pole = Pole("Market St & 4th")
-  pole.add_sign([Clause { rule: :no_stopping, schedule: hours(weekdays, 16, 18) }])
-  pole.add_sign([
+  pole.append_sign([Clause { rule: :no_stopping, schedule: hours(weekdays, 16, 18) }])
+  pole.append_sign([
     Clause {
       rule: :street_cleaning,
       schedule: hours([:tuesday], 8, 11, weeks: :alternate(is_odd: false)),
     },
   ])
-  pole.add_sign([
+  pole.append_sign([
     Clause {
       rule: :zone(:truck, 30),
       schedule: hours(weekdays, 6, 9),
       except_permits: ["CONTRACTOR"],
     },
   ])
-  pole.add_sign([
+  pole.append_sign([
     Clause {
       rule: :time_limit(120),
       schedule: hours(monday_to_saturday, 8, 20),
@@ -46,14 +46,14 @@ fn downtown() -> Pole {
 
 fn residential() -> Pole {
   var pole = Pole("Alder Ave & 19th")
-  pole.add_sign([
+  pole.append_sign([
     Clause {
       rule: :street_cleaning,
       schedule: hours([:thursday], 12, 14, weeks: :monthly([:first, :third])),
     },
   ])
-  pole.add_sign([Clause { rule: :zone(:bus, none), schedule: hours(weekdays, 7, 9) }])
-  pole.add_sign([
+  pole.append_sign([Clause { rule: :zone(:bus, none), schedule: hours(weekdays, 7, 9) }])
+  pole.append_sign([
     Clause {
       rule: :time_limit(240),
       schedule: hours(monday_to_saturday, 9, 18),

@@ -77,5 +77,8 @@ test "a sign that's being edited isn't saved over the one that was added after i
   second.type("Rule", "No parking")
   second.click("Save the sign")
   first.click("Save the sign")
-  expect titles(second)[3..] == ["No parking", "1 hour parking", "2 hour parking"]
+  expect titles(second) == [
+    "No parking", "No stopping", "Street cleaning", "Loading zone", "1 hour parking",
+    "2 hour parking",
+  ]
 }

@@ -19,11 +19,7 @@ pub fn open_at(date: Str, time: Str) -> BrowserTab {
 // Opens a pole that has these signs, from the top down.
 pub fn open_signs(signs: [List<Clause>], date: Str, time: Str) -> BrowserTab {
   var pole = Pole("Elm")
-  for position, clauses in signs {
-    added = pole.add_sign(clauses)
-    pole.move_sign(pole.signs[added].id, position)
-  }
-
+  for clauses in signs { pole.append_sign(clauses) }
   tab = open_tab("/#{link.encode(pole)}")
   arrive(tab, date, time)
   tab

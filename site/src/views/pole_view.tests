@@ -66,3 +66,9 @@ test "a sign whose hours have begun isn't called inactive, though a permit lifts
   tab.click("ZONE C")
   expect tab.texts(css(".tag"))[2] == "Sign 3 · Lifted by permit"
 }
+
+test "the other sample pole has its signs in their order" {
+  tab = open_tab("/")
+  choose(tab, "Alder Ave & 19th")
+  expect titles(tab) == ["Street cleaning", "Bus zone", "4 hour parking", "Permit parking only"]
+}

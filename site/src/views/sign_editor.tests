@@ -23,9 +23,9 @@ test "an overnight ban on trucks is built from the menus" {
   tab.click("Save the sign")
 
   expect facts(tab) == ["Sat, Jan 16, 10:00 AM", "Sign 5: 2 hour parking", "13 hr"]
-  expect tab.texts(css(".tag"))[3] == "Sign 4 · Not for this vehicle"
+  expect tab.texts(css(".tag"))[0] == "Sign 1 · Not for this vehicle"
   tab.click("Truck")
-  expect facts(tab) == ["Fri, Jan 15, 10:30 PM", "Sign 4: No parking", "1 hr 30 min"]
+  expect facts(tab) == ["Fri, Jan 15, 10:30 PM", "Sign 1: No parking", "1 hr 30 min"]
 }
 
 test "a new ban goes on top, where no old limit can set it aside" {
