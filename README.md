@@ -46,7 +46,7 @@ These hold for any signs, vehicle and arrival, whenever the code returns an answ
 - The steps run from the arrival to the violation, and add up to the stay. Each names the clause that rules, and gives what's left on just the clocks that ran, which is never below zero. The last gives the real offense and the permits that its clause names, and if a limit is used up, its clock's steps add up to exactly that limit (story.stet).
 - Each sign's tag is true. The responsible sign is never tagged *Lifted by permit* or *Not for this vehicle*, and if the violation is on arrival, it's tagged as ruling (standing.stet).
 - The periods from which a day is drawn have no gap or overlap, and each is right for all its minutes (timeline.stet).
-- A moved sign lands at the place asked for, an edited one is rewritten where it hangs, and a removed one goes. The other signs keep their clauses and their order. A new sign goes where the rules say, and whoever was banned still is. A new sign of only the four bans is never set aside, and a new sign of only time limits never takes over from a limit that's shorter than its longest. Changing or adding a pole leaves the other poles alone (pole.stet, beat.stet).
+- A moved sign lands at the place asked for, an edited one is rewritten where it hangs, and a removed one goes. The other signs keep their clauses and their order. A new sign goes where the rules say, and whoever was banned still is. A new sign of only the four bans is never set aside and never gives a later departure, and a new sign of only time limits never takes over from a limit that's shorter than its longest. Changing or adding a pole leaves the other poles alone (pole.stet, beat.stet).
 - A finished clause says what was chosen in the menus that are showing, and opening a clause fills them from it (draft.stet).
 - Once a link has been unpacked, its signs are put up in their order. A saved pole only counts as a copy if it has the same signs in that order (link.stet, beat.stet).
 

@@ -2,7 +2,9 @@
 import json { Json }
 import ./calendar { Minute }
 import ./clause { Clause, Limit, Vehicle, VehicleKind }
-import ./precedence { Sign, ruling_at }
+import ./clocks { LimitClock, minutes_on }
+import ./precedence { Sign, is_silent, ruling_at }
+import ./stay
 
 pub type Pole { pub name: Text, pub readonly signs: List<Sign> = [], next_id: Int = 0 }
   claim every sign in @signs { sign.id < @next_id }
@@ -91,6 +93,55 @@ pub proof fn a_new_ban_holds(
   require is_added(before, after, position, clauses) and are_all_bans(clauses)
   require any clause in clauses { clause.effect(vehicle, minute) is not none }
   claim ruling_at(after, vehicle, minute)?.effect == :banned
+}
+
+// Nobody may stay longer because a sign of bans was added.
+pub proof fn a_new_ban_never_puts_off_a_departure(
+  before: [Sign],
+  after: [Sign],
+  position: Size,
+  clauses: [Clause],
+  vehicle: Vehicle,
+  arrival: Minute,
+) {
+  require is_added(before, after, position, clauses) and are_all_bans(clauses)
+  claim if stay.first_violation(before, vehicle, arrival) returns some(earlier) {
+    if stay.first_violation(after, vehicle, arrival) returns found {
+      found is some(violation) and violation.at <= earlier.at
+    }
+  }
+
+  prove every end: Minute {
+    every clock: LimitClock {
+      if clock.sign < before.size
+          and every minute in arrival..end { is_silent(after[0], vehicle, minute) } {
+        minutes_on(after, vehicle, LimitClock { ..clock, sign: clock.sign + 1 }, arrival, end)
+          == minutes_on(before, vehicle, clock, arrival, end)
+      }
+    }
+  } by {
+    a_silent_sign_changes_no_count(before, after, vehicle, clock, arrival, end)
+  }
+}
+
+// While a sign on top has nothing to say, each clock below it counts as it would without that sign.
+proof fn a_silent_sign_changes_no_count(
+  before: [Sign],
+  after: [Sign],
+  vehicle: Vehicle,
+  clock: LimitClock,
+  start: Minute,
+  end: Minute,
+) {
+  require after.size == before.size + 1 and after[1..] == before and clock.sign < before.size
+  require every minute in start..end { is_silent(after[0], vehicle, minute) }
+  decreases max(end - start, 0)
+  claim minutes_on(after, vehicle, LimitClock { ..clock, sign: clock.sign + 1 }, start, end)
+    == minutes_on(before, vehicle, clock, start, end)
+
+  if start < end {
+    a_silent_sign_changes_no_count(before, after, vehicle, clock, start, end - 1)
+  }
 }
 
 // A limit that ruled still does, if a new sign of limits has a longer one.

@@ -59,7 +59,7 @@ pub fn first_violation(signs: [Sign], vehicle: Vehicle, arrival: Minute) -> Viol
   spec departure = result?.at else (arrival + horizon)
   claim every minute in arrival..departure { not is_violation(signs, vehicle, arrival, minute) }
   claim if result is some(violation) {
-    violation.at >= arrival
+    arrival <= violation.at < arrival + horizon
       and is_violation(signs, vehicle, arrival, violation.at)
       and violation.is_real(signs, vehicle, arrival)
       and violation.names_the_strictest(signs, vehicle, arrival)
