@@ -33,6 +33,19 @@ test "a loading zone above a ban brings a warning for trucks alone" {
     == "Sign 2: Loading zone lets this truck park during Sign 3: Street cleaning, as on Tue, Jan 12, 8:00 AM."
 }
 
+test "a ban that's set aside for another kind of vehicle gets a line, with the ticked permits" {
+  tab = open_at("2027-01-11", "10:00")
+  expect tab.count(css(".other-kinds")) == 0
+  move_up(tab, 3)
+  expect tab.texts(css(".other-kinds"))
+    == ["A ban is set aside for trucks. Choose that kind of vehicle to see which."]
+  tab.click("CONTRACTOR")
+  expect tab.count(css(".other-kinds")) == 0
+  tab.click("CONTRACTOR")
+  tab.click("Truck")
+  expect tab.count(css(".overrides")) == 1 and tab.count(css(".other-kinds")) == 0
+}
+
 test "the warning about a stay outlasts turning the week" {
   // These meet when a month begins on a Monday, as in July 2030, and next in September 2031.
   first_monday = Schedule { ..hours([:monday], 2, 4), weeks: :monthly([:first]) }
