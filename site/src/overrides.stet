@@ -1,7 +1,7 @@
 // Finds the bans that precedence sets aside. That's right for a loading zone above "No parking",
 // and costs someone a tow if a time limit was dragged above street cleaning by mistake.
 import ./calendar { Minute }
-import ./clause { Vehicle }
+import ./clause { Vehicle, VehicleKind }
 import ./precedence { Ruling, Sign, ruling_at }
 import ./stay
 import ./timeline
@@ -52,6 +52,24 @@ pub fn with_stay(
   }
 
   found
+}
+
+// Lists each other kind of vehicle for which a ban is set aside, if it has this one's permits.
+pub fn other_kinds(
+  signs: [Sign],
+  vehicle: Vehicle,
+  start: Minute,
+  end: Minute,
+) -> List<VehicleKind> {
+  require start <= end
+  claim every kind: VehicleKind {
+    result.has(kind)
+      == (kind != vehicle.kind and any minute in start..end {
+        any override: Override { override.happens(signs, Vehicle { ..vehicle, kind }, minute) }
+      })
+  }
+
+  []
 }
 
 // Gives each one the first minute at which it happens.
