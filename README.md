@@ -25,7 +25,7 @@ Hours include their first minute and not their last, and overnight hours belong 
 
 A new sign that has only No parking, No stopping, Street cleaning or Permit parking only clauses goes on top. One that has only time limits goes just under the lowest sign that can ban or that has a time limit shorter than its own longest. Any other goes just under the lowest sign that can ban. If there's no such sign, it goes on top. The sample poles, saved poles, links and edited signs keep their order, but a sign that's saved after another tab has removed it is placed as a new one.
 
-A higher sign's limit, zone or free parking may set a ban aside, and the vehicle then doesn't count as banned. The warning lists each ban that's set aside for the vehicle, during its stay or in the 366 days from the week that's drawn.
+A higher sign's limit, zone or free parking may set a ban aside, and the vehicle then doesn't count as banned. The warning lists each ban that's set aside for the vehicle, during its stay or in the 366 days from the week that's drawn. One more line names each other kind of vehicle for which a ban is set aside in those 366 days, with the ticked permits.
 
 A sign that's being built stays open whatever happens to its pole, and is saved to that pole. Saving puts back a sign or a pole that another tab has deleted, and the editor warns before it replaces another tab's change.
 
@@ -42,7 +42,7 @@ These hold for any signs, vehicle and arrival, whenever the code returns an answ
 - The violation that's found is one, no earlier minute is, and the clause that's named is the one that rule 4 gives. If none is found, there's none in 366 days. Before the departure, no minute is ruled by a ban, and no clock counts more than its limit, where a clock counts exactly the minutes that rule 2 says (clocks.stet, stay.stet).
 - Where the answer is *No limit*, the vehicle is never in violation, however long it stays (stay.stet).
 - "May park from" is the first minute that isn't banned (stay.stet).
-- Every posted ban that a stay runs through is among the warnings, with the clause that sets it aside. Each warning is true at the minute that it gives (overrides.stet).
+- Every posted ban that a stay runs through is among the warnings, with the clause that sets it aside. Each warning is true at the minute that it gives. The other kinds that are named are just those for which a ban is set aside (overrides.stet).
 - The steps run from the arrival to the violation, and add up to the stay. Each names the clause that rules, and gives what's left on just the clocks that ran, which is never below zero. The last gives the real offense and the permits that its clause names, and if a limit is used up, its clock's steps add up to exactly that limit (story.stet).
 - Each sign's tag is true. The responsible sign is never tagged *Lifted by permit* or *Not for this vehicle*, and if the violation is on arrival, it's tagged as ruling (standing.stet).
 - The periods from which a day is drawn have no gap or overlap, and each is right for all its minutes (timeline.stet).

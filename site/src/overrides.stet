@@ -69,7 +69,10 @@ pub fn other_kinds(
       })
   }
 
-  []
+  VehicleKind.all.filter(kind => {
+    other = Vehicle { kind, permits: copy vehicle.permits }
+    kind != vehicle.kind and not find(signs, other, start, end).is_empty()
+  })
 }
 
 // Gives each one the first minute at which it happens.

@@ -176,7 +176,7 @@ pub fn Note.text(self) -> Text {
   match self {
     :uncounted(minutes) => "{length(minutes)}, with no clock running."
     :counted(minutes, [only]) => "{length(minutes)} counted, which leaves {length(only.left)}."
-    :counted(minutes, readings) => "{length(minutes)} counted, which leaves {readings.map(reading => reading.text()).join(" and ")}."
+    :counted(minutes, readings) => "{length(minutes)} counted, which leaves {wording.listed(readings.map(reading => reading.text()))}."
     :violation(offense, []) => "{offense.text()} No permit lifts this."
     :violation(offense, permits) =>
       "{offense.text()} Permit {permits.join(" or ")} would lift this."

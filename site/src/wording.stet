@@ -99,6 +99,12 @@ pub fn exceptions(clause: Clause) -> Text? {
   "{lead} {clause.except_permits.join(" or ")} permit"
 }
 
+// "trucks, taxis and buses"
+pub fn listed(items: [Text]) -> Text {
+  if items.size <= 2 { return items.join(" and ") }
+  "{items[..items.size - 1].join(", ")} and {items[items.size - 1]}"
+}
+
 // "Sign 2: Street cleaning"
 pub fn source(signs: [Sign], ruling: Ruling) -> Text {
   "Sign {ruling.sign + 1}: {title(ruling.clause_in(signs))}"

@@ -1,2 +1,3 @@
-.overrides { display: grid; gap: 0.2rem; margin: 0; padding-inline: 1.2rem; border-radius: 1rem; list-style: none }
+.alert { margin: 0; padding-inline: 1.2rem; border-radius: 1rem }
+.overrides { display: grid; gap: 0.2rem; list-style: none }
 li { margin: 0 }

@@ -1,4 +1,5 @@
-// Points out each ban that the order of the signs sets aside for this vehicle.
+// Points out each ban that the order of the signs sets aside for this vehicle, and each other kind
+// of vehicle for which it does so.
 import ../calendar
 import ../overrides
 import ../state/poles
@@ -16,6 +17,9 @@ pub view Warnings() {
     @ahead
   }
 
+  live others =
+    overrides.other_kinds(poles.pole.signs, trial.vehicle, @start, @start + stay.horizon)
+
   if not @found.is_empty() {
     <ul class="alert warning overrides" aria-label="Bans that are set aside">
       for override, minute in @found {
@@ -28,5 +32,11 @@ pub view Warnings() {
       }
       <li>"If a ban should hold, drag its sign higher."</li>
     </ul>
+  }
+  if not @others.is_empty() {
+    <p class="alert warning other-kinds">
+      "A ban is set aside for {wording.listed(@others.map(kind => kind.plural))}. "
+      "Choose that kind of vehicle to see which."
+    </p>
   }
 }

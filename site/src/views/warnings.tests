@@ -4,7 +4,7 @@ import ../helpers { hours }
 import ../link
 import ../pole { Pole }
 import ../schedule { Schedule }
-import ./driver { arrive, facts, move_up, open_at }
+import ./driver { arrive, facts, move_up, open_at, open_signs }
 
 with test_tabs
 
@@ -17,13 +17,16 @@ test "moving a limit above a ban brings a warning" {
     "Sign 2: 2 hour parking lets this car park during Sign 3: Street cleaning, as on Tue, Jan 26, 8:00 AM.",
     "If a ban should hold, drag its sign higher.",
   ]
+  expect tab.texts(css(".other-kinds")) == [
+    "A ban is set aside for motorcycles, trucks, taxis and buses. Choose that kind of vehicle to see which.",
+  ]
 
   // With the limit lifted, nothing outranks the bans.
   tab.click("ZONE A")
   expect tab.count(css(".overrides")) == 0
 }
 
-test "a loading zone above a ban brings a warning for trucks alone" {
+test "a loading zone above a ban brings a warning that names both signs, for trucks alone" {
   tab = open_at("2027-01-11", "10:00")
   move_up(tab, 3)
   expect tab.count(css(".overrides")) == 0
@@ -46,10 +49,21 @@ test "a ban that's set aside for another kind of vehicle gets a line, with the t
   expect tab.count(css(".overrides")) == 1 and tab.count(css(".other-kinds")) == 0
 }
 
+// These meet when a month begins on a Monday, as in July 2030, and next in September 2031.
+const first_monday = Schedule { ..hours([:monday], 2, 4), weeks: :monthly([:first]) }
+const last_sunday = Schedule { ..hours([:sunday], 22, 6), weeks: :monthly([:last]) }
+
+test "the line for other kinds looks 366 days from the week that's drawn" {
+  free = Clause { rule: :free_parking, schedule: last_sunday, only_for: :taxi }
+  ban = Clause { rule: :street_cleaning, schedule: first_monday }
+  tab = open_signs([[free], [ban]], "2030-08-26", "12:00")
+  expect tab.count(css(".other-kinds")) == 0
+  tab.click("Next week")
+  tab.type("Arrival time", each("12:00", ""))
+  expect tab.has_text(css(".other-kinds"), "A ban is set aside for taxis.")
+}
+
 test "the warning about a stay outlasts turning the week" {
-  // These meet when a month begins on a Monday, as in July 2030, and next in September 2031.
-  first_monday = Schedule { ..hours([:monday], 2, 4), weeks: :monthly([:first]) }
-  last_sunday = Schedule { ..hours([:sunday], 22, 6), weeks: :monthly([:last]) }
   var pole = Pole("Elm")
   pole.add_sign([Clause { rule: :street_cleaning, schedule: first_monday }])
   pole.add_sign([Clause { rule: :free_parking, schedule: last_sunday }])
