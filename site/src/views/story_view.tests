@@ -47,6 +47,17 @@ test "a ban on arrival is a single step" {
   expect tab.texts(css(".step span")) == ["The vehicle is banned. No permit lifts this."]
 }
 
+test "a permit isn't said to lift a ban if another sign would ban the vehicle anyway" {
+  ban = Clause { rule: :no_parking, schedule: hours(weekdays, 8, 18), except_permits: ["ZONE A"] }
+  sweeping = Clause { rule: :street_cleaning, schedule: hours([:monday], 9, 11) }
+  tab = open_signs([[ban], [sweeping]], "2027-01-11", "09:30")
+  expect tab.texts(css(".step strong")) == ["Sign 1: No parking"]
+  expect step_notes(tab)
+    == ["The vehicle is banned. Permit ZONE A wouldn’t help, because of Sign 2: Street cleaning."]
+  tab.type("Arrival time", "11:00")
+  expect step_notes(tab) == ["The vehicle is banned. Permit ZONE A would lift this."]
+}
+
 test "a stay through a change of the clocks says so" {
   tab = open_blank_tab()
   tab.set_time_zone("America/Chicago")
