@@ -13,7 +13,7 @@ pub const horizon = 366 * minutes_a_day
 // `ruling` is the clause that it would break, which needn't be the strictest on its sign.
 pub data Violation { at: Minute, ruling: Ruling }
 
-spec fn is_violation(signs: [Sign], vehicle: Vehicle, arrival: Minute, minute: Minute) -> Bool {
+pub spec fn is_violation(signs: [Sign], vehicle: Vehicle, arrival: Minute, minute: Minute) -> Bool {
   ruling_at(signs, vehicle, minute)?.effect == :banned or any clock: LimitClock {
     is_running(signs, vehicle, clock, minute)
       and minutes_on(signs, vehicle, clock, arrival, minute) >= clock.limit

@@ -70,6 +70,21 @@ spec fn Step.gives_reason(self, signs: [Sign], vehicle: Vehicle, arrival: Minute
   is_right_offense and lifted_by == clause.except_permits and not clause.is_lifted_for(vehicle)
 }
 
+// With this permit as well, the vehicle isn't in violation until after `minute`, if at all.
+spec fn helps(
+  signs: [Sign],
+  vehicle: Vehicle,
+  arrival: Minute,
+  permit: Text,
+  minute: Minute,
+) -> Bool {
+  every holder: Vehicle {
+    if holder.kind == vehicle.kind and holder.permits == vehicle.permits + [permit] {
+      every until in arrival..=minute { not stay.is_violation(signs, holder, arrival, until) }
+    }
+  }
+}
+
 // The last step is the violation.
 pub fn steps(signs: [Sign], vehicle: Vehicle, arrival: Minute, violation: Violation) -> List<Step> {
   require arrival <= violation.at
@@ -95,6 +110,10 @@ pub fn steps(signs: [Sign], vehicle: Vehicle, arrival: Minute, violation: Violat
         counted_on(result, LimitClock { sign: answer.ruling.sign, limit }) == limit
       }
   }
+
+  // A permit that's plainly said to lift the violation lets the vehicle stay longer.
+  claim result.last()?.note is some(:violation(_, lifted_by))
+    and every permit in lifted_by { helps(signs, vehicle, arrival, permit, violation.at) }
 
   var told = List<Step>(), tally = Tally(), now = arrival
   while now < violation.at {

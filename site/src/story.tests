@@ -1,5 +1,7 @@
+import ./cases
 import ./clause { Clause }
 import ./helpers { at, hours, loading, posted_limit, stack, truck, two_hours, weekdays }
+import ./model { Case }
 
 fn told_to_a_truck(signs: [Sign], arrival: Str) -> List<Text> {
   violation = stay.first_violation(signs, truck, at(arrival)) else panic("no violation")
@@ -39,4 +41,18 @@ test "a step goes on when another clause takes over a clock that doesn't rule" {
   clauses = [posted_limit(240, weekdays, 8, 10), two_hours, posted_limit(240, weekdays, 10, 18)]
   expect told_to_a_truck([Sign { id: 0, clauses }], "2027-01-11 09:00")[..1]
     == ["2 hr counted, which leaves 0 min of the 2 hour limit and 2 hr of the 4 hour limit."]
+}
+
+test "a permit is said to lift a violation just when the model's vehicle then stays longer" (
+  seed: u64,
+) {
+  set_time_limit(120s)
+  case = if each(false, true) { cases.draw_crowded(seed) } else { cases.draw(seed) }
+  violation = case.violation() else return
+  told = steps(case.signs, case.vehicle, case.arrival, violation)
+  some(:violation(_, lifted_by)) = told.last()?.note else panic("no last step")
+  expect lifted_by == violation.ruling.clause_in(case.signs).except_permits.filter(permit => {
+    holder = Vehicle { ..case.vehicle, permits: case.vehicle.permits + [permit] }
+    (Case { ..case, vehicle: holder }.violation()?.at else case.end()) > violation.at
+  })
 }
