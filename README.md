@@ -19,7 +19,7 @@ A web page that reads a stack of parking signs. It draws the week for a vehicle,
 
 A clock pauses outside its hours, and doesn't start over each day. Under "2 hours, 8 AM to 6 PM", a car that arrives at 5 PM has until 9 AM. A sign's clocks also pause while a higher sign decides, so a permit can shorten a stay: downtown, a truck that arrives at 8:30 AM has until 11 AM, or 10:30 AM with CONTRACTOR.
 
-The week shows the clause that rules. A step lasts until another clause rules or a clock starts or stops, and shows what's left on each clock that counted.
+The week shows the clause that rules. A step lasts until another clause rules or a clock starts or stops, and shows what's left on each clock that counted. The last step tries each permit that the broken clause names, added to the vehicle's own, from the same arrival. It says that the permit *would lift this* if that puts off or removes the first violation. Otherwise it says that the permit *wouldn't help*, and names the sign that would then be responsible.
 
 Hours include their first minute and not their last, and overnight hours belong to the day on which they begin. Alternate weeks run from Monday, and keep their step over New Year. A zone bans every kind of vehicle but its own. Permits' names are put in capitals, with plain spaces and no invisible characters. The page looks 366 days ahead, and knows no holidays. If it finds no violation, it says *No limit* where no clause can restrict the vehicle, and otherwise *A year*. It counts minutes by the clock face, and warns if the device's clocks change before the departure.
 
@@ -44,6 +44,7 @@ These hold for any signs, vehicle and arrival, whenever the code returns an answ
 - "May park from" is the first minute that isn't banned (stay.stet).
 - Every posted ban that a stay runs through is among the warnings, with the clause that sets it aside. Each warning is true at the minute that it gives. The other kinds that are named are just those for which a ban is set aside (overrides.stet).
 - The steps run from the arrival to the violation, and add up to the stay. Each names the clause that rules, and gives what's left on just the clocks that ran, which is never below zero. The last gives the real offense and the permits that its clause names, and if a limit is used up, its clock's steps add up to exactly that limit (story.stet).
+- A permit that's said to lift a violation lets the vehicle stay longer. One that's said not to help doesn't, and the clause that's then named is the one that rule 4 gives (advice.stet, story.stet).
 - Each sign's tag is true. The responsible sign is never tagged *Lifted by permit* or *Not for this vehicle*, and if the violation is on arrival, it's tagged as ruling (standing.stet).
 - The periods from which a day is drawn have no gap or overlap, and each is right for all its minutes (timeline.stet).
 - A moved sign lands at the place asked for, an edited one is rewritten where it hangs, and a removed one goes. The other signs keep their clauses and their order. A new sign goes where the rules say, and whoever was banned still is. A new sign of only the four bans is never set aside and never gives a later departure, and a new sign of only time limits never takes over from a limit that's shorter than its longest. Changing or adding a pole leaves the other poles alone (pole.stet, beat.stet).
@@ -56,7 +57,7 @@ The proofs stop at values. It's only tested that the page passes them the chosen
 
 So are the editor's controls, which drafts count as finished, how permits are spelled, which ones an officer is offered, dragging, saving, undo, two tabs at once, packing and unpacking a link, matching its name to a saved pole's, and the warning that the clocks change. Nothing proves that the code always returns without a panic.
 
-In case a claim misstates a rule, stays, periods and the bans that are set aside are also compared with a separate minute-by-minute model (model.tests). It covers six weeks from the arrival, on generated poles with every kind of rule and schedule, and up to four signs of three clauses. Stays are also compared on signs that are crowded with up to five limits.
+In case a claim misstates a rule, stays, periods, the advice on permits and the bans that are set aside are also compared with a separate minute-by-minute model (model.tests). It covers six weeks from the arrival, on generated poles with every kind of rule and schedule, and up to four signs of three clauses. Stays and advice are also compared on signs that are crowded with up to five limits.
 
 ## What's checked as it runs
 

@@ -36,7 +36,7 @@ pub spec fn Violation.is_real(self, signs: [Sign], vehicle: Vehicle, arrival: Mi
 
 // Of the clauses that are broken at once, a ban is named, or else the shortest limit. A tie goes to
 // the first on the sign.
-spec fn Violation.names_the_strictest(
+pub spec fn Violation.names_the_strictest(
   self,
   signs: [Sign],
   vehicle: Vehicle,
@@ -54,12 +54,12 @@ spec fn keeps_every_limit(signs: [Sign], vehicle: Vehicle, start: Minute, end: M
   every clock: LimitClock { minutes_on(signs, vehicle, clock, start, end) <= clock.limit }
 }
 
-// Returns none if there's no violation within the horizon.
-pub fn first_violation(signs: [Sign], vehicle: Vehicle, arrival: Minute) -> Violation? {
-  spec departure = result?.at else (arrival + horizon)
+// Returns none if there's no violation within that many minutes.
+pub fn first_violation(signs: [Sign], vehicle: Vehicle, arrival: Minute, within: Size = horizon) -> Violation? {
+  spec departure = result?.at else (arrival + within)
   claim every minute in arrival..departure { not is_violation(signs, vehicle, arrival, minute) }
   claim if result is some(violation) {
-    arrival <= violation.at < arrival + horizon
+    arrival <= violation.at < arrival + within
       and is_violation(signs, vehicle, arrival, violation.at)
       and violation.is_real(signs, vehicle, arrival)
       and violation.names_the_strictest(signs, vehicle, arrival)
@@ -71,7 +71,7 @@ pub fn first_violation(signs: [Sign], vehicle: Vehicle, arrival: Minute) -> Viol
   // Nor do they spend longer under any limit than it gives.
   claim keeps_every_limit(signs, vehicle, arrival, departure)
 
-  end = arrival + horizon
+  end = arrival + within
   var now = arrival, tally = Tally()
   while now < end {
     invariant arrival <= now <= end and keeps_every_limit(signs, vehicle, arrival, now)

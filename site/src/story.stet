@@ -1,4 +1,5 @@
 // Tells a stay step by step, so that an officer can explain the answer to a driver.
+import ./advice { Advice }
 import ./calendar { Minute }
 import ./clause { Limit, Vehicle, VehicleKind }
 import ./clocks { InForce, LimitClock, Tally, minutes_on }
@@ -15,7 +16,7 @@ pub data Reading { clock: LimitClock, left: Int }
 pub type Note =
   | uncounted(minutes: Int)
   | counted(minutes: Int, readings: List<Reading>)
-  | violation(offense: Offense, lifted_by: List<Text>)
+  | violation(offense: Offense, permits: List<Advice>)
 
 pub data Step { key start: Minute, ruling: Ruling?, note: Note }
 
@@ -56,7 +57,7 @@ spec fn Step.is_true(self, signs: [Sign], vehicle: Vehicle, arrival: Minute, end
 // The offense and the permits are those of a clause that's broken, and the vehicle has none of
 // them.
 spec fn Step.gives_reason(self, signs: [Sign], vehicle: Vehicle, arrival: Minute) -> Bool {
-  :violation(offense, lifted_by) = @note else return false
+  :violation(offense, permits) = @note else return false
   ruling = @ruling else return false
   if not (Violation { at: @start, ruling }).is_real(signs, vehicle, arrival) { return false }
   clause = signs[ruling.sign].clauses[ruling.clause]
@@ -67,22 +68,9 @@ spec fn Step.gives_reason(self, signs: [Sign], vehicle: Vehicle, arrival: Minute
     :banned => ruling.effect == :banned and clause.rule is not :zone(_, _)
   }
 
-  is_right_offense and lifted_by == clause.except_permits and not clause.is_lifted_for(vehicle)
-}
-
-// With this permit as well, the vehicle isn't in violation until after `minute`, if at all.
-spec fn helps(
-  signs: [Sign],
-  vehicle: Vehicle,
-  arrival: Minute,
-  permit: Text,
-  minute: Minute,
-) -> Bool {
-  every holder: Vehicle {
-    if holder.kind == vehicle.kind and holder.permits == vehicle.permits + [permit] {
-      every until in arrival..=minute { not stay.is_violation(signs, holder, arrival, until) }
-    }
-  }
+  is_right_offense
+    and permits.map(given => given.permit) == clause.except_permits
+    and not clause.is_lifted_for(vehicle)
 }
 
 // The last step is the violation.
@@ -111,9 +99,9 @@ pub fn steps(signs: [Sign], vehicle: Vehicle, arrival: Minute, violation: Violat
       }
   }
 
-  // A permit that's plainly said to lift the violation lets the vehicle stay longer.
-  claim result.last()?.note is some(:violation(_, lifted_by))
-    and every permit in lifted_by { helps(signs, vehicle, arrival, permit, violation.at) }
+  // A permit is plainly said to lift the violation just when it lets the vehicle stay longer.
+  claim result.last()?.note is some(:violation(_, permits))
+    and every given in permits { given.is_true(signs, vehicle, arrival, violation.at) }
 
   var told = List<Step>(), tally = Tally(), now = arrival
   while now < violation.at {
@@ -160,7 +148,10 @@ pub fn steps(signs: [Sign], vehicle: Vehicle, arrival: Minute, violation: Violat
   told.push(Step {
     start: violation.at,
     ruling: violation.ruling,
-    note: reason(signs, violation.ruling),
+    note: :violation(
+      offense_of(signs, violation.ruling),
+      advice.on(violation, signs, vehicle, arrival),
+    ),
   })
 
   told
@@ -180,25 +171,20 @@ fn end_of(current: InForce, signs: [Sign], vehicle: Vehicle, start: Minute, end:
   now
 }
 
-fn reason(signs: [Sign], ruling: Ruling) -> Note {
-  clause = ruling.clause_in(signs)
-  offense: Offense = match (ruling.effect, clause.rule) {
+fn offense_of(signs: [Sign], ruling: Ruling) -> Offense {
+  match (ruling.effect, ruling.clause_in(signs).rule) {
     (:limited(limit), _) => :used_up(limit)
     (_, :zone(kind, _)) => :reserved_for(kind)
     else => :banned
   }
-
-  :violation(offense, clause.except_permits)
 }
 
-pub fn Note.text(self) -> Text {
+pub fn Note.text(self, signs: [Sign]) -> Text {
   match self {
     :uncounted(minutes) => "{length(minutes)}, with no clock running."
     :counted(minutes, [only]) => "{length(minutes)} counted, which leaves {length(only.left)}."
     :counted(minutes, readings) => "{length(minutes)} counted, which leaves {wording.listed(readings.map(reading => reading.text()))}."
-    :violation(offense, []) => "{offense.text()} No permit lifts this."
-    :violation(offense, permits) =>
-      "{offense.text()} Permit {permits.join(" or ")} would lift this."
+    :violation(offense, permits) => "{offense.text()} {advice.text(permits, signs)}"
   }
 }
 

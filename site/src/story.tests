@@ -5,7 +5,7 @@ import ./model { Case }
 
 fn told_to_a_truck(signs: [Sign], arrival: Str) -> List<Text> {
   violation = stay.first_violation(signs, truck, at(arrival)) else panic("no violation")
-  steps(signs, truck, at(arrival), violation).map(step => step.note.text())
+  steps(signs, truck, at(arrival), violation).map(step => step.note.text(signs))
 }
 
 test "two limits keep their own sums, and free parking adds to neither" {
@@ -50,9 +50,13 @@ test "a permit is said to lift a violation just when the model's vehicle then st
   case = if each(false, true) { cases.draw_crowded(seed) } else { cases.draw(seed) }
   violation = case.violation() else return
   told = steps(case.signs, case.vehicle, case.arrival, violation)
-  some(:violation(_, lifted_by)) = told.last()?.note else panic("no last step")
-  expect lifted_by == violation.ruling.clause_in(case.signs).except_permits.filter(permit => {
+  some(:violation(_, permits)) = told.last()?.note else panic("no last step")
+  expect permits == violation.ruling.clause_in(case.signs).except_permits.map(permit => {
     holder = Vehicle { ..case.vehicle, permits: case.vehicle.permits + [permit] }
-    (Case { ..case, vehicle: holder }.violation()?.at else case.end()) > violation.at
+    found = Case { ..case, vehicle: holder }.violation()
+    Advice {
+      permit,
+      even_so: if (found?.at else case.end()) > violation.at { none } else { found },
+    }
   })
 }

@@ -63,6 +63,6 @@ view StepRow(signs: [Sign], step: Step, is_violation: Bool) {
     <strong class.danger={is_violation}>
       if step.ruling is some(ruling) { {wording.source(signs, ruling)} } else { "No sign applies" }
     </strong>
-    <span>{step.note.text()}</span>
+    <span>{step.note.text(signs)}</span>
   </li>
 }
