@@ -1,5 +1,5 @@
 import test_tabs { css, open_tab }
-import ./driver { facts, open_at }
+import ./driver { add_pole, facts, open_at }
 
 with test_tabs
 
@@ -63,4 +63,17 @@ test "a permit that's pasted with a no-break space is the same permit" {
   expect tab.count(css(".permits label")) == 3
   tab.click("ZONE A")
   expect facts(tab)[1] == "Sign 3: Loading zone"
+}
+
+test "limits of 25 minutes and of 5 hours are built from the menus" {
+  tab = open_at("2027-01-11", "10:00")
+  add_pole(tab, "Elm")
+  tab.click("Add a sign")
+  tab.type("Longest stay", "25 minutes")
+  tab.click("Save the sign")
+  expect facts(tab) == ["Mon, Jan 11, 10:25 AM", "Sign 1: 25 minute parking", "25 min"]
+  tab.click("Edit sign 1")
+  tab.type("Longest stay", "5 hours")
+  tab.click("Save the sign")
+  expect facts(tab) == ["Mon, Jan 11, 3:00 PM", "Sign 1: 5 hour parking", "5 hr"]
 }
