@@ -77,3 +77,18 @@ test "limits of 25 minutes and of 5 hours are built from the menus" {
   tab.click("Save the sign")
   expect facts(tab) == ["Mon, Jan 11, 3:00 PM", "Sign 1: 5 hour parking", "5 hr"]
 }
+
+test "both menus offer every 5 minutes up to an hour, every hour up to 12, and a few more" {
+  var expected = List<Text>()
+  for minutes in 5..60 by 5 { expected.push("{minutes} minutes") }
+  expected.extend(["1 hour", "90 minutes"])
+  for hours in 2..=12 { expected.push("{hours} hours") }
+  expected.extend(["24 hours", "48 hours", "72 hours"])
+
+  tab = open_tab("/")
+  tab.click("Edit sign 4")
+  expect tab.texts(css(".menus:first-child label:nth-child(2) option")) == expected
+  tab.type("Rule", "Loading or reserved zone")
+  expected.insert(0, "no limit")
+  expect tab.texts(css(".menus:first-child label:nth-child(3) option")) == expected
+}
