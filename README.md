@@ -27,6 +27,8 @@ A new sign that has only No parking, No stopping, Street cleaning or Permit park
 
 A higher sign's limit, zone or free parking may set a ban aside, and the vehicle then doesn't count as banned. The warning lists each ban that's set aside for the vehicle, during its stay or in the 366 days from the week that's drawn. One more line names each other kind of vehicle for which a ban is set aside in those 366 days, with the ticked permits.
 
+The *Longest stay* menus offer every 5 minutes up to an hour, 90 minutes, every hour up to 12, and 24, 48 and 72 hours.
+
 A sign that's being built stays open whatever happens to its pole, and is saved to that pole. Saving puts back a sign or a pole that another tab has deleted, and the editor warns before it replaces another tab's change.
 
 The tag under a sign only looks at its clauses for this kind of vehicle. *Lifted by permit* means that the vehicle's permits lift them all, at any hour. *Lifted on arrival* means that they lift those that are in their hours, but another could apply later. *Inactive on arrival* means that none is in its hours.

@@ -10,7 +10,8 @@ import ../state/trial
 import ../wording
 
 const usual_limits: List<Limit> = [
-  5, 10, 15, 20, 30, 45, 60, 90, 120, 180, 240, 360, 480, 600, 720, 1440, 2880, 4320,
+  5, 10, 15, 20, 25, 30, 35, 40, 45, 50, 55, 60, 90,
+  120, 180, 240, 300, 360, 420, 480, 540, 600, 660, 720, 1440, 2880, 4320,
 ]
 
 pub view ClauseForm(edit part: ClauseDraft) {
