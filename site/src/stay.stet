@@ -55,7 +55,12 @@ spec fn keeps_every_limit(signs: [Sign], vehicle: Vehicle, start: Minute, end: M
 }
 
 // Returns none if there's no violation within that many minutes.
-pub fn first_violation(signs: [Sign], vehicle: Vehicle, arrival: Minute, within: Size = horizon) -> Violation? {
+pub fn first_violation(
+  signs: [Sign],
+  vehicle: Vehicle,
+  arrival: Minute,
+  within: Size = horizon,
+) -> Violation? {
   spec departure = result?.at else (arrival + within)
   claim every minute in arrival..departure { not is_violation(signs, vehicle, arrival, minute) }
   claim if result is some(violation) {

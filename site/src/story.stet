@@ -54,8 +54,7 @@ spec fn Step.is_true(self, signs: [Sign], vehicle: Vehicle, arrival: Minute, end
     }
 }
 
-// The offense and the permits are those of a clause that's broken, and the vehicle has none of
-// them.
+// The offense and the permits are those of a broken clause, and the vehicle has none of them.
 spec fn Step.gives_reason(self, signs: [Sign], vehicle: Vehicle, arrival: Minute) -> Bool {
   :violation(offense, permits) = @note else return false
   ruling = @ruling else return false
@@ -183,7 +182,10 @@ pub fn Note.text(self, signs: [Sign]) -> Text {
   match self {
     :uncounted(minutes) => "{length(minutes)}, with no clock running."
     :counted(minutes, [only]) => "{length(minutes)} counted, which leaves {length(only.left)}."
-    :counted(minutes, readings) => "{length(minutes)} counted, which leaves {wording.listed(readings.map(reading => reading.text()))}."
+    :counted(minutes, readings) => {
+      left = wording.listed(readings.map(reading => reading.text()))
+      "{length(minutes)} counted, which leaves {left}."
+    }
     :violation(offense, permits) => "{offense.text()} {advice.text(permits, signs)}"
   }
 }
