@@ -49,7 +49,7 @@ These hold for any signs, vehicle and arrival, whenever the code returns an answ
 - A permit that's said to lift a violation lets the vehicle stay longer. One that's said not to help doesn't, and the clause that's then named is the one that rule 4 gives (advice.stet, story.stet).
 - Each sign's tag is true. The responsible sign is never tagged *Lifted by permit* or *Not for this vehicle*, and if the violation is on arrival, it's tagged as ruling (standing.stet).
 - The periods from which a day is drawn have no gap or overlap, and each is right for all its minutes (timeline.stet).
-- A moved sign lands at the place asked for, an edited one is rewritten where it hangs, and a removed one goes. The other signs keep their clauses and their order. A new sign goes where the rules say, and whoever was banned still is. A new sign of only the four bans is never set aside and never gives a later departure, and a new sign of only time limits never takes over from a limit that's shorter than its longest. Changing or adding a pole leaves the other poles alone (pole.stet, beat.stet).
+- A moved sign lands at the place asked for, an edited one is rewritten where it hangs, and a removed one goes. The other signs keep their clauses and their order. When a sign is added, whoever was banned still is, and it has no ban below it unless it has only the four bans. A new sign of only the four bans is never set aside and never gives a later departure, and a new sign of only time limits never takes over from a limit that's shorter than its longest. Changing or adding a pole leaves the other poles alone (pole.stet, beat.stet).
 - A finished clause says what was chosen in the menus that are showing, and opening a clause fills them from it (draft.stet).
 - Once a link has been unpacked, its signs are put up in their order. A saved pole only counts as a copy if it has the same signs in that order (link.stet, beat.stet).
 
@@ -57,7 +57,7 @@ These hold for any signs, vehicle and arrival, whenever the code returns an answ
 
 The proofs stop at values. It's only tested that the page passes them the chosen pole, vehicle, arrival and week, and shows what comes back. That includes all of the words, such as "1 hr 30 min" for 90 minutes, and the drawing.
 
-So are the editor's controls, which drafts count as finished, how permits are spelled, which ones an officer is offered, dragging, saving, undo, two tabs at once, packing and unpacking a link, matching its name to a saved pole's, and the warning that the clocks change. Nothing proves that the code always returns without a panic.
+So are a new sign's exact place, the editor's controls and menus, which drafts count as finished, how permits are spelled, which ones an officer is offered, dragging, saving, undo, two tabs at once, packing and unpacking a link, matching its name to a saved pole's, and the warning that the clocks change. Nothing proves that the code always returns without a panic.
 
 In case a claim misstates a rule, stays, periods, the advice on permits and the bans that are set aside are also compared with a separate minute-by-minute model (model.tests). It covers six weeks from the arrival, on generated poles with every kind of rule and schedule, and up to four signs of three clauses. Stays and advice are also compared on signs that are crowded with up to five limits.
 

@@ -23,6 +23,10 @@ fn can_ban(sign: Sign) -> Bool {
 
 // A zone isn't among these, since it lets its own vehicles park.
 fn are_all_bans(clauses: [Clause]) -> Bool {
+  claim result == every clause in clauses {
+    every kind: VehicleKind { clause.rule.effect_on(kind) == :banned }
+  }
+
   clauses.all(clause => clause.rule is :no_parking | :no_stopping | :street_cleaning | :permit_only)
 }
 
