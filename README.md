@@ -6,7 +6,7 @@ A web page that reads a stack of parking signs. It draws the week for a vehicle,
     stet prove --thorough && stet test --thorough --scripts
     stet release        # writes the site to site/dist
 
-- **A supervisor** presses *Add a sign*, builds its clauses from menus, and drags the signs into their order of precedence. *Poles* keeps several poles, and *Share* puts a copy of one in a link. Changes are saved in the browser. They can be undone until the page is reloaded or another tab makes a change, and that goes for deleting a pole too.
+- **A supervisor** presses *Add a sign*, builds its clauses from menus, and drags the signs into their order of precedence. *Holidays*, under the pole, lists that pole's holidays. *Poles* keeps several poles, and *Share* puts a copy of one in a link. Changes are saved in the browser. They can be undone until the page is reloaded or another tab makes a change, and that goes for deleting a pole too.
 - **An officer** picks a vehicle, ticks its permits, and types an arrival or drags it along the week. The steps under the week show how the stay adds up.
 
 ## The rules
@@ -21,9 +21,9 @@ A clock pauses outside its hours, and doesn't start over each day. Under "2 hour
 
 The week shows the clause that rules. A step lasts until another clause rules or a clock starts or stops, and shows what's left on each clock that counted. The last step tries each permit that the broken clause names, added to the vehicle's own, from the same arrival. It says that the permit *would lift this* if that puts off or removes the first violation. Otherwise it says that the permit *wouldn't help*, and names the sign that would then be responsible.
 
-Hours include their first minute and not their last, and overnight hours belong to the day on which they begin. Alternate weeks run from Monday, and keep their step over New Year. A zone bans every kind of vehicle but its own. Permits' names are put in capitals, with plain spaces and no invisible characters. The page looks 366 days ahead, and knows no holidays. If it finds no violation, it says *No limit* where no clause can restrict the vehicle, and otherwise *A year*. It counts minutes by the clock face, and warns if the device's clocks change before the departure.
+Hours include their first minute and not their last, and overnight hours belong to the day on which they begin. Alternate weeks run from Monday, and keep their step over New Year. A zone bans every kind of vehicle but its own. Permits' names are put in capitals, with plain spaces and no invisible characters. The page looks 366 days ahead. If it finds no violation, it says *No limit* where no clause can restrict the vehicle, leaving out those that have expired by the arrival, and otherwise *A year*. It counts minutes by the clock face, and warns if the device's clocks change before the departure.
 
-A new sign that has only No parking, No stopping, Street cleaning or Permit parking only clauses goes on top. One that has only time limits goes just under the lowest sign that can ban or that has a time limit shorter than its own longest. Any other goes just under the lowest sign that can ban. If there's no such sign, it goes on top. The sample poles, saved poles, links and edited signs keep their order, but a sign that's saved after another tab has removed it is placed as a new one.
+A new sign that has only No parking, No stopping, Street cleaning or Permit parking only clauses goes on top. One that has only time limits goes just under the lowest sign that can ban or that has a time limit shorter than its own longest. Any other goes just under the lowest sign that can ban. If there's no such sign, it goes on top. Dates and holidays play no part in this. The sample poles, saved poles, links and edited signs keep their order, but a sign that's saved after another tab has removed it is placed as a new one.
 
 A higher sign's limit, zone or free parking may set a ban aside, and the vehicle then doesn't count as banned. The warning lists each ban that's set aside for the vehicle, during its stay or in the 366 days from the week that's drawn. One more line names each other kind of vehicle for which a ban is set aside in those 366 days, with the ticked permits.
 
@@ -31,7 +31,19 @@ The *Longest stay* menus offer every 5 minutes up to an hour, 90 minutes, every 
 
 A sign that's being built stays open whatever happens to its pole, and is saved to that pole. Saving puts back a sign or a pole that another tab has deleted, and the editor warns before it replaces another tab's change.
 
-The tag under a sign only looks at its clauses for this kind of vehicle. *Lifted by permit* means that the vehicle's permits lift them all, at any hour. *Lifted on arrival* means that they lift those that are in their hours, but another could apply later. *Inactive on arrival* means that none is in its hours.
+A sign whose clauses have all expired by the arrival is tagged *Expired*, and stays on the pole. Any other tag only looks at the sign's clauses for this kind of vehicle, and takes an expired one to be outside its hours. *Lifted by permit* means that the vehicle's permits lift them all, at any hour. *Lifted on arrival* means that they lift those that are in their hours, but not all the others. *Inactive on arrival* means that none is in its hours.
+
+### Dates and holidays
+
+A clause holds all year, for a season each year, or from one date to another. Both ends are included, and a season may run over New Year. In a year with no Feb 29, a season that ends on it ends on Feb 28, one that begins on it begins on Mar 1, and Feb 29 alone doesn't come. A date that's missing or doesn't exist, or a last date before the first, can't be saved. A clause has expired once its last date is over, or if its hours run past midnight, once their end comes on the next day. Seasons never expire.
+
+Each pole has its own holidays. One has a name, and is one date, a month and day each year, or the 1st to 4th or last given weekday of a month each year. Two may share a day, none moves off a weekend, and one on Feb 29 comes only in leap years. A name keeps its capitals, and gets plain spaces. A new pole from the menu starts with the open pole's list. *Use for all poles* replaces every other pole's list with this one, even if it's empty, and one Undo takes that back.
+
+A clause treats a holiday as any other day, unless it says *except holidays* or *and holidays*. The last applies on every holiday within its dates, whatever its weekdays and weeks, and needs no weekday. Overnight hours go by the day on which they begin. A clause that's off for the day is outside its hours, so whatever it outranked applies, and its clock pauses. Alternate weeks keep their step, and a missed day isn't made up.
+
+The week names each holiday on its row. With a violation, the answer names each one from the arrival's date to the violation's. A warning says so if a clause mentions holidays and the pole lists none. The dates under a sign follow its dates and holidays, and end in "…" unless they're its last. The editor's *Falls on* menu only picks between the two sets of alternate weeks, so it shows them without either.
+
+A link carries its pole's holidays, and changes no other pole's. A saved pole only counts as a copy if it has the same holidays too, in any order.
 
 ## What's proved
 
