@@ -5,6 +5,14 @@ const saved = json.encode(samples.first_beat())
 
 expect from_save(saved) == samples.first_beat()
 
+// This was written before there were dates and holidays.
+test "an old save is read as it was" {
+  old_save = `{"poles":[[0,{"name":"Elm","signs":[{"id":0,"clauses":[{"rule":"street_cleaning","schedule":{"days":["tuesday"],"start":540,"end":660,"weeks":{"alternate":false}},"except_permits":[]}]}],"next_id":1}]],"next_id":1}`
+  var elm = Pole("Elm")
+  elm.append_sign([cleaning])
+  expect from_save(old_save) == Beat(elm)
+}
+
 // The claims on moving, editing and removing a sign rely on this.
 test "a save is refused if a sign's id is repeated, or could be given out again" {
   damaged = saved.replace(`"id":1,`, each(`"id":0,`, `"id":9,`))

@@ -1,8 +1,10 @@
 // Draws poles, vehicles and arrivals to compare with the model. It has few permits and favors round
 // times, so that clauses often overlap, tie and lift each other.
 import random
-import ./calendar { ClockTime, Weekday }
+import time
+import ./calendar { ClockTime, Day, Weekday }
 import ./clause { Clause, Limit, Rule, Vehicle, VehicleKind }
+import ./dates { Dates, MonthDay, Span }
 import ./helpers { at }
 import ./model { Case }
 import ./precedence { Sign }
@@ -23,14 +25,14 @@ const seasons = [
 
 pub fn draw(seed: u64) -> Case {
   var dice = Dice { source: random.new(seed), kind: VehicleKind.all[Int(seed % 5)] }
+  dice.day = seasons[dice.below(seasons.size)] / 1440 + dice.below(90)
   var signs = List<Sign>()
   for id in 0..1 + dice.below(4) {
     signs.push(Sign { id, clauses: List.filled_by(1 + dice.below(3), _ => dice.clause()) })
   }
 
-  day = seasons[dice.below(seasons.size)] + dice.below(90) * 1440
   vehicle = Vehicle { kind: dice.kind, permits: dice.permits() }
-  Case { signs, vehicle, arrival: day + dice.clock_time() }
+  Case { signs, vehicle, arrival: dice.day * 1440 + dice.clock_time() }
 }
 
 // Draws signs that are crowded with limits of a few lengths, which often share a clock or run out
@@ -46,8 +48,9 @@ pub fn draw_crowded(seed: u64) -> Case {
   Case { signs, vehicle, arrival: at("2027-01-11 00:00") + 240 * dice.below(42) }
 }
 
-// `kind` is the vehicle's, which clauses name more often than the others.
-type Dice { source: random.Rng, kind: VehicleKind }
+// `kind` is the vehicle's, which clauses name more often than the others. `day` is the
+// arrival's, near which dates are drawn.
+type Dice { source: random.Rng, kind: VehicleKind, day: Day = 0 }
 
 fn Dice.below(edit self, count: Int) -> Int { @source.below(count) }
 
@@ -96,7 +99,36 @@ fn Dice.schedule(edit self) -> Schedule {
   }
 
   days = Weekday.all.filter(_ => not @one_in(3))
-  Schedule { days, start: @clock_time(), end: @clock_time(), weeks }
+  Schedule { days, start: @clock_time(), end: @clock_time(), weeks, dates: @dates() }
+}
+
+fn Dice.dates(edit self) -> Dates {
+  match @below(6) {
+    0 => :season(@month_day(), @month_day())
+    1 => {
+      (one, other) = (@date(), @date())
+      :span(
+        if one <= other {
+          Span { first: one, last: other }
+        } else {
+          Span { first: other, last: one }
+        }
+      )
+    }
+    else => :all_year
+  }
+}
+
+// Half of them are within a few days of the arrival.
+fn Dice.date(edit self) -> time.Date {
+  offset = if @one_in(2) { @below(7) - 2 } else { @below(60) - 15 }
+  time.Date.from_day_number(@day + offset)
+}
+
+fn Dice.month_day(edit self) -> MonthDay {
+  if @one_in(6) { return MonthDay { month: 2, day: 29 } }
+  date = @date()
+  MonthDay { month: date.month, day: date.day }
 }
 
 fn Dice.vehicle_kind(edit self) -> VehicleKind {

@@ -1,6 +1,7 @@
 import time
-import ./calendar { Minute, Weekday }
+import ./calendar { Day, Minute, Weekday }
 import ./clause { Clause, Limit, Vehicle }
+import ./dates { Dates, MonthDay, Span }
 import ./precedence { Sign }
 import ./schedule { Schedule }
 
@@ -11,6 +12,19 @@ pub const always = Schedule { days: Weekday.all }
 pub fn at(text: Str) -> Minute {
   moment = time.parse("{text.replace(" ", "T")}:00Z") else panic("not a time")
   moment.ms() / 60_000
+}
+
+pub fn date_at(text: Str) -> time.Date { time.Date.parse(text) else panic("not a date") }
+
+pub fn day_at(text: Str) -> Day { date_at(text).day_number() }
+
+pub fn span(first: Str, last: Str) -> Dates {
+  :span(Span { first: date_at(first), last: date_at(last) })
+}
+
+// Each end is a month and a day.
+pub fn season(first: (Int, Int), last: (Int, Int)) -> Dates {
+  :season(MonthDay { month: first.0, day: first.1 }, MonthDay { month: last.0, day: last.1 })
 }
 
 pub fn hours(days: [Weekday], start: Int, end: Int) -> Schedule {

@@ -1,4 +1,5 @@
 import ./helpers { cleaning }
+import ./samples
 import ./schedule { Schedule }
 
 fn link_to(signs: List<List<Clause>>) -> Text {
@@ -26,4 +27,10 @@ test "a link's permits are spelled as the editor spells them" {
   sent = Clause { ..cleaning, except_permits: [each("zone a", "ZONE\u{a0}A")] }
   expect decode(link_to([[sent]]))?.clauses()
     == [[Clause { ..cleaning, except_permits: ["ZONE A"] }]]
+}
+
+// This was made before there were dates and holidays.
+test "an old link opens as it did" {
+  old_link = "eyJuYW1lIjoiQWxkZXIgQXZlICYgMTl0aCIsInNpZ25zIjpbW3sicnVsZSI6InN0cmVldF9jbGVhbmluZyIsInNjaGVkdWxlIjp7ImRheXMiOlsidGh1cnNkYXkiXSwic3RhcnQiOjcyMCwiZW5kIjo4NDAsIndlZWtzIjp7Im1vbnRobHkiOlsiZmlyc3QiLCJ0aGlyZCJdfX0sImV4Y2VwdF9wZXJtaXRzIjpbXX1dLFt7InJ1bGUiOnsiem9uZSI6WyJidXMiLG51bGxdfSwic2NoZWR1bGUiOnsiZGF5cyI6WyJtb25kYXkiLCJ0dWVzZGF5Iiwid2VkbmVzZGF5IiwidGh1cnNkYXkiLCJmcmlkYXkiXSwic3RhcnQiOjQyMCwiZW5kIjo1NDAsIndlZWtzIjoid2Vla2x5In0sImV4Y2VwdF9wZXJtaXRzIjpbXX1dLFt7InJ1bGUiOnsidGltZV9saW1pdCI6MjQwfSwic2NoZWR1bGUiOnsiZGF5cyI6WyJtb25kYXkiLCJ0dWVzZGF5Iiwid2VkbmVzZGF5IiwidGh1cnNkYXkiLCJmcmlkYXkiLCJzYXR1cmRheSJdLCJzdGFydCI6NTQwLCJlbmQiOjEwODAsIndlZWtzIjoid2Vla2x5In0sImV4Y2VwdF9wZXJtaXRzIjpbIlpPTkUgQyIsIlZJU0lUT1IiXX0seyJydWxlIjoicGVybWl0X29ubHkiLCJzY2hlZHVsZSI6eyJkYXlzIjpbIm1vbmRheSIsInR1ZXNkYXkiLCJ3ZWRuZXNkYXkiLCJ0aHVyc2RheSIsImZyaWRheSIsInNhdHVyZGF5Iiwic3VuZGF5Il0sInN0YXJ0IjoxMzgwLCJlbmQiOjMwMCwid2Vla3MiOiJ3ZWVrbHkifSwiZXhjZXB0X3Blcm1pdHMiOlsiWk9ORSBDIl19XV19"
+  expect decode(old_link) == samples.first_beat().poles[1]
 }

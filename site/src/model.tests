@@ -3,6 +3,7 @@
 import time
 import ./calendar { ClockTime, Day, Minute, Weekday }
 import ./clause { Clause, Effect, Rule, Vehicle, VehicleKind }
+import ./dates { Dates }
 import ./helpers { at }
 import ./precedence { Ruling, Sign }
 import ./schedule { Ordinal, Schedule, Weeks }
@@ -19,7 +20,30 @@ pub fn Case.end(self) -> Minute { @arrival + strip_minutes }
 
 fn month_of(day: Day) -> Int { time.Date.from_day_number(day).month }
 
+// A season is laid out in the year in which it begins, which is this one or the last.
+fn is_in_dates(dates: Dates, day: Day) -> Bool {
+  date = time.Date.from_day_number(day)
+  match dates {
+    :all_year => true
+    :span(span) => span.first <= date <= span.last
+    :season(first, last) => [date.year - 1, date.year].any(year => {
+      last_year = if (last.month, last.day) < (first.month, first.day) { year + 1 } else { year }
+      start: (Int, Int, Int) = if first.day > time.days_in_month(year, first.month) {
+        (year, 3, 1)
+      } else {
+        (year, first.month, first.day)
+      }
+
+      end: (Int, Int, Int) =
+        (last_year, last.month, min(last.day, time.days_in_month(last_year, last.month)))
+      today: (Int, Int, Int) = (date.year, date.month, date.day)
+      start <= today <= end
+    })
+  }
+}
+
 fn is_posted_day(schedule: Schedule, day: Day) -> Bool {
+  if not is_in_dates(schedule.dates, day) { return false }
   weekday = time.Date.from_day_number(day).weekday() - 1
   if not schedule.days.has(Weekday.all[weekday]) { return false }
   match schedule.weeks {

@@ -1,6 +1,7 @@
 // When a clause is in force.
 import time
 import ./calendar { ClockTime, Day, Minute, Weekday, clock_time_of, day_of, minutes_a_day }
+import ./dates { Dates, is_within }
 
 // Which of a month's Tuesdays, for instance.
 pub table Ordinal | label: Str {
@@ -20,9 +21,14 @@ pub data Schedule {
   start: ClockTime = 0,
   end: ClockTime = 0,
   weeks: Weeks = :weekly,
+  dates: Dates = :all_year,
 }
 
 spec fn is_posted_day(schedule: Schedule, day: Day) -> Bool {
+  is_within(schedule.dates, day) and is_usual_day(schedule, day)
+}
+
+spec fn is_usual_day(schedule: Schedule, day: Day) -> Bool {
   date = calendar.date_of(day)
   days_left = time.month_length(date.year, date.month) - date.day
   schedule.days.has(calendar.weekday_of(day)) and match schedule.weeks {
@@ -62,7 +68,7 @@ fn Weeks.includes(self, day: Day) -> Bool {
 pub fn Schedule.begins_on(self, day: Day) -> Bool {
   claim result == is_posted_day(self, day)
 
-  @days.has(calendar.weekday_of(day)) and @weeks.includes(day)
+  @days.has(calendar.weekday_of(day)) and @weeks.includes(day) and @dates.includes(day)
 }
 
 pub fn Schedule.is_all_day(self) -> Bool { @start == 0 and @end == 0 }

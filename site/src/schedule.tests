@@ -1,4 +1,4 @@
-import ./helpers { at, hours, weekdays }
+import ./helpers { at, hours, span, weekdays }
 
 test "hours include their first minute and not their last" {
   schedule = hours(weekdays, 9, 18)
@@ -53,4 +53,10 @@ test "a month's first and last weeks are seven days long" {
   expect Ordinal.second.includes(day_of(at("2027-01-08 00:00")))
   expect Ordinal.last.includes(day_of(at("2027-02-22 00:00")))
   expect not Ordinal.last.includes(day_of(at("2028-02-22 00:00")))
+}
+
+test "a night is within the dates if it begins within them" {
+  schedule = Schedule { ..hours(Weekday.all, 22, 6), dates: span("2027-01-20", "2027-01-21") }
+  expect schedule.covers(at(each("2027-01-20 22:00", "2027-01-22 05:59")))
+  expect not schedule.covers(at(each("2027-01-20 05:00", "2027-01-22 22:00")))
 }

@@ -6,7 +6,7 @@ import ./clocks { LimitClock, Tally, is_running, minutes_on }
 import ./precedence { Ruling, Sign, ruling_at }
 import ./timeline
 
-// The search looks a year ahead, by when every schedule has come round many times.
+// The search looks a year ahead, by when every week and season has come round.
 pub const horizon = 366 * minutes_a_day
 
 // `at` is the first minute that the vehicle may not spend here, so it's also when to be gone by.
