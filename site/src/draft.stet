@@ -4,6 +4,7 @@ import time
 import unicode
 import ./calendar { Weekday }
 import ./clause { Clause, Limit, Rule, VehicleKind }
+import ./dates { Dates, MonthDay, Span }
 import ./schedule { Ordinal, Schedule, Weeks }
 
 pub table Kind    | label: Str {
@@ -22,12 +23,42 @@ pub table Repeat | label: Str {
   monthly        | "Certain weeks of the month"
 }
 
+pub table Extent | label: Str {
+  all_year       | "All year"
+  season         | "A season each year"
+  span           | "From one date to another"
+}
+
 pub table Problem | message: Str {
   no_days         | "Pick at least one day."
   no_ordinals     | "Pick at least one week of the month."
   no_hours        | "Enter both times, or tick All day."
   same_hours      | "The two times are the same. Change one, or tick All day."
   no_permit       | "Name the permit that lets a vehicle park."
+  no_such_day     | "That month doesn’t have that day."
+  no_date         | "A date is missing, or doesn’t exist."
+  backward_dates  | "The last date is before the first."
+}
+
+pub data MonthDayDraft { month: time.Month, day: time.Day }
+
+pub spec fn MonthDayDraft.shows(self, shown: MonthDay) -> Bool {
+  @month == shown.month and @day == shown.day
+}
+
+pub fn MonthDayDraft.month_day(self) -> MonthDay {
+  dates.month_day(@month, @day) else fail Problem.no_such_day
+}
+
+pub fn of_month_day(shown: MonthDay) -> MonthDayDraft {
+  MonthDayDraft { month: shown.month, day: shown.day }
+}
+
+// A field is none for February 30 too. It has no year 0, so only a damaged link can give that.
+pub fn entered_date(field: time.Date?) -> time.Date {
+  date = field else fail Problem.no_date
+  if date.year == 0 { fail Problem.no_date }
+  date
 }
 
 pub data ClauseDraft {
@@ -43,6 +74,11 @@ pub data ClauseDraft {
   repeat: Repeat = :weekly,
   is_odd: Bool = false,
   ordinals: List<Ordinal> = [:first, :third],
+  extent: Extent = :all_year,
+  season_first: MonthDayDraft = MonthDayDraft { month: 12, day: 1 },
+  season_last: MonthDayDraft = MonthDayDraft { month: 3, day: 31 },
+  first_date: time.Date? = none,
+  last_date: time.Date? = none,
   permits: List<Text> = [],
 }
 
@@ -97,10 +133,19 @@ spec fn ClauseDraft.shows_schedule(self, schedule: Schedule) -> Bool {
     shows_time(@start, schedule.start) and shows_time(@end, schedule.end)
   }
 
-  shows_hours and @days == schedule.days and match schedule.weeks {
+  shows_hours and @days == schedule.days and @shows_dates(schedule.dates) and match schedule.weeks {
     :weekly => @repeat == :weekly
     :alternate(is_odd) => @repeat == :alternate and @is_odd == is_odd
     :monthly(ordinals) => @repeat == :monthly and @ordinals == ordinals
+  }
+}
+
+spec fn ClauseDraft.shows_dates(self, shown: Dates) -> Bool {
+  match shown {
+    :all_year => @extent == :all_year
+    :season(first, last) =>
+      @extent == :season and @season_first.shows(first) and @season_last.shows(last)
+    :span(span) => @extent == :span and @first_date == span.first and @last_date == span.last
   }
 }
 
@@ -148,11 +193,14 @@ fn ClauseDraft.rule(self) -> Rule {
 
 fn ClauseDraft.schedule(self) -> Schedule {
   if @days.is_empty() { fail Problem.no_days }
-  if @is_all_day { return Schedule { days: @days, weeks: @weeks() } }
+  if @is_all_day {
+    return Schedule { days: @days, weeks: @weeks(), dates: @dates() }
+  }
+
   start = calendar.from_field_time(@start else fail Problem.no_hours)
   end = calendar.from_field_time(@end else fail Problem.no_hours)
   if start == end { fail Problem.same_hours }
-  Schedule { days: @days, start, end, weeks: @weeks() }
+  Schedule { days: @days, start, end, weeks: @weeks(), dates: @dates() }
 }
 
 fn ClauseDraft.weeks(self) -> Weeks {
@@ -164,12 +212,25 @@ fn ClauseDraft.weeks(self) -> Weeks {
   }
 }
 
+fn ClauseDraft.dates(self) -> Dates {
+  match @extent {
+    :all_year => :all_year
+    :season => :season(@season_first.month_day(), @season_last.month_day())
+    :span => {
+      (first, last) = (entered_date(@first_date), entered_date(@last_date))
+      if last.day_number() < first.day_number() { fail Problem.backward_dates }
+      :span(Span { first, last })
+    }
+  }
+}
+
 pub fn of_clause(clause: Clause) -> ClauseDraft {
   claim result.shows(clause)
 
   var draft = ClauseDraft { only_for: clause.only_for, permits: clause.except_permits }
   draft.set_rule(clause.rule)
   draft.set_schedule(clause.schedule)
+  draft.set_dates(clause.schedule.dates)
   draft
 }
 
@@ -197,5 +258,14 @@ fn ClauseDraft.set_schedule(edit self, schedule: Schedule) {
     :weekly => @repeat = :weekly
     :alternate(is_odd) => (@repeat, @is_odd) = (:alternate, is_odd)
     :monthly(ordinals) => (@repeat, @ordinals) = (:monthly, ordinals)
+  }
+}
+
+fn ClauseDraft.set_dates(edit self, shown: Dates) {
+  match shown {
+    :all_year => @extent = :all_year
+    :season(first, last) =>
+      (@extent, @season_first, @season_last) = (:season, of_month_day(first), of_month_day(last))
+    :span(span) => (@extent, @first_date, @last_date) = (:span, span.first, span.last)
   }
 }

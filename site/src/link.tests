@@ -1,4 +1,4 @@
-import ./helpers { cleaning }
+import ./helpers { cleaning, season, span }
 import ./samples
 import ./schedule { Schedule }
 
@@ -27,6 +27,25 @@ test "a link's permits are spelled as the editor spells them" {
   sent = Clause { ..cleaning, except_permits: [each("zone a", "ZONE\u{a0}A")] }
   expect decode(link_to([[sent]]))?.clauses()
     == [[Clause { ..cleaning, except_permits: ["ZONE A"] }]]
+}
+
+test "a link is refused if its dates couldn't have been entered" {
+  dated = [span("2027-01-20", "2027-02-21"), season((12, 1), (3, 31))].map(dates => {
+    Clause { ..cleaning, schedule: Schedule { ..cleaning.schedule, dates } }
+  })
+
+  sent = json.encode(Contents { name: "Elm", signs: [dated] })
+  expect decode(codec.base64_url(sent))?.clauses() == [dated]
+  (right, wrong) = each(
+    ("2027-02-21", "2027-01-19"),
+    ("2027-02-21", "2027-02-29"),
+    ("2027-01-20", "0000-01-20"),
+    (`"month":3`, `"month":4`),
+    (`"month":12`, `"month":13`),
+    (`"day":1`, `"day":0`),
+  )
+
+  expect decode(codec.base64_url(sent.replace(right, wrong))) is none
 }
 
 // This was made before there were dates and holidays.

@@ -23,8 +23,15 @@ pub fn hours(start: ClockTime, end: ClockTime) -> Text {
 // "Jan 12"
 pub fn month_and_day(day: Day) -> Text {
   found = calendar.date_of(day)
-  "{time.month_names[found.month - 1].first_bytes(3)} {found.day}"
+  in_month(found.month, found.day)
 }
+
+pub fn in_month(month: time.Month, day: time.Day) -> Text {
+  "{time.month_names[month - 1].first_bytes(3)} {day}"
+}
+
+// "Jan 12, 2027"
+pub fn with_year(given: time.Date) -> Text { "{in_month(given.month, given.day)}, {given.year}" }
 
 // "Tue, Jan 12"
 pub fn date(day: Day) -> Text { "{calendar.weekday_of(day).short}, {month_and_day(day)}" }

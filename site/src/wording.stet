@@ -1,6 +1,7 @@
 // The words on a sign.
 import ./calendar { Day, Weekday }
 import ./clause { Clause, Effect, Limit }
+import ./dates { Span }
 import ./precedence { Ruling, Sign }
 import ./schedule { Ordinal, Schedule }
 import ./time_words
@@ -84,6 +85,22 @@ fn day_ranges(chosen: [Weekday]) -> Text {
   parts.join(", ")
 }
 
+// Says to which dates the schedule is limited, unless it holds all year.
+pub fn extent(schedule: Schedule) -> Text? {
+  match schedule.dates {
+    :all_year => none
+    :season(first, last) => {
+      start = time_words.in_month(first.month, first.day)
+      end = time_words.in_month(last.month, last.day)
+      if first == last { "{start} each year" } else { "{start} to {end} each year" }
+    }
+    :span(Span { first, last }) if first == last => time_words.with_year(last)
+    :span(Span { first, last }) if first.year == last.year =>
+      "{time_words.in_month(first.month, first.day)} to {time_words.with_year(last)}"
+    :span(Span { first, last }) => "{time_words.with_year(first)} to {time_words.with_year(last)}"
+  }
+}
+
 // Says whom the clause is for, unless that's everyone.
 pub fn audience(clause: Clause) -> Text? {
   match clause.rule {
@@ -110,7 +127,11 @@ pub fn source(signs: [Sign], ruling: Ruling) -> Text {
   "Sign {ruling.sign + 1}: {title(ruling.clause_in(signs))}"
 }
 
-// "Jan 12, Jan 26, Feb 9…"
+// "Jan 12, Jan 26, Feb 9…", with no dots if those are the last.
 pub fn dates(schedule: Schedule, start: Day) -> Text {
-  "{schedule.next_days(start, 3).map(time_words.month_and_day).join(", ")}…"
+  found = schedule.next_days(start, 4)
+  if found.is_empty() { return "None in the next 366 days" }
+  shown = found[..min(found.size, 3)].map(time_words.month_and_day).join(", ")
+  is_ending = schedule.dates is :span(span) and span.last.day_number() < start + 366
+  if is_ending and found.size <= 3 { shown } else { "{shown}…" }
 }

@@ -2,7 +2,9 @@
 .menus > * { flex: 1 1 8.5rem; min-width: 0; margin: 0 }
 .menus > :first-child:has(select) { flex-basis: 14rem }
 .menus > fieldset { flex-basis: 15rem }
-.menus :is(select, input[type="time"]) { width: 100% }
+.menus :is(select, input[type="time"], input[type="date"]) { width: 100% }
 .menus > .all-day { flex: none; padding-block: 0.4rem }
+.menus > .month-day { flex-basis: 12rem }
+.month-day { display: grid; grid-template-columns: minmax(0, 1fr) 4.5rem }
 .choice { flex: 1; padding-inline: 0.2rem }
 .permit-field { display: block }

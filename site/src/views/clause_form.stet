@@ -1,9 +1,10 @@
 // The menus for one clause.
 import text_search
+import time
 import widgets/combobox
 import ../calendar { Weekday }
 import ../clause { Limit, VehicleKind }
-import ../draft { ClauseDraft, Kind, Repeat, permit_names }
+import ../draft { ClauseDraft, Extent, Kind, MonthDayDraft, Repeat, permit_names }
 import ../schedule { Ordinal, Schedule }
 import ../state/poles
 import ../state/trial
@@ -24,6 +25,7 @@ pub view ClauseForm(edit part: ClauseDraft) {
   </fieldset>
   <div class="menus"><WeekMenus part={edit @part}/></div>
   <div class="menus"><HourFields part={edit @part}/></div>
+  <div class="menus"><DateFields part={edit @part}/></div>
   if @part.kind != :free_parking { <PermitField permits={edit @part.permits}/> }
 }
 
@@ -111,6 +113,36 @@ view HourFields(edit part: ClauseDraft) {
     <input type="time" disabled={@part.is_all_day} value={edit @part.end}/>
   </label>
   <label class="all-day"><input type="checkbox" checked={edit @part.is_all_day}/>"All day"</label>
+}
+
+view DateFields(edit part: ClauseDraft) {
+  <label>
+    "Dates"
+    <select value={edit @part.extent}>
+      for extent in Extent.all { <option value={extent.name}>{extent.label}</option> }
+    </select>
+  </label>
+  if @part.extent == :season {
+    <MonthDayMenus label="Season begins" chosen={edit @part.season_first}/>
+    <MonthDayMenus label="Season ends" chosen={edit @part.season_last}/>
+  } else if @part.extent == :span {
+    <label>"First date" <input type="date" max="9999-12-31" value={edit @part.first_date}/></label>
+    <label>"Last date" <input type="date" max="9999-12-31" value={edit @part.last_date}/></label>
+  }
+}
+
+pub view MonthDayMenus(label: Str, edit chosen: MonthDayDraft) {
+  <fieldset class="month-day">
+    <legend>{label}</legend>
+    <select aria-label="{label}, month" value={edit @chosen.month}><MonthOptions/></select>
+    <select aria-label="{label}, day" value={edit @chosen.day}>
+      for day in 1..=31 { <option value="{day}">"{day}"</option> }
+    </select>
+  </fieldset>
+}
+
+pub view MonthOptions() {
+  for i, name in time.month_names key i { <option value="{i + 1}">{name}</option> }
 }
 
 view PermitField(edit permits: List<Text>) {

@@ -33,6 +33,28 @@ pub fn facts(tab: BrowserTab) -> List<Text> { tab.texts(css(".verdict dd")) }
 
 pub fn titles(tab: BrowserTab) -> List<Text> { tab.texts(css(".street .legend strong")) }
 
+pub fn tags(tab: BrowserTab) -> List<Text> { tab.texts(css(".tag")) }
+
+// Leaves the editor open on a new sign that says "No parking", every day, in these hours.
+pub fn start_daily_ban(tab: BrowserTab, from: Str, until: Str) {
+  tab.click("Add a sign")
+  tab.type("Rule", "No parking")
+  for day in ["Sat", "Sun"] { tab.click(day) }
+  tab.type("Until", until)
+  tab.type("From", from)
+}
+
+pub fn type_span(tab: BrowserTab, first: Str, last: Str) {
+  tab.type("Dates", "From one date to another")
+  tab.type("First date", first)
+  tab.type("Last date", last)
+}
+
+pub fn type_month_day(tab: BrowserTab, label: Str, month: Str, day: Int) {
+  tab.type("{label}, month", month)
+  tab.type("{label}, day", "{day}")
+}
+
 pub fn move_up(tab: BrowserTab, number: Int, places: Int = 1) {
   tab.press_in(css(".signs > li:nth-child({number}) > button"), "space")
   for _ in 0..places { tab.press("up") }

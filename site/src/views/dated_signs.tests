@@ -1,0 +1,62 @@
+// Seasonal and temporary signs, from the editor to the answer.
+import test_tabs { css }
+import ./driver { add_pole, arrive, facts, open_at, start_daily_ban, type_month_day, type_span }
+
+with test_tabs
+
+test "a temporary ban holds on its dates" {
+  tab = open_at("2027-01-19", "19:00")
+  start_daily_ban(tab, "07:00", "17:00")
+  type_span(tab, "2027-01-20", "2027-01-21")
+  tab.click("Save the sign")
+  expect tab.texts(css(".street .legend > *"))[..4]
+    == ["No parking", "7 AM – 5 PM", "Every day", "Jan 20 to Jan 21, 2027"]
+  for permit in ["ZONE A", "CONTRACTOR"] { tab.click(permit) }
+  expect facts(tab) == ["Wed, Jan 20, 7:00 AM", "Sign 1: No parking", "12 hr"]
+  expect tab.texts(css("[data-day=Thu] .tone-banned b")) == ["1", "2"]
+  expect tab.texts(css("[data-day=Fri] .tone-banned b")) == ["2"]
+  arrive(tab, "2027-01-21", "10:00")
+  expect facts(tab) == ["Thu, Jan 21, 10:00 AM", "Sign 1: No parking", "Thu, Jan 21, 6:00 PM"]
+  arrive(tab, "2027-01-22", "10:00")
+  expect facts(tab) == ["Fri, Jan 22, 4:00 PM", "Sign 2: No stopping", "6 hr"]
+}
+
+test "dates that are missing, impossible or backward can't be saved, and the editor says why" {
+  tab = open_at("2027-01-19", "19:00")
+  start_daily_ban(tab, "07:00", "17:00")
+  type_span(tab, "2027-01-20", "2027-01-19")
+  expect tab.is_visible("The last date is before the first.") and tab.is_disabled("Save the sign")
+  tab.type("Last date", "")
+  expect tab.is_visible("A date is missing, or doesn’t exist.") and tab.is_disabled("Save the sign")
+  tab.type("Dates", "A season each year")
+  type_month_day(tab, "Season ends", "April", 31)
+  expect tab.is_visible("That month doesn’t have that day.") and tab.is_disabled("Save the sign")
+  tab.type("Dates", "All year")
+  expect not tab.is_disabled("Save the sign")
+}
+
+test "a winter night goes by the day on which it begins, and the season may end on February 29" {
+  tab = open_at("2027-04-01", "05:00")
+  add_pole(tab, "Elm")
+  start_daily_ban(tab, "23:00", "06:00")
+  tab.type("Dates", "A season each year")
+  type_month_day(tab, "Season begins", "December", 1)
+  type_month_day(tab, "Season ends", "March", 31)
+  tab.click("Save the sign")
+  expect tab.is_visible("Dec 1 to Mar 31 each year")
+  expect facts(tab) == ["Thu, Apr 1, 5:00 AM", "Sign 1: No parking", "Thu, Apr 1, 6:00 AM"]
+  arrive(tab, "2027-04-01", "06:00")
+  expect facts(tab) == ["Wed, Dec 1, 11:00 PM", "Sign 1: No parking", "244 days 17 hr"]
+  arrive(tab, "2027-12-01", "02:00")
+  expect facts(tab) == ["Wed, Dec 1, 11:00 PM", "Sign 1: No parking", "21 hr"]
+
+  tab.click("Edit sign 1")
+  type_month_day(tab, "Season ends", "February", 29)
+  tab.click("Save the sign")
+  arrive(tab, "2027-02-28", "12:00")
+  expect facts(tab) == ["Sun, Feb 28, 11:00 PM", "Sign 1: No parking", "11 hr"]
+  arrive(tab, "2028-02-29", "12:00")
+  expect facts(tab) == ["Tue, Feb 29, 11:00 PM", "Sign 1: No parking", "11 hr"]
+  arrive(tab, "2027-03-01", "12:00")
+  expect facts(tab)[0] == "Wed, Dec 1, 11:00 PM"
+}
