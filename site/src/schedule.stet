@@ -81,6 +81,27 @@ pub fn Schedule.covers(self, minute: Minute) -> Bool {
   (now >= @start and @begins_on(day)) or (now < @end and @begins_on(day - 1))
 }
 
+// The last date is over, and so are any hours that would begin on it.
+pub spec fn is_over(schedule: Schedule, minute: Minute) -> Bool {
+  :span(span) = schedule.dates else return false
+  last = span.last.day_number()
+  day_of(minute) > last
+    and not (schedule.end <= schedule.start and minute < (last + 1) * 24 * 60 + schedule.end)
+}
+
+pub fn Schedule.has_expired(self, minute: Minute) -> Bool {
+  claim result == is_over(self, minute)
+
+  // What has expired never comes back.
+  claim every later: Minute {
+    if result and later >= minute { not @covers(later) }
+  }
+
+  :span(span) = @dates else return false
+  past_midnight = if @start < @end { 0 } else { @end }
+  minute >= calendar.start_of(span.last.day_number() + 1) + past_midnight
+}
+
 // Returns the next minute at which the hours could begin or end, or else midnight.
 pub fn Schedule.next_change(self, minute: Minute) -> Minute {
   claim result > minute

@@ -1,4 +1,4 @@
-import ./helpers { at, hours, span, weekdays }
+import ./helpers { at, hours, season, span, weekdays }
 
 test "hours include their first minute and not their last" {
   schedule = hours(weekdays, 9, 18)
@@ -59,4 +59,24 @@ test "a night is within the dates if it begins within them" {
   schedule = Schedule { ..hours(Weekday.all, 22, 6), dates: span("2027-01-20", "2027-01-21") }
   expect schedule.covers(at(each("2027-01-20 22:00", "2027-01-22 05:59")))
   expect not schedule.covers(at(each("2027-01-20 05:00", "2027-01-22 22:00")))
+}
+
+fn has_expired_by(start: Int, end: Int, time_text: Str) -> Bool {
+  schedule = Schedule { ..hours(Weekday.all, start, end), dates: span("2027-01-20", "2027-01-21") }
+  schedule.has_expired(at(time_text))
+}
+
+test has_expired_by {
+  7, 17, "2027-01-01 00:00" => false
+  7, 17, "2027-01-21 23:59" => false
+  7, 17, "2027-01-22 00:00" => true
+  0, 0, "2027-01-21 23:59"  => false
+  0, 0, "2027-01-22 00:00"  => true
+  22, 0, "2027-01-22 00:00" => true
+  22, 6, "2027-01-22 05:59" => false
+  22, 6, "2027-01-22 06:00" => true
+}
+
+test "a season never expires" (minute: i32) {
+  expect not Schedule { days: weekdays, dates: season((12, 1), (3, 31)) }.has_expired(minute)
 }

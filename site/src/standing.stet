@@ -2,9 +2,11 @@
 import ./calendar { Minute }
 import ./clause { Vehicle }
 import ./precedence { Sign, is_silent, ruling_at }
+import ./schedule
 import ./stay
 
 pub table Standing | label: Str {
+  expired          | "Expired"
   rules            | "Rules on arrival"
   outranked        | "Outranked on arrival"
   lifted           | "Lifted by permit"
@@ -32,7 +34,10 @@ spec fn Standing.is_true_of(
     clause.is_for(vehicle.kind) and not clause.is_lifted_for(vehicle)
   }
 
+  is_over = every clause in clauses { schedule.is_over(clause.schedule, minute) }
+  if is_over { return self == :expired }
   match self {
+    :expired => false
     :rules => ruling_at(signs, vehicle, minute)?.sign == position
     :outranked =>
       applies and ruling_at(signs, vehicle, minute) is some(ruling) and ruling.sign < position
@@ -48,6 +53,7 @@ pub fn of_sign(signs: [Sign], position: Size, vehicle: Vehicle, minute: Minute) 
   claim result.is_true_of(signs, position, vehicle, minute)
 
   sign = signs[position]
+  if sign.clauses.all(clause => clause.schedule.has_expired(minute)) { return :expired }
   if ruling_at(signs, vehicle, minute)?.sign == position { return :rules }
   if sign.strictest(vehicle, minute) is not none { return :outranked }
 
@@ -61,6 +67,10 @@ pub fn of_sign(signs: [Sign], position: Size, vehicle: Vehicle, minute: Minute) 
 pub proof fn the_tag_agrees_with_the_answer(signs: [Sign], vehicle: Vehicle, arrival: Minute) {
   claim if stay.first_violation(signs, vehicle, arrival) returns some(violation) {
     tag = of_sign(signs, violation.ruling.sign, vehicle, arrival)
-    if violation.at == arrival { tag == :rules } else { tag != :lifted and tag != :for_others }
+    if violation.at == arrival {
+      tag == :rules
+    } else {
+      tag is not :lifted | :for_others | :expired
+    }
   }
 }

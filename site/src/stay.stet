@@ -130,14 +130,20 @@ fn first_limit_on(signs: [Sign], vehicle: Vehicle, clock: LimitClock, minute: Mi
 }
 
 // Whether the page may say "No limit", which has to hold past the horizon too.
-pub fn is_endless(signs: [Sign], vehicle: Vehicle) -> Bool {
+pub fn is_endless(signs: [Sign], vehicle: Vehicle, arrival: Minute) -> Bool {
   claim if result {
-    every arrival: Minute {
-      every minute: Minute { not is_violation(signs, vehicle, arrival, minute) }
+    every start: Minute {
+      every minute: Minute {
+        minute < arrival or not is_violation(signs, vehicle, start, minute)
+      }
     }
   }
 
-  signs.all(sign => sign.clauses.all(clause => not clause.can_restrict(vehicle)))
+  signs.all(
+    sign => sign.clauses.all(
+      clause => not clause.can_restrict(vehicle) or clause.schedule.has_expired(arrival)
+    )
+  )
 }
 
 // Returns the first minute from `start` on at which the vehicle isn't banned, within the horizon.

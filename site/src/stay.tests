@@ -101,8 +101,8 @@ test "with nothing to break there's no violation" {
 test "free parking, a lifted limit and another kind's ban leave a stay endless" {
   free = Clause { rule: :free_parking, schedule: always }
   signs = stack([free, two_hours, Clause { ..cleaning, only_for: :truck }])
-  expect is_endless(signs, resident) and not is_endless(signs, car)
-  expect not is_endless(signs, Vehicle { ..resident, kind: :truck })
+  expect is_endless(signs, resident, 0) and not is_endless(signs, car, 0)
+  expect not is_endless(signs, Vehicle { ..resident, kind: :truck }, 0)
 }
 
 test "a stay matches a walk along the model's strip" (seed: u64) {

@@ -1,6 +1,12 @@
 // Seasonal and temporary signs, from the editor to the answer.
 import test_tabs { css }
-import ./driver { add_pole, arrive, facts, open_at, start_daily_ban, type_month_day, type_span }
+import ../clause { Clause }
+import ../helpers { always, span, two_hours }
+import ../schedule { Schedule }
+import ./driver {
+  add_pole, arrive, facts, headline, open_at, open_signs, start_daily_ban, tags, type_month_day,
+  type_span,
+}
 
 with test_tabs
 
@@ -19,6 +25,7 @@ test "a temporary ban holds on its dates" {
   expect facts(tab) == ["Thu, Jan 21, 10:00 AM", "Sign 1: No parking", "Thu, Jan 21, 6:00 PM"]
   arrive(tab, "2027-01-22", "10:00")
   expect facts(tab) == ["Fri, Jan 22, 4:00 PM", "Sign 2: No stopping", "6 hr"]
+  expect tags(tab)[0] == "Sign 1 · Expired"
 }
 
 test "dates that are missing, impossible or backward can't be saved, and the editor says why" {
@@ -59,4 +66,40 @@ test "a winter night goes by the day on which it begins, and the season may end 
   expect facts(tab) == ["Tue, Feb 29, 11:00 PM", "Sign 1: No parking", "11 hr"]
   arrive(tab, "2027-03-01", "12:00")
   expect facts(tab)[0] == "Wed, Dec 1, 11:00 PM"
+}
+
+test "a sign expires when its last night ends, and one that's far ahead still isn't no limit" {
+  tab = open_at("2027-01-22", "05:59")
+  add_pole(tab, "Elm")
+  start_daily_ban(tab, "22:00", "06:00")
+  type_span(tab, "2027-01-20", "2027-01-21")
+  tab.click("Save the sign")
+  expect headline(tab).contains("Can’t park") and tags(tab) == ["Sign 1 · Rules on arrival"]
+  tab.type("Arrival time", "06:00")
+  expect headline(tab).contains("No limit") and tags(tab) == ["Sign 1 · Expired"]
+  expect tab.texts(css(".vehicle small")) == List.filled(5, "no limit")
+
+  tab.click("Edit sign 1")
+  type_span(tab, "2028-06-01", "2028-06-02")
+  tab.click("Save the sign")
+  expect headline(tab).contains("A year") and tags(tab) == ["Sign 1 · Inactive on arrival"]
+  expect tab.texts(css(".vehicle small")) == List.filled(5, "a year")
+}
+
+test "Expired comes before any other tag, but only once every clause has expired" {
+  over = Clause {
+    rule: :no_parking,
+    schedule: Schedule { ..always, dates: span("2027-01-04", "2027-01-10") },
+  }
+
+  signs: List<List<Clause>> = [
+    [Clause { ..over, only_for: :bus }],
+    [Clause { ..over, except_permits: ["ZONE A"] }],
+    [over, two_hours],
+  ]
+
+  tab = open_signs(signs, "2027-01-11", "07:00")
+  tab.click("ZONE A")
+  expect tags(tab) == ["Sign 1 · Expired", "Sign 2 · Expired", "Sign 3 · Inactive on arrival"]
+  expect headline(tab).contains("No limit")
 }

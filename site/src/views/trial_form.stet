@@ -50,7 +50,7 @@ view VehicleChoice(kind: VehicleKind) {
     <span>{kind.label}</span>
     if trial.arrival is some(arrival) {
       match stay.first_violation(poles.pole.signs, @vehicle, arrival) {
-        none if stay.is_endless(poles.pole.signs, @vehicle) => <small>"no limit"</small>
+        none if stay.is_endless(poles.pole.signs, @vehicle, arrival) => <small>"no limit"</small>
         none => <small>"a year"</small>
         some(violation) if violation.at == arrival => <small class="danger">"banned"</small>
         some(violation) => <small>{time_words.short_length(violation.at - arrival)}</small>

@@ -15,8 +15,8 @@ pub view Verdict() {
         answer="– : –"
         detail="Enter a date and a time."
       />
-      (some(_), none) => {
-        if stay.is_endless(poles.pole.signs, trial.vehicle) {
+      (some(arrival), none) => {
+        if stay.is_endless(poles.pole.signs, trial.vehicle, arrival) {
           <Headline lead="May stay" answer="No limit" detail="No sign makes this vehicle move."/>
         } else {
           <Headline
