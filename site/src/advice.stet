@@ -2,7 +2,7 @@
 // but some other clause may then be broken just as soon, or sooner.
 import ./calendar { Minute }
 import ./clause { Vehicle }
-import ./precedence { Sign }
+import ./precedence { Curb, Sign }
 import ./stay { Violation, is_violation }
 import ./wording
 
@@ -12,7 +12,7 @@ pub data Advice { permit: Text, even_so: Violation? }
 // It's about the same arrival, and the vehicle's own permits with this one added.
 pub spec fn Advice.is_true(
   self,
-  signs: [Sign],
+  curb: Curb,
   vehicle: Vehicle,
   arrival: Minute,
   departure: Minute,
@@ -21,29 +21,29 @@ pub spec fn Advice.is_true(
     if holder.kind == vehicle.kind and holder.permits == vehicle.permits + [@permit] {
       match @even_so {
         none => every minute in arrival..=departure {
-          not is_violation(signs, holder, arrival, minute)
+          not is_violation(curb, holder, arrival, minute)
         }
         some(violation) => arrival <= violation.at <= departure
           and (every minute in arrival..violation.at {
-            not is_violation(signs, holder, arrival, minute)
+            not is_violation(curb, holder, arrival, minute)
           })
-          and violation.is_real(signs, holder, arrival)
-          and violation.names_the_strictest(signs, holder, arrival)
+          and violation.is_real(curb, holder, arrival)
+          and violation.names_the_strictest(curb, holder, arrival)
       }
     }
   }
 }
 
 // Tries each permit that the broken clause names.
-pub fn on(violation: Violation, signs: [Sign], vehicle: Vehicle, arrival: Minute) -> List<Advice> {
+pub fn on(violation: Violation, curb: Curb, vehicle: Vehicle, arrival: Minute) -> List<Advice> {
   require arrival <= violation.at
-  claim result.map(advice => advice.permit) == violation.ruling.clause_in(signs).except_permits
-  claim every advice in result { advice.is_true(signs, vehicle, arrival, violation.at) }
+  claim result.map(advice => advice.permit) == violation.ruling.clause_in(curb.signs).except_permits
+  claim every advice in result { advice.is_true(curb, vehicle, arrival, violation.at) }
 
   within = violation.at - arrival + 1
-  violation.ruling.clause_in(signs).except_permits.map(permit => {
+  violation.ruling.clause_in(curb.signs).except_permits.map(permit => {
     holder = Vehicle { kind: vehicle.kind, permits: (copy vehicle.permits) + [permit] }
-    Advice { permit, even_so: stay.first_violation(signs, holder, arrival, within: within) }
+    Advice { permit, even_so: stay.first_violation(curb, holder, arrival, within: within) }
   })
 }
 

@@ -39,12 +39,7 @@ view Page() {
         <Warnings/>
         <Week/>
         if trial.arrival is some(arrival) and trial.violation is some(violation) {
-          <Story
-            signs={poles.pole.signs}
-            vehicle={trial.vehicle}
-            arrival={arrival}
-            violation={violation}
-          />
+          <Story curb={poles.curb} vehicle={trial.vehicle} arrival={arrival} violation={violation}/>
         }
       </div>
       <PoleView/>

@@ -7,7 +7,7 @@ import ./clause { Clause, Limit, Rule, Vehicle, VehicleKind }
 import ./dates { Dates, MonthDay, Span }
 import ./helpers { at }
 import ./model { Case }
-import ./precedence { Sign }
+import ./precedence { Curb, Sign }
 import ./schedule { Ordinal, Schedule, Weeks }
 
 // Arrivals come in the 90 days after one of these: before day 0, a year of 53 weeks, a leap day, a
@@ -32,7 +32,7 @@ pub fn draw(seed: u64) -> Case {
   }
 
   vehicle = Vehicle { kind: dice.kind, permits: dice.permits() }
-  Case { signs, vehicle, arrival: dice.day * 1440 + dice.clock_time() }
+  Case { curb: Curb { signs }, vehicle, arrival: dice.day * 1440 + dice.clock_time() }
 }
 
 // Draws signs that are crowded with limits of a few lengths, which often share a clock or run out
@@ -45,7 +45,7 @@ pub fn draw_crowded(seed: u64) -> Case {
   }
 
   vehicle = Vehicle { kind: dice.kind, permits: dice.permits() }
-  Case { signs, vehicle, arrival: at("2027-01-11 00:00") + 240 * dice.below(42) }
+  Case { curb: Curb { signs }, vehicle, arrival: at("2027-01-11 00:00") + 240 * dice.below(42) }
 }
 
 // `kind` is the vehicle's, which clauses name more often than the others. `day` is the

@@ -1,7 +1,7 @@
 // The clocks that time a stay. The spec functions say what each one counts, a minute at a time.
 import ./calendar { Minute }
 import ./clause { Clause, Limit, Vehicle }
-import ./precedence { Ruling, Sign, ruling_at }
+import ./precedence { Curb, Ruling, ruling_at }
 
 // Limits of the same length on one sign share a clock. `sign` is a position.
 pub data LimitClock { sign: Size, limit: Limit }
@@ -11,14 +11,14 @@ spec fn has_limit(clauses: [Clause], vehicle: Vehicle, limit: Limit, minute: Min
 }
 
 // Its sign decides, and a limit of its length on that sign applies, even if a shorter one rules.
-pub spec fn is_running(signs: [Sign], vehicle: Vehicle, clock: LimitClock, minute: Minute) -> Bool {
-  ruling_at(signs, vehicle, minute)?.sign == clock.sign
-    and has_limit(signs[clock.sign].clauses, vehicle, clock.limit, minute)
+pub spec fn is_running(curb: Curb, vehicle: Vehicle, clock: LimitClock, minute: Minute) -> Bool {
+  ruling_at(curb, vehicle, minute)?.sign == clock.sign
+    and has_limit(curb.signs[clock.sign].clauses, vehicle, clock.limit, minute)
 }
 
 // Counts the minutes from `start` until `end` in which this clock runs.
 pub spec fn minutes_on(
-  signs: [Sign],
+  curb: Curb,
   vehicle: Vehicle,
   clock: LimitClock,
   start: Minute,
@@ -27,13 +27,13 @@ pub spec fn minutes_on(
   decreases max(end - start, 0)
 
   if end <= start { return 0 }
-  earlier = minutes_on(signs, vehicle, clock, start, end - 1)
-  if is_running(signs, vehicle, clock, end - 1) { earlier + 1 } else { earlier }
+  earlier = minutes_on(curb, vehicle, clock, start, end - 1)
+  if is_running(curb, vehicle, clock, end - 1) { earlier + 1 } else { earlier }
 }
 
 // While the same clocks run, their counts go up with the time, and every other stands still.
 pub proof fn counts_steadily(
-  signs: [Sign],
+  curb: Curb,
   vehicle: Vehicle,
   clock: LimitClock,
   arrival: Minute,
@@ -43,24 +43,24 @@ pub proof fn counts_steadily(
   require arrival <= start <= end
   decreases end - start
   require every minute in start..end {
-    is_running(signs, vehicle, clock, minute) == is_running(signs, vehicle, clock, start)
+    is_running(curb, vehicle, clock, minute) == is_running(curb, vehicle, clock, start)
   }
 
-  claim minutes_on(signs, vehicle, clock, arrival, end)
-    == minutes_on(signs, vehicle, clock, arrival, start)
-      + (if is_running(signs, vehicle, clock, start) { end - start } else { 0 })
+  claim minutes_on(curb, vehicle, clock, arrival, end)
+    == minutes_on(curb, vehicle, clock, arrival, start)
+      + (if is_running(curb, vehicle, clock, start) { end - start } else { 0 })
 
   if start < end {
-    counts_steadily(signs, vehicle, clock, arrival, start, end - 1)
+    counts_steadily(curb, vehicle, clock, arrival, start, end - 1)
   }
 }
 
 // The clause that rules at some minute, and the clocks that are running then.
 pub data InForce { ruling: Ruling?, clocks: List<LimitClock> }
 
-pub spec fn InForce.holds(self, signs: [Sign], vehicle: Vehicle, minute: Minute) -> Bool {
-  @ruling == ruling_at(signs, vehicle, minute) and every clock: LimitClock {
-    @clocks.has(clock) == is_running(signs, vehicle, clock, minute)
+pub spec fn InForce.holds(self, curb: Curb, vehicle: Vehicle, minute: Minute) -> Bool {
+  @ruling == ruling_at(curb, vehicle, minute) and every clock: LimitClock {
+    @clocks.has(clock) == is_running(curb, vehicle, clock, minute)
   }
 }
 
@@ -71,12 +71,12 @@ pub spec fn are_in_order(clocks: [LimitClock]) -> Bool {
   }
 }
 
-pub fn in_force(signs: [Sign], vehicle: Vehicle, minute: Minute) -> InForce {
-  claim result.holds(signs, vehicle, minute) and are_in_order(result.clocks)
+pub fn in_force(curb: Curb, vehicle: Vehicle, minute: Minute) -> InForce {
+  claim result.holds(curb, vehicle, minute) and are_in_order(result.clocks)
 
-  ruling = ruling_at(signs, vehicle, minute)
+  ruling = ruling_at(curb, vehicle, minute)
   if ruling is some(Ruling { sign, effect, .. }) and effect != :allowed {
-    return InForce { ruling, clocks: clocks_on(signs[sign].clauses, sign, vehicle, minute) }
+    return InForce { ruling, clocks: clocks_on(curb.signs[sign].clauses, sign, vehicle, minute) }
   }
 
   InForce { ruling, clocks: [] }
@@ -114,13 +114,13 @@ pub spec fn Tally.used(self, clock: LimitClock) -> Int { @counted.get(clock) els
 
 pub spec fn Tally.is_right(
   self,
-  signs: [Sign],
+  curb: Curb,
   vehicle: Vehicle,
   arrival: Minute,
   now: Minute,
 ) -> Bool {
   every clock: LimitClock {
-    @used(clock) == minutes_on(signs, vehicle, clock, arrival, now)
+    @used(clock) == minutes_on(curb, vehicle, clock, arrival, now)
   }
 }
 

@@ -2,7 +2,7 @@ import time
 import ./calendar { Day, Minute, Weekday }
 import ./clause { Clause, Limit, Vehicle }
 import ./dates { Dates, MonthDay, Span }
-import ./precedence { Sign }
+import ./precedence { Curb, Sign }
 import ./schedule { Schedule }
 
 pub const weekdays: List<Weekday> = [:monday, :tuesday, :wednesday, :thursday, :friday]
@@ -53,6 +53,8 @@ pub fn posted_limit(minutes: Limit, days: [Weekday], start: Int, end: Int) -> Cl
 }
 
 // Puts each clause on a sign of its own, from the top down.
-pub fn stack(clauses: [Clause]) -> List<Sign> {
-  List.filled_by(clauses.size, i => Sign { id: i, clauses: [clauses[i]] })
+pub fn stack(clauses: [Clause]) -> Curb {
+  Curb { signs: List.filled_by(clauses.size, i => Sign { id: i, clauses: [clauses[i]] }) }
 }
+
+pub fn one_sign(clauses: [Clause]) -> Curb { Curb { signs: [Sign { id: 0, clauses }] } }

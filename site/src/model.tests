@@ -5,7 +5,7 @@ import ./calendar { ClockTime, Day, Minute, Weekday }
 import ./clause { Clause, Effect, Rule, Vehicle, VehicleKind }
 import ./dates { Dates }
 import ./helpers { at }
-import ./precedence { Ruling, Sign }
+import ./precedence { Curb, Ruling }
 import ./schedule { Ordinal, Schedule, Weeks }
 import ./stay { Violation }
 
@@ -14,7 +14,7 @@ pub const strip_minutes = 42 * 1440
 
 const an_even_monday = at("2027-01-11 00:00") / 1440
 
-pub data Case { signs: List<Sign>, vehicle: Vehicle, arrival: Minute }
+pub data Case { curb: Curb, vehicle: Vehicle, arrival: Minute }
 
 pub fn Case.end(self) -> Minute { @arrival + strip_minutes }
 
@@ -99,8 +99,8 @@ table allowance(effect: Effect) -> Int {
 // sign, a clause paints over another that allows longer.
 pub fn Case.strip(self) -> List<Ruling?> {
   var strip = List<Ruling?>.filled(strip_minutes, none)
-  for sign in reverse 0..@signs.size {
-    for position, clause in @signs[sign].clauses {
+  for sign in reverse 0..@curb.signs.size {
+    for position, clause in @curb.signs[sign].clauses {
       effect = @meaning(clause) else continue
       for offset in @offsets_in(clause.schedule) {
         if strip[offset] is some(under) and under.sign == sign {
@@ -118,7 +118,7 @@ pub fn Case.strip(self) -> List<Ruling?> {
 // Gives the limits that count each minute from the arrival, in their order on the sign.
 pub fn Case.counting(self, strip: [Ruling?]) -> List<List<Ruling>> {
   var counting = List<List<Ruling>>.filled(strip_minutes, [])
-  for sign, posted in @signs {
+  for sign, posted in @curb.signs {
     for position, clause in posted.clauses {
       some(:limited(limit)) = @meaning(clause) else continue
       for offset in @offsets_in(clause.schedule) {

@@ -2,23 +2,23 @@
 // and costs someone a tow if a time limit was dragged above street cleaning by mistake.
 import ./calendar { Minute }
 import ./clause { Vehicle, VehicleKind }
-import ./precedence { Ruling, Sign, ruling_at }
+import ./precedence { Curb, Ruling, ruling_at }
 import ./stay
 import ./timeline
 
 pub data Override { winner: Ruling, ban: Ruling }
 
 // The clause bans the vehicle at this minute, whatever the other signs say.
-spec fn is_posted_ban(signs: [Sign], vehicle: Vehicle, ban: Ruling, minute: Minute) -> Bool {
-  ban.sign < signs.size
-    and ban.clause < signs[ban.sign].clauses.size
+spec fn is_posted_ban(curb: Curb, vehicle: Vehicle, ban: Ruling, minute: Minute) -> Bool {
+  ban.sign < curb.signs.size
+    and ban.clause < curb.signs[ban.sign].clauses.size
     and ban.effect == :banned
-    and signs[ban.sign].clauses[ban.clause].effect(vehicle, minute) == :banned
+    and curb.signs[ban.sign].clauses[ban.clause].effect(vehicle, minute) == :banned
 }
 
-spec fn Override.happens(self, signs: [Sign], vehicle: Vehicle, minute: Minute) -> Bool {
-  is_posted_ban(signs, vehicle, @ban, minute)
-    and ruling_at(signs, vehicle, minute) == @winner
+spec fn Override.happens(self, curb: Curb, vehicle: Vehicle, minute: Minute) -> Bool {
+  is_posted_ban(curb, vehicle, @ban, minute)
+    and ruling_at(curb, vehicle, minute) == @winner
     and @winner.effect != :banned
 }
 
@@ -26,28 +26,28 @@ spec fn Override.happens(self, signs: [Sign], vehicle: Vehicle, minute: Minute) 
 // turned away from the stay, and two monthly clauses may not meet again for over a year.
 pub fn with_stay(
   known: Map<Override, Minute>,
-  signs: [Sign],
+  curb: Curb,
   vehicle: Vehicle,
   arrival: Minute,
 ) -> Map<Override, Minute> {
   // Nobody is told to stay through a posted ban, without a warning that names it.
-  spec told = stay.first_violation(signs, vehicle, arrival)?.at else (arrival + stay.horizon)
+  spec told = stay.first_violation(curb, vehicle, arrival)?.at else (arrival + stay.horizon)
   claim every minute in arrival..told {
     every ban: Ruling {
-      if is_posted_ban(signs, vehicle, ban, minute) {
-        ruling_at(signs, vehicle, minute) is some(winner) and result.has(Override { winner, ban })
+      if is_posted_ban(curb, vehicle, ban, minute) {
+        ruling_at(curb, vehicle, minute) is some(winner) and result.has(Override { winner, ban })
       }
     }
   }
 
   claim every override, minute in known { result.get(override) == minute }
   claim every override, minute in result {
-    known.has(override) or override.happens(signs, vehicle, minute)
+    known.has(override) or override.happens(curb, vehicle, minute)
   }
 
-  departure = stay.first_violation(signs, vehicle, arrival)?.at else (arrival + stay.horizon)
+  departure = stay.first_violation(curb, vehicle, arrival)?.at else (arrival + stay.horizon)
   var found = known
-  for override, minute in find(signs, vehicle, arrival, departure) {
+  for override, minute in find(curb, vehicle, arrival, departure) {
     if not found.has(override) { found[override] = minute }
   }
 
@@ -55,52 +55,47 @@ pub fn with_stay(
 }
 
 // Lists each other kind of vehicle for which a ban is set aside, if it has this one's permits.
-pub fn other_kinds(
-  signs: [Sign],
-  vehicle: Vehicle,
-  start: Minute,
-  end: Minute,
-) -> List<VehicleKind> {
+pub fn other_kinds(curb: Curb, vehicle: Vehicle, start: Minute, end: Minute) -> List<VehicleKind> {
   require start <= end
   claim every kind: VehicleKind {
     result.has(kind)
       == (kind != vehicle.kind and any minute in start..end {
-        any override: Override { override.happens(signs, Vehicle { ..vehicle, kind }, minute) }
+        any override: Override { override.happens(curb, Vehicle { ..vehicle, kind }, minute) }
       })
   }
 
   VehicleKind.all.filter(kind => {
     other = Vehicle { kind, permits: copy vehicle.permits }
-    kind != vehicle.kind and not find(signs, other, start, end).is_empty()
+    kind != vehicle.kind and not find(curb, other, start, end).is_empty()
   })
 }
 
 // Gives each one the first minute at which it happens.
-pub fn find(signs: [Sign], vehicle: Vehicle, start: Minute, end: Minute) -> Map<Override, Minute> {
+pub fn find(curb: Curb, vehicle: Vehicle, start: Minute, end: Minute) -> Map<Override, Minute> {
   require start <= end
   claim every override, minute in result {
-    start <= minute < end and override.happens(signs, vehicle, minute)
+    start <= minute < end and override.happens(curb, vehicle, minute)
   }
 
-  claim has_all(result, signs, vehicle, start, end)
+  claim has_all(result, curb, vehicle, start, end)
 
   var found = Map<Override, Minute>(), now = start
   while now < end {
-    invariant start <= now <= end and has_all(found, signs, vehicle, start, now)
+    invariant start <= now <= end and has_all(found, curb, vehicle, start, now)
 
-    current = at_minute(signs, vehicle, now)
+    current = at_minute(curb, vehicle, now)
     for i, override in current {
-      invariant has_all(found, signs, vehicle, start, now)
+      invariant has_all(found, curb, vehicle, start, now)
       invariant every _, first in found { first <= now }
       invariant every done in current[..i] { found.has(done) }
 
       if not found.has(override) { found[override] = now }
     }
 
-    next = timeline.next_change(signs, now, end)
+    next = timeline.next_change(curb, now, end)
     prove every minute in now..next {
       every override: Override {
-        if override.happens(signs, vehicle, minute) { override.happens(signs, vehicle, now) }
+        if override.happens(curb, vehicle, minute) { override.happens(curb, vehicle, now) }
       }
     }
 
@@ -112,39 +107,39 @@ pub fn find(signs: [Sign], vehicle: Vehicle, start: Minute, end: Minute) -> Map<
 
 spec fn has_all(
   found: Map<Override, Minute>,
-  signs: [Sign],
+  curb: Curb,
   vehicle: Vehicle,
   start: Minute,
   end: Minute,
 ) -> Bool {
   every minute in start..end {
     every override: Override {
-      if override.happens(signs, vehicle, minute) {
+      if override.happens(curb, vehicle, minute) {
         found.get(override) is some(first) and first <= minute
       }
     }
   }
 }
 
-fn at_minute(signs: [Sign], vehicle: Vehicle, minute: Minute) -> List<Override> {
+fn at_minute(curb: Curb, vehicle: Vehicle, minute: Minute) -> List<Override> {
   claim every override: Override {
-    result.has(override) == override.happens(signs, vehicle, minute)
+    result.has(override) == override.happens(curb, vehicle, minute)
   }
 
-  winner = ruling_at(signs, vehicle, minute) else return []
+  winner = ruling_at(curb, vehicle, minute) else return []
   if winner.effect == :banned { return [] }
   var found = List<Override>()
-  for sign in winner.sign + 1..signs.size {
+  for sign in winner.sign + 1..curb.signs.size {
     invariant every override: Override {
-      found.has(override) == (override.ban.sign < sign and override.happens(signs, vehicle, minute))
+      found.has(override) == (override.ban.sign < sign and override.happens(curb, vehicle, minute))
     }
 
-    for position, clause in signs[sign].clauses {
+    for position, clause in curb.signs[sign].clauses {
       invariant every override: Override {
         found.has(override)
           == ((override.ban.sign < sign
               or (override.ban.sign == sign and override.ban.clause < position))
-            and override.happens(signs, vehicle, minute))
+            and override.happens(curb, vehicle, minute))
       }
 
       if clause.effect(vehicle, minute) == :banned {

@@ -1,14 +1,15 @@
 import ./cases
 import ./clause { Clause }
 import ./helpers { always, at, car, cleaning, loading, resident, stack, truck, two_hours }
+import ./precedence { Sign }
 
 const monday = at("2027-01-11 00:00")
 const free = Clause { rule: :free_parking, schedule: always }
 const no_parking = Clause { rule: :no_parking, schedule: always }
 
 // Gives the winning sign, the ban's sign and clause, and the minute.
-fn reported(signs: [Sign], vehicle: Vehicle) -> List<(Size, Size, Size, Minute)> {
-  find(signs, vehicle, monday, monday + stay.horizon)
+fn reported(curb: Curb, vehicle: Vehicle) -> List<(Size, Size, Size, Minute)> {
+  find(curb, vehicle, monday, monday + stay.horizon)
     .map((found, minute) => (found.winner.sign, found.ban.sign, found.ban.clause, minute))
 }
 
@@ -20,7 +21,7 @@ test "a time limit, free parking or the vehicle's own zone can set a ban aside" 
 }
 
 test "a ban isn't set aside if it holds, is lifted or gives way to another" {
-  expect reported([], car).is_empty()
+  expect reported(stack([]), car).is_empty()
   expect reported(stack([cleaning, two_hours]), car).is_empty()
   expect reported(stack([free, Clause { ..cleaning, except_permits: ["ZONE A"] }]), resident)
     .is_empty()
@@ -29,7 +30,7 @@ test "a ban isn't set aside if it holds, is lifted or gives way to another" {
 
 test "one ban doesn't hide another on the same sign" {
   signs = [Sign { id: 0, clauses: [two_hours] }, Sign { id: 1, clauses: [no_parking, cleaning] }]
-  expect reported(signs, car)
+  expect reported(Curb { signs }, car)
     == [(0, 1, 0, at("2027-01-11 08:00")), (0, 1, 1, at("2027-01-12 09:00"))]
 }
 
@@ -38,7 +39,7 @@ test "the bans that are set aside match the model" (seed: u64) {
   case = cases.draw(seed)
   strip = case.strip()
   var expected = Map<Override, Minute>()
-  for sign, posted in case.signs {
+  for sign, posted in case.curb.signs {
     for clause, written in posted.clauses {
       if case.meaning(written) != :banned { continue }
       for offset in case.offsets_in(written.schedule) {
@@ -50,5 +51,5 @@ test "the bans that are set aside match the model" (seed: u64) {
     }
   }
 
-  expect find(case.signs, case.vehicle, case.arrival, case.end()) == expected
+  expect find(case.curb, case.vehicle, case.arrival, case.end()) == expected
 }

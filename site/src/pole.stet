@@ -3,7 +3,7 @@ import json { Json }
 import ./calendar { Minute }
 import ./clause { Clause, Limit, Vehicle, VehicleKind }
 import ./clocks { LimitClock, minutes_on }
-import ./precedence { Sign, is_silent, ruling_at }
+import ./precedence { Curb, Sign, is_silent, ruling_at }
 import ./stay
 
 pub type Pole { pub name: Text, pub readonly signs: List<Sign> = [], next_id: Int = 0 }
@@ -16,6 +16,8 @@ pub type Pole { pub name: Text, pub readonly signs: List<Sign> = [], next_id: In
 pub Pole is Json
 
 pub fn Pole.new(name: Str) -> Pole { Pole { name } }
+
+pub fn Pole.curb(self) -> Curb { Curb { signs: @signs } }
 
 fn can_ban(sign: Sign) -> Bool {
   sign.clauses.any(clause => VehicleKind.all.any(kind => clause.rule.effect_on(kind) == :banned))
@@ -64,8 +66,8 @@ pub fn Pole.add_sign(edit self, take clauses: List<Clause>) -> ignorable Size {
   // Whoever was banned still is.
   claim every vehicle: Vehicle {
     every minute: Minute {
-      if ruling_at(old @signs, vehicle, minute)?.effect == :banned {
-        ruling_at(@signs, vehicle, minute)?.effect == :banned
+      if ruling_at(old @curb(), vehicle, minute)?.effect == :banned {
+        ruling_at(@curb(), vehicle, minute)?.effect == :banned
       }
     }
   }
@@ -87,28 +89,28 @@ pub fn Pole.append_sign(edit self, take clauses: List<Clause>) {
 
 // Whoever is banned by a new sign of bans is banned by the pole.
 pub proof fn a_new_ban_holds(
-  before: [Sign],
-  after: [Sign],
+  before: Curb,
+  after: Curb,
   position: Size,
   clauses: [Clause],
   vehicle: Vehicle,
   minute: Minute,
 ) {
-  require is_added(before, after, position, clauses) and are_all_bans(clauses)
+  require is_added(before.signs, after.signs, position, clauses) and are_all_bans(clauses)
   require any clause in clauses { clause.effect(vehicle, minute) is not none }
   claim ruling_at(after, vehicle, minute)?.effect == :banned
 }
 
 // Nobody may stay longer because a sign of bans was added.
 pub proof fn a_new_ban_never_puts_off_a_departure(
-  before: [Sign],
-  after: [Sign],
+  before: Curb,
+  after: Curb,
   position: Size,
   clauses: [Clause],
   vehicle: Vehicle,
   arrival: Minute,
 ) {
-  require is_added(before, after, position, clauses) and are_all_bans(clauses)
+  require is_added(before.signs, after.signs, position, clauses) and are_all_bans(clauses)
   claim if stay.first_violation(before, vehicle, arrival) returns some(earlier) {
     if stay.first_violation(after, vehicle, arrival) returns found {
       found is some(violation) and violation.at <= earlier.at
@@ -117,8 +119,8 @@ pub proof fn a_new_ban_never_puts_off_a_departure(
 
   prove every end: Minute {
     every clock: LimitClock {
-      if clock.sign < before.size
-          and every minute in arrival..end { is_silent(after[0], vehicle, minute) } {
+      if clock.sign < before.signs.size
+          and every minute in arrival..end { is_silent(after.signs[0], vehicle, minute) } {
         minutes_on(after, vehicle, LimitClock { ..clock, sign: clock.sign + 1 }, arrival, end)
           == minutes_on(before, vehicle, clock, arrival, end)
       }
@@ -130,15 +132,17 @@ pub proof fn a_new_ban_never_puts_off_a_departure(
 
 // While a sign on top has nothing to say, each clock below it counts as it would without that sign.
 proof fn a_silent_sign_changes_no_count(
-  before: [Sign],
-  after: [Sign],
+  before: Curb,
+  after: Curb,
   vehicle: Vehicle,
   clock: LimitClock,
   start: Minute,
   end: Minute,
 ) {
-  require after.size == before.size + 1 and after[1..] == before and clock.sign < before.size
-  require every minute in start..end { is_silent(after[0], vehicle, minute) }
+  require after.signs.size == before.signs.size + 1
+    and after.signs[1..] == before.signs
+    and clock.sign < before.signs.size
+  require every minute in start..end { is_silent(after.signs[0], vehicle, minute) }
   decreases max(end - start, 0)
   claim minutes_on(after, vehicle, LimitClock { ..clock, sign: clock.sign + 1 }, start, end)
     == minutes_on(before, vehicle, clock, start, end)
@@ -150,15 +154,15 @@ proof fn a_silent_sign_changes_no_count(
 
 // A limit that ruled still does, if a new sign of limits has a longer one.
 pub proof fn a_new_limit_cancels_no_shorter_one(
-  before: [Sign],
-  after: [Sign],
+  before: Curb,
+  after: Curb,
   position: Size,
   clauses: [Clause],
   vehicle: Vehicle,
   minute: Minute,
   limit: Limit,
 ) {
-  require is_added(before, after, position, clauses) and are_all_limits(clauses)
+  require is_added(before.signs, after.signs, position, clauses) and are_all_limits(clauses)
   require any clause in clauses { clause.rule is :time_limit(longer) and longer > limit }
   require ruling_at(before, vehicle, minute)?.effect == :limited(limit)
   claim ruling_at(after, vehicle, minute) == ruling_at(before, vehicle, minute)

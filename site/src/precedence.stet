@@ -5,6 +5,9 @@ import ./clause { Clause, Effect, Vehicle }
 
 pub data Sign { key id: Int, clauses: List<Clause> } where not clauses.is_empty()
 
+// All that the rules need to know about a pole.
+pub data Curb { signs: List<Sign> }
+
 // `sign` and `clause` are positions, counted from the top. So a view that takes a Ruling has to
 // take its signs too, since the pole's may have changed before the view is drawn again.
 pub data Ruling { sign: Size, clause: Size, effect: Effect }
@@ -51,14 +54,17 @@ pub fn Sign.strictest(self, vehicle: Vehicle, minute: Minute) -> (Size, Effect)?
 }
 
 // Returns none if no sign applies, and the curb is free.
-pub fn ruling_at(signs: [Sign], vehicle: Vehicle, minute: Minute) -> Ruling? {
-  claim every i in 0..(result?.sign else signs.size) { is_silent(signs[i], vehicle, minute) }
-  claim if result is some(ruling) {
-    ruling.sign < signs.size
-      and is_strictest(signs[ruling.sign], vehicle, minute, ruling.clause, ruling.effect)
+pub fn ruling_at(curb: Curb, vehicle: Vehicle, minute: Minute) -> Ruling? {
+  claim every i in 0..(result?.sign else curb.signs.size) {
+    is_silent(curb.signs[i], vehicle, minute)
   }
 
-  for position, sign in signs {
+  claim if result is some(ruling) {
+    ruling.sign < curb.signs.size
+      and is_strictest(curb.signs[ruling.sign], vehicle, minute, ruling.clause, ruling.effect)
+  }
+
+  for position, sign in curb.signs {
     if sign.strictest(vehicle, minute) is some((clause, effect)) {
       return Ruling { sign: position, clause, effect }
     }
@@ -71,28 +77,29 @@ pub fn Ruling.clause_in(self, signs: [Sign]) -> read Clause { signs[@sign].claus
 
 // A clause that rules a vehicle still rules it when it gains a permit that the clause doesn't name.
 pub proof fn a_permit_lifts_only_what_names_it(
-  signs: [Sign],
+  curb: Curb,
   plain: Vehicle,
   holder: Vehicle,
   permit: Text,
   minute: Minute,
 ) {
   require holder.kind == plain.kind and holder.permits == plain.permits + [permit]
-  claim if ruling_at(signs, plain, minute) is some(ruling) {
-    ruling.clause_in(signs).except_permits.has(permit) or ruling_at(signs, holder, minute) == ruling
+  claim if ruling_at(curb, plain, minute) is some(ruling) {
+    ruling.clause_in(curb.signs).except_permits.has(permit)
+      or ruling_at(curb, holder, minute) == ruling
   }
 }
 
 // Nothing on the same sign or a lower one can let a vehicle park through a ban.
 pub proof fn only_a_higher_sign_sets_a_ban_aside(
-  signs: [Sign],
+  curb: Curb,
   vehicle: Vehicle,
   minute: Minute,
   sign: Size,
   clause: Size,
 ) {
-  require sign < signs.size and clause < signs[sign].clauses.size
-  require signs[sign].clauses[clause].effect(vehicle, minute) == :banned
-  claim ruling_at(signs, vehicle, minute) is some(ruling)
+  require sign < curb.signs.size and clause < curb.signs[sign].clauses.size
+  require curb.signs[sign].clauses[clause].effect(vehicle, minute) == :banned
+  claim ruling_at(curb, vehicle, minute) is some(ruling)
     and (ruling.effect == :banned or ruling.sign < sign)
 }

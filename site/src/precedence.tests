@@ -8,9 +8,9 @@ test "the higher of two signs rules" {
 }
 
 test "a sign that's out of its hours leaves the ruling to the next" {
-  signs = stack([cleaning, two_hours])
-  expect ruling_at(signs, car, at("2027-01-19 10:00"))?.sign == 1
-  expect ruling_at(signs, car, at("2027-01-19 20:00")) is none
+  curb = stack([cleaning, two_hours])
+  expect ruling_at(curb, car, at("2027-01-19 10:00"))?.sign == 1
+  expect ruling_at(curb, car, at("2027-01-19 20:00")) is none
 }
 
 test "on one sign, the strictest clause rules wherever it's written" {
@@ -23,9 +23,9 @@ test "on one sign, the strictest clause rules wherever it's written" {
 }
 
 test "a permit that lifts one sign leaves the one below it in force" {
-  signs = stack([two_hours, cleaning])
-  expect ruling_at(signs, resident, cleaning_time) == Ruling { sign: 1, clause: 0, effect: :banned }
-  expect ruling_at(signs, resident, at("2027-01-12 12:00")) is none
+  curb = stack([two_hours, cleaning])
+  expect ruling_at(curb, resident, cleaning_time) == Ruling { sign: 1, clause: 0, effect: :banned }
+  expect ruling_at(curb, resident, at("2027-01-12 12:00")) is none
 }
 
 test "another permit lifts nothing" {

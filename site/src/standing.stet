@@ -1,7 +1,7 @@
 // What each sign is doing at a given minute, and why it's quiet if it is.
 import ./calendar { Minute }
 import ./clause { Vehicle }
-import ./precedence { Sign, is_silent, ruling_at }
+import ./precedence { Curb, is_silent, ruling_at }
 import ./schedule
 import ./stay
 
@@ -18,13 +18,13 @@ pub table Standing | label: Str {
 // What each tag tells an officer.
 spec fn Standing.is_true_of(
   self,
-  signs: [Sign],
+  curb: Curb,
   position: Size,
   vehicle: Vehicle,
   minute: Minute,
 ) -> Bool {
-  clauses = signs[position].clauses
-  applies = not is_silent(signs[position], vehicle, minute)
+  clauses = curb.signs[position].clauses
+  applies = not is_silent(curb.signs[position], vehicle, minute)
   is_for_it = any clause in clauses { clause.is_for(vehicle.kind) }
   is_in_hours = any clause in clauses {
     clause.is_for(vehicle.kind) and clause.schedule.covers(minute)
@@ -38,9 +38,9 @@ spec fn Standing.is_true_of(
   if is_over { return self == :expired }
   match self {
     :expired => false
-    :rules => ruling_at(signs, vehicle, minute)?.sign == position
+    :rules => ruling_at(curb, vehicle, minute)?.sign == position
     :outranked =>
-      applies and ruling_at(signs, vehicle, minute) is some(ruling) and ruling.sign < position
+      applies and ruling_at(curb, vehicle, minute) is some(ruling) and ruling.sign < position
     :lifted => is_for_it and not can_bind_it
     :lifted_for_now => can_bind_it and is_in_hours and not applies
     :for_others => not is_for_it
@@ -48,13 +48,13 @@ spec fn Standing.is_true_of(
   }
 }
 
-pub fn of_sign(signs: [Sign], position: Size, vehicle: Vehicle, minute: Minute) -> Standing {
-  require position < signs.size
-  claim result.is_true_of(signs, position, vehicle, minute)
+pub fn of_sign(curb: Curb, position: Size, vehicle: Vehicle, minute: Minute) -> Standing {
+  require position < curb.signs.size
+  claim result.is_true_of(curb, position, vehicle, minute)
 
-  sign = signs[position]
+  sign = curb.signs[position]
   if sign.clauses.all(clause => clause.schedule.has_expired(minute)) { return :expired }
-  if ruling_at(signs, vehicle, minute)?.sign == position { return :rules }
+  if ruling_at(curb, vehicle, minute)?.sign == position { return :rules }
   if sign.strictest(vehicle, minute) is not none { return :outranked }
 
   addressed = sign.clauses.filter(clause => clause.is_for(vehicle.kind))
@@ -64,9 +64,9 @@ pub fn of_sign(signs: [Sign], position: Size, vehicle: Vehicle, minute: Minute) 
 }
 
 // The tag on the sign that's responsible never excuses the vehicle.
-pub proof fn the_tag_agrees_with_the_answer(signs: [Sign], vehicle: Vehicle, arrival: Minute) {
-  claim if stay.first_violation(signs, vehicle, arrival) returns some(violation) {
-    tag = of_sign(signs, violation.ruling.sign, vehicle, arrival)
+pub proof fn the_tag_agrees_with_the_answer(curb: Curb, vehicle: Vehicle, arrival: Minute) {
+  claim if stay.first_violation(curb, vehicle, arrival) returns some(violation) {
+    tag = of_sign(curb, violation.ruling.sign, vehicle, arrival)
     if violation.at == arrival {
       tag == :rules
     } else {

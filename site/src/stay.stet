@@ -3,7 +3,7 @@
 import ./calendar { Minute, minutes_a_day }
 import ./clause { Effect, Vehicle }
 import ./clocks { LimitClock, Tally, is_running, minutes_on }
-import ./precedence { Ruling, Sign, ruling_at }
+import ./precedence { Curb, Ruling, ruling_at }
 import ./timeline
 
 // The search looks a year ahead, by when every week and season has come round.
@@ -13,23 +13,23 @@ pub const horizon = 366 * minutes_a_day
 // `ruling` is the clause that it would break, which needn't be the strictest on its sign.
 pub data Violation { at: Minute, ruling: Ruling }
 
-pub spec fn is_violation(signs: [Sign], vehicle: Vehicle, arrival: Minute, minute: Minute) -> Bool {
-  ruling_at(signs, vehicle, minute)?.effect == :banned or any clock: LimitClock {
-    is_running(signs, vehicle, clock, minute)
-      and minutes_on(signs, vehicle, clock, arrival, minute) >= clock.limit
+pub spec fn is_violation(curb: Curb, vehicle: Vehicle, arrival: Minute, minute: Minute) -> Bool {
+  ruling_at(curb, vehicle, minute)?.effect == :banned or any clock: LimitClock {
+    is_running(curb, vehicle, clock, minute)
+      and minutes_on(curb, vehicle, clock, arrival, minute) >= clock.limit
   }
 }
 
 // The clause is on the sign that decides, and either bans the vehicle or has a used-up limit.
-pub spec fn Violation.is_real(self, signs: [Sign], vehicle: Vehicle, arrival: Minute) -> Bool {
+pub spec fn Violation.is_real(self, curb: Curb, vehicle: Vehicle, arrival: Minute) -> Bool {
   Ruling { sign, clause, effect } = @ruling
-  ruling_at(signs, vehicle, @at)?.sign == sign
-    and clause < signs[sign].clauses.size
-    and signs[sign].clauses[clause].effect(vehicle, @at) == effect
+  ruling_at(curb, vehicle, @at)?.sign == sign
+    and clause < curb.signs[sign].clauses.size
+    and curb.signs[sign].clauses[clause].effect(vehicle, @at) == effect
     and match effect {
       :banned => true
       :limited(limit) =>
-        minutes_on(signs, vehicle, LimitClock { sign, limit }, arrival, @at) >= limit
+        minutes_on(curb, vehicle, LimitClock { sign, limit }, arrival, @at) >= limit
       :allowed => false
     }
 }
@@ -38,78 +38,78 @@ pub spec fn Violation.is_real(self, signs: [Sign], vehicle: Vehicle, arrival: Mi
 // the first on the sign.
 pub spec fn Violation.names_the_strictest(
   self,
-  signs: [Sign],
+  curb: Curb,
   vehicle: Vehicle,
   arrival: Minute,
 ) -> Bool {
   every other: Ruling {
-    if (Violation { at: @at, ruling: other }).is_real(signs, vehicle, arrival) {
+    if (Violation { at: @at, ruling: other }).is_real(curb, vehicle, arrival) {
       @ruling.effect.is_stricter_than(other.effect)
         or (@ruling.effect == other.effect and @ruling.clause <= other.clause)
     }
   }
 }
 
-spec fn keeps_every_limit(signs: [Sign], vehicle: Vehicle, start: Minute, end: Minute) -> Bool {
-  every clock: LimitClock { minutes_on(signs, vehicle, clock, start, end) <= clock.limit }
+spec fn keeps_every_limit(curb: Curb, vehicle: Vehicle, start: Minute, end: Minute) -> Bool {
+  every clock: LimitClock { minutes_on(curb, vehicle, clock, start, end) <= clock.limit }
 }
 
 // Returns none if there's no violation within that many minutes.
 pub fn first_violation(
-  signs: [Sign],
+  curb: Curb,
   vehicle: Vehicle,
   arrival: Minute,
   within: Size = horizon,
 ) -> Violation? {
   spec departure = result?.at else (arrival + within)
-  claim every minute in arrival..departure { not is_violation(signs, vehicle, arrival, minute) }
+  claim every minute in arrival..departure { not is_violation(curb, vehicle, arrival, minute) }
   claim if result is some(violation) {
     arrival <= violation.at < arrival + within
-      and is_violation(signs, vehicle, arrival, violation.at)
-      and violation.is_real(signs, vehicle, arrival)
-      and violation.names_the_strictest(signs, vehicle, arrival)
+      and is_violation(curb, vehicle, arrival, violation.at)
+      and violation.is_real(curb, vehicle, arrival)
+      and violation.names_the_strictest(curb, vehicle, arrival)
   }
 
   // Whoever leaves when they're told is never here during a ban.
-  claim every minute in arrival..departure { ruling_at(signs, vehicle, minute)?.effect != :banned }
+  claim every minute in arrival..departure { ruling_at(curb, vehicle, minute)?.effect != :banned }
 
   // Nor do they spend longer under any limit than it gives.
-  claim keeps_every_limit(signs, vehicle, arrival, departure)
+  claim keeps_every_limit(curb, vehicle, arrival, departure)
 
   end = arrival + within
   var now = arrival, tally = Tally()
   while now < end {
-    invariant arrival <= now <= end and keeps_every_limit(signs, vehicle, arrival, now)
-    invariant every minute in arrival..now { not is_violation(signs, vehicle, arrival, minute) }
-    invariant tally.is_right(signs, vehicle, arrival, now)
+    invariant arrival <= now <= end and keeps_every_limit(curb, vehicle, arrival, now)
+    invariant every minute in arrival..now { not is_violation(curb, vehicle, arrival, minute) }
+    invariant tally.is_right(curb, vehicle, arrival, now)
 
-    current = clocks.in_force(signs, vehicle, now)
+    current = clocks.in_force(curb, vehicle, now)
     if current.ruling is some(ruling) and ruling.effect == :banned {
       return Violation { at: now, ruling }
     }
 
-    next = timeline.next_change(signs, now, end)
+    next = timeline.next_change(curb, now, end)
     prove every clock: LimitClock {
       every minute in now..=next {
-        minutes_on(signs, vehicle, clock, arrival, minute)
-          == minutes_on(signs, vehicle, clock, arrival, now)
-            + (if is_running(signs, vehicle, clock, now) { minute - now } else { 0 })
+        minutes_on(curb, vehicle, clock, arrival, minute)
+          == minutes_on(curb, vehicle, clock, arrival, now)
+            + (if is_running(curb, vehicle, clock, now) { minute - now } else { 0 })
       }
     } by {
-      clocks.counts_steadily(signs, vehicle, clock, arrival, now, minute)
+      clocks.counts_steadily(curb, vehicle, clock, arrival, now, minute)
     }
 
     if current.clocks.min_by(clock => (tally.left(clock), clock.limit)) is some(soonest)
         and tally.left(soonest) < next - now {
       at = now + tally.left(soonest)
       prove every clock: LimitClock {
-        if is_running(signs, vehicle, clock, at)
-            and minutes_on(signs, vehicle, clock, arrival, at) >= clock.limit {
+        if is_running(curb, vehicle, clock, at)
+            and minutes_on(curb, vehicle, clock, arrival, at) >= clock.limit {
           clock.limit >= soonest.limit
         }
       }
 
-      return Violation { at, ruling: first_limit_on(signs, vehicle, soonest, at) }
+      return Violation { at, ruling: first_limit_on(curb, vehicle, soonest, at) }
     }
 
     tally.run(current.clocks, next - now)
@@ -120,26 +120,26 @@ pub fn first_violation(
 }
 
 // Finds the first clause that keeps this clock running.
-fn first_limit_on(signs: [Sign], vehicle: Vehicle, clock: LimitClock, minute: Minute) -> Ruling {
-  proved require is_running(signs, vehicle, clock, minute)
+fn first_limit_on(curb: Curb, vehicle: Vehicle, clock: LimitClock, minute: Minute) -> Ruling {
+  proved require is_running(curb, vehicle, clock, minute)
 
   effect = Effect.limited(clock.limit)
   position =
-    signs[clock.sign].clauses.find_where(clause => clause.effect(vehicle, minute) == effect)
+    curb.signs[clock.sign].clauses.find_where(clause => clause.effect(vehicle, minute) == effect)
   Ruling { sign: clock.sign, clause: position else panic("the clock isn't running"), effect }
 }
 
 // Whether the page may say "No limit", which has to hold past the horizon too.
-pub fn is_endless(signs: [Sign], vehicle: Vehicle, arrival: Minute) -> Bool {
+pub fn is_endless(curb: Curb, vehicle: Vehicle, arrival: Minute) -> Bool {
   claim if result {
     every start: Minute {
       every minute: Minute {
-        minute < arrival or not is_violation(signs, vehicle, start, minute)
+        minute < arrival or not is_violation(curb, vehicle, start, minute)
       }
     }
   }
 
-  signs.all(
+  curb.signs.all(
     sign => sign.clauses.all(
       clause => not clause.can_restrict(vehicle) or clause.schedule.has_expired(arrival)
     )
@@ -147,19 +147,19 @@ pub fn is_endless(signs: [Sign], vehicle: Vehicle, arrival: Minute) -> Bool {
 }
 
 // Returns the first minute from `start` on at which the vehicle isn't banned, within the horizon.
-pub fn next_opening(signs: [Sign], vehicle: Vehicle, start: Minute) -> Minute? {
+pub fn next_opening(curb: Curb, vehicle: Vehicle, start: Minute) -> Minute? {
   claim every minute in start..(result else (start + horizon)) {
-    ruling_at(signs, vehicle, minute)?.effect == :banned
+    ruling_at(curb, vehicle, minute)?.effect == :banned
   }
 
   claim if result is some(minute) {
-    minute >= start and ruling_at(signs, vehicle, minute)?.effect != :banned
+    minute >= start and ruling_at(curb, vehicle, minute)?.effect != :banned
   }
 
   var now = start
   while now < start + horizon {
-    if ruling_at(signs, vehicle, now)?.effect != :banned { return now }
-    now = timeline.next_change(signs, now, start + horizon)
+    if ruling_at(curb, vehicle, now)?.effect != :banned { return now }
+    now = timeline.next_change(curb, now, start + horizon)
   }
 
   none

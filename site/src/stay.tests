@@ -1,8 +1,8 @@
 import ./cases
 import ./clause { Clause }
 import ./helpers {
-  always, at, car, cleaning, hours, loading, posted_limit, resident, stack, truck, two_hours,
-  weekdays,
+  always, at, car, cleaning, hours, loading, one_sign, posted_limit, resident, stack, truck,
+  two_hours, weekdays,
 }
 
 const rush_hour = Clause { rule: :no_stopping, schedule: hours(weekdays, 16, 18) }
@@ -40,7 +40,7 @@ test "each sign has a clock of its own" {
 
 // Gives the first violation's minute and clause, for a truck under a single sign.
 fn outcome_on_one_sign(clauses: [Clause], arrival: Str) -> (Minute, Int)? {
-  violation = try first_violation([Sign { id: 0, clauses }], truck, at(arrival))
+  violation = try first_violation(one_sign(clauses), truck, at(arrival))
   (violation.at, violation.ruling.clause)
 }
 
@@ -100,15 +100,15 @@ test "with nothing to break there's no violation" {
 
 test "free parking, a lifted limit and another kind's ban leave a stay endless" {
   free = Clause { rule: :free_parking, schedule: always }
-  signs = stack([free, two_hours, Clause { ..cleaning, only_for: :truck }])
-  expect is_endless(signs, resident, 0) and not is_endless(signs, car, 0)
-  expect not is_endless(signs, Vehicle { ..resident, kind: :truck }, 0)
+  curb = stack([free, two_hours, Clause { ..cleaning, only_for: :truck }])
+  expect is_endless(curb, resident, 0) and not is_endless(curb, car, 0)
+  expect not is_endless(curb, Vehicle { ..resident, kind: :truck }, 0)
 }
 
 test "a stay matches a walk along the model's strip" (seed: u64) {
   set_time_limit(120s)
   case = if each(false, true) { cases.draw_crowded(seed) } else { cases.draw(seed) }
-  found = first_violation(case.signs, case.vehicle, case.arrival)
+  found = first_violation(case.curb, case.vehicle, case.arrival)
   match case.violation() {
     some(violation) => expect found == violation
     none => expect (found?.at else case.end()) >= case.end()

@@ -3,7 +3,7 @@ import ./advice { Advice }
 import ./calendar { Minute }
 import ./clause { Limit, Vehicle, VehicleKind }
 import ./clocks { InForce, LimitClock, Tally, minutes_on }
-import ./precedence { Ruling, Sign, ruling_at }
+import ./precedence { Curb, Ruling, Sign, ruling_at }
 import ./stay { Violation }
 import ./time_words { length }
 import ./timeline
@@ -40,26 +40,26 @@ spec fn counted_on(told: [Step], clock: LimitClock) -> Int {
 }
 
 // The step's clause rules throughout. It says what's left on each clock that runs, and on no other.
-spec fn Step.is_true(self, signs: [Sign], vehicle: Vehicle, arrival: Minute, end: Minute) -> Bool {
+spec fn Step.is_true(self, curb: Curb, vehicle: Vehicle, arrival: Minute, end: Minute) -> Bool {
   @start < end
     and @minutes() == end - @start
     and (@note is :uncounted(_)) == @readings().is_empty()
     and (every minute in @start..end {
-      ruling_at(signs, vehicle, minute) == @ruling and every clock: LimitClock {
-        @counts(clock) == clocks.is_running(signs, vehicle, clock, minute)
+      ruling_at(curb, vehicle, minute) == @ruling and every clock: LimitClock {
+        @counts(clock) == clocks.is_running(curb, vehicle, clock, minute)
       }
     })
     and every reading in @readings() {
-      reading.left == reading.clock.limit - minutes_on(signs, vehicle, reading.clock, arrival, end)
+      reading.left == reading.clock.limit - minutes_on(curb, vehicle, reading.clock, arrival, end)
     }
 }
 
 // The offense and the permits are those of a broken clause, and the vehicle has none of them.
-spec fn Step.gives_reason(self, signs: [Sign], vehicle: Vehicle, arrival: Minute) -> Bool {
+spec fn Step.gives_reason(self, curb: Curb, vehicle: Vehicle, arrival: Minute) -> Bool {
   :violation(offense, permits) = @note else return false
   ruling = @ruling else return false
-  if not (Violation { at: @start, ruling }).is_real(signs, vehicle, arrival) { return false }
-  clause = signs[ruling.sign].clauses[ruling.clause]
+  if not (Violation { at: @start, ruling }).is_real(curb, vehicle, arrival) { return false }
+  clause = curb.signs[ruling.sign].clauses[ruling.clause]
   is_right_offense = match offense {
     :used_up(limit) => ruling.effect == :limited(limit)
     :reserved_for(kind) =>
@@ -73,11 +73,11 @@ spec fn Step.gives_reason(self, signs: [Sign], vehicle: Vehicle, arrival: Minute
 }
 
 // The last step is the violation.
-pub fn steps(signs: [Sign], vehicle: Vehicle, arrival: Minute, violation: Violation) -> List<Step> {
+pub fn steps(curb: Curb, vehicle: Vehicle, arrival: Minute, violation: Violation) -> List<Step> {
   require arrival <= violation.at
   claim result.first()?.start == arrival
   claim every i in 1..result.size {
-    result[i - 1].is_true(signs, vehicle, arrival, result[i].start)
+    result[i - 1].is_true(curb, vehicle, arrival, result[i].start)
   }
 
   claim result.last()?.start == violation.at and result.last()?.ruling == violation.ruling
@@ -87,9 +87,9 @@ pub fn steps(signs: [Sign], vehicle: Vehicle, arrival: Minute, violation: Violat
 
   // Given the real answer, the reason is true, no step overdraws a limit, and one that's said to be
   // used up was counted to its last minute.
-  claim if stay.first_violation(signs, vehicle, arrival) returns some(answer)
+  claim if stay.first_violation(curb, vehicle, arrival) returns some(answer)
       and answer == violation {
-    result[result.size - 1].gives_reason(signs, vehicle, arrival)
+    result[result.size - 1].gives_reason(curb, vehicle, arrival)
       and (every step in result {
         every reading in step.readings() { reading.left >= 0 }
       })
@@ -100,20 +100,20 @@ pub fn steps(signs: [Sign], vehicle: Vehicle, arrival: Minute, violation: Violat
 
   // A permit is plainly said to lift the violation just when it lets the vehicle stay longer.
   claim result.last()?.note is some(:violation(_, permits))
-    and every given in permits { given.is_true(signs, vehicle, arrival, violation.at) }
+    and every given in permits { given.is_true(curb, vehicle, arrival, violation.at) }
 
   var told = List<Step>(), tally = Tally(), now = arrival
   while now < violation.at {
     invariant arrival <= now <= violation.at and (told.first()?.start else now) == arrival
     invariant every i in 0..told.size {
-      told[i].is_true(signs, vehicle, arrival, told.get(i + 1)?.start else now)
+      told[i].is_true(curb, vehicle, arrival, told.get(i + 1)?.start else now)
     }
 
     invariant told.sum(step => step.minutes()) == now - arrival
-    invariant tally.is_right(signs, vehicle, arrival, now)
+    invariant tally.is_right(curb, vehicle, arrival, now)
     invariant if violation.ruling.effect is :limited(limit) {
       clock = LimitClock { sign: violation.ruling.sign, limit }
-      counted_on(told, clock) == minutes_on(signs, vehicle, clock, arrival, now)
+      counted_on(told, clock) == minutes_on(curb, vehicle, clock, arrival, now)
     }
 
     invariant every step in told {
@@ -122,14 +122,14 @@ pub fn steps(signs: [Sign], vehicle: Vehicle, arrival: Minute, violation: Violat
       }
     }
 
-    current = clocks.in_force(signs, vehicle, now)
-    next = end_of(current, signs, vehicle, now, violation.at)
+    current = clocks.in_force(curb, vehicle, now)
+    next = end_of(current, curb, vehicle, now, violation.at)
     prove every clock: LimitClock {
-      minutes_on(signs, vehicle, clock, arrival, next)
-        == minutes_on(signs, vehicle, clock, arrival, now)
+      minutes_on(curb, vehicle, clock, arrival, next)
+        == minutes_on(curb, vehicle, clock, arrival, now)
           + (if current.clocks.has(clock) { next - now } else { 0 })
     } by {
-      clocks.counts_steadily(signs, vehicle, clock, arrival, now, next)
+      clocks.counts_steadily(curb, vehicle, clock, arrival, now, next)
     }
 
     tally.run(current.clocks, next - now)
@@ -148,8 +148,8 @@ pub fn steps(signs: [Sign], vehicle: Vehicle, arrival: Minute, violation: Violat
     start: violation.at,
     ruling: violation.ruling,
     note: :violation(
-      offense_of(signs, violation.ruling),
-      advice.on(violation, signs, vehicle, arrival),
+      offense_of(curb.signs, violation.ruling),
+      advice.on(violation, curb, vehicle, arrival),
     ),
   })
 
@@ -157,14 +157,14 @@ pub fn steps(signs: [Sign], vehicle: Vehicle, arrival: Minute, violation: Violat
 }
 
 // A step lasts until another clause rules, or a clock starts or stops, or else until `end`.
-fn end_of(current: InForce, signs: [Sign], vehicle: Vehicle, start: Minute, end: Minute) -> Minute {
-  proved require start < end and current.holds(signs, vehicle, start)
+fn end_of(current: InForce, curb: Curb, vehicle: Vehicle, start: Minute, end: Minute) -> Minute {
+  proved require start < end and current.holds(curb, vehicle, start)
   claim start < result <= end
-  claim every minute in start..result { current.holds(signs, vehicle, minute) }
+  claim every minute in start..result { current.holds(curb, vehicle, minute) }
 
-  var now = timeline.next_change(signs, start, end)
-  while now < end and clocks.in_force(signs, vehicle, now) == current {
-    now = timeline.next_change(signs, now, end)
+  var now = timeline.next_change(curb, start, end)
+  while now < end and clocks.in_force(curb, vehicle, now) == current {
+    now = timeline.next_change(curb, now, end)
   }
 
   now

@@ -1,11 +1,11 @@
 import ./cases
 import ./clause { Clause }
-import ./helpers { at, hours, loading, posted_limit, stack, truck, two_hours, weekdays }
+import ./helpers { at, hours, loading, one_sign, posted_limit, stack, truck, two_hours, weekdays }
 import ./model { Case }
 
-fn told_to_a_truck(signs: [Sign], arrival: Str) -> List<Text> {
-  violation = stay.first_violation(signs, truck, at(arrival)) else panic("no violation")
-  steps(signs, truck, at(arrival), violation).map(step => step.note.text(signs))
+fn told_to_a_truck(curb: Curb, arrival: Str) -> List<Text> {
+  violation = stay.first_violation(curb, truck, at(arrival)) else panic("no violation")
+  steps(curb, truck, at(arrival), violation).map(step => step.note.text(curb.signs))
 }
 
 test "two limits keep their own sums, and free parking adds to neither" {
@@ -29,7 +29,7 @@ test "a truck that overstays its own zone is told of the limit" {
 
 test "a step ends when a clock starts or stops, though the same clause rules" {
   clauses = [posted_limit(240, weekdays, 10, 11), posted_limit(180, weekdays, 8, 18)]
-  expect told_to_a_truck([Sign { id: 0, clauses }], "2027-01-11 09:30") == [
+  expect told_to_a_truck(one_sign(clauses), "2027-01-11 09:30") == [
     "30 min counted, which leaves 2 hr 30 min.",
     "1 hr counted, which leaves 1 hr 30 min of the 3 hour limit and 3 hr of the 4 hour limit.",
     "1 hr 30 min counted, which leaves 0 min.",
@@ -39,7 +39,7 @@ test "a step ends when a clock starts or stops, though the same clause rules" {
 
 test "a step goes on when another clause takes over a clock that doesn't rule" {
   clauses = [posted_limit(240, weekdays, 8, 10), two_hours, posted_limit(240, weekdays, 10, 18)]
-  expect told_to_a_truck([Sign { id: 0, clauses }], "2027-01-11 09:00")[..1]
+  expect told_to_a_truck(one_sign(clauses), "2027-01-11 09:00")[..1]
     == ["2 hr counted, which leaves 0 min of the 2 hour limit and 2 hr of the 4 hour limit."]
 }
 
@@ -49,9 +49,9 @@ test "a permit is said to lift a violation just when the model's vehicle then st
   set_time_limit(120s)
   case = if each(false, true) { cases.draw_crowded(seed) } else { cases.draw(seed) }
   violation = case.violation() else return
-  told = steps(case.signs, case.vehicle, case.arrival, violation)
+  told = steps(case.curb, case.vehicle, case.arrival, violation)
   some(:violation(_, permits)) = told.last()?.note else panic("no last step")
-  expect permits == violation.ruling.clause_in(case.signs).except_permits.map(permit => {
+  expect permits == violation.ruling.clause_in(case.curb.signs).except_permits.map(permit => {
     holder = Vehicle { ..case.vehicle, permits: case.vehicle.permits + [permit] }
     found = Case { ..case, vehicle: holder }.violation()
     Advice {

@@ -2,7 +2,7 @@
 import ./calendar { Minute }
 import ./clause { Clause, Vehicle }
 import ./clocks { LimitClock, is_running }
-import ./precedence { Ruling, Sign, ruling_at }
+import ./precedence { Curb, Ruling, ruling_at }
 
 // It includes `start` and leaves out `end`.
 pub data Period { key start: Minute, end: Minute, ruling: Ruling? }
@@ -10,29 +10,29 @@ pub data Period { key start: Minute, end: Minute, ruling: Ruling? }
 pub fn Period.minutes(self) -> Int { @end - @start }
 
 // Returns the next minute at which the ruling could change, or else `end`.
-pub fn next_change(signs: [Sign], minute: Minute, end: Minute) -> Minute {
+pub fn next_change(curb: Curb, minute: Minute, end: Minute) -> Minute {
   require minute < end
   claim minute < result <= end
   claim every vehicle: Vehicle {
     every later in minute..result {
-      ruling_at(signs, vehicle, later) == ruling_at(signs, vehicle, minute)
+      ruling_at(curb, vehicle, later) == ruling_at(curb, vehicle, minute)
     }
   }
 
   claim every vehicle: Vehicle {
     every clock: LimitClock {
       every later in minute..result {
-        is_running(signs, vehicle, clock, later) == is_running(signs, vehicle, clock, minute)
+        is_running(curb, vehicle, clock, later) == is_running(curb, vehicle, clock, minute)
       }
     }
   }
 
   // No clause begins or ends before then, even one that's outranked.
-  claim every sign in signs { are_steady(sign.clauses, minute, result) }
+  claim every sign in curb.signs { are_steady(sign.clauses, minute, result) }
 
   var earliest = end
-  for i, sign in signs {
-    invariant every above in signs[..i] { are_steady(above.clauses, minute, earliest) }
+  for i, sign in curb.signs {
+    invariant every above in curb.signs[..i] { are_steady(above.clauses, minute, earliest) }
 
     spec before = earliest
     for j, clause in sign.clauses {
@@ -49,7 +49,7 @@ spec fn are_steady(clauses: [Clause], minute: Minute, until: Minute) -> Bool {
   every clause in clauses { until <= clause.schedule.next_change(minute) }
 }
 
-pub fn periods(signs: [Sign], vehicle: Vehicle, start: Minute, end: Minute) -> List<Period> {
+pub fn periods(curb: Curb, vehicle: Vehicle, start: Minute, end: Minute) -> List<Period> {
   require start <= end
 
   // They fill the time with no gap or overlap, and each is right for every minute in it.
@@ -57,14 +57,14 @@ pub fn periods(signs: [Sign], vehicle: Vehicle, start: Minute, end: Minute) -> L
   claim every i in 1..result.size { result[i - 1].end == result[i].start }
   claim every period in result {
     period.start < period.end and every minute in period.start..period.end {
-      ruling_at(signs, vehicle, minute) == period.ruling
+      ruling_at(curb, vehicle, minute) == period.ruling
     }
   }
 
   var found = List<Period>(), now = start
   while now < end {
-    ruling = ruling_at(signs, vehicle, now)
-    next = next_change(signs, now, end)
+    ruling = ruling_at(curb, vehicle, now)
+    next = next_change(curb, now, end)
     if not found.is_empty() and found[found.size - 1].ruling == ruling {
       found[found.size - 1].end = next
     } else {

@@ -7,12 +7,12 @@ test "a ban cuts a time limit in two, and a night is one period" {
   expect found.map(period => period.ruling?.sign) == [some(1), none, some(1), some(0), some(1)]
 }
 
-expect periods([], car, 0, 5000) == [Period { start: 0, end: 5000, ruling: none }]
+expect periods(stack([]), car, 0, 5000) == [Period { start: 0, end: 5000, ruling: none }]
 expect periods(stack([two_hours]), car, 7, 7).is_empty()
 
 test "the periods match the model at every minute" (seed: u64) {
   set_time_limit(120s)
   case = cases.draw(seed)
-  found = periods(case.signs, case.vehicle, case.arrival, case.end())
+  found = periods(case.curb, case.vehicle, case.arrival, case.end())
   expect found.flat_map(period => List.filled(period.minutes(), period.ruling)) == case.strip()
 }

@@ -24,6 +24,7 @@ var chosen_id = @last_opened.value
 pub live all = @saved.value.poles
 pub live open_id = if @all.has(@chosen_id) { @chosen_id } else { @all.keys()[0] }
 pub live pole: Pole = @all[@open_id]
+pub live curb = @pole.curb()
 pub live is_unreadable = @saved.is_unreadable
 pub live can_undo = @history.can_undo()
 pub live can_redo = @history.can_redo()

@@ -25,7 +25,7 @@ pub live arrival: Minute? = if @date is some(day) and @time_of_day is some(of_da
 }
 
 pub live violation: stay.Violation? = if @arrival is some(minute) {
-  stay.first_violation(poles.pole.signs, @vehicle, minute)
+  stay.first_violation(poles.curb, @vehicle, minute)
 } else {
   none
 }

@@ -63,7 +63,7 @@ view MountedSign(sign: Sign, on.open) {
         <span class="tag">
           <b>"Sign {number}"</b>
           if trial.arrival is some(arrival) {
-            " · {standing.of_sign(poles.pole.signs, position, trial.vehicle, arrival).label}"
+            " · {standing.of_sign(poles.curb, position, trial.vehicle, arrival).label}"
           }
         </span>
         if is_responsible { <span class="blame">"Responsible"</span> }

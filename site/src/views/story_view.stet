@@ -2,7 +2,7 @@
 import locale
 import ../calendar { Minute, minutes_a_day }
 import ../clause { Vehicle }
-import ../precedence { Sign }
+import ../precedence { Curb, Sign }
 import ../stay { Violation }
 import ../story { Step }
 import ../time_words
@@ -12,9 +12,9 @@ import ./sign_face { tone }
 // A long stay shows this many steps at each end, until someone asks for the rest.
 const steps_at_each_end = 4
 
-pub view Story(signs: [Sign], vehicle: Vehicle, arrival: Minute, violation: Violation) {
+pub view Story(curb: Curb, vehicle: Vehicle, arrival: Minute, violation: Violation) {
   var shows_all = false
-  live steps = story.steps(signs, vehicle, arrival, violation)
+  live steps = story.steps(curb, vehicle, arrival, violation)
   live folded = if @shows_all { 0 } else { max(@steps.size - 2 * steps_at_each_end, 0) }
 
   <section class="card story">
@@ -22,7 +22,7 @@ pub view Story(signs: [Sign], vehicle: Vehicle, arrival: Minute, violation: Viol
     <ol>
       for i, step in @steps {
         if not (steps_at_each_end <= i < steps_at_each_end + @folded) {
-          <StepRow signs={signs} step={step} is_violation={step.start == violation.at}/>
+          <StepRow signs={curb.signs} step={step} is_violation={step.start == violation.at}/>
         } else if i == steps_at_each_end {
           <li>
             <button class="link" on.click={@shows_all = true}>

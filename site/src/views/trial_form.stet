@@ -49,8 +49,8 @@ view VehicleChoice(kind: VehicleKind) {
     <Icon name={vehicle_icon(kind)}/>
     <span>{kind.label}</span>
     if trial.arrival is some(arrival) {
-      match stay.first_violation(poles.pole.signs, @vehicle, arrival) {
-        none if stay.is_endless(poles.pole.signs, @vehicle, arrival) => <small>"no limit"</small>
+      match stay.first_violation(poles.curb, @vehicle, arrival) {
+        none if stay.is_endless(poles.curb, @vehicle, arrival) => <small>"no limit"</small>
         none => <small>"a year"</small>
         some(violation) if violation.at == arrival => <small class="danger">"banned"</small>
         some(violation) => <small>{time_words.short_length(violation.at - arrival)}</small>

@@ -1,6 +1,6 @@
 // The answer: when staying becomes a violation, and which sign says so.
 import ../calendar { Minute, clock_time_of, day_of }
-import ../precedence { Sign }
+import ../precedence { Curb, Sign }
 import ../state/poles
 import ../state/trial
 import ../stay { Violation }
@@ -16,7 +16,7 @@ pub view Verdict() {
         detail="Enter a date and a time."
       />
       (some(arrival), none) => {
-        if stay.is_endless(poles.pole.signs, trial.vehicle, arrival) {
+        if stay.is_endless(poles.curb, trial.vehicle, arrival) {
           <Headline lead="May stay" answer="No limit" detail="No sign makes this vehicle move."/>
         } else {
           <Headline
@@ -30,11 +30,11 @@ pub view Verdict() {
         </dl>
       }
       (some(arrival), some(violation)) if violation.at == arrival => <Banned
-        signs={poles.pole.signs}
+        curb={poles.curb}
         violation={violation}
       />
       (some(arrival), some(violation)) => <Departure
-        signs={poles.pole.signs}
+        curb={poles.curb}
         arrival={arrival}
         violation={violation}
       />
@@ -42,19 +42,19 @@ pub view Verdict() {
   </section>
 }
 
-view Departure(signs: [Sign], arrival: Minute, violation: Violation) {
+view Departure(curb: Curb, arrival: Minute, violation: Violation) {
   <Headline
     lead="Leave before"
     answer={time_words.clock(clock_time_of(violation.at))}
     detail={time_words.date_after(day_of(arrival), day_of(violation.at))}
   />
   <dl>
-    <Cause signs={signs} violation={violation}/>
+    <Cause signs={curb.signs} violation={violation}/>
     <Fact name="May stay">{time_words.length(violation.at - arrival)}</Fact>
   </dl>
 }
 
-view Banned(signs: [Sign], violation: Violation) {
+view Banned(curb: Curb, violation: Violation) {
   <Headline
     lead="In violation on arrival"
     answer="Can’t park"
@@ -62,9 +62,9 @@ view Banned(signs: [Sign], violation: Violation) {
     is_ban={true}
   />
   <dl>
-    <Cause signs={signs} violation={violation}/>
+    <Cause signs={curb.signs} violation={violation}/>
     <Fact name="May park from">
-      if stay.next_opening(signs, trial.vehicle, violation.at) is some(opening) {
+      if stay.next_opening(curb, trial.vehicle, violation.at) is some(opening) {
         <button class="link" on.click={trial.arrive_at(opening)}>
           {time_words.moment(opening)}
         </button>

@@ -10,15 +10,14 @@ import ../wording
 
 pub view Warnings() {
   live start = calendar.start_of(trial.monday)
-  live ahead = overrides.find(poles.pole.signs, trial.vehicle, @start, @start + stay.horizon)
+  live ahead = overrides.find(poles.curb, trial.vehicle, @start, @start + stay.horizon)
   live found = if trial.arrival is some(arrival) {
-    overrides.with_stay(@ahead, poles.pole.signs, trial.vehicle, arrival)
+    overrides.with_stay(@ahead, poles.curb, trial.vehicle, arrival)
   } else {
     @ahead
   }
 
-  live others =
-    overrides.other_kinds(poles.pole.signs, trial.vehicle, @start, @start + stay.horizon)
+  live others = overrides.other_kinds(poles.curb, trial.vehicle, @start, @start + stay.horizon)
 
   if not @found.is_empty() {
     <ul class="alert warning overrides" aria-label="Bans that are set aside">

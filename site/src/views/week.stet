@@ -73,7 +73,7 @@ fn percent(minutes: Int) -> F64 { F64(minutes) * 100.0 / F64(minutes_a_day) }
 
 view DayRow(day: Day) {
   live weekday = calendar.weekday_of(day)
-  live periods = timeline.periods(poles.pole.signs, trial.vehicle, start_of(day), start_of(day + 1))
+  live periods = timeline.periods(poles.curb, trial.vehicle, start_of(day), start_of(day + 1))
 
   <div class="day" data-day={@weekday.short}>
     <h3>"{@weekday.short} "<span>"{calendar.date_of(day).day}"</span></h3>
