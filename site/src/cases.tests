@@ -6,9 +6,10 @@ import ./calendar { ClockTime, Day, Weekday }
 import ./clause { Clause, Limit, Rule, Vehicle, VehicleKind }
 import ./dates { Dates, MonthDay, Span }
 import ./helpers { at }
+import ./holiday { Holiday, HolidayDate }
 import ./model { Case }
 import ./precedence { Curb, Sign }
-import ./schedule { Ordinal, Schedule, Weeks }
+import ./schedule { OnHolidays, Ordinal, Schedule, Weeks }
 
 // Arrivals come in the 90 days after one of these: before day 0, a year of 53 weeks, a leap day, a
 // century without one, the end of the calendar's 400 years, and the ends of a date field's range.
@@ -32,20 +33,28 @@ pub fn draw(seed: u64) -> Case {
   }
 
   vehicle = Vehicle { kind: dice.kind, permits: dice.permits() }
-  Case { curb: Curb { signs }, vehicle, arrival: dice.day * 1440 + dice.clock_time() }
+  Case {
+    curb: Curb { signs, holidays: dice.holidays() },
+    vehicle,
+    arrival: dice.day * 1440 + dice.clock_time(),
+  }
 }
 
 // Draws signs that are crowded with limits of a few lengths, which often share a clock or run out
 // together.
 pub fn draw_crowded(seed: u64) -> Case {
-  var dice = Dice { source: random.new(seed), kind: :truck }
+  var dice = Dice { source: random.new(seed), kind: :truck, day: at("2027-01-13 00:00") / 1440 }
   var signs = List<Sign>()
   for id in 0..1 + dice.below(2) {
     signs.push(Sign { id, clauses: List.filled_by(2 + dice.below(4), _ => dice.crowded_clause()) })
   }
 
   vehicle = Vehicle { kind: dice.kind, permits: dice.permits() }
-  Case { curb: Curb { signs }, vehicle, arrival: at("2027-01-11 00:00") + 240 * dice.below(42) }
+  Case {
+    curb: Curb { signs, holidays: dice.holidays() },
+    vehicle,
+    arrival: at("2027-01-11 00:00") + 240 * dice.below(42),
+  }
 }
 
 // `kind` is the vehicle's, which clauses name more often than the others. `day` is the
@@ -74,7 +83,13 @@ fn Dice.crowded_clause(edit self) -> Clause {
   }
 
   days = Weekday.all.filter(_ => not @one_in(4))
-  schedule = Schedule { days, start: 240 * @below(6), end: 240 * @below(6) }
+  schedule = Schedule {
+    days,
+    start: 240 * @below(6),
+    end: 240 * @below(6),
+    on_holidays: @on_holidays(),
+  }
+
   Clause { rule, schedule, except_permits: @permits() }
 }
 
@@ -99,7 +114,28 @@ fn Dice.schedule(edit self) -> Schedule {
   }
 
   days = Weekday.all.filter(_ => not @one_in(3))
-  Schedule { days, start: @clock_time(), end: @clock_time(), weeks, dates: @dates() }
+  Schedule {
+    days,
+    start: @clock_time(),
+    end: @clock_time(),
+    weeks,
+    dates: @dates(),
+    on_holidays: @on_holidays(),
+  }
+}
+
+fn Dice.on_holidays(edit self) -> OnHolidays { OnHolidays.all[@below(3)] }
+
+fn Dice.holidays(edit self) -> List<Holiday> {
+  List.filled_by(@below(6), _ => Holiday { name: "Feast", date: @holiday_date() })
+}
+
+fn Dice.holiday_date(edit self) -> HolidayDate {
+  match @below(3) {
+    0 => :once(@date())
+    1 => :yearly(@month_day())
+    else => :floating(Ordinal.all[@below(5)], Weekday.all[@below(7)], @date().month)
+  }
 }
 
 fn Dice.dates(edit self) -> Dates {

@@ -1,6 +1,8 @@
 // One thing that a sign says, and what it means for a vehicle.
-import ./calendar { Minute }
-import ./schedule { Schedule }
+import ./calendar { Day, Minute }
+import ./dates { is_within }
+import ./holiday { Holiday, is_holiday }
+import ./schedule { Schedule, is_in_hours }
 
 pub table VehicleKind | label: Str   | plural: Str   | zone_name: Str {
   car                 | "Car"        | "cars"        | "Car zone"
@@ -99,16 +101,44 @@ pub fn Clause.can_restrict(self, vehicle: Vehicle) -> Bool {
 }
 
 // Returns none if the clause has nothing to say to this vehicle at this minute.
-pub fn Clause.effect(self, vehicle: Vehicle, minute: Minute) -> Effect? {
+pub fn Clause.effect(self, holidays: [Holiday], vehicle: Vehicle, minute: Minute) -> Effect? {
   // Nothing lets a vehicle off but the time, its kind, or a permit that this clause names.
   spec has_named_permit = any permit in vehicle.permits { @except_permits.has(permit) }
   spec is_addressed = @only_for is none or @only_for == vehicle.kind
-  claim (result is not none) == (@schedule.covers(minute) and is_addressed and not has_named_permit)
+  claim (result is not none)
+    == (@schedule.covers(holidays, minute) and is_addressed and not has_named_permit)
   claim if result is some(effect) { effect == @rule.effect_on(vehicle.kind) }
 
-  if not @is_for(vehicle.kind) or @is_lifted_for(vehicle) or not @schedule.covers(minute) {
+  if not @is_for(vehicle.kind)
+      or @is_lifted_for(vehicle)
+      or not @schedule.covers(holidays, minute) {
     return none
   }
 
   @rule.effect_on(vehicle.kind)
+}
+
+// Nobody is ticketed under hours that began outside a clause's dates, or on a holiday it excepts.
+pub proof fn a_day_off_is_off(
+  clause: Clause,
+  holidays: [Holiday],
+  vehicle: Vehicle,
+  minute: Minute,
+  day: Day,
+) {
+  require is_in_hours(clause.schedule, day, minute)
+  require not is_within(clause.schedule.dates, day)
+    or (clause.schedule.on_holidays == :except and is_holiday(holidays, day))
+  claim clause.effect(holidays, vehicle, minute) is none
+}
+
+pub proof fn holidays_switch_only_what_mentions_them(
+  clause: Clause,
+  holidays: [Holiday],
+  others: [Holiday],
+  vehicle: Vehicle,
+  minute: Minute,
+) {
+  require clause.schedule.on_holidays == :as_usual
+  claim clause.effect(holidays, vehicle, minute) == clause.effect(others, vehicle, minute)
 }

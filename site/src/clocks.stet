@@ -1,19 +1,26 @@
 // The clocks that time a stay. The spec functions say what each one counts, a minute at a time.
 import ./calendar { Minute }
 import ./clause { Clause, Limit, Vehicle }
+import ./holiday { Holiday }
 import ./precedence { Curb, Ruling, ruling_at }
 
 // Limits of the same length on one sign share a clock. `sign` is a position.
 pub data LimitClock { sign: Size, limit: Limit }
 
-spec fn has_limit(clauses: [Clause], vehicle: Vehicle, limit: Limit, minute: Minute) -> Bool {
-  any clause in clauses { clause.effect(vehicle, minute) == :limited(limit) }
+spec fn has_limit(
+  clauses: [Clause],
+  holidays: [Holiday],
+  vehicle: Vehicle,
+  limit: Limit,
+  minute: Minute,
+) -> Bool {
+  any clause in clauses { clause.effect(holidays, vehicle, minute) == :limited(limit) }
 }
 
 // Its sign decides, and a limit of its length on that sign applies, even if a shorter one rules.
 pub spec fn is_running(curb: Curb, vehicle: Vehicle, clock: LimitClock, minute: Minute) -> Bool {
   ruling_at(curb, vehicle, minute)?.sign == clock.sign
-    and has_limit(curb.signs[clock.sign].clauses, vehicle, clock.limit, minute)
+    and has_limit(curb.signs[clock.sign].clauses, curb.holidays, vehicle, clock.limit, minute)
 }
 
 // Counts the minutes from `start` until `end` in which this clock runs.
@@ -76,29 +83,39 @@ pub fn in_force(curb: Curb, vehicle: Vehicle, minute: Minute) -> InForce {
 
   ruling = ruling_at(curb, vehicle, minute)
   if ruling is some(Ruling { sign, effect, .. }) and effect != :allowed {
-    return InForce { ruling, clocks: clocks_on(curb.signs[sign].clauses, sign, vehicle, minute) }
+    return InForce {
+      ruling,
+      clocks: clocks_on(curb.signs[sign].clauses, curb.holidays, sign, vehicle, minute),
+    }
   }
 
   InForce { ruling, clocks: [] }
 }
 
-fn clocks_on(clauses: [Clause], sign: Size, vehicle: Vehicle, minute: Minute) -> List<LimitClock> {
+fn clocks_on(
+  clauses: [Clause],
+  holidays: [Holiday],
+  sign: Size,
+  vehicle: Vehicle,
+  minute: Minute,
+) -> List<LimitClock> {
   claim are_in_order(result) and every clock: LimitClock {
-    result.has(clock) == (clock.sign == sign and has_limit(clauses, vehicle, clock.limit, minute))
+    result.has(clock)
+      == (clock.sign == sign and has_limit(clauses, holidays, vehicle, clock.limit, minute))
   }
 
   var clocks = List<LimitClock>()
   for at, clause in clauses {
     invariant every clock: LimitClock {
       clocks.has(clock)
-        == (clock.sign == sign and has_limit(clauses[..at], vehicle, clock.limit, minute))
+        == (clock.sign == sign and has_limit(clauses[..at], holidays, vehicle, clock.limit, minute))
     }
 
     invariant every later in 0..clocks.size {
       every earlier in 0..later { clocks[earlier].limit != clocks[later].limit }
     }
 
-    some(:limited(limit)) = clause.effect(vehicle, minute) else continue
+    some(:limited(limit)) = clause.effect(holidays, vehicle, minute) else continue
     if not clocks.has(LimitClock { sign, limit }) { clocks.push(LimitClock { sign, limit }) }
   }
 

@@ -2,6 +2,7 @@ import time
 import ./calendar { Day, Minute, Weekday }
 import ./clause { Clause, Limit, Vehicle }
 import ./dates { Dates, MonthDay, Span }
+import ./holiday { Holiday }
 import ./precedence { Curb, Sign }
 import ./schedule { Schedule }
 
@@ -31,6 +32,9 @@ pub fn hours(days: [Weekday], start: Int, end: Int) -> Schedule {
   Schedule { days, start: start * 60, end: end * 60 }
 }
 
+pub const mlk_day = Holiday { name: "MLK Day", date: :floating(:third, :monday, 1) }
+pub const parade = Holiday { name: "Parade", date: :once(date_at("2027-01-26")) }
+
 pub const car = Vehicle { kind: :car }
 pub const truck = Vehicle { kind: :truck }
 pub const resident = Vehicle { kind: :car, permits: ["ZONE A"] }
@@ -54,7 +58,12 @@ pub fn posted_limit(minutes: Limit, days: [Weekday], start: Int, end: Int) -> Cl
 
 // Puts each clause on a sign of its own, from the top down.
 pub fn stack(clauses: [Clause]) -> Curb {
-  Curb { signs: List.filled_by(clauses.size, i => Sign { id: i, clauses: [clauses[i]] }) }
+  Curb {
+    signs: List.filled_by(clauses.size, i => Sign { id: i, clauses: [clauses[i]] }),
+    holidays: [],
+  }
 }
 
-pub fn one_sign(clauses: [Clause]) -> Curb { Curb { signs: [Sign { id: 0, clauses }] } }
+pub fn one_sign(clauses: [Clause]) -> Curb {
+  Curb { signs: [Sign { id: 0, clauses }], holidays: [] }
+}

@@ -5,6 +5,7 @@ import ./calendar { ClockTime, Day, Minute, Weekday }
 import ./clause { Clause, Effect, Rule, Vehicle, VehicleKind }
 import ./dates { Dates }
 import ./helpers { at }
+import ./holiday { Holiday }
 import ./precedence { Curb, Ruling }
 import ./schedule { Ordinal, Schedule, Weeks }
 import ./stay { Violation }
@@ -42,8 +43,27 @@ fn is_in_dates(dates: Dates, day: Day) -> Bool {
   }
 }
 
-fn is_posted_day(schedule: Schedule, day: Day) -> Bool {
+fn is_holiday(holiday: Holiday, day: Day) -> Bool {
+  date = time.Date.from_day_number(day)
+  match holiday.date {
+    :once(only) => date == only
+    :yearly(each_year) => time.Date.of(date.year, each_year.month, each_year.day) == date
+    :floating(ordinal, weekday, month) => date.month == month
+      and is_usual_day(Schedule { days: [weekday], weeks: :monthly([ordinal]) }, day)
+  }
+}
+
+fn is_posted_day(schedule: Schedule, holidays: [Holiday], day: Day) -> Bool {
   if not is_in_dates(schedule.dates, day) { return false }
+  if holidays.any(holiday => is_holiday(holiday, day)) {
+    if schedule.on_holidays == :except { return false }
+    if schedule.on_holidays == :also { return true }
+  }
+
+  is_usual_day(schedule, day)
+}
+
+fn is_usual_day(schedule: Schedule, day: Day) -> Bool {
   weekday = time.Date.from_day_number(day).weekday() - 1
   if not schedule.days.has(Weekday.all[weekday]) { return false }
   match schedule.weeks {
@@ -67,7 +87,7 @@ pub fn Case.offsets_in(self, schedule: Schedule) -> List<Int> {
   var offsets = List<Int>()
   end = if schedule.end > schedule.start { schedule.end } else { schedule.end + 1440 }
   for day in @arrival / 1440 - 2..=@end() / 1440 {
-    if not is_posted_day(schedule, day) { continue }
+    if not is_posted_day(schedule, @curb.holidays, day) { continue }
     for minute in day * 1440 + schedule.start..day * 1440 + end {
       if @arrival <= minute < @end() { offsets.push(minute - @arrival) }
     }

@@ -13,7 +13,7 @@ spec fn is_posted_ban(curb: Curb, vehicle: Vehicle, ban: Ruling, minute: Minute)
   ban.sign < curb.signs.size
     and ban.clause < curb.signs[ban.sign].clauses.size
     and ban.effect == :banned
-    and curb.signs[ban.sign].clauses[ban.clause].effect(vehicle, minute) == :banned
+    and curb.signs[ban.sign].clauses[ban.clause].effect(curb.holidays, vehicle, minute) == :banned
 }
 
 spec fn Override.happens(self, curb: Curb, vehicle: Vehicle, minute: Minute) -> Bool {
@@ -142,7 +142,7 @@ fn at_minute(curb: Curb, vehicle: Vehicle, minute: Minute) -> List<Override> {
             and override.happens(curb, vehicle, minute))
       }
 
-      if clause.effect(vehicle, minute) == :banned {
+      if clause.effect(curb.holidays, vehicle, minute) == :banned {
         found.push(Override { winner, ban: Ruling { sign, clause: position, effect: :banned } })
       }
     }

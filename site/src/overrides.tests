@@ -30,7 +30,7 @@ test "a ban isn't set aside if it holds, is lifted or gives way to another" {
 
 test "one ban doesn't hide another on the same sign" {
   signs = [Sign { id: 0, clauses: [two_hours] }, Sign { id: 1, clauses: [no_parking, cleaning] }]
-  expect reported(Curb { signs }, car)
+  expect reported(Curb { signs, holidays: [] }, car)
     == [(0, 1, 0, at("2027-01-11 08:00")), (0, 1, 1, at("2027-01-12 09:00"))]
 }
 

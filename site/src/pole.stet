@@ -3,10 +3,16 @@ import json { Json }
 import ./calendar { Minute }
 import ./clause { Clause, Limit, Vehicle, VehicleKind }
 import ./clocks { LimitClock, minutes_on }
+import ./holiday { Holiday }
 import ./precedence { Curb, Sign, is_silent, ruling_at }
 import ./stay
 
-pub type Pole { pub name: Text, pub readonly signs: List<Sign> = [], next_id: Int = 0 }
+pub type Pole {
+  pub name: Text,
+  pub readonly signs: List<Sign> = [],
+  pub readonly holidays: List<Holiday> = [],
+  next_id: Int = 0,
+}
   claim every sign in @signs { sign.id < @next_id }
   // allow(slow-guard): A pole has a handful of signs, and only this browser's own save is read.
   claim every later in 0..@signs.size {
@@ -15,9 +21,9 @@ pub type Pole { pub name: Text, pub readonly signs: List<Sign> = [], next_id: In
 
 pub Pole is Json
 
-pub fn Pole.new(name: Str) -> Pole { Pole { name } }
+pub fn Pole.new(name: Str, take holidays: List<Holiday> = []) -> Pole { Pole { name, holidays } }
 
-pub fn Pole.curb(self) -> Curb { Curb { signs: @signs } }
+pub fn Pole.curb(self) -> Curb { Curb { signs: @signs, holidays: @holidays } }
 
 fn can_ban(sign: Sign) -> Bool {
   sign.clauses.any(clause => VehicleKind.all.any(kind => clause.rule.effect_on(kind) == :banned))
@@ -61,7 +67,9 @@ spec fn is_added(before: [Sign], after: [Sign], position: Size, clauses: [Clause
 // shorter one of those.
 pub fn Pole.add_sign(edit self, take clauses: List<Clause>) -> ignorable Size {
   require not clauses.is_empty()
-  claim is_added(old @signs, @signs, result, old clauses) and @name == old @name
+  claim is_added(old @signs, @signs, result, old clauses)
+    and @name == old @name
+    and @holidays == old @holidays
 
   // Whoever was banned still is.
   claim every vehicle: Vehicle {
@@ -97,7 +105,8 @@ pub proof fn a_new_ban_holds(
   minute: Minute,
 ) {
   require is_added(before.signs, after.signs, position, clauses) and are_all_bans(clauses)
-  require any clause in clauses { clause.effect(vehicle, minute) is not none }
+  require after.holidays == before.holidays
+  require any clause in clauses { clause.effect(after.holidays, vehicle, minute) is not none }
   claim ruling_at(after, vehicle, minute)?.effect == :banned
 }
 
@@ -111,6 +120,7 @@ pub proof fn a_new_ban_never_puts_off_a_departure(
   arrival: Minute,
 ) {
   require is_added(before.signs, after.signs, position, clauses) and are_all_bans(clauses)
+  require after.holidays == before.holidays
   claim if stay.first_violation(before, vehicle, arrival) returns some(earlier) {
     if stay.first_violation(after, vehicle, arrival) returns found {
       found is some(violation) and violation.at <= earlier.at
@@ -119,8 +129,9 @@ pub proof fn a_new_ban_never_puts_off_a_departure(
 
   prove every end: Minute {
     every clock: LimitClock {
-      if clock.sign < before.signs.size
-          and every minute in arrival..end { is_silent(after.signs[0], vehicle, minute) } {
+      if clock.sign < before.signs.size and every minute in arrival..end {
+        is_silent(after.signs[0], after.holidays, vehicle, minute)
+      } {
         minutes_on(after, vehicle, LimitClock { ..clock, sign: clock.sign + 1 }, arrival, end)
           == minutes_on(before, vehicle, clock, arrival, end)
       }
@@ -141,8 +152,9 @@ proof fn a_silent_sign_changes_no_count(
 ) {
   require after.signs.size == before.signs.size + 1
     and after.signs[1..] == before.signs
+    and after.holidays == before.holidays
     and clock.sign < before.signs.size
-  require every minute in start..end { is_silent(after.signs[0], vehicle, minute) }
+  require every minute in start..end { is_silent(after.signs[0], after.holidays, vehicle, minute) }
   decreases max(end - start, 0)
   claim minutes_on(after, vehicle, LimitClock { ..clock, sign: clock.sign + 1 }, start, end)
     == minutes_on(before, vehicle, clock, start, end)
@@ -163,6 +175,7 @@ pub proof fn a_new_limit_cancels_no_shorter_one(
   limit: Limit,
 ) {
   require is_added(before.signs, after.signs, position, clauses) and are_all_limits(clauses)
+  require after.holidays == before.holidays
   require any clause in clauses { clause.rule is :time_limit(longer) and longer > limit }
   require ruling_at(before, vehicle, minute)?.effect == :limited(limit)
   claim ruling_at(after, vehicle, minute) == ruling_at(before, vehicle, minute)
@@ -187,7 +200,7 @@ pub spec fn is_removed(before: [Sign], after: [Sign], id: Int) -> Bool {
 }
 
 pub fn Pole.remove_sign(edit self, id: Int) {
-  claim is_removed(old @signs, @signs, id) and @name == old @name
+  claim is_removed(old @signs, @signs, id) and @name == old @name and @holidays == old @holidays
 
   position = @signs.find_where(sign => sign.id == id) else return
   _ = @signs.remove(position)
@@ -204,7 +217,7 @@ pub spec fn is_moved(before: [Sign], after: [Sign], id: Int, to: Size) -> Bool {
 }
 
 pub fn Pole.move_sign(edit self, id: Int, to: Size) {
-  claim is_moved(old @signs, @signs, id, to) and @name == old @name
+  claim is_moved(old @signs, @signs, id, to) and @name == old @name and @holidays == old @holidays
   claim is_permutation(@signs, old @signs)
 
   from = @signs.find_where(sign => sign.id == id) else return
@@ -229,7 +242,9 @@ pub spec fn is_put(before: [Sign], after: [Sign], id: Int?, clauses: [Clause]) -
 // Rewrites the sign where it hangs. If it's new, or has been removed meanwhile, it's added.
 pub fn Pole.put_sign(edit self, id: Int?, take clauses: List<Clause>) {
   require not clauses.is_empty()
-  claim is_put(old @signs, @signs, id, old clauses) and @name == old @name
+  claim is_put(old @signs, @signs, id, old clauses)
+    and @name == old @name
+    and @holidays == old @holidays
 
   if @signs.find_where(sign => sign.id == id) is some(position) {
     @signs[position] = Sign { id: @signs[position].id, clauses }
@@ -240,7 +255,10 @@ pub fn Pole.put_sign(edit self, id: Int?, take clauses: List<Clause>) {
 
 // No sign that's added from now on gets an id that the other version has given out.
 pub fn Pole.skip_ids_of(edit self, other: Pole) {
-  claim @signs == old @signs and @name == old @name and @next_id >= other.next_id
+  claim @signs == old @signs
+    and @name == old @name
+    and @holidays == old @holidays
+    and @next_id >= other.next_id
 
   @next_id = max(@next_id, other.next_id)
 }

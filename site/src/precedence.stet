@@ -2,32 +2,34 @@
 // vehicle decides, and it speaks by its strictest clause.
 import ./calendar { Minute }
 import ./clause { Clause, Effect, Vehicle }
+import ./holiday { Holiday }
 
 pub data Sign { key id: Int, clauses: List<Clause> } where not clauses.is_empty()
 
 // All that the rules need to know about a pole.
-pub data Curb { signs: List<Sign> }
+pub data Curb { signs: List<Sign>, holidays: List<Holiday> }
 
 // `sign` and `clause` are positions, counted from the top. So a view that takes a Ruling has to
 // take its signs too, since the pole's may have changed before the view is drawn again.
 pub data Ruling { sign: Size, clause: Size, effect: Effect }
 
-pub spec fn is_silent(sign: Sign, vehicle: Vehicle, minute: Minute) -> Bool {
-  every clause in sign.clauses { clause.effect(vehicle, minute) is none }
+pub spec fn is_silent(sign: Sign, holidays: [Holiday], vehicle: Vehicle, minute: Minute) -> Bool {
+  every clause in sign.clauses { clause.effect(holidays, vehicle, minute) is none }
 }
 
 // The clause at this position has this effect, and no other is stricter. A tie goes to the first.
 pub spec fn is_strictest(
   sign: Sign,
+  holidays: [Holiday],
   vehicle: Vehicle,
   minute: Minute,
   position: Size,
   effect: Effect,
 ) -> Bool {
   position < sign.clauses.size
-    and sign.clauses[position].effect(vehicle, minute) == effect
+    and sign.clauses[position].effect(holidays, vehicle, minute) == effect
     and every i in 0..sign.clauses.size {
-      if sign.clauses[i].effect(vehicle, minute) is some(other) {
+      if sign.clauses[i].effect(holidays, vehicle, minute) is some(other) {
         if i < position {
           effect.is_stricter_than(other)
         } else {
@@ -37,15 +39,20 @@ pub spec fn is_strictest(
     }
 }
 
-pub fn Sign.strictest(self, vehicle: Vehicle, minute: Minute) -> (Size, Effect)? {
+pub fn Sign.strictest(
+  self,
+  holidays: [Holiday],
+  vehicle: Vehicle,
+  minute: Minute,
+) -> (Size, Effect)? {
   claim match result {
-    some((position, effect)) => is_strictest(self, vehicle, minute, position, effect)
-    none => is_silent(self, vehicle, minute)
+    some((position, effect)) => is_strictest(self, holidays, vehicle, minute, position, effect)
+    none => is_silent(self, holidays, vehicle, minute)
   }
 
   var found: (Size, Effect)? = none
   for position, clause in @clauses {
-    effect = clause.effect(vehicle, minute) else continue
+    effect = clause.effect(holidays, vehicle, minute) else continue
     if found is some((_, so_far)) and not effect.is_stricter_than(so_far) { continue }
     found = (position, effect)
   }
@@ -56,16 +63,23 @@ pub fn Sign.strictest(self, vehicle: Vehicle, minute: Minute) -> (Size, Effect)?
 // Returns none if no sign applies, and the curb is free.
 pub fn ruling_at(curb: Curb, vehicle: Vehicle, minute: Minute) -> Ruling? {
   claim every i in 0..(result?.sign else curb.signs.size) {
-    is_silent(curb.signs[i], vehicle, minute)
+    is_silent(curb.signs[i], curb.holidays, vehicle, minute)
   }
 
   claim if result is some(ruling) {
     ruling.sign < curb.signs.size
-      and is_strictest(curb.signs[ruling.sign], vehicle, minute, ruling.clause, ruling.effect)
+      and is_strictest(
+        curb.signs[ruling.sign],
+        curb.holidays,
+        vehicle,
+        minute,
+        ruling.clause,
+        ruling.effect,
+      )
   }
 
   for position, sign in curb.signs {
-    if sign.strictest(vehicle, minute) is some((clause, effect)) {
+    if sign.strictest(curb.holidays, vehicle, minute) is some((clause, effect)) {
       return Ruling { sign: position, clause, effect }
     }
   }
@@ -99,7 +113,7 @@ pub proof fn only_a_higher_sign_sets_a_ban_aside(
   clause: Size,
 ) {
   require sign < curb.signs.size and clause < curb.signs[sign].clauses.size
-  require curb.signs[sign].clauses[clause].effect(vehicle, minute) == :banned
+  require curb.signs[sign].clauses[clause].effect(curb.holidays, vehicle, minute) == :banned
   claim ruling_at(curb, vehicle, minute) is some(ruling)
     and (ruling.effect == :banned or ruling.sign < sign)
 }

@@ -17,9 +17,9 @@ test "on one sign, the strictest clause rules wherever it's written" {
   free = Clause { rule: :free_parking, schedule: always }
   one_hour = Clause { ..two_hours, rule: :time_limit(60) }
   sign = Sign { id: 0, clauses: [free, two_hours, one_hour, cleaning] }
-  expect sign.strictest(car, cleaning_time) == (3, :banned)
-  expect sign.strictest(car, at("2027-01-12 12:00")) == (2, :limited(60))
-  expect sign.strictest(car, at("2027-01-12 20:00")) == (0, :allowed)
+  expect sign.strictest([], car, cleaning_time) == (3, :banned)
+  expect sign.strictest([], car, at("2027-01-12 12:00")) == (2, :limited(60))
+  expect sign.strictest([], car, at("2027-01-12 20:00")) == (0, :allowed)
 }
 
 test "a permit that lifts one sign leaves the one below it in force" {
@@ -30,18 +30,18 @@ test "a permit that lifts one sign leaves the one below it in force" {
 
 test "another permit lifts nothing" {
   visitor = Vehicle { kind: :car, permits: ["ZONE B"] }
-  expect two_hours.effect(visitor, cleaning_time) == :limited(120)
+  expect two_hours.effect([], visitor, cleaning_time) == :limited(120)
 }
 
 test "a zone admits its own vehicles and bans the rest" {
   morning = at("2027-01-11 07:00")
-  expect loading.effect(truck, morning) == :limited(30)
-  expect loading.effect(car, morning) == :banned
-  expect Clause { ..loading, rule: :zone(:truck, none) }.effect(truck, morning) == :allowed
+  expect loading.effect([], truck, morning) == :limited(30)
+  expect loading.effect([], car, morning) == :banned
+  expect Clause { ..loading, rule: :zone(:truck, none) }.effect([], truck, morning) == :allowed
 }
 
 test "a clause for one kind of vehicle says nothing to the others" {
   no_trucks = Clause { rule: :no_parking, schedule: always, only_for: :truck }
-  expect no_trucks.effect(truck, 0) == :banned
-  expect no_trucks.effect(car, 0) is none
+  expect no_trucks.effect([], truck, 0) == :banned
+  expect no_trucks.effect([], car, 0) is none
 }

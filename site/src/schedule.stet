@@ -2,6 +2,7 @@
 import time
 import ./calendar { ClockTime, Day, Minute, Weekday, clock_time_of, day_of, minutes_a_day }
 import ./dates { Dates, is_within }
+import ./holiday { Holiday, is_holiday }
 
 // Which of a month's Tuesdays, for instance.
 pub table Ordinal | label: Str {
@@ -14,6 +15,12 @@ pub table Ordinal | label: Str {
 
 pub type Weeks = weekly | alternate(is_odd: Bool) | monthly(List<Ordinal>)
 
+pub table OnHolidays | label: Str {
+  as_usual           | "As usual"
+  except             | "Except holidays"
+  also               | "And holidays"
+}
+
 // The hours include `start` and leave out `end`. If `end` isn't later, they run into the next day,
 // and still belong to the day on which they began. So midnight to midnight is all day.
 pub data Schedule {
@@ -22,10 +29,16 @@ pub data Schedule {
   end: ClockTime = 0,
   weeks: Weeks = :weekly,
   dates: Dates = :all_year,
+  on_holidays: OnHolidays = :as_usual,
 }
 
-spec fn is_posted_day(schedule: Schedule, day: Day) -> Bool {
-  is_within(schedule.dates, day) and is_usual_day(schedule, day)
+spec fn is_posted_day(schedule: Schedule, holidays: [Holiday], day: Day) -> Bool {
+  is_within(schedule.dates, day)
+    and if is_holiday(holidays, day) and schedule.on_holidays != :as_usual {
+      schedule.on_holidays == :also
+    } else {
+      is_usual_day(schedule, day)
+    }
 }
 
 spec fn is_usual_day(schedule: Schedule, day: Day) -> Bool {
@@ -43,12 +56,12 @@ spec fn is_usual_day(schedule: Schedule, day: Day) -> Bool {
 }
 
 // The hours run from `start` on this day until the clock next shows `end`.
-spec fn is_in_hours(schedule: Schedule, day: Day, minute: Minute) -> Bool {
+pub spec fn is_in_hours(schedule: Schedule, day: Day, minute: Minute) -> Bool {
   last_day = if schedule.end > schedule.start { day } else { day + 1 }
   day * 24 * 60 + schedule.start <= minute < last_day * 24 * 60 + schedule.end
 }
 
-fn Ordinal.includes(self, day: Day) -> Bool {
+pub fn Ordinal.includes(self, day: Day) -> Bool {
   date = calendar.date_of(day)
   if self == :last {
     return date.day + 7 > time.days_in_month(date.year, date.month)
@@ -65,20 +78,29 @@ fn Weeks.includes(self, day: Day) -> Bool {
   }
 }
 
-pub fn Schedule.begins_on(self, day: Day) -> Bool {
-  claim result == is_posted_day(self, day)
+pub fn Schedule.begins_on(self, holidays: [Holiday], day: Day) -> Bool {
+  claim result == is_posted_day(self, holidays, day)
 
-  @days.has(calendar.weekday_of(day)) and @weeks.includes(day) and @dates.includes(day)
+  is_usual = @days.has(calendar.weekday_of(day)) and @weeks.includes(day)
+  is_on = match @on_holidays {
+    :as_usual => is_usual
+    :except => is_usual and not holiday.any_on(holidays, day)
+    :also => is_usual or holiday.any_on(holidays, day)
+  }
+
+  is_on and @dates.includes(day)
 }
 
 pub fn Schedule.is_all_day(self) -> Bool { @start == 0 and @end == 0 }
 
-pub fn Schedule.covers(self, minute: Minute) -> Bool {
-  claim result == any day: Day { is_in_hours(self, day, minute) and is_posted_day(self, day) }
+pub fn Schedule.covers(self, holidays: [Holiday], minute: Minute) -> Bool {
+  claim result == any day: Day {
+    is_in_hours(self, day, minute) and is_posted_day(self, holidays, day)
+  }
 
   (day, now) = (day_of(minute), clock_time_of(minute))
-  if @start < @end { return @start <= now < @end and @begins_on(day) }
-  (now >= @start and @begins_on(day)) or (now < @end and @begins_on(day - 1))
+  if @start < @end { return @start <= now < @end and @begins_on(holidays, day) }
+  (now >= @start and @begins_on(holidays, day)) or (now < @end and @begins_on(holidays, day - 1))
 }
 
 // The last date is over, and so are any hours that would begin on it.
@@ -93,8 +115,10 @@ pub fn Schedule.has_expired(self, minute: Minute) -> Bool {
   claim result == is_over(self, minute)
 
   // What has expired never comes back.
-  claim every later: Minute {
-    if result and later >= minute { not @covers(later) }
+  claim every holidays: List<Holiday> {
+    every later: Minute {
+      if result and later >= minute { not @covers(holidays, later) }
+    }
   }
 
   :span(span) = @dates else return false
@@ -105,7 +129,9 @@ pub fn Schedule.has_expired(self, minute: Minute) -> Bool {
 // Returns the next minute at which the hours could begin or end, or else midnight.
 pub fn Schedule.next_change(self, minute: Minute) -> Minute {
   claim result > minute
-  claim every later in minute..result { @covers(later) == @covers(minute) }
+  claim every holidays: List<Holiday> {
+    every later in minute..result { @covers(holidays, later) == @covers(holidays, minute) }
+  }
 
   now = clock_time_of(minute)
   var edge: Int = minutes_a_day
@@ -115,21 +141,24 @@ pub fn Schedule.next_change(self, minute: Minute) -> Minute {
 }
 
 // Lists the first few days on which the hours begin, in the year from `start`.
-pub fn Schedule.next_days(self, start: Day, count: Size) -> List<Day> {
-  claim result.size <= count and every day in result { day >= start and @begins_on(day) }
+pub fn Schedule.next_days(self, holidays: [Holiday], start: Day, count: Size) -> List<Day> {
+  claim result.size <= count and every day in result { day >= start and @begins_on(holidays, day) }
   claim every i in 1..result.size { result[i - 1] < result[i] }
 
   // None is skipped.
   spec end = if result.size < count { start + 366 } else { result.last() else start }
-  claim every day in start..end { result.has(day) or not @begins_on(day) }
+  claim every day in start..end { result.has(day) or not @begins_on(holidays, day) }
 
   var found = List<Day>()
   for day in start..start + 366 {
-    invariant every earlier in start..day { found.has(earlier) or not @begins_on(earlier) }
+    invariant every earlier in start..day {
+      found.has(earlier) or not @begins_on(holidays, earlier)
+    }
+
     invariant every earlier in found { earlier < day }
 
     if found.size == count { break }
-    if @begins_on(day) { found.push(day) }
+    if @begins_on(holidays, day) { found.push(day) }
   }
 
   found

@@ -24,10 +24,10 @@ spec fn Standing.is_true_of(
   minute: Minute,
 ) -> Bool {
   clauses = curb.signs[position].clauses
-  applies = not is_silent(curb.signs[position], vehicle, minute)
+  applies = not is_silent(curb.signs[position], curb.holidays, vehicle, minute)
   is_for_it = any clause in clauses { clause.is_for(vehicle.kind) }
   is_in_hours = any clause in clauses {
-    clause.is_for(vehicle.kind) and clause.schedule.covers(minute)
+    clause.is_for(vehicle.kind) and clause.schedule.covers(curb.holidays, minute)
   }
 
   can_bind_it = any clause in clauses {
@@ -55,12 +55,16 @@ pub fn of_sign(curb: Curb, position: Size, vehicle: Vehicle, minute: Minute) -> 
   sign = curb.signs[position]
   if sign.clauses.all(clause => clause.schedule.has_expired(minute)) { return :expired }
   if ruling_at(curb, vehicle, minute)?.sign == position { return :rules }
-  if sign.strictest(vehicle, minute) is not none { return :outranked }
+  if sign.strictest(curb.holidays, vehicle, minute) is not none { return :outranked }
 
   addressed = sign.clauses.filter(clause => clause.is_for(vehicle.kind))
   if addressed.is_empty() { return :for_others }
   if addressed.all(clause => clause.is_lifted_for(vehicle)) { return :lifted }
-  if addressed.any(clause => clause.schedule.covers(minute)) { :lifted_for_now } else { :off }
+  if addressed.any(clause => clause.schedule.covers(curb.holidays, minute)) {
+    :lifted_for_now
+  } else {
+    :off
+  }
 }
 
 // The tag on the sign that's responsible never excuses the vehicle.

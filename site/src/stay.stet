@@ -25,7 +25,7 @@ pub spec fn Violation.is_real(self, curb: Curb, vehicle: Vehicle, arrival: Minut
   Ruling { sign, clause, effect } = @ruling
   ruling_at(curb, vehicle, @at)?.sign == sign
     and clause < curb.signs[sign].clauses.size
-    and curb.signs[sign].clauses[clause].effect(vehicle, @at) == effect
+    and curb.signs[sign].clauses[clause].effect(curb.holidays, vehicle, @at) == effect
     and match effect {
       :banned => true
       :limited(limit) =>
@@ -124,8 +124,9 @@ fn first_limit_on(curb: Curb, vehicle: Vehicle, clock: LimitClock, minute: Minut
   proved require is_running(curb, vehicle, clock, minute)
 
   effect = Effect.limited(clock.limit)
-  position =
-    curb.signs[clock.sign].clauses.find_where(clause => clause.effect(vehicle, minute) == effect)
+  position = curb.signs[clock.sign].clauses.find_where(
+    clause => clause.effect(curb.holidays, vehicle, minute) == effect
+  )
   Ruling { sign: clock.sign, clause: position else panic("the clock isn't running"), effect }
 }
 

@@ -2,6 +2,7 @@
 import ./calendar { Day, Weekday }
 import ./clause { Clause, Effect, Limit }
 import ./dates { Span }
+import ./holiday { Holiday }
 import ./precedence { Ruling, Sign }
 import ./schedule { Ordinal, Schedule }
 import ./time_words
@@ -128,8 +129,8 @@ pub fn source(signs: [Sign], ruling: Ruling) -> Text {
 }
 
 // "Jan 12, Jan 26, Feb 9…", with no dots if those are the last.
-pub fn dates(schedule: Schedule, start: Day) -> Text {
-  found = schedule.next_days(start, 4)
+pub fn dates(schedule: Schedule, holidays: [Holiday], start: Day) -> Text {
+  found = schedule.next_days(holidays, start, 4)
   if found.is_empty() { return "None in the next 366 days" }
   shown = found[..min(found.size, 3)].map(time_words.month_and_day).join(", ")
   is_ending = schedule.dates is :span(span) and span.last.day_number() < start + 366

@@ -40,7 +40,7 @@ expect extent_of(span("2027-01-20", "2027-01-21")) == "Jan 20 to Jan 21, 2027"
 expect extent_of(span("2027-12-30", "2028-01-02")) == "Dec 30, 2027 to Jan 2, 2028"
 
 fn cleanings(limited_to: Dates) -> Text {
-  dates(Schedule { ..cleaning.schedule, dates: limited_to }, day_at("2027-01-11"))
+  dates(Schedule { ..cleaning.schedule, dates: limited_to }, [], day_at("2027-01-11"))
 }
 
 expect cleanings(season((4, 1), (11, 30))) == "Apr 6, Apr 20, May 4…"

@@ -87,7 +87,11 @@ view WeekMenus(edit part: ClauseDraft) {
       <select value={edit @part.is_odd}>
         for is_odd in [false, true] {
           <option value="{is_odd}">
-            {wording.dates(Schedule { days: @part.days, weeks: :alternate(is_odd) }, trial.monday)}
+            {wording.dates(
+              Schedule { days: @part.days, weeks: :alternate(is_odd) },
+              [],
+              trial.monday,
+            )}
           </option>
         }
       </select>

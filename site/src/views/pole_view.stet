@@ -69,7 +69,8 @@ view MountedSign(sign: Sign, on.open) {
         if is_responsible { <span class="blame">"Responsible"</span> }
         for i, clause in sign.clauses if clause.schedule.weeks != :weekly key i {
           <span class="dates">
-            <Icon name={icons.calendar_days}/>{wording.dates(clause.schedule, trial.monday)}
+            <Icon name={icons.calendar_days}/>
+            {wording.dates(clause.schedule, poles.pole.holidays, trial.monday)}
           </span>
         }
       </p>
