@@ -2,7 +2,8 @@
 import json { Json }
 import ./clause { Clause }
 import ./draft
-import ./pole { Pole, is_moved, is_put, is_removed }
+import ./holiday { Holiday }
+import ./pole { Pole, is_holiday_put, is_holiday_removed, is_moved, is_put, is_removed }
 
 pub type Beat { pub readonly poles: Map<Int, Pole>, next_id: Int }
   claim @poles.size >= 1
@@ -14,6 +15,8 @@ pub type Change =
   | put_sign(id: Int?, clauses: List<Clause>)
   | move_sign(id: Int, to: Size)
   | remove_sign(id: Int)
+  | put_holiday(was: Holiday?, holiday: Holiday)
+  | remove_holiday(Holiday)
   | rename(Text)
   | delete
 
@@ -37,12 +40,20 @@ pub fn from_save(text: Str) -> Beat? {
 }
 
 spec fn is_changed(before: Pole, after: Pole, change: Change) -> Bool {
-  after.name == (if change is :rename(name) { name } else { before.name }) and match change {
-    :put_sign(id, clauses) => is_put(before.signs, after.signs, id, clauses)
-    :move_sign(id, to) => is_moved(before.signs, after.signs, id, to)
-    :remove_sign(id) => is_removed(before.signs, after.signs, id)
-    :rename(_) | :delete => after.signs == before.signs
+  are_holidays_right = match change {
+    :put_holiday(was, holiday) => is_holiday_put(before.holidays, after.holidays, was, holiday)
+    :remove_holiday(holiday) => is_holiday_removed(before.holidays, after.holidays, holiday)
+    else => after.holidays == before.holidays
   }
+
+  after.name == (if change is :rename(name) { name } else { before.name })
+    and are_holidays_right
+    and match change {
+      :put_sign(id, clauses) => is_put(before.signs, after.signs, id, clauses)
+      :move_sign(id, to) => is_moved(before.signs, after.signs, id, to)
+      :remove_sign(id) => is_removed(before.signs, after.signs, id)
+      :put_holiday(_, _) | :remove_holiday(_) | :rename(_) | :delete => after.signs == before.signs
+    }
 }
 
 pub fn Beat.apply(edit self, pole_id: Int, change: Change) {
@@ -61,6 +72,8 @@ pub fn Beat.apply(edit self, pole_id: Int, change: Change) {
     :put_sign(id, clauses) => @poles[pole_id].put_sign(id, clauses)
     :move_sign(id, to) => @poles[pole_id].move_sign(id, to)
     :remove_sign(id) => @poles[pole_id].remove_sign(id)
+    :put_holiday(was, holiday) => @poles[pole_id].put_holiday(was, holiday)
+    :remove_holiday(holiday) => @poles[pole_id].remove_holiday(holiday)
     :rename(name) => @poles[pole_id].name = name
     :delete => if @poles.size > 1 { @poles.swap_remove(pole_id) }
   }
@@ -69,6 +82,7 @@ pub fn Beat.apply(edit self, pole_id: Int, change: Change) {
 pub fn Beat.add(edit self, take pole: Pole) -> ignorable Int {
   claim every id, kept in old @poles { id != result and @poles.get(id) == kept }
   claim @poles.get(result)?.signs == old pole.signs
+  claim @poles.get(result)?.holidays == old pole.holidays
 
   pole.name = @free_name(pole.name)
   @poles[@next_id] = pole

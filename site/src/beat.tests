@@ -1,4 +1,4 @@
-import ./helpers { cleaning }
+import ./helpers { cleaning, mlk_day, parade }
 import ./samples
 
 const saved = json.encode(samples.first_beat())
@@ -11,6 +11,13 @@ test "an old save is read as it was" {
   var elm = Pole("Elm")
   elm.append_sign([cleaning])
   expect from_save(old_save) == Beat(elm)
+}
+
+test "a save keeps its holidays, and is refused if one has no name or no such date" {
+  beat = Beat(Pole("Elm", holidays: [mlk_day, parade]))
+  expect from_save(json.encode(beat)) == beat
+  (right, wrong) = each(("Parade", ""), ("2027-01-26", "2027-02-30"))
+  expect from_save(json.encode(beat).replace(right, wrong)) is none
 }
 
 // The claims on moving, editing and removing a sign rely on this.

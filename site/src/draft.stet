@@ -38,6 +38,7 @@ pub table Problem | message: Str {
   no_such_day     | "That month doesn’t have that day."
   no_date         | "A date is missing, or doesn’t exist."
   backward_dates  | "The last date is before the first."
+  no_name         | "Give the holiday a name."
 }
 
 pub data MonthDayDraft { month: time.Month, day: time.Day }
@@ -94,7 +95,7 @@ pub fn permit_names(typed: [Text]) -> List<Text> {
 }
 
 // Pasted text can carry soft hyphens and other characters that don't show.
-fn visible(text: Str) -> Text {
+pub fn visible(text: Str) -> Text {
   var shown = ""
   for character in text.chars {
     if not unicode.is_default_ignorable(character) { shown.push_char(character) }

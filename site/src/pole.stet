@@ -253,6 +253,42 @@ pub fn Pole.put_sign(edit self, id: Int?, take clauses: List<Clause>) {
   }
 }
 
+// A holiday has no id, so the first that's equal stands for it.
+pub spec fn is_holiday_put(
+  before: [Holiday],
+  after: [Holiday],
+  was: Holiday?,
+  holiday: Holiday,
+) -> Bool {
+  position = before.find_where(other => other == was) else return after == before + [holiday]
+  after.get(position) == holiday and after.without(position) == before.without(position)
+}
+
+// Rewrites the holiday where it's listed. If it's new, or has gone meanwhile, it's added.
+pub fn Pole.put_holiday(edit self, was: Holiday?, holiday: Holiday) {
+  claim is_holiday_put(old @holidays, @holidays, was, holiday)
+  claim @signs == old @signs and @name == old @name
+
+  if @holidays.find_where(other => other == was) is some(position) {
+    @holidays[position] = holiday
+  } else {
+    @holidays.push(holiday)
+  }
+}
+
+pub spec fn is_holiday_removed(before: [Holiday], after: [Holiday], holiday: Holiday) -> Bool {
+  position = before.find(holiday) else return after == before
+  after == before.without(position)
+}
+
+pub fn Pole.remove_holiday(edit self, holiday: Holiday) {
+  claim is_holiday_removed(old @holidays, @holidays, holiday)
+  claim @signs == old @signs and @name == old @name
+
+  position = @holidays.find(holiday) else return
+  _ = @holidays.remove(position)
+}
+
 // No sign that's added from now on gets an id that the other version has given out.
 pub fn Pole.skip_ids_of(edit self, other: Pole) {
   claim @signs == old @signs

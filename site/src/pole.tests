@@ -1,5 +1,5 @@
 import ./clause { Rule }
-import ./helpers { always, cleaning, loading, posted_limit, two_hours, weekdays }
+import ./helpers { always, cleaning, loading, mlk_day, parade, posted_limit, two_hours, weekdays }
 
 const free = Clause { rule: :free_parking, schedule: always }
 
@@ -66,4 +66,15 @@ test "editing or removing a sign keeps the others in order" {
   for id in [3, 7] { pole.remove_sign(id) }
   expect pole.signs.map(sign => (sign.id, sign.clauses[0]))
     == [(2, two_hours), (1, cleaning), (0, two_hours)]
+}
+
+test "a holiday is edited where it's listed, and one of two equals is removed" {
+  var pole = Pole("Elm", holidays: [parade, mlk_day, parade])
+  fair = Holiday { ..parade, name: "Fair" }
+  pole.put_holiday(mlk_day, fair)
+  expect pole.holidays == [parade, fair, parade]
+  for gone in [parade, mlk_day] { pole.remove_holiday(gone) }
+  expect pole.holidays == [fair, parade]
+  pole.put_holiday(each(none, some(mlk_day)), mlk_day)
+  expect pole.holidays == [fair, parade, mlk_day]
 }
