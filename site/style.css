@@ -31,7 +31,7 @@ html, body { background: var(--page) }
 
 main { display: grid; grid-template-columns: 24rem minmax(0, 1fr); gap: 1rem; align-items: start }
 
-main > .street { order: -1 }
+.post { display: grid; grid-template-columns: minmax(0, 1fr); gap: 1rem; order: -1 }
 
 /* The form and the answer share a row if there's room, and the rest each have their own. */
 .desk { display: flex; flex-wrap: wrap; gap: 1rem }
@@ -76,7 +76,7 @@ legend { margin-bottom: 0.3rem; padding: 0; font-size: inherit; font-weight: 500
 
 /* On a phone, the officer's part comes first. */
 @media (max-width: 62rem) {
-  main > .street { order: 0 }
+  .post { order: 0 }
   .page { padding-inline: 0.6rem }
   main { grid-template-columns: minmax(0, 1fr) }
 }

@@ -4,6 +4,7 @@ import widgets/toasts
 import widgets/tooltips
 import ./state/poles
 import ./views/top_bar { TopBar }
+import ./views/holiday_list { HolidayList }
 import ./views/pole_view { PoleView }
 import ./views/trial_form { TrialForm }
 import ./views/verdict { Verdict }
@@ -42,7 +43,7 @@ view Page() {
           <Story curb={poles.curb} vehicle={trial.vehicle} arrival={arrival} violation={violation}/>
         }
       </div>
-      <PoleView/>
+      <div class="post"><PoleView/><HolidayList/></div>
     </main>
     <tooltips.Tooltips/>
     <toasts.ToastList/>

@@ -1,8 +1,9 @@
 // The words on a sign.
+import time
 import ./calendar { Day, Weekday }
 import ./clause { Clause, Effect, Limit }
 import ./dates { Span }
-import ./holiday { Holiday }
+import ./holiday { Holiday, HolidayDate }
 import ./precedence { Ruling, Sign }
 import ./schedule { Ordinal, Schedule }
 import ./time_words
@@ -99,6 +100,15 @@ pub fn extent(schedule: Schedule) -> Text? {
     :span(Span { first, last }) if first.year == last.year =>
       "{time_words.in_month(first.month, first.day)} to {time_words.with_year(last)}"
     :span(Span { first, last }) => "{time_words.with_year(first)} to {time_words.with_year(last)}"
+  }
+}
+
+pub fn holiday_date(date: HolidayDate) -> Text {
+  match date {
+    :once(only) => time_words.with_year(only)
+    :yearly(each_year) => "{time_words.in_month(each_year.month, each_year.day)} each year"
+    :floating(ordinal, weekday, month) =>
+      "The {ordinal.label} {weekday.long} of {time.month_names[month - 1]}"
   }
 }
 

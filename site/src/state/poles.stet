@@ -4,6 +4,7 @@ import extra/undo { History }
 import widgets/toasts
 import ../beat { Beat, Change }
 import ../clause { Clause }
+import ../holiday { Holiday }
 import ../pole { Pole }
 import ../samples
 
@@ -59,6 +60,17 @@ pub fn put_sign(pole_id: Int, take as_it_was: Pole, sign_id: Int?, clauses: [Cla
     apply(:put_sign(sign_id, clauses))
   } else {
     as_it_was.put_sign(sign_id, clauses)
+    add(as_it_was)
+  }
+}
+
+// Saves a holiday to its own pole, in the same way.
+pub fn put_holiday(pole_id: Int, take as_it_was: Pole, was: Holiday?, holiday: Holiday) {
+  if @all.has(pole_id) {
+    open(pole_id)
+    apply(:put_holiday(was, holiday))
+  } else {
+    as_it_was.put_holiday(was, holiday)
     add(as_it_was)
   }
 }

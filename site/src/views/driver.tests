@@ -55,6 +55,25 @@ pub fn type_month_day(tab: BrowserTab, label: Str, month: Str, day: Int) {
   tab.type("{label}, day", "{day}")
 }
 
+pub fn holidays(tab: BrowserTab) -> List<Text> { tab.texts(css(".holidays li b")) }
+
+pub fn add_mlk_day(tab: BrowserTab) {
+  tab.click("Add a holiday")
+  tab.type("Name", "MLK Day")
+  tab.type("Falls on", "A weekday of a month, each year")
+  tab.type("Which one", "3rd")
+  tab.type("Weekday", "Monday")
+  tab.type("Month", "January")
+  tab.click("Save the holiday")
+}
+
+pub fn add_holiday_on(tab: BrowserTab, name: Str, date: Str) {
+  tab.click("Add a holiday")
+  tab.type("Name", name)
+  tab.type("Date", date)
+  tab.click("Save the holiday")
+}
+
 pub fn move_up(tab: BrowserTab, number: Int, places: Int = 1) {
   tab.press_in(css(".signs > li:nth-child({number}) > button"), "space")
   for _ in 0..places { tab.press("up") }

@@ -106,8 +106,12 @@ view Conflict(editing: Editing) {
       </p>
     }
   } else {
-    <p class="alert warning" role="alert">
-      "{editing.pole.name} has been deleted in another tab. Saving here will put it back."
-    </p>
+    <DeletedPole name={editing.pole.name}/>
   }
+}
+
+pub view DeletedPole(name: Str) {
+  <p class="alert warning" role="alert">
+    "{name} has been deleted in another tab. Saving here will put it back."
+  </p>
 }

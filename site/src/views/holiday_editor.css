@@ -1,0 +1,1 @@
+.floating select { flex: 1 1 auto; width: auto }

@@ -1,0 +1,55 @@
+// The open pole's holidays, which a supervisor edits.
+import icons { Icon }
+import ../holiday { Holiday }
+import ../state/poles
+import ../wording
+import ./holiday_editor { Editing, HolidayEditor }
+
+pub view HolidayList() {
+  var editing: Editing? = none
+
+  fn open_editor(take holiday: Holiday?) {
+    @editing = Editing { pole_id: poles.open_id, pole: poles.pole, holiday }
+  }
+
+  <section class="card holidays" aria-label="Holidays">
+    <h2>"Holidays"</h2>
+    if poles.pole.holidays.is_empty() {
+      <p class="muted">"None yet. A sign can say “except holidays” or “and holidays”."</p>
+    } else {
+      <ul class="list">
+        for i, holiday in poles.pole.holidays key i {
+          <HolidayRow holiday={holiday} on.open={open_editor(holiday)}/>
+        }
+      </ul>
+    }
+    <div class="row">
+      <button on.click={open_editor(none)}><Icon name={icons.plus}/>"Add a holiday"</button>
+    </div>
+  </section>
+  if @editing is some(editing) {
+    <HolidayEditor editing={editing} on.close={@editing = none}/>
+  }
+}
+
+view HolidayRow(holiday: Holiday, on.open) {
+  <li>
+    <div><b>{holiday.name}</b><small>{wording.holiday_date(holiday.date)}</small></div>
+    <button
+      class="icon ghost"
+      aria-label="Edit {holiday.name}"
+      data-tip="Edit"
+      on.click={on.open()}
+    >
+      <Icon name={icons.pencil}/>
+    </button>
+    <button
+      class="icon ghost"
+      aria-label="Remove {holiday.name}"
+      data-tip="Remove"
+      on.click={poles.apply(:remove_holiday(holiday))}
+    >
+      <Icon name={icons.trash_2}/>
+    </button>
+  </li>
+}

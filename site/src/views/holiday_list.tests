@@ -1,0 +1,80 @@
+import test_tabs { css, open_tab }
+import ./driver { add_holiday_on, add_mlk_day, choose, holidays, pole_name, type_month_day }
+
+with test_tabs
+
+test "holidays are added, edited and removed, and outlast a reload" {
+  tab = open_tab("/")
+  expect holidays(tab).is_empty()
+  add_mlk_day(tab)
+  add_holiday_on(tab, " Parade ", "2027-01-26")
+  expect tab.texts(css(".holidays li small")) == ["The 3rd Monday of January", "Jan 26, 2027"]
+  tab.click("Edit MLK Day")
+  expect tab.value("Name") == "MLK Day" and tab.value("Which one") == "third"
+  tab.type("Name", "Leap Day")
+  tab.type("Falls on", "A month and day, each year")
+  type_month_day(tab, "Each year on", "February", 29)
+  tab.click("Save the holiday")
+  tab.reload()
+  expect holidays(tab) == ["Leap Day", "Parade"] and tab.is_visible("Feb 29 each year")
+  tab.click("Remove Leap Day")
+  expect holidays(tab) == ["Parade"]
+  choose(tab, "Alder Ave & 19th")
+  expect holidays(tab).is_empty()
+}
+
+test "a holiday is undone and redone, at its own pole" {
+  tab = open_tab("/")
+  add_mlk_day(tab)
+  choose(tab, "Alder Ave & 19th")
+  tab.click("Undo")
+  expect pole_name(tab) == "Market St & 4th" and holidays(tab).is_empty()
+  tab.click("Redo")
+  expect holidays(tab) == ["MLK Day"]
+}
+
+test "a holiday can't be saved without a name and a real date, and the editor says why" {
+  tab = open_tab("/")
+  tab.click("Add a holiday")
+  tab.type("Name", "  ")
+  expect tab.is_visible("Give the holiday a name.") and tab.is_disabled("Save the holiday")
+  tab.type("Name", "Fair")
+  expect tab.is_visible("A date is missing, or doesn’t exist.")
+    and tab.is_disabled("Save the holiday")
+  tab.type("Falls on", "A month and day, each year")
+  type_month_day(tab, "Each year on", "June", 31)
+  expect tab.is_visible("That month doesn’t have that day.") and tab.is_disabled("Save the holiday")
+  tab.click("Cancel")
+  expect holidays(tab).is_empty() and tab.is_disabled("Undo")
+}
+
+test "two tabs keep each other's holidays" {
+  (first, second) = (open_tab("/"), open_tab("/"))
+  add_mlk_day(first)
+  add_holiday_on(second, "Parade", "2027-01-26")
+  first.click("Edit Parade")
+  first.type("Name", "Fair")
+  second.click("Remove MLK Day")
+  expect first.count(css("dialog .warning")) == 0
+  first.click("Save the holiday")
+  expect holidays(first) == ["Fair"] and holidays(second) == ["Fair"]
+
+  first.click("Edit Fair")
+  second.click("Remove Fair")
+  expect first.has_text(css("dialog .warning"), "changed or removed in another tab")
+  first.click("Save the holiday")
+  expect holidays(second) == ["Fair"]
+}
+
+test "a holiday is saved to its own pole, though another tab has deleted that" {
+  (first, second) = (open_tab("/"), open_tab("/"))
+  add_mlk_day(first)
+  first.click("Edit MLK Day")
+  first.type("Name", "King Day")
+  choose(second, "Delete this pole")
+  expect first.has_text(css("dialog .warning"), "Market St & 4th has been deleted")
+  first.click("Save the holiday")
+  expect pole_name(first) == "Market St & 4th" and holidays(first) == ["King Day"]
+  choose(first, "Alder Ave & 19th")
+  expect holidays(first).is_empty()
+}
