@@ -2,10 +2,10 @@
 // may be incomplete.
 import time
 import unicode
-import ./calendar { Weekday }
+import ./calendar { ClockTime, Weekday }
 import ./clause { Clause, Limit, Rule, VehicleKind }
 import ./dates { Dates, MonthDay, Span }
-import ./schedule { Ordinal, Schedule, Weeks }
+import ./schedule { OnHolidays, Ordinal, Schedule, Weeks }
 
 pub table Kind    | label: Str {
   time_limit      | "Time limit"
@@ -75,6 +75,7 @@ pub data ClauseDraft {
   repeat: Repeat = :weekly,
   is_odd: Bool = false,
   ordinals: List<Ordinal> = [:first, :third],
+  on_holidays: OnHolidays = :as_usual,
   extent: Extent = :all_year,
   season_first: MonthDayDraft = MonthDayDraft { month: 12, day: 1 },
   season_last: MonthDayDraft = MonthDayDraft { month: 3, day: 31 },
@@ -134,11 +135,15 @@ spec fn ClauseDraft.shows_schedule(self, schedule: Schedule) -> Bool {
     shows_time(@start, schedule.start) and shows_time(@end, schedule.end)
   }
 
-  shows_hours and @days == schedule.days and @shows_dates(schedule.dates) and match schedule.weeks {
-    :weekly => @repeat == :weekly
-    :alternate(is_odd) => @repeat == :alternate and @is_odd == is_odd
-    :monthly(ordinals) => @repeat == :monthly and @ordinals == ordinals
-  }
+  shows_hours
+    and @days == schedule.days
+    and @on_holidays == schedule.on_holidays
+    and @shows_dates(schedule.dates)
+    and match schedule.weeks {
+      :weekly => @repeat == :weekly
+      :alternate(is_odd) => @repeat == :alternate and @is_odd == is_odd
+      :monthly(ordinals) => @repeat == :monthly and @ordinals == ordinals
+    }
 }
 
 spec fn ClauseDraft.shows_dates(self, shown: Dates) -> Bool {
@@ -193,15 +198,17 @@ fn ClauseDraft.rule(self) -> Rule {
 }
 
 fn ClauseDraft.schedule(self) -> Schedule {
-  if @days.is_empty() { fail Problem.no_days }
-  if @is_all_day {
-    return Schedule { days: @days, weeks: @weeks(), dates: @dates() }
-  }
+  if @days.is_empty() and @on_holidays != :also { fail Problem.no_days }
+  (start, end) = @hours()
+  Schedule { days: @days, start, end, weeks: @weeks(), dates: @dates(), on_holidays: @on_holidays }
+}
 
+fn ClauseDraft.hours(self) -> (ClockTime, ClockTime) {
+  if @is_all_day { return (0, 0) }
   start = calendar.from_field_time(@start else fail Problem.no_hours)
   end = calendar.from_field_time(@end else fail Problem.no_hours)
   if start == end { fail Problem.same_hours }
-  Schedule { days: @days, start, end, weeks: @weeks(), dates: @dates() }
+  (start, end)
 }
 
 fn ClauseDraft.weeks(self) -> Weeks {
@@ -249,6 +256,7 @@ fn ClauseDraft.set_rule(edit self, rule: Rule) {
 
 fn ClauseDraft.set_schedule(edit self, schedule: Schedule) {
   @days = schedule.days
+  @on_holidays = schedule.on_holidays
   @is_all_day = schedule.is_all_day()
   if not @is_all_day {
     @start = calendar.field_time(schedule.start)

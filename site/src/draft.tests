@@ -7,6 +7,8 @@ test "opening a clause and saving it changes nothing" (draft: ClauseDraft) {
 
 expect ClauseDraft {}.problem() is none
 expect ClauseDraft { days: [] }.problem() == :no_days
+expect ClauseDraft { days: [], on_holidays: :except }.problem() == :no_days
+expect ClauseDraft { days: [], on_holidays: :also }.problem() is none
 expect ClauseDraft { repeat: :monthly, ordinals: [] }.problem() == :no_ordinals
 expect ClauseDraft { end: none }.problem() == :no_hours
 expect ClauseDraft { end: calendar.field_time(9 * 60) }.problem() == :same_hours

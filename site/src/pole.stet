@@ -181,6 +181,12 @@ pub proof fn a_new_limit_cancels_no_shorter_one(
   claim ruling_at(after, vehicle, minute) == ruling_at(before, vehicle, minute)
 }
 
+// A clause mentions holidays, and none is listed.
+pub fn Pole.lacks_holidays(self) -> Bool {
+  @holidays.is_empty()
+    and @signs.any(sign => sign.clauses.any(clause => clause.schedule.on_holidays != :as_usual))
+}
+
 // Lists each permit that a sign names, once.
 pub fn Pole.permits(self) -> List<Text> {
   var names = List<Text>()

@@ -54,7 +54,17 @@ pub fn effect(of_clause: Effect) -> Text {
 
 pub fn hours(schedule: Schedule) -> Text { time_words.hours(schedule.start, schedule.end) }
 
+// "Mon–Fri, except holidays"
 pub fn days(schedule: Schedule) -> Text {
+  match schedule.on_holidays {
+    :as_usual => usual_days(schedule)
+    :except => "{usual_days(schedule)}, except holidays"
+    :also if schedule.days.is_empty() => "Holidays"
+    :also => "{usual_days(schedule)}, and holidays"
+  }
+}
+
+fn usual_days(schedule: Schedule) -> Text {
   chosen = Weekday.all.filter(day => schedule.days.has(day))
   names: Text = if chosen is [only] { only.long } else { day_ranges(chosen) }
   plural = if chosen.size == 1 { "{names}s" } else { names }

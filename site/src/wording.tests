@@ -12,6 +12,9 @@ expect days(always) == "Every day"
 expect days(two_hours.schedule) == "Mon–Fri"
 expect days(cleaning.schedule) == "Alternate Tuesdays"
 expect days(Schedule { days: [:sunday] }) == "Sundays"
+expect days(Schedule { days: [:sunday], on_holidays: :also }) == "Sundays, and holidays"
+expect days(Schedule { ..two_hours.schedule, on_holidays: :except }) == "Mon–Fri, except holidays"
+expect days(Schedule { ..cleaning.schedule, days: [], on_holidays: :also }) == "Holidays"
 
 expect days(Schedule { days: [:sunday, :monday, :saturday, :wednesday, :tuesday] })
   == "Mon–Wed, Sat, Sun"

@@ -1,6 +1,6 @@
 .menus { display: flex; flex-wrap: wrap; align-items: end; gap: 0.7rem }
 .menus > * { flex: 1 1 8.5rem; min-width: 0; margin: 0 }
-.menus > :first-child:has(select) { flex-basis: 14rem }
+.menus > label:first-child:has(select), .menus > .extent { flex-basis: 14rem }
 .menus > fieldset { flex-basis: 15rem }
 .menus :is(select, input[type="time"], input[type="date"]) { width: 100% }
 .menus > .all-day { flex: none; padding-block: 0.4rem }

@@ -5,7 +5,7 @@ import widgets/combobox
 import ../calendar { Weekday }
 import ../clause { Limit, VehicleKind }
 import ../draft { ClauseDraft, Extent, Kind, MonthDayDraft, Repeat, permit_names }
-import ../schedule { Ordinal, Schedule }
+import ../schedule { OnHolidays, Ordinal, Schedule }
 import ../state/poles
 import ../state/trial
 import ../wording
@@ -25,7 +25,8 @@ pub view ClauseForm(edit part: ClauseDraft) {
   </fieldset>
   <div class="menus"><WeekMenus part={edit @part}/></div>
   <div class="menus"><HourFields part={edit @part}/></div>
-  <div class="menus"><DateFields part={edit @part}/></div>
+  <div class="menus"><DateMenus part={edit @part}/></div>
+  if @part.extent != :all_year { <div class="menus"><DateFields part={edit @part}/></div> }
   if @part.kind != :free_parking { <PermitField permits={edit @part.permits}/> }
 }
 
@@ -119,17 +120,26 @@ view HourFields(edit part: ClauseDraft) {
   <label class="all-day"><input type="checkbox" checked={edit @part.is_all_day}/>"All day"</label>
 }
 
-view DateFields(edit part: ClauseDraft) {
-  <label>
+view DateMenus(edit part: ClauseDraft) {
+  <label class="on-holidays">
+    "On holidays"
+    <select value={edit @part.on_holidays}>
+      for choice in OnHolidays.all { <option value={choice.name}>{choice.label}</option> }
+    </select>
+  </label>
+  <label class="extent">
     "Dates"
     <select value={edit @part.extent}>
       for extent in Extent.all { <option value={extent.name}>{extent.label}</option> }
     </select>
   </label>
+}
+
+view DateFields(edit part: ClauseDraft) {
   if @part.extent == :season {
     <MonthDayMenus label="Season begins" chosen={edit @part.season_first}/>
     <MonthDayMenus label="Season ends" chosen={edit @part.season_last}/>
-  } else if @part.extent == :span {
+  } else {
     <label>"First date" <input type="date" max="9999-12-31" value={edit @part.first_date}/></label>
     <label>"Last date" <input type="date" max="9999-12-31" value={edit @part.last_date}/></label>
   }

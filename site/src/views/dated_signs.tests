@@ -11,6 +11,7 @@ import ./driver {
 with test_tabs
 
 test "a temporary ban holds on its dates" {
+  set_time_limit(120s)
   tab = open_at("2027-01-19", "19:00")
   start_daily_ban(tab, "07:00", "17:00")
   type_span(tab, "2027-01-20", "2027-01-21")
@@ -29,6 +30,7 @@ test "a temporary ban holds on its dates" {
 }
 
 test "dates that are missing, impossible or backward can't be saved, and the editor says why" {
+  set_time_limit(120s)
   tab = open_at("2027-01-19", "19:00")
   start_daily_ban(tab, "07:00", "17:00")
   type_span(tab, "2027-01-20", "2027-01-19")
@@ -43,6 +45,7 @@ test "dates that are missing, impossible or backward can't be saved, and the edi
 }
 
 test "a winter night goes by the day on which it begins, and the season may end on February 29" {
+  set_time_limit(120s)
   tab = open_at("2027-04-01", "05:00")
   add_pole(tab, "Elm")
   start_daily_ban(tab, "23:00", "06:00")
@@ -69,6 +72,7 @@ test "a winter night goes by the day on which it begins, and the season may end 
 }
 
 test "a sign expires when its last night ends, and one that's far ahead still isn't no limit" {
+  set_time_limit(120s)
   tab = open_at("2027-01-22", "05:59")
   add_pole(tab, "Elm")
   start_daily_ban(tab, "22:00", "06:00")

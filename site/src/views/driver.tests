@@ -57,6 +57,12 @@ pub fn type_month_day(tab: BrowserTab, label: Str, month: Str, day: Int) {
 
 pub fn holidays(tab: BrowserTab) -> List<Text> { tab.texts(css(".holidays li b")) }
 
+pub fn except_holidays(tab: BrowserTab, sign: Int) {
+  tab.click("Edit sign {sign}")
+  tab.type("On holidays", "Except holidays")
+  tab.click("Save the sign")
+}
+
 pub fn add_mlk_day(tab: BrowserTab) {
   tab.click("Add a holiday")
   tab.type("Name", "MLK Day")

@@ -33,7 +33,7 @@
 .symbol b { font-size: 2.6rem; line-height: 1 }
 .symbol i { font-size: 0.8rem; font-style: normal }
 
-.legend { display: grid; gap: 2px; padding: 0.55rem 0.4rem; font-size: 1rem }
+.legend { display: grid; gap: 2px; padding: 0.55rem 0.4rem; font-size: 1rem; text-wrap: balance }
 .legend strong { font-size: 1.3rem; font-weight: 700 }
 .legend small { color: inherit; font-size: 0.78rem }
 

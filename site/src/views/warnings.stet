@@ -1,5 +1,5 @@
 // Points out each ban that the order of the signs sets aside for this vehicle, and each other kind
-// of vehicle for which it does so.
+// of vehicle for which it does so. It also says when the signs need holidays and have none.
 import ../calendar
 import ../overrides
 import ../state/poles
@@ -19,6 +19,11 @@ pub view Warnings() {
 
   live others = overrides.other_kinds(poles.curb, trial.vehicle, @start, @start + stay.horizon)
 
+  if poles.pole.lacks_holidays() {
+    <p class="alert warning no-holidays">
+      "A sign mentions holidays, but this pole lists no holidays. Add them under the pole."
+    </p>
+  }
   if not @found.is_empty() {
     <ul class="alert warning overrides" aria-label="Bans that are set aside">
       for override, minute in @found {
