@@ -51,3 +51,27 @@ pub fn any_on(holidays: [Holiday], day: Day) -> Bool {
   date = calendar.date_of(day)
   holidays.any(holiday => holiday.falls_on(day, date))
 }
+
+// A holiday's name, on one of its days.
+pub data Observance { day: Day, name: Text }
+
+// Both days are included.
+pub fn between(holidays: [Holiday], first: Day, last: Day) -> List<Observance> {
+  claim every seen: Observance {
+    result.has(seen) == (first <= seen.day <= last and is_named(holidays, seen))
+  }
+
+  var found = List<Observance>()
+  for day in first..=last {
+    date = calendar.date_of(day)
+    for holiday in holidays {
+      if holiday.falls_on(day, date) { found.push(Observance { day, name: holiday.name }) }
+    }
+  }
+
+  found
+}
+
+spec fn is_named(holidays: [Holiday], seen: Observance) -> Bool {
+  any holiday in holidays { holiday.name == seen.name and is_day_of(holiday, seen.day) }
+}

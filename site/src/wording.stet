@@ -3,7 +3,7 @@ import time
 import ./calendar { Day, Weekday }
 import ./clause { Clause, Effect, Limit }
 import ./dates { Span }
-import ./holiday { Holiday, HolidayDate }
+import ./holiday { Holiday, HolidayDate, Observance }
 import ./precedence { Ruling, Sign }
 import ./schedule { Ordinal, Schedule }
 import ./time_words
@@ -120,6 +120,11 @@ pub fn holiday_date(date: HolidayDate) -> Text {
     :floating(ordinal, weekday, month) =>
       "The {ordinal.label} {weekday.long} of {time.month_names[month - 1]}"
   }
+}
+
+// "MLK Day (Jan 18), Parade (Jan 26)"
+pub fn observances(found: [Observance]) -> Text {
+  found.map(seen => "{seen.name} ({time_words.month_and_day(seen.day)})").join(", ")
 }
 
 // Says whom the clause is for, unless that's everyone.

@@ -1,5 +1,7 @@
 import test_tabs { BrowserTab, css, open_blank_tab }
-import ./driver { arrive, facts, open_at }
+import ../helpers { mlk_day }
+import ../holiday { Holiday }
+import ./driver { arrive, facts, open_at, open_with_holidays }
 
 with test_tabs
 
@@ -52,4 +54,24 @@ test "the arrow keys move the arrival, and turn the week" {
   expect arrival(tab) == "2027-01-10 23:45" and tab.has_text(css(".week h2"), "Jan 4")
   for key in ["down", "down", "up", "right"] { tab.press(key) }
   expect arrival(tab) == "2027-01-12 00:00"
+}
+
+test "a drag across a holiday finds each row, and doesn't move the week" {
+  set_time_limit(120s)
+  service = Holiday { ..mlk_day, name: "Day of Service" }
+  tab = open_with_holidays([mlk_day, service], "2027-01-20", "10:00")
+  tab.resize(each(1300, 390), 1400)
+  top = tab.bounding_box(css(".week")).y
+  point(tab, "Sun", 12)
+  tab.pointer_down()
+  for i, day in ["Mon", "Tue", "Wed", "Thu", "Fri", "Sat", "Sun"] {
+    row = css("[data-day={day}]")
+    box = tab.bounding_box(row)
+    for y in [2.0, box.height - 2.0] {
+      tab.point_at(row, box.width / 2.0, y)
+      expect arrival(tab) == "2027-01-{18 + i} 12:00"
+    }
+
+    expect tab.bounding_box(css(".week")).y == top
+  }
 }

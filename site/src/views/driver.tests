@@ -1,8 +1,11 @@
 // Steps that the page tests share.
-import test_tabs { BrowserTab, css, open_tab }
+import json
+import test_tabs { BrowserTab, css, open_blank_tab, open_tab }
 import ../clause { Clause }
+import ../holiday { Holiday }
 import ../link
 import ../pole { Pole }
+import ../samples
 
 pub fn arrive(tab: BrowserTab, date: Str, time: Str) {
   tab.type("Arrival date", date)
@@ -21,6 +24,17 @@ pub fn open_signs(signs: [List<Clause>], date: Str, time: Str) -> BrowserTab {
   var pole = Pole("Elm")
   for clauses in signs { pole.append_sign(clauses) }
   tab = open_tab("/#{link.encode(pole)}")
+  arrive(tab, date, time)
+  tab
+}
+
+// Opens the downtown pole, which has been saved with these holidays.
+pub fn open_with_holidays(listed: [Holiday], date: Str, time: Str) -> BrowserTab {
+  var saved = samples.first_beat()
+  for holiday in listed { saved.apply(0, :put_holiday(none, holiday)) }
+  tab = open_blank_tab()
+  tab.store(:local, "beat", json.encode(saved))
+  tab.visit("/")
   arrive(tab, date, time)
   tab
 }

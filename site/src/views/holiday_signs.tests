@@ -18,7 +18,8 @@ test "a sign is off on a holiday once it excepts them" {
   expect tab.is_visible("Mon–Sat, except holidays")
     and tags(tab)[3] == "Sign 4 · Inactive on arrival"
   except_holidays(tab, 1)
-  expect facts(tab)[..2] == ["Tue, Jan 19, 6:00 AM", "Sign 3: Loading zone"]
+  expect facts(tab) == ["Tue, Jan 19, 6:00 AM", "Sign 3: Loading zone", "20 hr", "MLK Day (Jan 18)"]
+  expect tab.texts(css("[data-day=Mon] .holiday")) == ["MLK Day"]
   expect tab.texts(css("[data-day=Mon] .block b")) == ["3"]
   arrive(tab, "2028-01-17", "10:00")
   expect facts(tab)[0] == "Tue, Jan 18, 6:00 AM"

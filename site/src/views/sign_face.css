@@ -36,6 +36,7 @@
 .legend { display: grid; gap: 2px; padding: 0.55rem 0.4rem; font-size: 1rem; text-wrap: balance }
 .legend strong { font-size: 1.3rem; font-weight: 700 }
 .legend small { color: inherit; font-size: 0.78rem }
+.legend .extent { font-size: 0.85rem; text-wrap: wrap }
 
 .exceptions {
   grid-column: 1 / -1;

@@ -9,6 +9,9 @@
   color: #f3f5f7;
 }
 
+/* There's room for two lines of holidays, so that the week doesn't move during a drag across one. */
+.has-holidays { min-height: 20.5rem }
+
 h2 { display: grid; margin: 0; --glow: #7fe3a8 }
 h2.ban { --glow: #ff9a94 }
 h2 small { color: var(--glow); font-size: 0.8rem; letter-spacing: 0.1em; text-transform: uppercase }
@@ -18,5 +21,5 @@ h2 span { font-size: 1.05rem; font-weight: 500; letter-spacing: 0 }
 dl { display: block; margin: 0 }
 dl div { display: flex; justify-content: space-between; gap: 1rem; padding: 0.4rem 0; border-top: 1px solid #fff2 }
 dt { flex: none; color: #b2bbc7 }
-dd { margin: 0; font-weight: 600; text-align: end }
+dd { margin: 0; font-weight: 600; text-align: end; overflow-wrap: anywhere }
 dd button { color: #a9d0ff; font: inherit; text-decoration: underline }

@@ -1,5 +1,6 @@
 // The answer: when staying becomes a violation, and which sign says so.
 import ../calendar { Minute, clock_time_of, day_of }
+import ../holiday
 import ../precedence { Curb, Sign }
 import ../state/poles
 import ../state/trial
@@ -8,7 +9,12 @@ import ../time_words
 import ../wording
 
 pub view Verdict() {
-  <section class="verdict" aria-label="The answer" aria-live="polite">
+  <section
+    class="verdict"
+    class.has-holidays={not poles.pole.holidays.is_empty()}
+    aria-label="The answer"
+    aria-live="polite"
+  >
     match (trial.arrival, trial.violation) {
       (none, _) => <Headline
         lead="When does it arrive?"
@@ -51,6 +57,7 @@ view Departure(curb: Curb, arrival: Minute, violation: Violation) {
   <dl>
     <Cause signs={curb.signs} violation={violation}/>
     <Fact name="May stay">{time_words.length(violation.at - arrival)}</Fact>
+    <Holidays curb={curb} arrival={arrival} departure={violation.at}/>
   </dl>
 }
 
@@ -72,7 +79,18 @@ view Banned(curb: Curb, violation: Violation) {
         "No time in the next {time_words.length(stay.horizon)}"
       }
     </Fact>
+    <Holidays curb={curb} arrival={violation.at} departure={violation.at}/>
   </dl>
+}
+
+view Holidays(curb: Curb, arrival: Minute, departure: Minute) {
+  live found = holiday.between(curb.holidays, day_of(arrival), day_of(departure))
+
+  if not @found.is_empty() {
+    <Fact name={if @found.size == 1 { "Holiday" } else { "Holidays" }}>
+      {wording.observances(@found)}
+    </Fact>
+  }
 }
 
 view Cause(signs: [Sign], violation: Violation) {

@@ -1,9 +1,9 @@
 import test_tabs { css, open_blank_tab, open_tab, wait }
 import ../clause { Clause }
-import ../helpers { hours, posted_limit, weekdays }
+import ../helpers { hours, mlk_day, parade, posted_limit, weekdays }
 import ../link
 import ../pole { Pole }
-import ./driver { arrive, facts, headline, open_at, open_signs, step_notes }
+import ./driver { arrive, facts, headline, open_at, open_signs, open_with_holidays, step_notes }
 
 with test_tabs
 
@@ -118,4 +118,20 @@ test "limits of one length on one sign share a clock" {
 test "a limit of another length on that sign has its own clock" {
   tab = open_signs([[workday_limit, posted_limit(60, [:saturday], 8, 13)]], "2027-01-15", "17:30")
   expect facts(tab) == ["Sat, Jan 16, 9:00 AM", "Sign 1: 1 hour parking", "15 hr 30 min"]
+}
+
+test "the answer names each holiday from the arrival's date to the violation's" {
+  set_time_limit(120s)
+  tab = open_with_holidays([parade, mlk_day], "2027-01-17", "10:00")
+  expect facts(tab) == ["Mon, Jan 18, 6:00 AM", "Sign 3: Loading zone", "20 hr", "MLK Day (Jan 18)"]
+  arrive(tab, "2027-01-18", "07:00")
+  expect headline(tab).contains("Can’t park") and facts(tab)[3..] == ["MLK Day (Jan 18)"]
+  arrive(tab, "2027-01-19", "00:00")
+  expect facts(tab).size == 3
+
+  tab.click("Remove sign 1")
+  for permit in ["ZONE A", "CONTRACTOR"] { tab.click(permit) }
+  arrive(tab, "2027-01-18", "23:59")
+  expect facts(tab)[0] == "Tue, Jan 26, 8:00 AM"
+  expect facts(tab)[3..] == ["MLK Day (Jan 18), Parade (Jan 26)"]
 }

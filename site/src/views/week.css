@@ -8,7 +8,19 @@ h2 small { color: var(--muted-foreground); font-weight: 400; white-space: nowrap
 .hours { display: flex; margin-top: 0.3rem; color: var(--muted-foreground); font-size: 0.72rem }
 .hours span { flex: 1 1 0; padding: 0 0 0.15rem 0.25rem; border-left: 1px solid var(--input); white-space: nowrap }
 
-.day { position: relative; height: 2.9rem; padding-block: 2px }
+/* If a holiday makes one row taller, they all grow, since a pointer's day is found by sevenths. */
+.week :global(.days) { display: grid; grid-template-columns: minmax(0, 1fr); grid-auto-rows: 1fr }
+.day { position: relative; display: flex; flex-direction: column; min-height: 2.9rem; padding-block: 2px }
+.holiday {
+  margin: 0;
+  padding: 0 0.4rem;
+  border-radius: 6px 6px 0 0;
+  background: var(--primary);
+  color: var(--primary-foreground);
+  font: 700 0.76rem/1.1rem var(--font-sign);
+  overflow-wrap: anywhere;
+}
+.holiday + .track { border-radius: 0 0 6px 6px }
 h3 {
   position: absolute;
   inset: 0 100% 0 auto;
@@ -22,7 +34,7 @@ h3 {
 }
 h3 span { color: var(--muted-foreground); font-weight: 400 }
 
-.track { display: flex; height: 100%; border-radius: 6px; overflow: hidden }
+.track { display: flex; flex: 1 0 2.5rem; border-radius: 6px; overflow: hidden }
 
 .block {
   container-type: inline-size;

@@ -1,6 +1,7 @@
 // The week as this vehicle finds it, with a row for each day and its stay laid on top.
 import icons { Icon }
 import ../calendar { Day, Minute, day_of, minutes_a_day, monday_of, start_of }
+import ../holiday
 import ../precedence { Sign }
 import ../state/poles
 import ../state/trial
@@ -74,9 +75,13 @@ fn percent(minutes: Int) -> F64 { F64(minutes) * 100.0 / F64(minutes_a_day) }
 view DayRow(day: Day) {
   live weekday = calendar.weekday_of(day)
   live periods = timeline.periods(poles.curb, trial.vehicle, start_of(day), start_of(day + 1))
+  live holidays = holiday.between(poles.pole.holidays, day, day)
 
   <div class="day" data-day={@weekday.short}>
     <h3>"{@weekday.short} "<span>"{calendar.date_of(day).day}"</span></h3>
+    if not @holidays.is_empty() {
+      <p class="holiday">{@holidays.map(seen => seen.name).join(", ")}</p>
+    }
     <div class="track">
       for period in @periods { <Block signs={poles.pole.signs} period={period}/> }
     </div>

@@ -1,5 +1,7 @@
 import test_tabs { BrowserTab, css }
-import ./driver { open_at }
+import ../helpers { mlk_day, parade }
+import ../holiday { Holiday }
+import ./driver { open_at, open_with_holidays }
 
 with test_tabs
 
@@ -66,4 +68,21 @@ test "the hours and the blocks are labeled and colored" {
   expect tab.texts(css("[data-day=Tue] .tone-banned span")) == ["Loading", "Cleaning", "No stop"]
   expect tab.texts(css("[data-day=Tue] .tone-limited span")) == ["2 hr max", "2 hr max"]
   expect tab.count(css("[data-day=Tue] .tone-open")) == 2
+}
+
+test "each holiday is named on its row, on a phone too" {
+  set_time_limit(120s)
+  service = Holiday {
+    ..mlk_day,
+    name: "National Day of Service and Remembrance for the Whole City",
+  }
+
+  tab = open_with_holidays([parade, mlk_day, service], "2027-01-20", "10:00")
+  tab.resize(340, 700)
+  expect tab.is_visible("MLK Day, {service.name}") and tab.count(css(".day .holiday")) == 1
+  expect tab.has_text(css("[data-day=Mon]"), "MLK Day")
+  expect not tab.overflows_horizontally(css(each("html", ".day .holiday")))
+  tab.click("Next week")
+  expect tab.texts(css("[data-day=Tue] .holiday")) == ["Parade"]
+    and tab.count(css(".day .holiday")) == 1
 }
