@@ -120,15 +120,17 @@ fn Beat.free_name(self, name: Str) -> Text {
   candidate
 }
 
-// Finds a pole with the same signs, under the same name or a numbered one.
+// Finds a pole with the same signs and holidays, under the same name or a numbered one.
 pub fn Beat.find_copy(self, wanted: Pole) -> Int? {
   claim if result is some(id) {
-    @poles.get(id) is some(pole) and pole.clauses() == wanted.clauses()
+    @poles.get(id) is some(pole)
+      and pole.clauses() == wanted.clauses()
+      and every holiday: Holiday { pole.holidays.has(holiday) == wanted.holidays.has(holiday) }
   }
 
   for id, pole in @poles {
     is_namesake = pole.name == wanted.name or is_numbered(pole.name, wanted.name)
-    if is_namesake and pole.clauses() == wanted.clauses() { return id }
+    if is_namesake and pole.says_the_same_as(wanted) { return id }
   }
 
   none

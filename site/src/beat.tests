@@ -36,6 +36,20 @@ test "a pole that's added again is a copy, whatever number its name was given" (
   expect beat.find_copy(sent) == id
 }
 
+test "a copy has the same holidays, in any order" {
+  beat = Beat(Pole("Elm", holidays: [mlk_day, parade]))
+  expect beat.find_copy(Pole("Elm", holidays: [parade, mlk_day])) == 0
+  others = each<List<Holiday>>(
+    [],
+    [mlk_day],
+    [mlk_day, Holiday { ..parade, name: "Fair" }],
+    [mlk_day, Holiday { ..parade, date: mlk_day.date }],
+    [mlk_day, parade, Holiday { ..parade, name: "Fair" }],
+  )
+
+  expect beat.find_copy(Pole("Elm", holidays: others)) is none
+}
+
 test "a pole whose name has any other ending isn't a copy" (name: Text, words: Text) {
   ending = each(" ({words}a)", " (2{words} )", " (2){words}.", " ()", " (2", " 2", " (+2)", "s (2)")
   expect Beat(Pole("{name}{ending}")).find_copy(Pole(name)) is none

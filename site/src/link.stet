@@ -3,33 +3,40 @@ import codec
 import json { Json }
 import ./clause { Clause }
 import ./draft
+import ./holiday { Holiday }
+import ./holiday_draft
 import ./pole { Pole }
 
-data Contents is Json { name: Text, signs: List<List<Clause>> }
+data Contents is Json { name: Text, signs: List<List<Clause>>, holidays: List<Holiday> = [] }
 
 pub fn encode(pole: Pole) -> Text {
-  codec.base64_url(json.encode(Contents { name: pole.name, signs: pole.clauses() }))
+  codec.base64_url(json.encode(Contents {
+    name: pole.name,
+    signs: pole.clauses(),
+    holidays: pole.holidays,
+  }))
 }
 
-// Returns none if the link is damaged, or has a sign that the menus couldn't have built.
+// Returns none if the link is damaged, or has a sign or a holiday that couldn't have been entered.
 pub fn decode(text: Str) -> Pole? {
   contents = try json.try_decode<Contents>(try (try codec.from_base64(text)).utf8())
-  pole_of(Contents {
-    name: contents.name,
-    signs: contents.signs.map(clauses => draft.respelled(clauses)),
-  })
+  pole_of(Contents { ..contents, signs: contents.signs.map(clauses => draft.respelled(clauses)) })
 }
 
 fn pole_of(contents: Contents) -> Pole? {
-  // The signs keep the supervisor's order.
+  // The signs keep the supervisor's order, and the holidays are the supervisor's.
   claim if result is some(pole) {
-    pole.name == contents.name and pole.clauses() == contents.signs
+    pole.name == contents.name
+      and pole.clauses() == contents.signs
+      and pole.holidays == contents.holidays
   }
 
   claim (result is not none)
-    == every clauses in contents.signs { not clauses.is_empty() and clauses.all(can_be_built) }
+    == (contents.holidays.all(can_be_entered)
+      and every clauses in contents.signs { not clauses.is_empty() and clauses.all(can_be_built) })
 
-  var pole = Pole(contents.name)
+  if not contents.holidays.all(can_be_entered) { return none }
+  var pole = Pole(contents.name, holidays: contents.holidays)
   for clauses in contents.signs {
     if clauses.is_empty() or not clauses.all(can_be_built) { return none }
     pole.append_sign(clauses)
@@ -39,3 +46,7 @@ fn pole_of(contents: Contents) -> Pole? {
 }
 
 fn can_be_built(clause: Clause) -> Bool { draft.of_clause(clause).finished() == clause }
+
+fn can_be_entered(holiday: Holiday) -> Bool {
+  holiday_draft.of_holiday(holiday).finished() == holiday
+}

@@ -1,4 +1,5 @@
-import ./helpers { cleaning, season, span }
+import ./dates { MonthDay }
+import ./helpers { cleaning, mlk_day, parade, season, span }
 import ./samples
 import ./schedule { Schedule }
 
@@ -43,6 +44,31 @@ test "a link is refused if its dates couldn't have been entered" {
     (`"month":3`, `"month":4`),
     (`"month":12`, `"month":13`),
     (`"day":1`, `"day":0`),
+  )
+
+  expect decode(codec.base64_url(sent.replace(right, wrong))) is none
+}
+
+test "a link keeps every holiday that can be entered" (drafts: [holiday_draft.HolidayDraft; 5]) {
+  sent = Pole("Elm", holidays: drafts.filter_map(typed => typed.finished()))
+  expect decode(encode(sent)) == sent
+}
+
+test "a link is refused if a holiday couldn't have been entered" {
+  leap_day = Holiday { name: "Leap Day", date: :yearly(MonthDay { month: 2, day: 29 }) }
+  holidays: List<Holiday> = [mlk_day, parade, leap_day]
+  sent = json.encode(Contents { name: "Elm", signs: [], holidays })
+  expect decode(codec.base64_url(sent))?.holidays == holidays
+  (right, wrong) = each(
+    ("Parade", ""),
+    ("Parade", " "),
+    ("Parade", "\u{200b}"),
+    ("Parade", `Big\nParade`),
+    ("2027-01-26", "2027-02-29"),
+    ("2027-01-26", "0000-01-26"),
+    (`"day":29`, `"day":30`),
+    ("third", "fifth"),
+    (`"monday",1`, `"monday",13`),
   )
 
   expect decode(codec.base64_url(sent.replace(right, wrong))) is none

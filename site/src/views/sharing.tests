@@ -1,7 +1,8 @@
 import test_tabs { css, open_tab }
+import ../helpers { mlk_day, parade }
 import ../link
 import ../pole { Pole }
-import ./driver { choose, pole_name, titles }
+import ./driver { choose, except_holidays, facts, holidays, open_with_holidays, pole_name, titles }
 
 with test_tabs
 
@@ -32,4 +33,28 @@ test "a link doesn't open another pole whose name begins the same way" {
   tab = open_tab("/#{link.encode(Pole("Elm St (north side)"))}")
   tab.visit("/#{link.encode(Pole("Elm St"))}")
   expect pole_name(tab) == "Elm St"
+}
+
+test "a link gives the sender's answers, whatever holidays are kept where it's opened" {
+  set_time_limit(120s)
+  tab = open_with_holidays([mlk_day], "2027-01-18", "10:00")
+  for sign in [4, 1] { except_holidays(tab, sign) }
+  tab.click("Share")
+  address = "/#{tab.value("Link").cut('#').1 else panic("no fragment")}"
+  tab.click("Close")
+  tab.click("Remove MLK Day")
+  expect facts(tab)[0] == "Mon, Jan 18, 12:00 PM"
+
+  tab.visit(address)
+  expect pole_name(tab) == "Market St & 4th (2)" and facts(tab)[0] == "Tue, Jan 19, 6:00 AM"
+  choose(tab, "Market St & 4th")
+  expect holidays(tab).is_empty()
+}
+
+test "a link's pole doesn't take the holidays of the one that's open" {
+  tab = open_with_holidays([parade], "2027-01-18", "10:00")
+  tab.visit("/#{link.encode(Pole("Elm"))}")
+  expect pole_name(tab) == "Elm" and holidays(tab).is_empty()
+  choose(tab, "Market St & 4th")
+  expect holidays(tab) == ["Parade"]
 }

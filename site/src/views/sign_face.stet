@@ -35,7 +35,9 @@ pub view SignFace(clauses: [Clause]) {
           if wording.audience(clause) is some(audience) { <small>{audience}</small> }
           <span>{wording.hours(clause.schedule)}</span>
           <span>{wording.days(clause.schedule)}</span>
-          if wording.extent(clause.schedule) is some(extent) { <small class="extent">{extent}</small> }
+          if wording.extent(clause.schedule) is some(extent) {
+            <small class="extent">{extent}</small>
+          }
         </div>
         if wording.exceptions(clause) is some(exceptions) { <p class="exceptions">{exceptions}</p> }
       </div>
