@@ -90,6 +90,20 @@ pub fn Beat.add(edit self, take pole: Pole) -> ignorable Int {
   @next_id - 1
 }
 
+// Gives every other pole this one's holidays, in place of its own.
+pub fn Beat.share_holidays(edit self, pole_id: Int) {
+  claim every id, _ in @poles { (old @poles).has(id) }
+  claim every id, before in old @poles {
+    @poles.get(id) is some(after)
+      and after.name == before.name
+      and after.signs == before.signs
+      and after.holidays == ((old @poles).get(pole_id) else before).holidays
+  }
+
+  holidays = copy (@poles.get(pole_id) else return).holidays
+  for id in @poles.keys() { @poles[id].holidays = holidays }
+}
+
 // No pole or sign that's added from now on gets an id that the other version has given out.
 pub fn Beat.skip_ids_of(edit self, other: Beat) {
   claim @next_id >= other.next_id and @next_id >= old @next_id

@@ -10,7 +10,7 @@ import ./stay
 pub type Pole {
   pub name: Text,
   pub readonly signs: List<Sign> = [],
-  pub readonly holidays: List<Holiday> = [],
+  pub holidays: List<Holiday> = [],
   next_id: Int = 0,
 }
   claim every sign in @signs { sign.id < @next_id }

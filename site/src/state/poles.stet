@@ -53,6 +53,14 @@ pub fn apply(change: Change) {
   if @saved.value != before { @history.record(before) }
 }
 
+// Gives every other pole the open one's holidays, in one change.
+pub fn share_holidays() {
+  id = copy @open_id
+  before = copy @saved.value
+  @saved.change(it => it.share_holidays(id))
+  if @saved.value != before { @history.record(before) }
+}
+
 // Saves a sign to its own pole, and opens that. If it has been deleted, `as_it_was` is put back.
 pub fn put_sign(pole_id: Int, take as_it_was: Pole, sign_id: Int?, clauses: [Clause]) {
   if @all.has(pole_id) {

@@ -1,6 +1,7 @@
 // Steps that the page tests share.
 import json
 import test_tabs { BrowserTab, css, open_blank_tab, open_tab }
+import ../beat { Beat }
 import ../clause { Clause }
 import ../holiday { Holiday }
 import ../link
@@ -70,6 +71,12 @@ pub fn type_month_day(tab: BrowserTab, label: Str, month: Str, day: Int) {
 }
 
 pub fn holidays(tab: BrowserTab) -> List<Text> { tab.texts(css(".holidays li b")) }
+
+// Gives each pole's, from the oldest pole.
+pub fn saved_holidays(tab: BrowserTab) -> List<List<Holiday>> {
+  saved = json.decode<Beat>(tab.stored(:local, "beat") else panic("nothing is saved"))
+  saved.poles.map((_, pole) => pole.holidays)
+}
 
 pub fn except_holidays(tab: BrowserTab, sign: Int) {
   tab.click("Edit sign {sign}")

@@ -1,5 +1,6 @@
 // The open pole's holidays, which a supervisor edits.
 import icons { Icon }
+import widgets/toasts
 import ../holiday { Holiday }
 import ../state/poles
 import ../wording
@@ -10,6 +11,11 @@ pub view HolidayList() {
 
   fn open_editor(take holiday: Holiday?) {
     @editing = Editing { pole_id: poles.open_id, pole: poles.pole, holiday }
+  }
+
+  fn use_for_all() {
+    poles.share_holidays()
+    toasts.show("Every pole now has this list of holidays.")
   }
 
   <section class="card holidays" aria-label="Holidays">
@@ -25,6 +31,7 @@ pub view HolidayList() {
     }
     <div class="row">
       <button on.click={open_editor(none)}><Icon name={icons.plus}/>"Add a holiday"</button>
+      <button disabled={poles.all.size == 1} on.click={use_for_all()}>"Use for all poles"</button>
     </div>
   </section>
   if @editing is some(editing) {

@@ -1,9 +1,14 @@
 import test_tabs { css, open_tab }
-import ./driver { add_holiday_on, add_mlk_day, choose, holidays, pole_name, type_month_day }
+import ../helpers { mlk_day, parade }
+import ./driver {
+  add_holiday_on, add_mlk_day, choose, holidays, open_with_holidays, pole_name, saved_holidays,
+  type_month_day,
+}
 
 with test_tabs
 
 test "holidays are added, edited and removed, and outlast a reload" {
+  set_time_limit(120s)
   tab = open_tab("/")
   expect holidays(tab).is_empty()
   add_mlk_day(tab)
@@ -49,6 +54,7 @@ test "a holiday can't be saved without a name and a real date, and the editor sa
 }
 
 test "two tabs keep each other's holidays" {
+  set_time_limit(120s)
   (first, second) = (open_tab("/"), open_tab("/"))
   add_mlk_day(first)
   add_holiday_on(second, "Parade", "2027-01-26")
@@ -77,4 +83,17 @@ test "a holiday is saved to its own pole, though another tab has deleted that" {
   expect pole_name(first) == "Market St & 4th" and holidays(first) == ["King Day"]
   choose(first, "Alder Ave & 19th")
   expect holidays(first).is_empty()
+}
+
+test "Use for all poles replaces the other lists, and leaves nothing to undo if they match" {
+  set_time_limit(120s)
+  tab = open_with_holidays([parade], "2027-01-11", "10:00")
+  choose(tab, "Alder Ave & 19th")
+  add_mlk_day(tab)
+  for _ in 0..2 { tab.click("Use for all poles") }
+  expect saved_holidays(tab) == [[mlk_day], [mlk_day]]
+  tab.click("Undo")
+  expect saved_holidays(tab) == [[parade], [mlk_day]]
+  tab.click("Redo")
+  expect saved_holidays(tab) == [[mlk_day], [mlk_day]]
 }

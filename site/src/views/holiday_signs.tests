@@ -1,9 +1,9 @@
 // Signs that mention holidays, from the editor to the answer.
 import test_tabs { css }
-import ../helpers { posted_limit, weekdays }
+import ../helpers { parade, posted_limit, weekdays }
 import ./driver {
-  add_holiday_on, add_mlk_day, add_pole, arrive, choose, except_holidays, facts, open_at,
-  open_signs, step_notes, tags, type_month_day,
+  add_holiday_on, add_mlk_day, add_pole, arrive, choose, except_holidays, facts, holidays, open_at,
+  open_with_holidays, open_signs, step_notes, tags, type_month_day,
 }
 
 with test_tabs
@@ -74,6 +74,25 @@ test "a cleaning that falls on a holiday is skipped, and not made up" {
   expect tab.texts(css(".dates")) == ["Jan 12, Feb 9, Feb 23…"]
   arrive(tab, "2027-01-26", "09:30")
   expect facts(tab)[..2] == ["Tue, Jan 26, 11:30 AM", "Sign 4: 2 hour parking"]
+}
+
+test "a new pole starts with its own copy of the open pole's holidays" {
+  set_time_limit(120s)
+  tab = open_with_holidays([parade], "2027-01-25", "12:00")
+  add_pole(tab, "Elm")
+  expect holidays(tab) == ["Parade"]
+  tab.click("Add a sign")
+  tab.type("Rule", "No parking")
+  for day in ["Mon", "Tue", "Wed", "Thu", "Fri", "Sun"] { tab.click(day) }
+  tab.type("From", "10:00")
+  tab.type("Until", "16:00")
+  tab.type("On holidays", "And holidays")
+  tab.click("Save the sign")
+  expect tab.is_visible("Sundays, and holidays") and facts(tab)[0] == "Tue, Jan 26, 10:00 AM"
+  tab.click("Remove Parade")
+  expect facts(tab)[0] == "Sun, Jan 31, 10:00 AM"
+  choose(tab, "Market St & 4th")
+  expect holidays(tab) == ["Parade"]
 }
 
 test "a ban for holidays alone needs no weekday" {

@@ -43,7 +43,7 @@ view NameDialog(naming: Naming, on.close) {
   fn save() {
     on.close()
     match naming {
-      :new_pole => poles.add(Pole(@name.trim()))
+      :new_pole => poles.add(Pole(@name.trim(), holidays: poles.pole.holidays))
       :open_pole => poles.apply(:rename(@name.trim()))
     }
   }

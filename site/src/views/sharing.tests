@@ -2,7 +2,9 @@ import test_tabs { css, open_tab }
 import ../helpers { mlk_day, parade }
 import ../link
 import ../pole { Pole }
-import ./driver { choose, except_holidays, facts, holidays, open_with_holidays, pole_name, titles }
+import ./driver {
+  choose, except_holidays, facts, holidays, open_with_holidays, pole_name, saved_holidays, titles,
+}
 
 with test_tabs
 
@@ -49,6 +51,12 @@ test "a link gives the sender's answers, whatever holidays are kept where it's o
   expect pole_name(tab) == "Market St & 4th (2)" and facts(tab)[0] == "Tue, Jan 19, 6:00 AM"
   choose(tab, "Market St & 4th")
   expect holidays(tab).is_empty()
+
+  choose(tab, "Market St & 4th (2)")
+  tab.click("Use for all poles")
+  expect saved_holidays(tab) == [[mlk_day], [mlk_day], [mlk_day]]
+  tab.click("Undo")
+  expect saved_holidays(tab) == [[], [], [mlk_day]]
 }
 
 test "a link's pole doesn't take the holidays of the one that's open" {
