@@ -1,6 +1,6 @@
 // The days that a pole treats as holidays. None moves off a weekend.
 import time
-import ./calendar { Day, Weekday }
+import ./calendar { CalendarDate, Day, Weekday }
 import ./dates { MonthDay }
 import ./schedule { Ordinal }
 
@@ -33,9 +33,8 @@ pub spec fn is_holiday(holidays: [Holiday], day: Day) -> Bool {
 }
 
 // `date` is the day's, which is worked out once for a whole list.
-fn Holiday.falls_on(self, day: Day, date: calendar.CalendarDate) -> Bool {
-  proved require date == calendar.date_of(day)
-  claim result == is_day_of(self, day)
+fn Holiday.falls_on(self, day: Day, date: CalendarDate) -> Bool {
+  claim if date == calendar.date_of(day) { result == is_day_of(self, day) }
 
   match @date {
     :once(only) => only.day_number() == day
@@ -63,8 +62,18 @@ pub fn between(holidays: [Holiday], first: Day, last: Day) -> List<Observance> {
 
   var found = List<Observance>()
   for day in first..=last {
+    invariant every seen: Observance {
+      found.has(seen) == (first <= seen.day < day and is_named(holidays, seen))
+    }
+
     date = calendar.date_of(day)
-    for holiday in holidays {
+    for i, holiday in holidays {
+      invariant every seen: Observance {
+        found.has(seen)
+          == ((first <= seen.day < day and is_named(holidays, seen))
+            or (seen.day == day and is_named(holidays[..i], seen)))
+      }
+
       if holiday.falls_on(day, date) { found.push(Observance { day, name: holiday.name }) }
     }
   }

@@ -98,6 +98,9 @@ pub fn Schedule.covers(self, holidays: [Holiday], minute: Minute) -> Bool {
     is_in_hours(self, day, minute) and is_posted_day(self, holidays, day)
   }
 
+  // Proofs about a whole stay rely on this, since they ask about minutes that the code skips.
+  claim never panics
+
   (day, now) = (day_of(minute), clock_time_of(minute))
   if @start < @end { return @start <= now < @end and @begins_on(holidays, day) }
   (now >= @start and @begins_on(holidays, day)) or (now < @end and @begins_on(holidays, day - 1))

@@ -102,6 +102,7 @@ pub fn first_violation(
     if current.clocks.min_by(clock => (tally.left(clock), clock.limit)) is some(soonest)
         and tally.left(soonest) < next - now {
       at = now + tally.left(soonest)
+      prove every minute in now..at { not is_violation(curb, vehicle, arrival, minute) }
       prove every clock: LimitClock {
         if is_running(curb, vehicle, clock, at)
             and minutes_on(curb, vehicle, clock, arrival, at) >= clock.limit {
