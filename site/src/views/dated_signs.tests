@@ -107,3 +107,18 @@ test "Expired comes before any other tag, but only once every clause has expired
   expect tags(tab) == ["Sign 1 · Expired", "Sign 2 · Expired", "Sign 3 · Inactive on arrival"]
   expect headline(tab).contains("No limit")
 }
+
+test "a last date that's retyped as February 30 isn't saved as the one before" {
+  set_time_limit(120s)
+  tab = open_at("2027-01-11", "10:00")
+
+  // Asking for a size moves the test to Chromium, where a date field has parts.
+  _ = tab.bounding_box("Arrival date")
+  tab.click("Edit sign 1")
+  tab.type("Dates", "From one date to another")
+  tab.type("Last date", "2027-01-30")
+  tab.type("First date", "2027-01-20")
+  expect not tab.is_disabled("Save the sign")
+  tab.press_in("Last date", "2")
+  expect tab.is_visible("A date is missing, or doesn’t exist.") and tab.is_disabled("Save the sign")
+}
