@@ -93,6 +93,8 @@ pub fn find(curb: Curb, vehicle: Vehicle, start: Minute, end: Minute) -> Map<Ove
     }
 
     next = timeline.next_change(curb, now, end)
+
+    // Nothing new is set aside before the next change.
     prove every minute in now..next {
       every override: Override {
         if override.happens(curb, vehicle, minute) { override.happens(curb, vehicle, now) }
