@@ -37,7 +37,7 @@ A sign whose clauses have all expired by the arrival is tagged *Expired*, and st
 
 A clause holds all year, for a season each year, or from one date to another. Both ends are included, and a season may run over New Year. In a year with no Feb 29, a season that ends on it ends on Feb 28, one that begins on it begins on Mar 1, and Feb 29 alone doesn't come. A date that's missing or doesn't exist, or a last date before the first, can't be saved. A clause has expired once its last date is over, or if its hours run past midnight, once their end comes on the next day. Seasons never expire.
 
-Each pole has its own holidays. One has a name, and is one date, a month and day each year, or the 1st to 4th or last given weekday of a month each year. Two may share a day, none moves off a weekend, and one on Feb 29 comes only in leap years. A name keeps its capitals, and gets plain spaces. A new pole from the menu starts with the open pole's list. *Use for all poles* replaces every other pole's list with this one, even if it's empty, and one Undo takes that back.
+Each pole has its own holidays. One has a name, and is one date, a month and day each year, or the 1st to 4th or last given weekday of a month each year. Two may share a day, none moves off a weekend, and one on Feb 29 comes only in leap years. A name keeps its capitals, and gets plain spaces. A new pole from the menu starts with the open pole's list. *Use for all poles* replaces every other pole's list with this one, even if it's empty, and one Undo takes that back. A holiday that's being edited is saved to its own pole, as a sign is. If another tab has changed or removed it meanwhile, the editor warns, and it's added as a new one.
 
 A clause treats a holiday as any other day, unless it says *except holidays* or *and holidays*. The last applies on every holiday within its dates, whatever its weekdays and weeks, and needs no weekday. Overnight hours go by the day on which they begin. A clause that's off for the day is outside its hours, so whatever it outranked applies, and its clock pauses. Alternate weeks keep their step, and a missed day isn't made up.
 
@@ -47,38 +47,41 @@ A link carries its pole's holidays, and changes no other pole's. A saved pole on
 
 ## What's proved
 
-These hold for any signs, vehicle and arrival, whenever the code returns an answer.
+These hold for any signs, holidays, vehicle and arrival, whenever the code returns an answer.
 
-- A clause covers exactly the minutes in its hours, on its weekdays, in its alternate weeks or weeks of the month. The dates listed for it skip none (schedule.stet). Weekdays, alternate weeks and dates follow on correctly from January 1, 1970, for five million years each way (calendar.stet).
+- A clause covers exactly the minutes in its hours, on its weekdays, in its alternate weeks or weeks of the month, with holidays left out or added as it says, and within its dates. The dates found for listing under it skip none (schedule.stet, dates.stet). Weekdays, alternate weeks and dates follow on correctly from January 1, 1970, for five million years each way (calendar.stet).
+- A clause never applies in hours that begin outside its dates or on a holiday that it excepts, and no list of holidays changes a clause that doesn't mention them (clause.stet). A clause expires just when the rules say, and never applies again (schedule.stet).
+- A holiday falls on just the days that it gives, and those that are found between two dates are just the ones that fall then (holiday.stet).
 - A vehicle is banned by every kind of rule but free parking, a time limit and its own zone, and its limit is the posted one. The stricter of two clauses is the one that allows the shorter stay (clause.stet).
 - The clause that rules is the one that rule 1 describes, and only a higher sign can set a ban aside (precedence.stet).
 - A clause lets a vehicle off only because of the time, its kind, or a permit that the clause names. A clause that rules goes on ruling when the vehicle gains any other permit (clause.stet, precedence.stet).
-- The violation that's found is one, no earlier minute is, and the clause that's named is the one that rule 4 gives. If none is found, there's none in 366 days. Before the departure, no minute is ruled by a ban, and no clock counts more than its limit, where a clock counts exactly the minutes that rule 2 says (clocks.stet, stay.stet).
-- Where the answer is *No limit*, the vehicle is never in violation, however long it stays (stay.stet).
+- The violation that's found is one, no earlier minute is, and the clause that's named is the one that rule 4 gives. If none is found, there's none in 366 days. Before the departure, no minute is ruled by a ban, whether it's seasonal, temporary, for holidays or for all year, and no clock counts more than its limit, where a clock counts exactly the minutes that rule 2 says (clocks.stet, stay.stet).
+- Where the answer is *No limit*, the vehicle is never in violation from its arrival on, however long it stays (stay.stet).
 - "May park from" is the first minute that isn't banned (stay.stet).
 - Every posted ban that a stay runs through is among the warnings, with the clause that sets it aside. Each warning is true at the minute that it gives. The other kinds that are named are just those for which a ban is set aside (overrides.stet).
 - The steps run from the arrival to the violation, and add up to the stay. Each names the clause that rules, and gives what's left on just the clocks that ran, which is never below zero. The last gives the real offense and the permits that its clause names, and if a limit is used up, its clock's steps add up to exactly that limit (story.stet).
 - A permit that's said to lift a violation lets the vehicle stay longer. One that's said not to help doesn't, and the clause that's then named is the one that rule 4 gives (advice.stet, story.stet).
-- Each sign's tag is true. The responsible sign is never tagged *Lifted by permit* or *Not for this vehicle*, and if the violation is on arrival, it's tagged as ruling (standing.stet).
+- Each sign's tag is true. The responsible sign is never tagged *Expired*, *Lifted by permit* or *Not for this vehicle*, and if the violation is on arrival, it's tagged as ruling (standing.stet).
 - The periods from which a day is drawn have no gap or overlap, and each is right for all its minutes (timeline.stet).
 - A moved sign lands at the place asked for, an edited one is rewritten where it hangs, and a removed one goes. The other signs keep their clauses and their order. When a sign is added, whoever was banned still is, and it has no ban below it unless it has only the four bans. A new sign of only the four bans is never set aside and never gives a later departure, and a new sign of only time limits never takes over from a limit that's shorter than its longest. Changing or adding a pole leaves the other poles alone (pole.stet, beat.stet).
-- A finished clause says what was chosen in the menus that are showing, and opening a clause fills them from it (draft.stet).
-- Once a link has been unpacked, its signs are put up in their order. A saved pole only counts as a copy if it has the same signs in that order (link.stet, beat.stet).
+- Adding, editing or removing a holiday leaves the signs and the other holidays alone, and changing a sign leaves the holidays alone. *Use for all poles* gives every pole the one list, and changes no name or sign (pole.stet, beat.stet).
+- A finished clause says what was chosen in the menus that are showing, and opening a clause fills them from it (draft.stet). So it is with a holiday's date (holiday_draft.stet).
+- Once a link has been unpacked, its signs are put up in their order, with its own holidays. A saved pole only counts as a copy if it has the same signs in that order, and the same holidays (link.stet, beat.stet). Two such poles give the same ruling at every minute, and the same first violation (pole.stet).
 
 ## What's only tested
 
 The proofs stop at values. It's only tested that the page passes them the chosen pole, vehicle, arrival and week, and shows what comes back. That includes all of the words, such as "1 hr 30 min" for 90 minutes, and the drawing.
 
-So are a new sign's exact place, the editor's controls and menus, which drafts count as finished, how permits are spelled, which ones an officer is offered, dragging, saving, undo, two tabs at once, packing and unpacking a link, matching its name to a saved pole's, and the warning that the clocks change. Nothing proves that the code always returns without a panic.
+So are a new sign's exact place, the editor's controls and menus, which drafts count as finished, how permits and holidays' names are spelled, which permits an officer is offered, that a new pole gets the open one's holidays and a link's pole doesn't, dragging, saving, undo, two tabs at once, packing and unpacking a link, matching its name to a saved pole's, the warning that the clocks change, and the one that a pole lists no holidays. Nothing proves that the code always returns without a panic.
 
-In case a claim misstates a rule, stays, periods, the advice on permits and the bans that are set aside are also compared with a separate minute-by-minute model (model.tests). It covers six weeks from the arrival, on generated poles with every kind of rule and schedule, and up to four signs of three clauses. Stays and advice are also compared on signs that are crowded with up to five limits.
+In case a claim misstates a rule, stays, periods, the advice on permits and the bans that are set aside are also compared with a separate minute-by-minute model (model.tests). It covers six weeks from the arrival, on generated poles with every kind of rule, schedule, dates and holiday, and up to four signs of three clauses. Stays and advice are also compared on signs that are crowded with up to five limits.
 
 ## What's checked as it runs
 
-A save is refused as it's read if it has no pole, a sign with no clauses, or two signs on a pole with one id. A link is refused if it has a clause that the editor wouldn't save unchanged. Permits in both are respelled as they're read.
+A save is refused as it's read if it has no pole, a sign with no clauses, two signs on a pole with one id, a holiday with no name, or dates that don't exist or run backward. A link is refused if it has a clause or a holiday that its editor wouldn't save unchanged. Permits in both are respelled as they're read.
 
 ## The code
 
 The rules and words are in site/src, the vars in site/src/state, and the views in site/src/views. Tests sit beside what they test.
 
-Of Stet's parts, it uses the look, icons, sortable, undo, dialog, menus, toasts, tooltips, shortcuts and MultiSelect. It leaves out data_table, since the week is a drawing and the steps are a short story in a fixed order. It leaves out tabs and panes, since the signs and the answer are best seen together, and a sign has one good width. range_slider can't hold hours that run past midnight.
+Of Stet's parts, it uses the look, icons, sortable, undo, dialog, menus, toasts, tooltips, shortcuts and MultiSelect. It leaves out data_table, since the week is a drawing, the steps are a short story in a fixed order, and the holidays are a short list with no columns. It leaves out tabs and panes, since the signs and the answer are best seen together, and a sign has one good width. range_slider can't hold hours that run past midnight.
