@@ -6,8 +6,12 @@ A web page that reads a stack of parking signs. It draws the week for a vehicle,
     stet prove --thorough && stet test --thorough --scripts
     stet release        # writes the site to site/dist
 
-- **A supervisor** presses *Add a sign*, builds its clauses from menus, and drags the signs into their order of precedence. *Holidays*, under the pole, lists that pole's holidays. *Poles* keeps several poles, and *Share* puts a copy of one in a link. Changes are saved in the browser. They can be undone until the page is reloaded or another tab makes a change, and that goes for deleting a pole too.
+- **A supervisor** presses *Add a sign*, builds its clauses from menus, and drags the signs into their order of precedence. Under the pole, *Grace* sets the minutes that it gives after a time limit, and *Holidays* lists its holidays. *Poles* keeps several poles, and *Share* puts a copy of one in a link. Changes are saved in the browser. They can be undone until the page is reloaded or another tab makes a change, and that goes for deleting a pole too.
 - **An officer** picks a vehicle, ticks its permits, and types an arrival or drags it along the week. The steps under the week show how the stay adds up.
+
+## A question for the owner
+
+Should grace ever run into a ban? The ticket on grace makes no exception, but SPEC.md says that the departure time never does, so the page stops grace where a ban begins. Downtown, with 10 minutes of grace, a car that arrives at 1:55 PM on a Monday must leave before No stopping begins at 4:00 PM, and the answer says "Grace 5 min".
 
 ## The rules
 
@@ -15,7 +19,7 @@ A web page that reads a stack of parking signs. It draws the week for a vehicle,
 2. While a sign decides, each of its limits that applies to the vehicle counts the minute, even where a shorter one rules. A zone's limit is a limit like any other. Limits of the same length on one sign share a clock, which counts a minute once. Other lengths, and other signs, have their own.
 3. A permit lifts only the clauses that name it. Whatever they outranked then applies.
 4. A minute is a violation if a ban rules, or if a limit that would count it is used up. The answer names the ban, or else the shortest such limit, and of equals the first on the sign.
-5. The departure time never runs into a ban. It's the first minute in violation, so two hours from 10:00 is "leave before 12:00".
+5. The departure time never runs into a ban. With no grace, it's the first minute in violation, so two hours from 10:00 is "leave before 12:00".
 
 A clock pauses outside its hours, and doesn't start over each day. Under "2 hours, 8 AM to 6 PM", a car that arrives at 5 PM has until 9 AM. A sign's clocks also pause while a higher sign decides, so a permit can shorten a stay: downtown, a truck that arrives at 8:30 AM has until 11 AM, or 10:30 AM with CONTRACTOR.
 
@@ -44,6 +48,14 @@ A clause treats a holiday as any other day, unless it says *except holidays* or 
 The week names each holiday on its row. With a violation, the answer names each one from the arrival's date to the violation's. A warning says so if a clause mentions holidays and the pole lists none. The dates under a sign follow its dates and holidays, and end in "…" unless they're its last. The editor's *Falls on* menu only picks between the two sets of alternate weeks, so it shows them without either.
 
 A link carries its pole's holidays, and changes no other pole's. A saved pole only counts as a copy if it has the same holidays too, in any order.
+
+### Grace
+
+Each pole has a grace of none, 5, 10 or 15 minutes. When the first violation is a used-up limit, a zone's included, the departure is later by that much, for every kind of vehicle. Grace is given once, and runs by the clock face, whatever the limits' hours and whichever other limit runs out. It stops early at the first minute in which the vehicle is banned. A ban that's lifted or set aside doesn't stop it.
+
+*Leave before* and its date, *May stay*, the length under each kind of vehicle and the stay's line run to that departure. So do the warnings about a ban that's set aside and about the clocks changing. The answer has a *Grace* line only when some is given, which says how much. The first violation, the sign responsible, the violation's mark, the holidays in the answer, the steps, the tags and the advice on permits take no account of grace.
+
+Grace is saved and undone as a sign is. A new pole from the menu starts with the open pole's, and *Use for all poles* doesn't copy it. A link carries it, and a saved pole only counts as a copy if it has the same grace. The sample poles have none, and nor does a save or a link from before there was grace.
 
 ## What's proved
 
