@@ -174,3 +174,13 @@ pub fn Case.violation(self) -> Violation? {
 
   none
 }
+
+// A used-up limit is followed by the grace, as far as the next ban. Returns none if the strip ends
+// too soon to tell.
+pub fn Case.departure(self, grace: Int) -> Minute? {
+  violation = try @violation()
+  if violation.ruling.effect == :banned { return violation.at }
+  after = @strip()[violation.at - @arrival..]
+  if after.size < grace { return none }
+  violation.at + (after[..grace].find_where(ruling => ruling?.effect == :banned) else grace)
+}

@@ -9,7 +9,10 @@ import ./timeline
 // The search looks a year ahead, by when every week and season has come round.
 pub const horizon = 366 * minutes_a_day
 
-// `at` is the first minute that the vehicle may not spend here, so it's also when to be gone by.
+// The minutes that a pole gives after a time limit runs out.
+pub type Grace = Int where it is 0 | 5 | 10 | 15
+
+// `at` is the first minute that the signs don't let the vehicle spend here.
 // `ruling` is the clause that it would break, which needn't be the strictest on its sign.
 pub data Violation { at: Minute, ruling: Ruling }
 
@@ -70,7 +73,7 @@ pub fn first_violation(
       and violation.names_the_strictest(curb, vehicle, arrival)
   }
 
-  // Whoever leaves when they're told is never here during a ban.
+  // Whoever leaves by then is never here during a ban.
   claim every minute in arrival..departure { ruling_at(curb, vehicle, minute)?.effect != :banned }
 
   // Nor do they spend longer under any limit than it gives.
@@ -129,6 +132,39 @@ fn first_limit_on(curb: Curb, vehicle: Vehicle, clock: LimitClock, minute: Minut
     clause => clause.effect(curb.holidays, vehicle, minute) == effect
   )
   Ruling { sign: clock.sign, clause: position else panic("the clock isn't running"), effect }
+}
+
+// When to be gone by. Grace follows a used-up limit by the clock face, but it stops where a ban
+// begins, since nobody may be told to stay into one.
+pub fn Violation.departure(self, curb: Curb, vehicle: Vehicle, grace: Grace) -> Minute {
+  spec is_limit = @ruling.effect is :limited(_)
+  claim @at <= result <= @at + grace
+  claim if not is_limit { result == @at }
+  claim every minute in @at..result { ruling_at(curb, vehicle, minute)?.effect != :banned }
+
+  // Only a ban keeps any of it back.
+  claim if is_limit and result < @at + grace { ruling_at(curb, vehicle, result)?.effect == :banned }
+
+  if @ruling.effect is not :limited(_) { return @at }
+  for minute in @at..@at + grace {
+    if ruling_at(curb, vehicle, minute)?.effect == :banned { return minute }
+  }
+
+  @at + grace
+}
+
+// Whoever leaves when they're told is never here during a ban, whatever the grace.
+pub proof fn nobody_is_told_to_stay_into_a_ban(
+  curb: Curb,
+  vehicle: Vehicle,
+  arrival: Minute,
+  grace: Grace,
+) {
+  claim if first_violation(curb, vehicle, arrival) returns some(violation) {
+    every minute in arrival..violation.departure(curb, vehicle, grace) {
+      ruling_at(curb, vehicle, minute)?.effect != :banned
+    }
+  }
 }
 
 // Whether the page may say "No limit", which has to hold past the horizon too.

@@ -4,6 +4,8 @@ import ./helpers {
   always, at, car, cleaning, hours, loading, one_sign, posted_limit, resident, stack, truck,
   two_hours, weekdays,
 }
+import ./precedence { Sign }
+import ./schedule { Schedule }
 
 const rush_hour = Clause { rule: :no_stopping, schedule: hours(weekdays, 16, 18) }
 
@@ -112,6 +114,71 @@ test "a stay matches a walk along the model's strip" (seed: u64) {
   match case.violation() {
     some(violation) => expect found == violation
     none => expect (found?.at else case.end()) >= case.end()
+  }
+}
+
+fn leave_before(clauses: [Clause], vehicle: Vehicle, arrival: Str, grace: Grace) -> Minute? {
+  curb = stack(clauses)
+  first_violation(curb, vehicle, at(arrival))?.departure(curb, vehicle, grace)
+}
+
+test "grace follows a used-up limit or a zone's, and not a ban" {
+  grace = each<Grace>(0, 5, 10, 15)
+  expect leave_before([two_hours], car, "2027-01-11 10:00", grace) == at("2027-01-11 12:00") + grace
+  expect leave_before([loading], truck, "2027-01-11 06:15", grace) == at("2027-01-11 06:45") + grace
+  expect leave_before([loading], car, "2027-01-11 05:00", grace) == at("2027-01-11 06:00")
+  expect leave_before([loading], car, "2027-01-11 08:59", grace) == at("2027-01-11 08:59")
+}
+
+test "grace runs on after the limit's hours, and is given once though another limit runs out" {
+  expect leave_before([two_hours], car, "2027-01-11 15:55", 10) == at("2027-01-11 18:05")
+  evening = posted_limit(5, weekdays, 18, 20)
+  expect leave_before([two_hours, evening], car, "2027-01-11 15:55", 15) == at("2027-01-11 18:10")
+}
+
+test "grace stops where a ban begins" {
+  arrival = each("13:50", "13:55", "13:59", "14:00")
+  expect leave_before([rush_hour, two_hours], car, "2027-01-11 {arrival}", 10)
+    == at("2027-01-11 16:00")
+  expect leave_before([rush_hour, two_hours], car, "2027-01-11 13:49", 10) == at("2027-01-11 15:59")
+}
+
+test "grace doesn't go on after a short ban, and stops at one that the limit no longer outranks" {
+  blink = Clause { ..rush_hour, schedule: Schedule { days: weekdays, start: 722, end: 723 } }
+  expect leave_before([blink, two_hours], car, "2027-01-11 10:00", 15) == at("2027-01-11 12:02")
+  no_parking = Clause { rule: :no_parking, schedule: always }
+  expect leave_before([loading, no_parking], truck, "2027-01-11 08:25", 15)
+    == at("2027-01-11 09:00")
+}
+
+test "a ban doesn't stop grace if it's lifted, set aside or for another kind" {
+  signs = each<List<Clause>>(
+    [Clause { ..rush_hour, except_permits: ["B"] }, two_hours],
+    [two_hours, rush_hour],
+    [Clause { ..rush_hour, only_for: :truck }, two_hours],
+  )
+
+  expect leave_before(signs, Vehicle { ..car, permits: ["B"] }, "2027-01-11 13:55", 10)
+    == at("2027-01-11 16:05")
+}
+
+test "a departure with grace matches the model" (seed: u64, grace: Grace, delay: u8, place: u8) {
+  set_time_limit(120s)
+  var case = if each(false, true) { cases.draw_crowded(seed) } else { cases.draw(seed) }
+
+  // A drawn ban seldom begins during the grace, so one is posted for soon after the violation.
+  if first_violation(case.curb, case.vehicle, case.arrival) is some(violation) {
+    start = calendar.clock_time_of(violation.at + delay % 17)
+    brief = Schedule { ..always, start, end: calendar.clock_time_of(start + 3) }
+    sign = Sign { id: -1, clauses: [Clause { rule: :no_parking, schedule: brief }] }
+    case.curb.signs.insert(place % (case.curb.signs.size + 1), sign)
+  }
+
+  found = first_violation(case.curb, case.vehicle, case.arrival)
+    ?.departure(case.curb, case.vehicle, grace)
+  match case.departure(grace) {
+    some(departure) => expect found == departure
+    none => expect (found else case.end()) > case.end() - 15
   }
 }
 
