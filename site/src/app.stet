@@ -4,6 +4,7 @@ import widgets/toasts
 import widgets/tooltips
 import ./state/poles
 import ./views/top_bar { TopBar }
+import ./views/grace_menu { GraceMenu }
 import ./views/holiday_list { HolidayList }
 import ./views/pole_view { PoleView }
 import ./views/trial_form { TrialForm }
@@ -43,7 +44,7 @@ view Page() {
           <Story curb={poles.curb} vehicle={trial.vehicle} arrival={arrival} violation={violation}/>
         }
       </div>
-      <div class="post"><PoleView/><HolidayList/></div>
+      <div class="post"><PoleView/><GraceMenu/><HolidayList/></div>
     </main>
     <tooltips.Tooltips/>
     <toasts.ToastList/>

@@ -4,6 +4,7 @@ import ./clause { Clause }
 import ./draft
 import ./holiday { Holiday }
 import ./pole { Pole, is_holiday_put, is_holiday_removed, is_moved, is_put, is_removed }
+import ./stay { Grace }
 
 pub type Beat { pub readonly poles: Map<Int, Pole>, next_id: Int }
   claim @poles.size >= 1
@@ -17,6 +18,7 @@ pub type Change =
   | remove_sign(id: Int)
   | put_holiday(was: Holiday?, holiday: Holiday)
   | remove_holiday(Holiday)
+  | set_grace(Grace)
   | rename(Text)
   | delete
 
@@ -47,12 +49,14 @@ spec fn is_changed(before: Pole, after: Pole, change: Change) -> Bool {
   }
 
   after.name == (if change is :rename(name) { name } else { before.name })
+    and after.grace == (if change is :set_grace(grace) { grace } else { before.grace })
     and are_holidays_right
     and match change {
       :put_sign(id, clauses) => is_put(before.signs, after.signs, id, clauses)
       :move_sign(id, to) => is_moved(before.signs, after.signs, id, to)
       :remove_sign(id) => is_removed(before.signs, after.signs, id)
-      :put_holiday(_, _) | :remove_holiday(_) | :rename(_) | :delete => after.signs == before.signs
+      :put_holiday(_, _) | :remove_holiday(_) | :set_grace(_) | :rename(_) | :delete =>
+        after.signs == before.signs
     }
 }
 
@@ -74,6 +78,7 @@ pub fn Beat.apply(edit self, pole_id: Int, change: Change) {
     :remove_sign(id) => @poles[pole_id].remove_sign(id)
     :put_holiday(was, holiday) => @poles[pole_id].put_holiday(was, holiday)
     :remove_holiday(holiday) => @poles[pole_id].remove_holiday(holiday)
+    :set_grace(grace) => @poles[pole_id].grace = grace
     :rename(name) => @poles[pole_id].name = name
     :delete => if @poles.size > 1 { @poles.swap_remove(pole_id) }
   }
@@ -83,6 +88,7 @@ pub fn Beat.add(edit self, take pole: Pole) -> ignorable Int {
   claim every id, kept in old @poles { id != result and @poles.get(id) == kept }
   claim @poles.get(result)?.signs == old pole.signs
   claim @poles.get(result)?.holidays == old pole.holidays
+  claim @poles.get(result)?.grace == old pole.grace
 
   pole.name = @free_name(pole.name)
   @poles[@next_id] = pole
@@ -97,6 +103,7 @@ pub fn Beat.share_holidays(edit self, pole_id: Int) {
     @poles.get(id) is some(after)
       and after.name == before.name
       and after.signs == before.signs
+      and after.grace == before.grace
       and after.holidays == ((old @poles).get(pole_id) else before).holidays
   }
 

@@ -20,6 +20,18 @@ test "a save keeps its holidays, and is refused if one has no name or no such da
   expect from_save(json.encode(beat).replace(right, wrong)) is none
 }
 
+// This was written before there was grace.
+test "a save with holidays and no grace is read as having none" {
+  old_save = `{"poles":[[0,{"name":"Elm","signs":[],"holidays":[{"name":"Parade","date":{"once":"2027-01-26"}}],"next_id":0}]],"next_id":1}`
+  expect from_save(old_save) == Beat(Pole("Elm", holidays: [parade], grace: 0))
+}
+
+test "a save keeps its grace, and is refused if the menu doesn't offer that" {
+  beat = Beat(Pole("Elm", grace: 10))
+  expect from_save(json.encode(beat)) == beat
+  expect from_save(json.encode(beat).replace(`"grace":10`, `"grace":7`)) is none
+}
+
 // The claims on moving, editing and removing a sign rely on this.
 test "a save is refused if a sign's id is repeated, or could be given out again" {
   damaged = saved.replace(`"id":1,`, each(`"id":0,`, `"id":9,`))

@@ -5,12 +5,13 @@ import ./clause { Clause, Limit, Vehicle, VehicleKind }
 import ./clocks { LimitClock, is_running, minutes_on }
 import ./holiday { Holiday, is_holiday }
 import ./precedence { Curb, Sign, is_silent, ruling_at }
-import ./stay
+import ./stay { Grace }
 
 pub type Pole {
   pub name: Text,
   pub readonly signs: List<Sign> = [],
   pub holidays: List<Holiday> = [],
+  pub grace: Grace = 0,
   next_id: Int = 0,
 }
   claim every sign in @signs { sign.id < @next_id }
@@ -21,7 +22,9 @@ pub type Pole {
 
 pub Pole is Json
 
-pub fn Pole.new(name: Str, take holidays: List<Holiday> = []) -> Pole { Pole { name, holidays } }
+pub fn Pole.new(name: Str, take holidays: List<Holiday> = [], grace: Grace = 0) -> Pole {
+  Pole { name, holidays, grace }
+}
 
 pub fn Pole.curb(self) -> Curb { Curb { signs: @signs, holidays: @holidays } }
 
@@ -300,6 +303,7 @@ pub fn Pole.skip_ids_of(edit self, other: Pole) {
   claim @signs == old @signs
     and @name == old @name
     and @holidays == old @holidays
+    and @grace == old @grace
     and @next_id >= other.next_id
 
   @next_id = max(@next_id, other.next_id)

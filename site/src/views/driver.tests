@@ -101,6 +101,10 @@ pub fn add_holiday_on(tab: BrowserTab, name: Str, date: Str) {
   tab.click("Save the holiday")
 }
 
+pub fn set_grace(tab: BrowserTab, minutes: Int) {
+  tab.type("Grace", if minutes == 0 { "none" } else { "{minutes} minutes" })
+}
+
 pub fn move_up(tab: BrowserTab, number: Int, places: Int = 1) {
   tab.press_in(css(".signs > li:nth-child({number}) > button"), "space")
   for _ in 0..places { tab.press("up") }
