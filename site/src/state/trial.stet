@@ -30,6 +30,9 @@ pub live violation: stay.Violation? = if @arrival is some(minute) {
   none
 }
 
+// When to be gone by, with any grace. It's none just when the violation is.
+pub live departure: Minute? = @violation?.departure(poles.curb, @vehicle, poles.pole.grace)
+
 // The minute that this device's clock shows.
 pub fn now() -> Minute {
   moment = Clock.now()

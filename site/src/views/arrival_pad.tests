@@ -1,7 +1,7 @@
 import test_tabs { BrowserTab, css, open_blank_tab }
 import ../helpers { mlk_day }
 import ../holiday { Holiday }
-import ./driver { arrive, facts, open_at, open_with_holidays }
+import ./driver { arrive, facts, open_at, open_with_holidays, set_grace }
 
 with test_tabs
 
@@ -72,6 +72,21 @@ test "a drag across a holiday finds each row, and doesn't move the week" {
       expect arrival(tab) == "2027-01-{18 + i} 12:00"
     }
 
+    expect tab.bounding_box(css(".week")).y == top
+  }
+}
+
+test "the week doesn't move as the line for grace comes and goes during a drag" {
+  set_time_limit(120s)
+  tab = open_with_holidays(each<List<Holiday>>([], [mlk_day]), "2027-01-20", "15:00")
+  set_grace(tab, 10)
+  tab.resize(each(1300, 390), 1400)
+  top = tab.bounding_box(css(".week")).y
+  point(tab, "Wed", 15)
+  tab.pointer_down()
+  for (day, hour, has_grace) in [("Wed", 12, true), ("Wed", 15, false), ("Mon", 12, true)] {
+    point(tab, day, hour)
+    expect tab.has_text(css(".verdict"), "Grace") == has_grace
     expect tab.bounding_box(css(".week")).y == top
   }
 }

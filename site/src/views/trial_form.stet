@@ -53,7 +53,10 @@ view VehicleChoice(kind: VehicleKind) {
         none if stay.is_endless(poles.curb, @vehicle, arrival) => <small>"no limit"</small>
         none => <small>"a year"</small>
         some(violation) if violation.at == arrival => <small class="danger">"banned"</small>
-        some(violation) => <small>{time_words.short_length(violation.at - arrival)}</small>
+        some(violation) => {
+          departure = violation.departure(poles.curb, @vehicle, poles.pole.grace)
+          <small>{time_words.short_length(departure - arrival)}</small>
+        }
       }
     }
   </label>

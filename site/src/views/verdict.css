@@ -2,7 +2,7 @@
   display: grid;
   align-content: space-between;
   gap: 0.8rem;
-  min-height: 16rem;
+  min-height: calc(16rem + var(--holidays-room, 0rem) + var(--grace-room, 0rem));
   padding: 1.1rem 1.4rem 0.7rem;
   border-radius: 1rem;
   background: linear-gradient(150deg, #2a3340, #171c24);
@@ -10,7 +10,10 @@
 }
 
 /* There's room for two lines of holidays, so that the week doesn't move during a drag across one. */
-.has-holidays { min-height: 20.5rem }
+.has-holidays { --holidays-room: 4.5rem }
+
+/* The line for grace comes and goes during a drag too. */
+.has-grace { --grace-room: 2.5rem }
 
 h2 { display: grid; margin: 0; --glow: #7fe3a8 }
 h2.ban { --glow: #ff9a94 }

@@ -12,6 +12,7 @@ pub view Verdict() {
   <section
     class="verdict"
     class.has-holidays={not poles.pole.holidays.is_empty()}
+    class.has-grace={poles.pole.grace > 0}
     aria-label="The answer"
     aria-live="polite"
   >
@@ -49,15 +50,20 @@ pub view Verdict() {
 }
 
 view Departure(curb: Curb, arrival: Minute, violation: Violation) {
+  live departure = violation.departure(curb, trial.vehicle, poles.pole.grace)
+
   <Headline
     lead="Leave before"
-    answer={time_words.clock(clock_time_of(violation.at))}
-    detail={time_words.date_after(day_of(arrival), day_of(violation.at))}
+    answer={time_words.clock(clock_time_of(@departure))}
+    detail={time_words.date_after(day_of(arrival), day_of(@departure))}
   />
   <dl>
     <Cause signs={curb.signs} violation={violation}/>
-    <Fact name="May stay">{time_words.length(violation.at - arrival)}</Fact>
-    <Holidays curb={curb} arrival={arrival} departure={violation.at}/>
+    <Fact name="May stay">{time_words.length(@departure - arrival)}</Fact>
+    if @departure > violation.at {
+      <Fact name="Grace">{time_words.length(@departure - violation.at)}</Fact>
+    }
+    <Holidays curb={curb} first={arrival} last={violation.at}/>
   </dl>
 }
 
@@ -79,12 +85,12 @@ view Banned(curb: Curb, violation: Violation) {
         "No time in the next {time_words.length(stay.horizon)}"
       }
     </Fact>
-    <Holidays curb={curb} arrival={violation.at} departure={violation.at}/>
+    <Holidays curb={curb} first={violation.at} last={violation.at}/>
   </dl>
 }
 
-view Holidays(curb: Curb, arrival: Minute, departure: Minute) {
-  live found = holiday.between(curb.holidays, day_of(arrival), day_of(departure))
+view Holidays(curb: Curb, first: Minute, last: Minute) {
+  live found = holiday.between(curb.holidays, day_of(first), day_of(last))
 
   if not @found.is_empty() {
     <Fact name={if @found.size == 1 { "Holiday" } else { "Holidays" }}>

@@ -52,6 +52,9 @@ h3 span { color: var(--muted-foreground); font-weight: 400 }
 
 .stay { position: absolute; bottom: 0.45rem; height: 0.5rem; background: var(--stay); box-shadow: 0 0 0 1px #fff; pointer-events: none }
 
+/* The minutes of grace would be hidden under the violation's pin. */
+.with-grace { z-index: 1 }
+
 /* The two pins face away from the stay, so that even a short one shows between them. */
 .pin {
   position: absolute;

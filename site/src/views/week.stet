@@ -112,19 +112,26 @@ view Block(signs: [Sign], period: Period) {
 }
 
 view StayLine(day: Day, arrival: Minute) {
-  live departure = trial.violation?.at else (arrival + stay.horizon)
+  live departure = trial.departure else (arrival + stay.horizon)
   live start = max(arrival - start_of(day), 0)
   live end = min(@departure - start_of(day), minutes_a_day)
 
   if @start < @end {
-    <div class="stay" style.left="{percent(@start)}%" style.width="{percent(@end - @start)}%"></div>
+    <div
+      class="stay"
+      class.with-grace={trial.departure != trial.violation?.at}
+      style.left="{percent(@start)}%"
+      style.width="{percent(@end - @start)}%"
+    ></div>
   }
   if day_of(arrival) == day {
     <div class="pin arrival" class.banned={@departure == arrival} style.left="{percent(@start)}%">
       <Icon name={vehicle_icon(trial.kind)}/>
     </div>
   }
-  if trial.violation is not none and day_of(@departure) == day and @departure > arrival {
-    <div class="pin violation" style.left="{percent(@end)}%"><Icon name={icons.ticket_x}/></div>
+  if trial.violation is some(violation) and day_of(violation.at) == day and violation.at > arrival {
+    <div class="pin violation" style.left="{percent(violation.at - start_of(day))}%">
+      <Icon name={icons.ticket_x}/>
+    </div>
   }
 }
