@@ -41,7 +41,13 @@ view Page() {
         <Warnings/>
         <Week/>
         if trial.arrival is some(arrival) and trial.violation is some(violation) {
-          <Story curb={poles.curb} vehicle={trial.vehicle} arrival={arrival} violation={violation}/>
+          <Story
+            curb={poles.curb}
+            vehicle={trial.vehicle}
+            arrival={arrival}
+            violation={violation}
+            grace={poles.pole.grace}
+          />
         }
       </div>
       <div class="post"><PoleView/><GraceMenu/><HolidayList/></div>

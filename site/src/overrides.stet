@@ -3,7 +3,7 @@
 import ./calendar { Minute }
 import ./clause { Vehicle, VehicleKind }
 import ./precedence { Curb, Ruling, ruling_at }
-import ./stay
+import ./stay { Grace }
 import ./timeline
 
 pub data Override { winner: Ruling, ban: Ruling }
@@ -29,9 +29,11 @@ pub fn with_stay(
   curb: Curb,
   vehicle: Vehicle,
   arrival: Minute,
+  grace: Grace,
 ) -> Map<Override, Minute> {
   // Nobody is told to stay through a posted ban, without a warning that names it.
-  spec told = stay.first_violation(curb, vehicle, arrival)?.at else (arrival + stay.horizon)
+  spec told = stay.first_violation(curb, vehicle, arrival)?.departure(curb, vehicle, grace)
+    else (arrival + stay.horizon)
   claim every minute in arrival..told {
     every ban: Ruling {
       if is_posted_ban(curb, vehicle, ban, minute) {
@@ -45,7 +47,8 @@ pub fn with_stay(
     known.has(override) or override.happens(curb, vehicle, minute)
   }
 
-  departure = stay.first_violation(curb, vehicle, arrival)?.at else (arrival + stay.horizon)
+  departure = stay.first_violation(curb, vehicle, arrival)?.departure(curb, vehicle, grace)
+    else (arrival + stay.horizon)
   var found = known
   for override, minute in find(curb, vehicle, arrival, departure) {
     if not found.has(override) { found[override] = minute }

@@ -3,7 +3,7 @@ import locale
 import ../calendar { Minute, minutes_a_day }
 import ../clause { Vehicle }
 import ../precedence { Curb, Sign }
-import ../stay { Violation }
+import ../stay { Grace, Violation }
 import ../story { Step }
 import ../time_words
 import ../wording
@@ -12,7 +12,7 @@ import ./sign_face { tone }
 // A long stay shows this many steps at each end, until someone asks for the rest.
 const steps_at_each_end = 4
 
-pub view Story(curb: Curb, vehicle: Vehicle, arrival: Minute, violation: Violation) {
+pub view Story(curb: Curb, vehicle: Vehicle, arrival: Minute, violation: Violation, grace: Grace) {
   var shows_all = false
   live steps = story.steps(curb, vehicle, arrival, violation)
   live folded = if @shows_all { 0 } else { max(@steps.size - 2 * steps_at_each_end, 0) }
@@ -32,7 +32,7 @@ pub view Story(curb: Curb, vehicle: Vehicle, arrival: Minute, violation: Violati
         }
       }
     </ol>
-    if do_clocks_change(arrival, violation.at) {
+    if do_clocks_change(arrival, violation.departure(curb, vehicle, grace)) {
       <p class="alert warning">
         "The clocks change during this stay. Its minutes are counted by the clock face, so allow for the change."
       </p>

@@ -1,9 +1,9 @@
 import test_tabs { BrowserTab, css, open_blank_tab }
 import ../clause { Clause }
-import ../helpers { hours, posted_limit, weekdays }
+import ../helpers { always, hours, posted_limit, weekdays }
 import ../link
 import ../pole { Pole }
-import ./driver { arrive, choose, open_at, open_signs, step_notes }
+import ./driver { arrive, choose, open_at, open_signs, set_grace, step_notes }
 
 with test_tabs
 
@@ -66,6 +66,19 @@ test "a stay through a change of the clocks says so" {
   expect tab.has_text(css(".story"), "The clocks change")
   arrive(tab, "2027-03-20", "21:00")
   expect not tab.has_text(css(".story"), "The clocks change")
+}
+
+test "a change of the clocks during the grace is warned of" {
+  var pole = Pole("Elm")
+  pole.add_sign([Clause { rule: :time_limit(60), schedule: always }])
+  tab = open_blank_tab()
+  tab.set_time_zone("America/Chicago")
+  tab.visit("/#{link.encode(pole)}")
+  arrive(tab, each("2027-03-14", "2027-11-07"), "00:50")
+  set_grace(tab, 5)
+  expect not tab.has_text(css(".story"), "The clocks change")
+  set_grace(tab, 15)
+  expect tab.has_text(css(".story"), "The clocks change")
 }
 
 // At two hours a week, this pole's limit lasts 36 weeks.

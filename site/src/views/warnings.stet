@@ -12,7 +12,7 @@ pub view Warnings() {
   live start = calendar.start_of(trial.monday)
   live ahead = overrides.find(poles.curb, trial.vehicle, @start, @start + stay.horizon)
   live found = if trial.arrival is some(arrival) {
-    overrides.with_stay(@ahead, poles.curb, trial.vehicle, arrival)
+    overrides.with_stay(@ahead, poles.curb, trial.vehicle, arrival, poles.pole.grace)
   } else {
     @ahead
   }

@@ -1,10 +1,10 @@
 import test_tabs { css, open_tab }
 import ../clause { Clause }
-import ../helpers { hours }
+import ../helpers { always, hours, span, two_hours }
 import ../link
 import ../pole { Pole }
 import ../schedule { Schedule }
-import ./driver { arrive, facts, move_up, open_at, open_signs }
+import ./driver { arrive, facts, move_up, open_at, open_signs, set_grace }
 
 with test_tabs
 
@@ -80,4 +80,16 @@ test "the warning about a stay outlasts turning the week" {
   // Outside the stay, it looks a year ahead of the week.
   arrive(tab, "2030-09-03", "12:00")
   expect tab.has_text(css(".overrides"), "as on Mon, Sep 1, 2:00 AM.")
+}
+
+test "a ban that's set aside during the grace is warned of, whichever week is drawn" {
+  once = Schedule { ..always, start: 725, end: 780, dates: span("2027-01-11", "2027-01-11") }
+  ban = Clause { rule: :no_parking, schedule: once }
+  tab = open_signs([[two_hours], [ban]], "2027-01-11", "10:00")
+  tab.click("Next week")
+  set_grace(tab, 5)
+  expect tab.count(css(".overrides")) == 0
+  set_grace(tab, 10)
+  expect tab.texts(css(".overrides li")).first()
+    == "Sign 1: 2 hour parking lets this car park during Sign 2: No parking, as on Mon, Jan 11, 12:05 PM."
 }
