@@ -141,11 +141,12 @@ fn Beat.free_name(self, name: Str) -> Text {
   candidate
 }
 
-// Finds a pole with the same signs and holidays, under the same name or a numbered one.
+// Finds a pole with the same signs, holidays and grace, under the same name or a numbered one.
 pub fn Beat.find_copy(self, wanted: Pole) -> Int? {
   claim if result is some(id) {
     @poles.get(id) is some(pole)
       and pole.clauses() == wanted.clauses()
+      and pole.grace == wanted.grace
       and every holiday: Holiday { pole.holidays.has(holiday) == wanted.holidays.has(holiday) }
   }
 

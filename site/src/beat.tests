@@ -62,6 +62,10 @@ test "a copy has the same holidays, in any order" {
   expect beat.find_copy(Pole("Elm", holidays: others)) is none
 }
 
+test "a copy has the same grace" (kept: Grace, sent: Grace) {
+  expect (Beat(Pole("Elm", grace: kept)).find_copy(Pole("Elm", grace: sent)) == 0) == (kept == sent)
+}
+
 test "a pole whose name has any other ending isn't a copy" (name: Text, words: Text) {
   ending = each(" ({words}a)", " (2{words} )", " (2){words}.", " ()", " (2", " 2", " (+2)", "s (2)")
   expect Beat(Pole("{name}{ending}")).find_copy(Pole(name)) is none

@@ -74,6 +74,22 @@ test "a link is refused if a holiday couldn't have been entered" {
   expect decode(codec.base64_url(sent.replace(right, wrong))) is none
 }
 
+test "a link keeps its grace" (grace: Grace) {
+  expect decode(encode(Pole("Elm", grace: grace)))?.grace == grace
+}
+
+test "a link is refused if the menu doesn't offer its grace" {
+  sent = json.encode(Contents { name: "Elm", signs: [], grace: 10 })
+  wrong = each("1", "7", "20", "-5", "10.5", `"10"`, "null", "true", "18446744073709551626")
+  expect decode(codec.base64_url(sent.replace("10", wrong))) is none
+}
+
+// This was made before there was grace.
+test "a link with holidays and no grace opens with none" {
+  sent = `{"name":"Elm","signs":[],"holidays":[{"name":"Parade","date":{"once":"2027-01-26"}}]}`
+  expect decode(codec.base64_url(sent)) == Pole("Elm", holidays: [parade], grace: 0)
+}
+
 // This was made before there were dates and holidays.
 test "an old link opens as it did" {
   old_link = "eyJuYW1lIjoiQWxkZXIgQXZlICYgMTl0aCIsInNpZ25zIjpbW3sicnVsZSI6InN0cmVldF9jbGVhbmluZyIsInNjaGVkdWxlIjp7ImRheXMiOlsidGh1cnNkYXkiXSwic3RhcnQiOjcyMCwiZW5kIjo4NDAsIndlZWtzIjp7Im1vbnRobHkiOlsiZmlyc3QiLCJ0aGlyZCJdfX0sImV4Y2VwdF9wZXJtaXRzIjpbXX1dLFt7InJ1bGUiOnsiem9uZSI6WyJidXMiLG51bGxdfSwic2NoZWR1bGUiOnsiZGF5cyI6WyJtb25kYXkiLCJ0dWVzZGF5Iiwid2VkbmVzZGF5IiwidGh1cnNkYXkiLCJmcmlkYXkiXSwic3RhcnQiOjQyMCwiZW5kIjo1NDAsIndlZWtzIjoid2Vla2x5In0sImV4Y2VwdF9wZXJtaXRzIjpbXX1dLFt7InJ1bGUiOnsidGltZV9saW1pdCI6MjQwfSwic2NoZWR1bGUiOnsiZGF5cyI6WyJtb25kYXkiLCJ0dWVzZGF5Iiwid2VkbmVzZGF5IiwidGh1cnNkYXkiLCJmcmlkYXkiLCJzYXR1cmRheSJdLCJzdGFydCI6NTQwLCJlbmQiOjEwODAsIndlZWtzIjoid2Vla2x5In0sImV4Y2VwdF9wZXJtaXRzIjpbIlpPTkUgQyIsIlZJU0lUT1IiXX0seyJydWxlIjoicGVybWl0X29ubHkiLCJzY2hlZHVsZSI6eyJkYXlzIjpbIm1vbmRheSIsInR1ZXNkYXkiLCJ3ZWRuZXNkYXkiLCJ0aHVyc2RheSIsImZyaWRheSIsInNhdHVyZGF5Iiwic3VuZGF5Il0sInN0YXJ0IjoxMzgwLCJlbmQiOjMwMCwid2Vla3MiOiJ3ZWVrbHkifSwiZXhjZXB0X3Blcm1pdHMiOlsiWk9ORSBDIl19XV19"

@@ -312,9 +312,10 @@ pub fn Pole.skip_ids_of(edit self, other: Pole) {
 // What the signs say, without their ids.
 pub fn Pole.clauses(self) -> List<List<Clause>> { @signs.map(sign => sign.clauses) }
 
-// The signs say the same, in the same order, and the holidays are the same, in any order.
+// They have the same signs in the same order, the same holidays in any order, and the same grace.
 pub fn Pole.says_the_same_as(self, other: Pole) -> Bool {
   @clauses() == other.clauses()
+    and @grace == other.grace
     and @holidays.all(holiday => other.holidays.has(holiday))
     and other.holidays.all(holiday => @holidays.has(holiday))
 }

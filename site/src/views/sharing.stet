@@ -54,7 +54,7 @@ view LinkDialog(address: Str, on.close) {
 
   <dialog.Dialog class="stack" aria-label="Share this pole" on.close={on.close()}>
     <h2>"Share this pole"</h2>
-    <p>"Whoever opens this link gets a copy of the signs and holidays as they are now."</p>
+    <p>"Whoever opens this link gets a copy of the signs, holidays and grace as they are now."</p>
     <input aria-label="Link" readonly value={address}/>
     <footer class="row">
       <span role="status">{@notice}</span>

@@ -3,7 +3,8 @@ import ../helpers { mlk_day, parade }
 import ../link
 import ../pole { Pole }
 import ./driver {
-  choose, except_holidays, facts, holidays, open_with_holidays, pole_name, saved_holidays, titles,
+  choose, except_holidays, facts, headline, holidays, open_at, open_with_holidays, pole_name,
+  saved_holidays, set_grace, titles,
 }
 
 with test_tabs
@@ -65,4 +66,31 @@ test "a link's pole doesn't take the holidays of the one that's open" {
   expect pole_name(tab) == "Elm" and holidays(tab).is_empty()
   choose(tab, "Market St & 4th")
   expect holidays(tab) == ["Parade"]
+}
+
+test "a link gives the sender's answers, whatever grace is kept where it's opened" {
+  set_time_limit(120s)
+  tab = open_at("2027-01-11", "10:00")
+  set_grace(tab, 10)
+  tab.click("Share")
+  address = "/#{tab.value("Link").cut('#').1 else panic("no fragment")}"
+  tab.click("Close")
+  set_grace(tab, 0)
+
+  tab.visit(address)
+  expect pole_name(tab) == "Market St & 4th (2)"
+  expect headline(tab) == "Leave before 12:10 PM Mon, Jan 11, the same day"
+  choose(tab, "Market St & 4th")
+  expect headline(tab) == "Leave before 12:00 PM Mon, Jan 11, the same day"
+  tab.visit(address)
+  expect pole_name(tab) == "Market St & 4th (2)"
+}
+
+test "a link's pole doesn't take the grace of the one that's open" {
+  tab = open_tab("/")
+  set_grace(tab, 15)
+  tab.visit("/#{link.encode(Pole("Elm"))}")
+  expect pole_name(tab) == "Elm" and tab.value("Grace") == "0"
+  choose(tab, "Market St & 4th")
+  expect tab.value("Grace") == "15"
 }
