@@ -144,6 +144,40 @@ pub proof fn a_new_ban_never_puts_off_a_departure(
   }
 }
 
+// Nor with grace, which the new sign can only cut short.
+pub proof fn a_new_ban_never_puts_off_the_end_of_grace(
+  before: Curb,
+  after: Curb,
+  position: Size,
+  clauses: [Clause],
+  vehicle: Vehicle,
+  arrival: Minute,
+  grace: Grace,
+) {
+  require is_added(before.signs, after.signs, position, clauses) and are_all_bans(clauses)
+  require after.holidays == before.holidays
+  claim if stay.first_violation(before, vehicle, arrival) returns some(earlier) {
+    if stay.first_violation(after, vehicle, arrival) returns found {
+      found is some(violation)
+        and violation.departure(after, vehicle, grace) <= earlier.departure(before, vehicle, grace)
+    }
+  }
+
+  a_new_ban_never_puts_off_a_departure(before, after, position, clauses, vehicle, arrival)
+
+  // The old departure came after the whole grace, or at a ban, which still holds.
+  prove if stay.first_violation(before, vehicle, arrival) returns some(earlier) {
+    departure = earlier.departure(before, vehicle, grace)
+    departure == earlier.at + grace or ruling_at(before, vehicle, departure)?.effect == :banned
+  }
+
+  prove every minute: Minute {
+    if ruling_at(before, vehicle, minute)?.effect == :banned {
+      ruling_at(after, vehicle, minute)?.effect == :banned
+    }
+  }
+}
+
 // While a sign on top has nothing to say, each clock below it counts as it would without that sign.
 proof fn a_silent_sign_changes_no_count(
   before: Curb,
@@ -379,6 +413,32 @@ pub proof fn a_copy_gives_the_same_answers(
           arrival,
         )
     }
+  }
+}
+
+// They're told to leave at the same time too, whatever grace their other poles have.
+pub proof fn a_copy_gives_the_same_departure(
+  kept: Pole,
+  sent: Pole,
+  vehicle: Vehicle,
+  arrival: Minute,
+) {
+  require kept.says_the_same_as(sent)
+  claim if stay.first_violation(kept.curb(), vehicle, arrival) returns found {
+    if stay.first_violation(sent.curb(), vehicle, arrival) returns theirs {
+      found?.departure(kept.curb(), vehicle, kept.grace)
+        == theirs?.departure(sent.curb(), vehicle, sent.grace)
+    }
+  }
+
+  a_copy_gives_the_same_answers(kept, sent, vehicle, arrival)
+}
+
+// Grace never changes the first violation, or the sign responsible.
+pub proof fn grace_changes_no_violation(one: Pole, other: Pole, vehicle: Vehicle, arrival: Minute) {
+  require one.signs == other.signs and one.holidays == other.holidays
+  claim if stay.first_violation(one.curb(), vehicle, arrival) returns found {
+    if stay.first_violation(other.curb(), vehicle, arrival) returns theirs { found == theirs }
   }
 }
 

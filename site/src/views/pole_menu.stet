@@ -43,9 +43,8 @@ view NameDialog(naming: Naming, on.close) {
   fn save() {
     on.close()
     match naming {
-      :new_pole => poles.add(
-        Pole(@name.trim(), holidays: poles.pole.holidays, grace: poles.pole.grace)
-      )
+      :new_pole =>
+        poles.add(Pole(@name.trim(), holidays: poles.pole.holidays, grace: poles.pole.grace))
       :open_pole => poles.apply(:rename(@name.trim()))
     }
   }
