@@ -59,7 +59,7 @@ Grace is saved and undone as a sign is. A new pole from the menu starts with the
 
 ## What's proved
 
-These hold for any signs, holidays, vehicle and arrival, whenever the code returns an answer.
+These hold for any signs, holidays, grace, vehicle and arrival, whenever the code returns an answer.
 
 - A clause covers exactly the minutes in its hours, on its weekdays, in its alternate weeks or weeks of the month, with holidays left out or added as it says, and within its dates. The dates found for listing under it skip none (schedule.stet, dates.stet). Weekdays, alternate weeks and dates follow on correctly from January 1, 1970, for five million years each way (calendar.stet).
 - A clause never applies in hours that begin outside its dates or on a holiday that it excepts, and no list of holidays changes a clause that doesn't mention them (clause.stet). A clause expires just when the rules say, and never applies again (schedule.stet).
@@ -67,30 +67,31 @@ These hold for any signs, holidays, vehicle and arrival, whenever the code retur
 - A vehicle is banned by every kind of rule but free parking, a time limit and its own zone, and its limit is the posted one. The stricter of two clauses is the one that allows the shorter stay (clause.stet).
 - The clause that rules is the one that rule 1 describes, and only a higher sign can set a ban aside (precedence.stet).
 - A clause lets a vehicle off only because of the time, its kind, or a permit that the clause names. A clause that rules goes on ruling when the vehicle gains any other permit (clause.stet, precedence.stet).
-- The violation that's found is one, no earlier minute is, and the clause that's named is the one that rule 4 gives. If none is found, there's none in 366 days. Before the departure, no minute is ruled by a ban, whether it's seasonal, temporary, for holidays or for all year, and no clock counts more than its limit, where a clock counts exactly the minutes that rule 2 says (clocks.stet, stay.stet).
+- The violation that's found is one, no earlier minute is, and the clause that's named is the one that rule 4 gives. If none is found, there's none in 366 days. Before the violation, no clock counts more than its limit, where a clock counts exactly the minutes that rule 2 says (clocks.stet, stay.stet).
+- Before the departure, grace included, no minute is ruled by a ban, whether it's seasonal, temporary, for holidays or for all year. After a used-up limit, the departure is later by the whole grace, or is the first banned minute if that's sooner. After a ban, or with no grace, it's the violation's own minute (stay.stet). Grace never changes the first violation or the sign responsible (pole.stet).
 - Where the answer is *No limit*, the vehicle is never in violation from its arrival on, however long it stays (stay.stet).
 - "May park from" is the first minute that isn't banned (stay.stet).
-- Every posted ban that a stay runs through is among the warnings, with the clause that sets it aside. Each warning is true at the minute that it gives. The other kinds that are named are just those for which a ban is set aside (overrides.stet).
-- The steps run from the arrival to the violation, and add up to the stay. Each names the clause that rules, and gives what's left on just the clocks that ran, which is never below zero. The last gives the real offense and the permits that its clause names, and if a limit is used up, its clock's steps add up to exactly that limit (story.stet).
-- A permit that's said to lift a violation lets the vehicle stay longer. One that's said not to help doesn't, and the clause that's then named is the one that rule 4 gives (advice.stet, story.stet).
+- Every posted ban that a stay runs through, in its grace too, is among the warnings, with the clause that sets it aside. Each warning is true at the minute that it gives. The other kinds that are named are just those for which a ban is set aside (overrides.stet).
+- The steps run from the arrival to the violation, and add up to the stay without its grace. Each names the clause that rules, and gives what's left on just the clocks that ran, which is never below zero. The last gives the real offense and the permits that its clause names, and if a limit is used up, its clock's steps add up to exactly that limit (story.stet).
+- A permit that's said to lift a violation puts off or removes the first violation. One that's said not to help doesn't, and the clause that's then named is the one that rule 4 gives (advice.stet, story.stet). The advice takes no account of grace, so within those few minutes it may not match the departure.
 - Each sign's tag is true. The responsible sign is never tagged *Expired*, *Lifted by permit* or *Not for this vehicle*, and if the violation is on arrival, it's tagged as ruling (standing.stet).
 - The periods from which a day is drawn have no gap or overlap, and each is right for all its minutes (timeline.stet).
-- A moved sign lands at the place asked for, an edited one is rewritten where it hangs, and a removed one goes. The other signs keep their clauses and their order. When a sign is added, whoever was banned still is, and it has no ban below it unless it has only the four bans. A new sign of only the four bans is never set aside and never gives a later departure, and a new sign of only time limits never takes over from a limit that's shorter than its longest. Changing or adding a pole leaves the other poles alone (pole.stet, beat.stet).
-- Adding, editing or removing a holiday leaves the signs and the other holidays alone, and changing a sign leaves the holidays alone. *Use for all poles* gives every pole the one list, and changes no name or sign (pole.stet, beat.stet).
+- A moved sign lands at the place asked for, an edited one is rewritten where it hangs, and a removed one goes. The other signs keep their clauses and their order. When a sign is added, whoever was banned still is, and it has no ban below it unless it has only the four bans. A new sign of only the four bans is never set aside and never gives a later departure, with or without grace, and a new sign of only time limits never takes over from a limit that's shorter than its longest. Changing or adding a pole leaves the other poles alone (pole.stet, beat.stet).
+- Adding, editing or removing a holiday leaves the signs and the other holidays alone, and changing a sign leaves the holidays alone. *Use for all poles* gives every pole the one list, and changes no name, sign or grace. Setting a pole's grace changes nothing else, and changing its name, a sign or a holiday leaves its grace alone (pole.stet, beat.stet).
 - A finished clause says what was chosen in the menus that are showing, and opening a clause fills them from it (draft.stet). So it is with a holiday's date (holiday_draft.stet).
-- Once a link has been unpacked, its signs are put up in their order, with its own holidays. A saved pole only counts as a copy if it has the same signs in that order, and the same holidays (link.stet, beat.stet). Two such poles give the same ruling at every minute, and the same first violation (pole.stet).
+- Once a link has been unpacked, its signs are put up in their order, with its own holidays and grace. A saved pole only counts as a copy if it has the same signs in that order, the same holidays and the same grace (link.stet, beat.stet). Two such poles give the same ruling at every minute, the same first violation and the same departure (pole.stet).
 
 ## What's only tested
 
-The proofs stop at values. It's only tested that the page passes them the chosen pole, vehicle, arrival and week, and shows what comes back. That includes all of the words, such as "1 hr 30 min" for 90 minutes, and the drawing.
+The proofs stop at values. It's only tested that the page passes them the chosen pole, its grace, the vehicle, arrival and week, and shows what comes back. That includes all of the words, such as "1 hr 30 min" for 90 minutes, and the drawing.
 
-So are a new sign's exact place, the editor's controls and menus, which drafts count as finished, how permits and holidays' names are spelled, which permits an officer is offered, that a new pole gets the open one's holidays and a link's pole doesn't, dragging, saving, undo, two tabs at once, packing and unpacking a link, matching its name to a saved pole's, the warning that the clocks change, and the one that a pole lists no holidays. Nothing proves that the code always returns without a panic.
+So are a new sign's exact place, the editor's controls and menus, which drafts count as finished, how permits and holidays' names are spelled, which permits an officer is offered, that a new pole gets the open one's holidays and grace and a link's pole doesn't, dragging, saving, undo, two tabs at once, packing and unpacking a link, matching its name to a saved pole's, the warning that the clocks change, and the one that a pole lists no holidays. Nothing proves that the code always returns without a panic.
 
-In case a claim misstates a rule, stays, periods, the advice on permits and the bans that are set aside are also compared with a separate minute-by-minute model (model.tests). It covers six weeks from the arrival, on generated poles with every kind of rule, schedule, dates and holiday, and up to four signs of three clauses. Stays and advice are also compared on signs that are crowded with up to five limits.
+In case a claim misstates a rule, stays, departures with grace, periods, the advice on permits and the bans that are set aside are also compared with a separate minute-by-minute model (model.tests). It covers six weeks from the arrival, on generated poles with every kind of rule, schedule, dates and holiday, and up to four signs of three clauses. Stays, departures and advice are also compared on signs that are crowded with up to five limits. For departures, a ban is added that begins soon after the violation.
 
 ## What's checked as it runs
 
-A save is refused as it's read if it has no pole, a sign with no clauses, two signs on a pole with one id, a holiday with no name, or dates that don't exist or run backward. A link is refused if it has a clause or a holiday that its editor wouldn't save unchanged. Permits in both are respelled as they're read.
+A save is refused as it's read if it has no pole, a sign with no clauses, two signs on a pole with one id, a holiday with no name, or dates that don't exist or run backward. A link is refused if it has a clause or a holiday that its editor wouldn't save unchanged. Either is refused if it has a grace that the menu doesn't offer. Permits in both are respelled as they're read.
 
 ## The code
 

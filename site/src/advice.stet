@@ -1,4 +1,4 @@
-// Whether another permit would let a vehicle stay longer. It always lifts the clause that names it,
+// Whether another permit would put off the violation. It always lifts the clause that names it,
 // but some other clause may then be broken just as soon, or sooner.
 import ./calendar { Minute }
 import ./clause { Vehicle }

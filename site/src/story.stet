@@ -82,7 +82,7 @@ pub fn steps(curb: Curb, vehicle: Vehicle, arrival: Minute, violation: Violation
 
   claim result.last()?.start == violation.at and result.last()?.ruling == violation.ruling
 
-  // The steps add up to the stay that the answer gives.
+  // The steps add up to the stay that the answer gives, less any grace.
   claim result.sum(step => step.minutes()) == violation.at - arrival
 
   // Given the real answer, the reason is true, no step overdraws a limit, and one that's said to be
@@ -98,7 +98,7 @@ pub fn steps(curb: Curb, vehicle: Vehicle, arrival: Minute, violation: Violation
       }
   }
 
-  // A permit is plainly said to lift the violation just when it lets the vehicle stay longer.
+  // A permit is plainly said to lift the violation just when it puts that off or removes it.
   claim result.last()?.note is some(:violation(_, permits))
     and every given in permits { given.is_true(curb, vehicle, arrival, violation.at) }
 
