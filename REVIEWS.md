@@ -1,0 +1,29 @@
+# Reviews
+
+## January 8, 2027, at 83b2d4d (after grace)
+
+I drove the built page in Chromium. Dates are in 2027, and the vehicle is a car with no permits.
+
+I compared it with a minute-by-minute model of my own, for 2,928 arrivals at 488 random poles with every kind of rule, schedule, holiday and grace, around New Year and Feb 29 too. Another 252 arrivals ran out of time within minutes of a ban. The first violation, its sign and the departure always agreed, and at the random poles so did *May park from*, each kind's length and the week.
+
+I also tried double clicks, Ctrl+Z in a menu and in a dialog, 301 undos, two tabs, going Back to a page after another tab's change, a full storage, a save that was cut short, links that were repeated, cut short or had a bad grace, odd permit names, and both changes of the clocks. Nothing was lost without a warning. With 10 signs of three clauses and 15 holidays, a change took under a second. With 40 such signs it took 3 to 5 s, and opening the pole took 16 s.
+
+### Bugs
+
+1. **On a phone, dragging along one day sets the arrival on the day before.** Use a touch screen that's 390 by 844, and Market St & 4th as it comes, with an arrival on Jan 11 at 10:00 AM. Put a finger in the middle of Saturday's row at 10 AM, slide it level to 8 PM an hour at a time, and lift it.
+   - Right: Sat Jan 16 at 8:00 PM, and "Leave before 6:00 AM Mon, Jan 18", as a tap on that spot gives. README.md says that an officer drags the arrival along the week, and the finger never changed height.
+   - Seen: **Fri Jan 15** at 8:00 PM, and "Leave before 10:00 AM Sat, Jan 16". Past 6 PM the week jumps up and down by 35 px under the finger, and the arrival flips between Saturday and Friday at each move. It's the same at widths of 360, 412 and 430. With a mouse at 390, a wobble of one pixel during a press flips it too. At widths from 600 to 1400, the week stayed still at this pole.
+2. **An arrival date that doesn't exist gets the answer for a date that nobody asked about.** At Market St & 4th, with an arrival on Jan 11 at 10:00 AM, click the date's month and type 04312027, a key at a time.
+   - Right: no answer, as when the field is blank. There's no April 31, and the editors refuse such a date.
+   - Seen: the field says 04/31/2027, and the answer is "Leave before 12:00 PM **Sat, Apr 3**, the same day". 02292027 gives Tue, Feb 2. The page goes on answering for that day as the time, the vehicle and the permits are changed. With just the time's hour erased, the old answer stays too. This one is minor, since the date field turns red, and leaving it brings a notice that it's invalid.
+
+### For the owner to decide
+
+README.md allows each of these, and each could hurt someone.
+
+- **A permit that "would lift this" can bring the departure forward.** Give a pole 15 minutes of grace, and put "2 hours, except with permit A" above "No stopping, 12:05 to 1 PM". Arriving at 10:00 AM, the car must leave before 12:15 PM, and is told "Permit A would lift this". With A, it must leave before 12:05 PM.
+- **The departure can run through a posted ban that a higher sign sets aside.** With "2 hours" above "No stopping, 11 AM to noon", a car that arrives at 10:00 AM is told noon, with a warning. It happens in the grace too, as in the case above, where the limit that sets the ban aside is already used up.
+- **Adding a stricter limit can lengthen a stay, with no warning.** Under "2 hours, 8 AM to 6 PM", a car that arrives on a Monday at 9:05 AM has until 11:05 AM. Add "1 hour, 8 to 10 AM", and it has until noon, since the first sign's clock pauses.
+- **A new sign with both a limit and a ban cancels a shorter limit, with no warning.** Under "15 minutes, 8 AM to 6 PM", add one sign that says "4 hours, 9 AM to 6 PM" and "No parking, 2 to 5 AM". It goes on top, and a car that arrives on a Monday at 10:00 AM gets 4 hours.
+- **Grace stops where a ban begins,** which is README.md's open question. It does as described there.
+- **The warning that the clocks change is far from the answer,** under the steps. In Los Angeles, two hours from 12:30 AM on Nov 7 is "Leave before 2:30 AM", which is three real hours. One hour is "1:30 AM", with no warning, though that time comes twice.
