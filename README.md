@@ -59,31 +59,59 @@ Grace is saved and undone as a sign is. A new pole from the menu starts with the
 
 ## What's proved
 
-These hold for any signs, holidays, grace, vehicle and arrival, whenever the code returns an answer.
+These hold for any signs, holidays, grace, vehicle and arrival, whenever the code returns an answer. Two limits apply throughout. Minutes are counted by the clock face, so when the clocks change, a real stay can be an hour longer or shorter. And a vehicle doesn't count as *banned* while a higher sign sets the ban aside.
 
-- A clause covers exactly the minutes in its hours, on its weekdays, in its alternate weeks or weeks of the month, with holidays left out or added as it says, and within its dates. The dates found for listing under it skip none (schedule.stet, dates.stet). Weekdays, alternate weeks and dates follow on correctly from January 1, 1970, for five million years each way (calendar.stet).
-- A clause never applies in hours that begin outside its dates or on a holiday that it excepts, and no list of holidays changes a clause that doesn't mention them (clause.stet). A clause expires just when the rules say, and never applies again (schedule.stet).
-- A holiday falls on just the days that it gives, and those that are found between two dates are just the ones that fall then (holiday.stet).
-- A vehicle is banned by every kind of rule but free parking, a time limit and its own zone, and its limit is the posted one. The stricter of two clauses is the one that allows the shorter stay (clause.stet).
-- The clause that rules is the one that rule 1 describes, and only a higher sign can set a ban aside (precedence.stet).
-- A clause lets a vehicle off only because of the time, its kind, or a permit that the clause names. A clause that rules goes on ruling when the vehicle gains any other permit (clause.stet, precedence.stet).
-- The violation that's found is one, no earlier minute is, and the clause that's named is the one that rule 4 gives. If none is found, there's none in 366 days. Before the violation, no clock counts more than its limit, where a clock counts exactly the minutes that rule 2 says (clocks.stet, stay.stet).
-- Before the departure, grace included, no minute is ruled by a ban, whether it's seasonal, temporary, for holidays or for all year. After a used-up limit, the departure is later by the whole grace, or is the first banned minute if that's sooner. After a ban, or with no grace, it's the violation's own minute (stay.stet). Grace never changes the first violation or the sign responsible (pole.stet).
-- Where the answer is *No limit*, the vehicle is never in violation from its arrival on, however long it stays (stay.stet).
-- "May park from" is the first minute that isn't banned (stay.stet).
-- Every posted ban that a stay runs through, in its grace too, is among the warnings, with the clause that sets it aside. Each warning is true at the minute that it gives. The other kinds that are named are just those for which a ban is set aside (overrides.stet).
-- The steps run from the arrival to the violation, and add up to the stay without its grace. Each names the clause that rules, and gives what's left on just the clocks that ran, which is never below zero. The last gives the real offense and the permits that its clause names, and if a limit is used up, its clock's steps add up to exactly that limit (story.stet).
-- A permit that's said to lift a violation puts off or removes the first violation. One that's said not to help doesn't, and the clause that's then named is the one that rule 4 gives (advice.stet, story.stet). The advice takes no account of grace, so within those few minutes it may not match the departure.
-- Each sign's tag is true. The responsible sign is never tagged *Expired*, *Lifted by permit* or *Not for this vehicle*, and if the violation is on arrival, it's tagged as ruling (standing.stet).
-- The periods from which a day is drawn have no gap or overlap, and each is right for all its minutes (timeline.stet).
-- A moved sign lands at the place asked for, an edited one is rewritten where it hangs, and a removed one goes. The other signs keep their clauses and their order. When a sign is added, whoever was banned still is, and it has no ban below it unless it has only the four bans. A new sign of only the four bans is never set aside and never gives a later departure, with or without grace, and a new sign of only time limits never takes over from a limit that's shorter than its longest. Changing or adding a pole leaves the other poles alone (pole.stet, beat.stet).
-- Adding, editing or removing a holiday leaves the signs and the other holidays alone, and changing a sign leaves the holidays alone. *Use for all poles* gives every pole the one list, and changes no name, sign or grace. Setting a pole's grace changes nothing else, and changing its name, a sign or a holiday leaves its grace alone (pole.stet, beat.stet).
-- A finished clause says what was chosen in the menus that are showing, and opening a clause fills them from it (draft.stet). So it is with a holiday's date (holiday_draft.stet).
-- Once a link has been unpacked, its signs are put up in their order, with its own holidays and grace. A saved pole only counts as a copy if it has the same signs in that order, the same holidays and the same grace (link.stet, beat.stet). Two such poles give the same ruling at every minute, the same first violation and the same departure (pole.stet).
+**When a clause applies** (calendar.stet, dates.stet, holiday.stet, schedule.stet, clause.stet)
+
+- Weekdays, alternate weeks and dates are right for five million years each way from 1970.
+- A clause covers exactly the minutes that its hours, weekdays, weeks, dates and choice about holidays give. The dates that are found for listing under it skip none.
+- A clause never applies in hours that begin outside its dates, or on a holiday that it excepts. Holidays never change a clause that doesn't mention them.
+- A clause expires just when the rules say, and never applies again.
+- A holiday falls on just the days that it gives, and a search between two dates finds just those that fall then.
+
+**Which clause rules** (clause.stet, precedence.stet)
+
+- Every kind of rule bans a vehicle, except free parking, a time limit and its own zone. Its limit is the posted one.
+- The clause that rules is the one that rule 1 gives, where the stricter of two is the one that allows the shorter stay. Only a higher sign can set a ban aside.
+- A clause lets a vehicle off only because of the time, its kind, or a permit that the clause names. Gaining any other permit never stops that clause from ruling.
+
+**The answer** (clocks.stet, stay.stet, pole.stet)
+
+- The first violation is a real one, no earlier minute is, and the clause that's named is the one that rule 4 gives. If none is found, there's none as far ahead as the page looks.
+- Each clock counts exactly the minutes that rule 2 says, and none passes its limit before the violation.
+- The vehicle is never banned before its departure, with any grace.
+- After a used-up limit, the departure is later by the whole grace, unless a ban begins sooner, and then it's that ban's first minute. After a ban, or with no grace, it's the violation's own minute.
+- Grace never changes the first violation or the sign responsible.
+- *No limit* means that the vehicle is never in violation, however long it stays.
+- *May park from* is the first minute that isn't banned.
+
+**What explains the answer** (overrides.stet, story.stet, advice.stet, standing.stet, timeline.stet)
+
+- Each ban that's set aside during a stay or its grace gets a warning, as far ahead as the page looks. The warning names the clause that sets it aside, and is true at the minute that it gives. The other kinds of vehicle that are named are just those for which a ban is set aside.
+- The steps run from the arrival to the violation, and add up to the stay without its grace. Each names the clause that rules, and what's left on just the clocks that ran, which is never below zero.
+- The last step gives the real offense, and the permits that its clause names. If a limit is used up, its steps add up to exactly that limit.
+- A permit that *would lift this* puts off or removes the first violation. That doesn't promise a later departure: with grace, it can even be earlier. A permit that *wouldn't help* does neither, and the clause that's then named is the one that rule 4 gives.
+- Each sign's tag is true. The responsible sign is never tagged *Expired*, *Lifted by permit* or *Not for this vehicle*. If the violation is on arrival, it's tagged as ruling.
+- The periods from which a day is drawn have no gap or overlap, and each is right for all its minutes.
+
+**Changing a pole** (pole.stet, beat.stet, draft.stet, holiday_draft.stet)
+
+- A moved sign lands at the place asked for, an edited one is rewritten where it hangs, and a removed one goes. The other signs keep their clauses and their order.
+- When a sign is added, whoever was banned still is.
+- A new sign with only No parking, No stopping, Street cleaning or Permit parking only clauses isn't set aside by any sign that's there. It never gives a later departure, with or without grace.
+- A new sign of only time limits never takes over from a limit that's shorter than its own longest. Recognizing such a sign is only tested. It can still lengthen a stay, since the clocks of lower signs pause while it decides.
+- Changing a sign, a holiday, the grace or the name changes nothing else on that pole. Changing or adding a pole leaves the other poles alone.
+- *Use for all poles* gives every pole the one list of holidays, and changes no name, sign or grace.
+- A finished clause says what was chosen in the menus that are showing, and opening a clause fills those menus from it. The same goes for a holiday's date.
+
+**Links** (link.stet, beat.stet, pole.stet)
+
+- Once a link has been unpacked, its pole has the link's signs in their order, and the link's holidays and grace.
+- A saved pole only counts as a copy if it has all of those too. It then gives the same ruling at every minute, the same first violation and the same departure.
 
 ## What's only tested
 
-The proofs stop at values. It's only tested that the page passes them the chosen pole, its grace, the vehicle, arrival and week, and shows what comes back. That includes all of the words, such as "1 hr 30 min" for 90 minutes, and the drawing.
+The proofs stop at values. It's only tested that the page passes them the chosen pole's signs, holidays and grace, the vehicle, the arrival and the week, that it looks a full 366 days ahead, and that it shows what comes back. That includes all of the words, such as "1 hr 30 min" for 90 minutes, and the drawing.
 
 So are a new sign's exact place, the editor's controls and menus, which drafts count as finished, how permits and holidays' names are spelled, which permits an officer is offered, that a new pole gets the open one's holidays and grace and a link's pole doesn't, dragging, saving, undo, two tabs at once, packing and unpacking a link, matching its name to a saved pole's, the warning that the clocks change, and the one that a pole lists no holidays. Nothing proves that the code always returns without a panic.
 
