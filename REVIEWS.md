@@ -27,3 +27,24 @@ README.md allows each of these, and each could hurt someone.
 - **A new sign with both a limit and a ban cancels a shorter limit, with no warning.** Under "15 minutes, 8 AM to 6 PM", add one sign that says "4 hours, 9 AM to 6 PM" and "No parking, 2 to 5 AM". It goes on top, and a car that arrives on a Monday at 10:00 AM gets 4 hours.
 - **Grace stops where a ban begins,** which is README.md's open question. It does as described there.
 - **The warning that the clocks change is far from the answer,** under the steps. In Los Angeles, two hours from 12:30 AM on Nov 7 is "Leave before 2:30 AM", which is three real hours. One hour is "1:30 AM", with no warning, though that time comes twice.
+
+## January 8, 2027, at 827dcac (a second look)
+
+The code is the same as in the review above, so its two bugs are still open. I drove the released page in Chromium, with a mouse, keys and emulated touch, and looked mostly at the supervisor's side. Dates are in 2027, and the vehicle is a car with no permits.
+
+I built or edited 40 signs by random choices in the menus, some with odd permit names. Each reopened with the same choices, and was undone and redone exactly. Links to those poles gave the same page in a fresh browser profile. I also tried dragging signs by mouse and by finger, scrolling over them, Undo during a drag, permits that were typed and not entered, 30 arrivals typed a key at a time, two-digit years, the years 1000 and 9999, *Now* in four odd time zones, and blocked storage. Saves and links from two earlier versions opened, and a tab that still ran one of those couldn't save over newer data. At both sample poles, the week stayed still as the arrival changed, at widths from 600 to 1920.
+
+### Bugs
+
+1. **A double click on a holiday's Remove button also removes the next holiday, with no notice.** Use a window of 1400 by 844. At Market St & 4th, add New Year's Day (Jan 1), MLK Day (Jan 18) and Presidents' Day (Feb 15), and set Sign 4 to *Except holidays*. Arriving on Jan 18 at 10:00 AM, the answer is "Leave before 4:00 PM". Scroll to about 100 px short of the page's end, and double-click *Remove New Year's Day*.
+   - Right: only New Year's Day goes, and the answer stays 4:00 PM. Nobody chose MLK Day, and a double click on a sign's Remove button takes just that sign.
+   - Seen: **MLK Day goes too**, and the answer is "Leave before **12:00 PM**", by Sign 4, so a car could be ticketed on the holiday. One Undo brings back only MLK Day, and after a reload both are gone for good. It's the same with 80 or 300 ms between the clicks, and with a double tap at 390 by 844. With the page scrolled to its very end, only one went.
+   - On that phone, a double tap on *Remove clause 1*, just after giving a new sign three clauses, also removed two. That matters less, since nothing has been saved yet.
+
+### For the owner to decide
+
+Neither SPEC.md nor README.md rules these out, and each could hurt someone.
+
+- **A new, shorter limit can have no effect at all, with no warning.** At Alder Ave & 19th, add "15 minutes, Mon–Fri, 9 AM to 6 PM". It goes under the 4 hour sign, because that sign also has a ban at night. A car that arrives on Jan 11 at 10:00 AM still gets 4 hours. The only hint is the tag *Outranked on arrival*.
+- **Opening a link in another tab can make a deletion final.** Delete Alder Ave & 19th, and open a link to a pole that isn't saved yet in a second tab. In the first tab Undo is now off, while its notice still says "Deleted Alder Ave & 19th. Undo brings it back."
+- **In a high-contrast theme, the week isn't drawn and choices don't show.** With Chromium's emulation of forced colors, the week has its labels and pins but no bars or stay's line, so nothing shows where a ban ends. The chosen vehicle looks like the others, and so do the ticked days in the editor. The answer and the sign's preview can still be read.
