@@ -1,11 +1,9 @@
 import test_tabs { BrowserTab, css, open_blank_tab }
 import ../helpers { mlk_day }
 import ../holiday { Holiday }
-import ./driver { arrive, facts, open_at, open_with_holidays, set_grace }
+import ./driver { arrival, arrive, facts, open_at, open_with_holidays, set_grace }
 
 with test_tabs
-
-fn arrival(tab: BrowserTab) -> Text { "{tab.value("Arrival date")} {tab.value("Arrival time")}" }
 
 fn point(tab: BrowserTab, day: Str, hour: Int) {
   row = css("[data-day={day}]")
