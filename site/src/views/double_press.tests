@@ -1,7 +1,9 @@
-import test_tabs { css, wait }
+import json
+import test_tabs { BrowserTab, css, open_blank_tab, role, wait }
 import ../dates { MonthDay }
 import ../helpers { mlk_day }
 import ../holiday { Holiday }
+import ../samples
 import ./driver { arrival, except_holidays, facts, headline, holidays, open_at, open_with_holidays }
 
 with test_tabs
@@ -34,4 +36,85 @@ test "a double click that closes the editor leaves the arrival alone" {
   wait(1s)
   tab.click(css("[data-day=Wed]"))
   expect arrival(tab) == "2027-01-13 12:00"
+}
+
+// Each presses its steps in turn. The last one removes something, or closes a dialog or a menu.
+table Errand       | steps: List<Text> {
+  remove_a_sign    | ["Remove sign 1"]
+  remove_a_holiday | ["Remove New Year's Day"]
+  remove_a_twin    | [css(".holidays li:nth-child(2) [data-tip=Remove]")]
+  remove_a_clause  | ["Add a sign", "Add a clause", "Add a clause", "Remove clause 1"]
+  remove_a_permit  | ["Edit sign 4", css(".chip:first-of-type .chip-remove")]
+  delete_the_pole  | ["Poles", "Delete this pole"]
+  open_a_pole      | ["Poles", "Alder Ave & 19th"]
+  save_a_sign      | ["Edit sign 4", "Save the sign"]
+  cancel_a_sign    | ["Edit sign 4", "Cancel"]
+  save_a_holiday   | ["Edit New Year's Day", "Save the holiday"]
+  cancel_a_holiday | ["Add a holiday", "Cancel"]
+  save_a_name      | ["Poles", "Rename this pole…", "Save"]
+  close_the_link   | ["Share", "Close"]
+}
+
+type Pointer = mouse | finger
+
+// Returns what the page shows, once the errand's last step has been pressed once or twice.
+fn outcome(errand: Errand, pointer: Pointer, is_double: Bool) -> Text {
+  var saved = samples.first_beat()
+  for holiday in [new_year, mlk_day, mlk_day, presidents] {
+    saved.apply(0, :put_holiday(none, holiday))
+  }
+
+  tab = open_blank_tab(browser: "{is_double}")
+  tab.store(:local, "beat", json.encode(saved))
+  if pointer == :finger {
+    tab.add_touch_screen()
+    tab.resize(390, 844)
+  } else {
+    tab.resize(1280, 800)
+  }
+
+  tab.visit("/")
+  _ = tab.bounding_box(css("html"))
+  last = errand.steps.size - 1
+  for step in errand.steps[..last] { tab.click(step) }
+
+  // At the page's very end, a list that shrinks moves down, and the next row misses the pointer.
+  target = errand.steps[last]
+  tab.hover(target)
+  if errand is :remove_a_holiday | :remove_a_twin {
+    for down in [5000.0, -100.0] { tab.scroll_by(css(".holidays"), 0, down) }
+  }
+
+  wait(1s)
+  match pointer {
+    :mouse => if is_double { tab.double_click(target) } else { tab.click(target) }
+    :finger => {
+      box = tab.bounding_box(target)
+      for _ in 0..(if is_double { 2 } else { 1 }) {
+        tap_at(tab, box.x + box.width / 2.0, box.y + box.height / 2.0)
+        wait(150ms)
+      }
+    }
+  }
+
+  // A press hides a tooltip, even if it does nothing else.
+  wait(1s)
+  tips = tab.texts(role(:tooltip))
+  shown = tab.screen().lines().filter(line => not tips.has(line)).join("\n")
+  tab.close()
+  shown
+}
+
+// Taps a point of the window, whatever is there.
+fn tap_at(tab: BrowserTab, x: F64, y: F64) {
+  front = css(if tab.count(css("dialog[open]")) > 0 { "dialog[open]" } else { "html" })
+  box = tab.bounding_box(front)
+  tab.finger_down(front, x - box.x, y - box.y)
+  tab.finger_up()
+}
+
+test "a double press that takes something away does just what a single one does" {
+  set_time_limit(5m)
+  (errand, pointer) = (each(Errand.all), each(Pointer.all))
+  expect outcome(errand, pointer, true) == outcome(errand, pointer, false)
 }

@@ -13,7 +13,9 @@ pub fn arrive(tab: BrowserTab, date: Str, time: Str) {
   tab.type("Arrival time", time)
 }
 
-pub fn arrival(tab: BrowserTab) -> Text { "{tab.value("Arrival date")} {tab.value("Arrival time")}" }
+pub fn arrival(tab: BrowserTab) -> Text {
+  "{tab.value("Arrival date")} {tab.value("Arrival time")}"
+}
 
 // The downtown pole's street is cleaned on January 12 and 26, 2027.
 pub fn open_at(date: Str, time: Str) -> BrowserTab {
