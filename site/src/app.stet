@@ -4,6 +4,7 @@ import widgets/toasts
 import widgets/tooltips
 import ./state/poles
 import ./views/top_bar { TopBar }
+import ./views/double_press { DoublePressGuard }
 import ./views/grace_menu { GraceMenu }
 import ./views/holiday_list { HolidayList }
 import ./views/pole_view { PoleView }
@@ -52,6 +53,7 @@ view Page() {
       </div>
       <div class="post"><PoleView/><GraceMenu/><HolidayList/></div>
     </main>
+    <DoublePressGuard/>
     <tooltips.Tooltips/>
     <toasts.ToastList/>
     <dialog.ConfirmDialog/>

@@ -2,6 +2,7 @@
 import time
 import ../calendar { minutes_a_day, start_of }
 import ../state/trial
+import ./double_press
 
 const step = 15
 const steps_a_day = minutes_a_day / step
@@ -48,6 +49,11 @@ pub view ArrivalPad(children: view(), ...div) {
     trial.show_week_of(shown)
   }
 
+  // A second click is only known at its mousedown, which comes just after the drag has begun.
+  fn call_off_if_dropped() {
+    if double_press.is_dropping { call_off() }
+  }
+
   fn press(key: KeyEvent) {
     if key.key == "Escape" { call_off() }
     if key.alt or key.ctrl or key.meta { return }
@@ -62,6 +68,7 @@ pub view ArrivalPad(children: view(), ...div) {
     tabindex="0"
     aria-label="Days of the week. The arrow keys move the arrival."
     on.pointerdown={begin(event)}
+    on.mousedown={call_off_if_dropped()}
     on.pointermove={if @drag?.pointer == event.id { arrive_under(event) }}
     on.pointerup={finish(event)}
     on.pointercancel={call_off()}

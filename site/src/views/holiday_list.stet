@@ -18,12 +18,14 @@ pub view HolidayList() {
     toasts.show("Every pole now has this list of holidays.")
   }
 
-  <section class="card holidays" aria-label="Holidays">
+  <section class="card holidays" aria-label="Holidays" tabindex="-1">
     <h2>"Holidays"</h2>
     if poles.pole.holidays.is_empty() {
       <p class="muted">"None yet. A sign can say “except holidays” or “and holidays”."</p>
     } else {
-      <ul class="list">
+      // Two holidays can be alike, so rows go by position. A removal draws them all afresh, or the
+      // button that was pressed would stay, and be the next holiday's.
+      <ul class="list" key={poles.pole.holidays.size}>
         for i, holiday in poles.pole.holidays key i {
           <HolidayRow holiday={holiday} on.open={open_editor(holiday)}/>
         }
