@@ -1,7 +1,7 @@
 import test_tabs { BrowserTab, css, open_blank_tab }
 import ../helpers { mlk_day }
 import ../holiday { Holiday }
-import ./driver { arrival, arrive, facts, open_at, open_with_holidays, set_grace }
+import ./driver { arrival, arrive, facts, headline, open_at, open_with_holidays, set_grace }
 
 with test_tabs
 
@@ -87,4 +87,27 @@ test "the week doesn't move as the line for grace comes and goes during a drag" 
     expect tab.has_text(css(".verdict"), "Grace") == has_grace
     expect tab.bounding_box(css(".week")).y == top
   }
+}
+
+test "a finger that slides level along a day stays on that day" {
+  set_time_limit(120s)
+  tab = open_blank_tab()
+  tab.add_touch_screen()
+  tab.resize(each(390, 360, 430), 844)
+  tab.visit("/")
+  arrive(tab, "2027-01-11", "10:00")
+  row = css("[data-day=Sat]")
+  size = tab.bounding_box(row)
+  tab.finger_down(row, size.width * 10.0 / 24.0, size.height / 2.0)
+  (start, week) = (tab.bounding_box(row), tab.bounding_box(css(".week")))
+  for hour in 11..=20 {
+    tab.finger_move(row, size.width * F64(hour) / 24.0, size.height / 2.0)
+    expect tab.bounding_box(row) == start and tab.bounding_box(css(".week")) == week
+    expect arrival(tab) == "2027-01-16 {hour}:00"
+  }
+
+  tab.finger_up()
+  expect arrival(tab) == "2027-01-16 20:00" and facts(tab)[1] == "Sign 3: Loading zone"
+  expect headline(tab) == "Leave before 6:00 AM Mon, Jan 18, 2 days later"
+  expect tab.is_visible("Show the violation")
 }
