@@ -1,4 +1,4 @@
-import test_tabs { BrowserTab, css, open_blank_tab }
+import test_tabs { BrowserTab, css, open_blank_tab, wait }
 import ../helpers { mlk_day }
 import ../holiday { Holiday }
 import ./driver { arrival, arrive, facts, headline, open_at, open_with_holidays, set_grace }
@@ -110,4 +110,39 @@ test "a finger that slides level along a day stays on that day" {
   expect arrival(tab) == "2027-01-16 20:00" and facts(tab)[1] == "Sign 3: Loading zone"
   expect headline(tab) == "Leave before 6:00 AM Mon, Jan 18, 2 days later"
   expect tab.is_visible("Show the violation")
+}
+
+// Where the page is when the press begins.
+type Start = as_opened | week_turned | scrolled_to_the_end
+
+test "the week keeps still under a press, however the page round it grows and shrinks" {
+  set_time_limit(5m)
+
+  // This name takes more lines than the answer keeps free, at any width.
+  wordy = Holiday { ..mlk_day, name: "Day of Service ".repeat(14).trim() }
+  start = each(Start.all)
+  first_date = if start == :week_turned { "2027-01-11" } else { "2027-01-18" }
+  tab = open_with_holidays([wordy], first_date, "10:00")
+  (width, height) = each((320, 1700), (390, 844), (1000, 900), (1400, 2400))
+  tab.resize(width, height)
+  match start {
+    :as_opened => {}
+    :week_turned => tab.click("Next week")
+    :scrolled_to_the_end => tab.scroll_by(css(".days"), 0, 5000)
+  }
+
+  point(tab, "Sun", 12)
+  days = tab.bounding_box(css(".days"))
+  tab.pointer_down()
+  for (day, date, hour) in [("Sun", 24, 12), ("Mon", 18, 17), ("Sat", 23, 20), ("Mon", 18, 21)] {
+    point(tab, day, hour)
+    expect tab.bounding_box(css(".days")) == days and arrival(tab) == "2027-01-{date} {hour}:00"
+    expect tab.has_text(css(".verdict"), "Day of Service") == (day == "Mon")
+  }
+
+  // Nor does it move before a second click could come.
+  point(tab, "Sun", 12)
+  tab.pointer_up()
+  wait(400ms)
+  expect tab.bounding_box(css(".days")) == days
 }
