@@ -38,10 +38,8 @@ main { display: grid; grid-template-columns: 24rem minmax(0, 1fr); gap: 1rem; al
 .desk > * { flex: 1 1 100%; min-width: 0 }
 .desk > :is(.trial, .verdict) { flex-basis: 22rem }
 
-/* The steps under the week shrink and grow during a drag. Keeping room for them stops a page that's
-   scrolled to its end from sliding under the pointer. */
+/* The page shrinks and grows during a drag, and a scroll bar that came would narrow the week. */
 html { scrollbar-gutter: stable }
-main:has(.days:active) { padding-bottom: 24rem }
 
 .card { padding: 1rem 1.2rem; border-radius: 1rem }
 .card h2 { margin: 0; font-size: 1.05rem }

@@ -11,6 +11,7 @@ import ./views/pole_view { PoleView }
 import ./views/trial_form { TrialForm }
 import ./views/verdict { Verdict }
 import ./views/warnings { Warnings }
+import ./views/steady { Steady }
 import ./views/story_view { Story }
 import ./state/trial
 import ./views/week { Week }
@@ -34,25 +35,27 @@ view Page() {
   }
 
   <div class="page" on.keydown={press(event)}>
-    <TopBar/>
-    <main>
-      <div class="desk">
-        <TrialForm/>
-        <Verdict/>
-        <Warnings/>
-        <Week/>
-        if trial.arrival is some(arrival) and trial.violation is some(violation) {
-          <Story
-            curb={poles.curb}
-            vehicle={trial.vehicle}
-            arrival={arrival}
-            violation={violation}
-            grace={poles.pole.grace}
-          />
-        }
-      </div>
-      <div class="post"><PoleView/><GraceMenu/><HolidayList/></div>
-    </main>
+    <Steady>
+      <TopBar/>
+      <main>
+        <div class="desk">
+          <TrialForm/>
+          <Verdict/>
+          <Warnings/>
+          <Week/>
+          if trial.arrival is some(arrival) and trial.violation is some(violation) {
+            <Story
+              curb={poles.curb}
+              vehicle={trial.vehicle}
+              arrival={arrival}
+              violation={violation}
+              grace={poles.pole.grace}
+            />
+          }
+        </div>
+        <div class="post"><PoleView/><GraceMenu/><HolidayList/></div>
+      </main>
+    </Steady>
     <DoublePressGuard/>
     <tooltips.Tooltips/>
     <toasts.ToastList/>

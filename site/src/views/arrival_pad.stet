@@ -24,12 +24,13 @@ fn arrive_under(pointer: PointerEvent) {
   trial.arrive_at(start_of(trial.monday + row) + column * step)
 }
 
-pub view ArrivalPad(children: view(), ...div) {
+pub view ArrivalPad(children: view(), on.begin, on.end, ...div) {
   var drag: Drag? = none
 
   fn begin(pointer: PointerEvent) {
     if pointer.button != 0 or (@drag is some(other) and other.pointer != pointer.id) { return }
     @drag = Drag { pointer: pointer.id, date: trial.date, time_of_day: trial.time_of_day }
+    on.begin()
 
     // A finger may only be about to scroll the page.
     if not pointer.touch { arrive_under(pointer) }
@@ -38,11 +39,13 @@ pub view ArrivalPad(children: view(), ...div) {
   fn finish(pointer: PointerEvent) {
     if @drag?.pointer != pointer.id { return }
     @drag = none
+    on.end()
     if pointer.touch { arrive_under(pointer) }
   }
 
   fn call_off() {
     before = @drag.take() else return
+    on.end()
     shown = copy trial.monday
     trial.set_date(before.date)
     trial.set_time(before.time_of_day)

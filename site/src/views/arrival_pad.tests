@@ -123,7 +123,14 @@ test "the week keeps still under a press, however the page round it grows and sh
   start = each(Start.all)
   first_date = if start == :week_turned { "2027-01-11" } else { "2027-01-18" }
   tab = open_with_holidays([wordy], first_date, "10:00")
-  (width, height) = each((320, 1700), (390, 844), (1000, 900), (1400, 2400))
+
+  // On a phone the signs come last, so the week is out of sight at the page's end.
+  (width, height) = if start == :scrolled_to_the_end {
+    each((1000, 1200), (1400, 900))
+  } else {
+    each((320, 1700), (390, 844), (1000, 900), (1400, 2400))
+  }
+
   tab.resize(width, height)
   match start {
     :as_opened => {}

@@ -11,16 +11,35 @@ import ../timeline { Period }
 import ../wording
 import ./arrival_pad { ArrivalPad }
 import ./sign_face { tone, vehicle_icon }
+import ./steady
+
+// The minutes that the heading's links lead to.
+data Marks { arrival: Minute?, violation: Minute? }
 
 pub view Week() {
+  live marks = Marks { arrival: trial.arrival, violation: trial.violation?.at }
+
+  // A link that comes or goes can wrap the heading, so the links wait until a press is over.
+  var marks_at_press: Marks? = none
+
+  fn begin_press() {
+    @marks_at_press = @marks
+    steady.hold()
+  }
+
+  fn end_press() {
+    @marks_at_press = none
+    steady.let_go()
+  }
+
   <section class="card week" aria-label="The week">
-    <Heading/>
+    <Heading marks={@marks_at_press else @marks}/>
     <div class="hours" aria-hidden="true">
       for hour in 0..24 by 3 {
         <span>{time_words.clock(hour * 60).replace(":00", "")}</span>
       }
     </div>
-    <ArrivalPad class="days">
+    <ArrivalPad class="days" on.begin={begin_press()} on.end={end_press()}>
       for offset in 0..7 { <DayRow day={trial.monday + offset}/> }
     </ArrivalPad>
     <ul class="key">
@@ -33,7 +52,7 @@ pub view Week() {
   </section>
 }
 
-view Heading() {
+view Heading(marks: Marks) {
   live sunday = trial.monday + 6
   live dates = "{time_words.month_and_day(trial.monday)} – {time_words.month_and_day(@sunday)}"
 
@@ -41,9 +60,9 @@ view Heading() {
     <h2>
       "{@dates}, {calendar.date_of(@sunday).year} "<small>"for this {trial.kind.name}"</small>
     </h2>
-    if trial.arrival is some(arrival) { <WeekLink minute={arrival} label="Show the arrival"/> }
-    if trial.violation is some(violation) and violation.at != trial.arrival {
-      <WeekLink minute={violation.at} label="Show the violation"/>
+    if marks.arrival is some(arrival) { <WeekLink minute={arrival} label="Show the arrival"/> }
+    if marks.violation is some(violation) and violation != marks.arrival {
+      <WeekLink minute={violation} label="Show the violation"/>
     }
     <button
       class="icon ghost"
