@@ -1,10 +1,11 @@
-import test_tabs { css, open_tab }
-import ../clause { Clause }
-import ../helpers { always, hours, span, two_hours }
+import test_tabs { BrowserTab, css, open_tab }
+import ../calendar { Weekday }
+import ../clause { Clause, VehicleKind }
+import ../helpers { always, hours, posted_limit, span, two_hours }
 import ../link
 import ../pole { Pole }
 import ../schedule { Schedule }
-import ./driver { arrive, facts, move_up, open_at, open_signs, set_grace }
+import ./driver { arrive, choose, facts, move_up, open_at, open_signs, set_grace, start_daily_ban }
 
 with test_tabs
 
@@ -92,4 +93,49 @@ test "a ban that's set aside during the grace is warned of, whichever week is dr
   set_grace(tab, 10)
   expect tab.texts(css(".overrides li")).first()
     == "Sign 1: 2 hour parking lets this car park during Sign 2: No parking, as on Mon, Jan 11, 12:05 PM."
+}
+
+fn outranked(tab: BrowserTab) -> List<Text> { tab.texts(css(".outranked li")) }
+
+test "a new limit that goes under a longer one brings a warning, until it holds" {
+  set_time_limit(120s)
+  tab = open_at("2027-01-11", "10:00")
+  choose(tab, "Alder Ave & 19th")
+  tab.click("Add a sign")
+  tab.type("Longest stay", "15 minutes")
+  tab.type("From", "09:00")
+  tab.click("Save the sign")
+  expect facts(tab)[..2] == ["Mon, Jan 11, 2:00 PM", "Sign 3: 4 hour parking"]
+  expect outranked(tab) == [
+    "Sign 3: 4 hour parking outranks Sign 4: 15 minute parking, as on Mon, Jan 11, 9:00 AM.",
+    "If a shorter limit should hold, drag its sign higher.",
+  ]
+  expect tab.count(css(".overrides, .other-kinds")) == 0
+
+  if each(true, false) { tab.click("ZONE C") } else { move_up(tab, 4) }
+  expect outranked(tab).is_empty() and facts(tab)[0] == "Mon, Jan 11, 10:15 AM"
+}
+
+test "a new sign that goes on top for its ban is warned of if its limit is longer" {
+  tab = open_signs([[posted_limit(15, Weekday.all, 8, 18)]], "2027-01-11", "10:00")
+  start_daily_ban(tab, "02:00", "05:00")
+  tab.click("Add a clause")
+  second = ".part:nth-child(2)"
+  tab.type(css("{second} .menus:first-of-type label:nth-child(2) select"), "4 hours")
+  tab.type(css("{second} .menus > label:first-child input[type=time]"), "09:00")
+  for day in ["Sat", "Sun"] { tab.click(css("{second} .choice", text: day)) }
+  tab.click("Save the sign")
+  expect facts(tab)[0] == "Mon, Jan 11, 2:00 PM"
+  expect outranked(tab).first()
+    == "Sign 1: 4 hour parking outranks Sign 2: 15 minute parking, as on Mon, Jan 11, 9:00 AM."
+}
+
+test "neither sample pole has an outranked limit, for any kind of vehicle" {
+  set_time_limit(120s)
+  tab = open_at("2027-01-11", "10:00")
+  choose(tab, each("Market St & 4th", "Alder Ave & 19th"))
+  for kind in VehicleKind.all {
+    tab.click(kind.label)
+    expect outranked(tab).is_empty()
+  }
 }
