@@ -6,20 +6,24 @@ import ./precedence { Curb, Ruling, ruling_at }
 import ./stay { Grace }
 import ./timeline
 
-pub data Override { winner: Ruling, ban: Ruling }
+pub data Override { winner: Ruling, loser: Ruling }
 
-// The clause bans the vehicle at this minute, whatever the other signs say.
-spec fn is_posted_ban(curb: Curb, vehicle: Vehicle, ban: Ruling, minute: Minute) -> Bool {
-  ban.sign < curb.signs.size
-    and ban.clause < curb.signs[ban.sign].clauses.size
-    and ban.effect == :banned
-    and curb.signs[ban.sign].clauses[ban.clause].effect(curb.holidays, vehicle, minute) == :banned
+// The clause says this to the vehicle at this minute, whatever the other signs say.
+spec fn is_posted(curb: Curb, vehicle: Vehicle, posted: Ruling, minute: Minute) -> Bool {
+  Ruling { sign, clause, effect } = posted
+  sign < curb.signs.size
+    and clause < curb.signs[sign].clauses.size
+    and curb.signs[sign].clauses[clause].effect(curb.holidays, vehicle, minute) == effect
 }
 
 spec fn Override.happens(self, curb: Curb, vehicle: Vehicle, minute: Minute) -> Bool {
-  is_posted_ban(curb, vehicle, @ban, minute)
+  is_posted(curb, vehicle, @loser, minute)
     and ruling_at(curb, vehicle, minute) == @winner
-    and @winner.effect != :banned
+    and match @loser.effect {
+      :banned => @winner.effect != :banned
+      :limited(posted) => @winner.effect is :limited(given) and given > posted
+      :allowed => false
+    }
 }
 
 // Adds those in the stay to the ones that were found from the week that's drawn. That week can be
@@ -36,15 +40,17 @@ pub fn with_stay(
     else (arrival + stay.horizon)
   claim every minute in arrival..told {
     every ban: Ruling {
-      if is_posted_ban(curb, vehicle, ban, minute) {
-        ruling_at(curb, vehicle, minute) is some(winner) and result.has(Override { winner, ban })
+      if ban.effect == :banned and is_posted(curb, vehicle, ban, minute) {
+        ruling_at(curb, vehicle, minute) is some(winner)
+          and result.has(Override { winner, loser: ban })
       }
     }
   }
 
   claim every override, minute in known { result.get(override) == minute }
   claim every override, minute in result {
-    known.has(override) or override.happens(curb, vehicle, minute)
+    known.has(override)
+      or (override.loser.effect == :banned and override.happens(curb, vehicle, minute))
   }
 
   departure = stay.first_violation(curb, vehicle, arrival)?.departure(curb, vehicle, grace)
@@ -63,7 +69,10 @@ pub fn other_kinds(curb: Curb, vehicle: Vehicle, start: Minute, end: Minute) -> 
   claim every kind: VehicleKind {
     result.has(kind)
       == (kind != vehicle.kind and any minute in start..end {
-        any override: Override { override.happens(curb, Vehicle { ..vehicle, kind }, minute) }
+        any override: Override {
+          override.loser.effect == :banned
+            and override.happens(curb, Vehicle { ..vehicle, kind }, minute)
+        }
       })
   }
 
@@ -81,6 +90,19 @@ pub fn find(curb: Curb, vehicle: Vehicle, start: Minute, end: Minute) -> Map<Ove
   }
 
   claim has_all(result, curb, vehicle, start, end)
+
+  // A supervisor who's warned of nothing can trust that no limit gives way to a longer one.
+  claim if result.is_empty() {
+    every minute in start..end {
+      every posted: Ruling {
+        if is_posted(curb, vehicle, posted, minute)
+            and posted.effect is :limited(limit)
+            and ruling_at(curb, vehicle, minute)?.effect is some(:limited(given)) {
+          given <= limit
+        }
+      }
+    }
+  }
 
   var found = Map<Override, Minute>(), now = start
   while now < end {
@@ -136,19 +158,20 @@ fn at_minute(curb: Curb, vehicle: Vehicle, minute: Minute) -> List<Override> {
   var found = List<Override>()
   for sign in winner.sign + 1..curb.signs.size {
     invariant every override: Override {
-      found.has(override) == (override.ban.sign < sign and override.happens(curb, vehicle, minute))
+      found.has(override)
+        == (override.loser.sign < sign and override.happens(curb, vehicle, minute))
     }
 
     for position, clause in curb.signs[sign].clauses {
       invariant every override: Override {
         found.has(override)
-          == ((override.ban.sign < sign
-              or (override.ban.sign == sign and override.ban.clause < position))
+          == ((override.loser.sign < sign
+              or (override.loser.sign == sign and override.loser.clause < position))
             and override.happens(curb, vehicle, minute))
       }
 
       if clause.effect(curb.holidays, vehicle, minute) == :banned {
-        found.push(Override { winner, ban: Ruling { sign, clause: position, effect: :banned } })
+        found.push(Override { winner, loser: Ruling { sign, clause: position, effect: :banned } })
       }
     }
   }

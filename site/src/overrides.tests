@@ -1,16 +1,17 @@
 import ./cases
 import ./clause { Clause }
 import ./helpers { always, at, car, cleaning, loading, resident, stack, truck, two_hours }
+import ./model { Case }
 import ./precedence { Sign }
 
 const monday = at("2027-01-11 00:00")
 const free = Clause { rule: :free_parking, schedule: always }
 const no_parking = Clause { rule: :no_parking, schedule: always }
 
-// Gives the winning sign, the ban's sign and clause, and the minute.
+// Gives the winning sign, the loser's sign and clause, and the minute.
 fn reported(curb: Curb, vehicle: Vehicle) -> List<(Size, Size, Size, Minute)> {
   find(curb, vehicle, monday, monday + stay.horizon)
-    .map((found, minute) => (found.winner.sign, found.ban.sign, found.ban.clause, minute))
+    .map((found, minute) => (found.winner.sign, found.loser.sign, found.loser.clause, minute))
 }
 
 test "a time limit, free parking or the vehicle's own zone can set a ban aside" {
@@ -34,22 +35,37 @@ test "one ban doesn't hide another on the same sign" {
     == [(0, 1, 0, at("2027-01-11 08:00")), (0, 1, 1, at("2027-01-12 09:00"))]
 }
 
-test "the bans that are set aside match the model" (seed: u64) {
-  set_time_limit(120s)
-  case = cases.draw(seed)
+fn modeled(case: Case) -> Map<Override, Minute> {
   strip = case.strip()
   var expected = Map<Override, Minute>()
   for sign, posted in case.curb.signs {
     for clause, written in posted.clauses {
-      if case.meaning(written) != :banned { continue }
+      effect = case.meaning(written) else continue
       for offset in case.offsets_in(written.schedule) {
-        if strip[offset] is some(winner) and winner.effect != :banned {
-          ban = Ruling { sign, clause, effect: :banned }
-          _ = expected.get_or_insert(Override { winner, ban }, case.arrival + offset)
+        winner = strip[offset] else continue
+        is_ban_set_aside = effect == :banned and winner.effect != :banned
+        is_limit_outranked = winner.sign < sign
+          and (effect, winner.effect) is (:limited(lower), :limited(higher))
+          and higher > lower
+        if is_ban_set_aside or is_limit_outranked {
+          loser = Ruling { sign, clause, effect }
+          _ = expected.get_or_insert(Override { winner, loser }, case.arrival + offset)
         }
       }
     }
   }
 
-  expect find(case.curb, case.vehicle, case.arrival, case.end()) == expected
+  expected
+}
+
+test "the bans that are set aside and the limits that are outranked match the model" (seed: u64) {
+  set_time_limit(120s)
+  case = cases.draw(seed)
+  expect find(case.curb, case.vehicle, case.arrival, case.end()) == modeled(case)
+}
+
+test "they match it on signs that are crowded with limits too" (seed: u64) {
+  set_time_limit(120s)
+  case = cases.draw_crowded(seed)
+  expect find(case.curb, case.vehicle, case.arrival, case.end()) == modeled(case)
 }

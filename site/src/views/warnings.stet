@@ -30,7 +30,7 @@ pub view Warnings() {
         <li>
           <b>{wording.source(poles.pole.signs, override.winner)}</b>
           " lets this {trial.kind.name} park during "
-          <b>{wording.source(poles.pole.signs, override.ban)}</b>
+          <b>{wording.source(poles.pole.signs, override.loser)}</b>
           ", as on {time_words.moment(minute)}."
         </li>
       }
