@@ -31,6 +31,8 @@ A new sign that has only No parking, No stopping, Street cleaning or Permit park
 
 A higher sign's limit, zone or free parking may set a ban aside, and the vehicle then doesn't count as banned. The warning lists each ban that's set aside for the vehicle, during its stay or in the 366 days from the week that's drawn. One more line names each other kind of vehicle for which a ban is set aside in those 366 days, with the ticked permits.
 
+Another warning lists each limit that applies to the vehicle at a minute when a longer limit on a higher sign rules, in the 366 days from the week that's drawn. It has a line for each such pair of clauses, with the first such minute. A zone's limit counts. Free parking above a limit gets no line, and nor do other kinds of vehicle.
+
 The *Longest stay* menus offer every 5 minutes up to an hour, 90 minutes, every hour up to 12, and 24, 48 and 72 hours.
 
 A sign that's being built stays open whatever happens to its pole, and is saved to that pole. Saving puts back a sign or a pole that another tab has deleted, and the editor warns before it replaces another tab's change.
@@ -94,6 +96,7 @@ These hold for any signs, holidays, grace, vehicle and arrival, whenever the cod
 **What explains the answer** (overrides.stet, story.stet, advice.stet, standing.stet, timeline.stet)
 
 - Each ban that's set aside during a stay or its grace gets a warning, as far ahead as the page looks. The warning names the clause that sets it aside, and is true at the minute that it gives. The other kinds of vehicle that are named are just those for which a ban is set aside.
+- Each limit that applies while a longer one rules is found, in the days that are searched. Each pair of clauses comes with the first minute at which that happens, and no other limit is listed.
 - The steps run from the arrival to the violation, and add up to the stay without its grace. Each names the clause that rules, and what's left on just the clocks that ran, which is never below zero.
 - The last step gives the real offense, and the permits that its clause names. If a limit is used up, its steps add up to exactly that limit.
 - A permit that *would lift this* puts off or removes the first violation. That doesn't promise a later departure: with grace, it can even be earlier. A permit that *wouldn't help* does neither, and the clause that's then named is the one that rule 4 gives.
@@ -121,7 +124,7 @@ The proofs stop at values. It's only tested that the page passes them the chosen
 
 So are a new sign's exact place, the editor's controls and menus, which drafts count as finished, how permits and holidays' names are spelled, which permits an officer is offered, that a new pole gets the open one's holidays and grace and a link's pole doesn't, dragging and that the week keeps still, double clicks, saving, undo, two tabs at once, packing and unpacking a link, matching its name to a saved pole's, the warning that the clocks change, and the one that a pole lists no holidays. Nothing proves that the code always returns without a panic.
 
-In case a claim misstates a rule, stays, departures with grace, periods, the advice on permits and the bans that are set aside are also compared with a separate minute-by-minute model (model.tests). It covers six weeks from the arrival, on generated poles with every kind of rule, schedule, dates and holiday, and up to four signs of three clauses. Stays, departures and advice are also compared on signs that are crowded with up to five limits. For departures, a ban is added that begins soon after the violation.
+In case a claim misstates a rule, stays, departures with grace, periods, the advice on permits, the bans that are set aside and the limits that are outranked are also compared with a separate minute-by-minute model (model.tests). It covers six weeks from the arrival, on generated poles with every kind of rule, schedule, dates and holiday, and up to four signs of three clauses. Stays, departures, advice and those two warnings are also compared on signs that are crowded with up to five limits. For departures, a ban is added that begins soon after the violation.
 
 ## What's checked as it runs
 

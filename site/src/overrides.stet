@@ -1,12 +1,23 @@
 // Finds the bans that precedence sets aside. That's right for a loading zone above "No parking",
-// and costs someone a tow if a time limit was dragged above street cleaning by mistake.
+// and costs someone a tow if a time limit was dragged above street cleaning by mistake. It also
+// finds the limits that a longer one outranks, which then do nothing.
 import ./calendar { Minute }
-import ./clause { Vehicle, VehicleKind }
+import ./clause { Effect, Vehicle, VehicleKind }
 import ./precedence { Curb, Ruling, ruling_at }
 import ./stay { Grace }
 import ./timeline
 
 pub data Override { winner: Ruling, loser: Ruling }
+
+pub fn Override.sets_a_ban_aside(self) -> Bool { @loser.effect == :banned }
+
+// Free parking above a limit is an ordinary way to give some hours off.
+table needs_warning(winner: Effect, loser: Effect) -> Bool {
+  :banned         | _                => false
+  _               | :banned          => true
+  :limited(given) | :limited(posted) => given > posted
+  _               | _                => false
+}
 
 // The clause says this to the vehicle at this minute, whatever the other signs say.
 spec fn is_posted(curb: Curb, vehicle: Vehicle, posted: Ruling, minute: Minute) -> Bool {
@@ -26,8 +37,8 @@ spec fn Override.happens(self, curb: Curb, vehicle: Vehicle, minute: Minute) -> 
     }
 }
 
-// Adds those in the stay to the ones that were found from the week that's drawn. That week can be
-// turned away from the stay, and two monthly clauses may not meet again for over a year.
+// Adds the stay's bans to what was found from the week that's drawn. That week can be turned away
+// from the stay, and two monthly clauses may not meet again for over a year.
 pub fn with_stay(
   known: Map<Override, Minute>,
   curb: Curb,
@@ -57,7 +68,7 @@ pub fn with_stay(
     else (arrival + stay.horizon)
   var found = known
   for override, minute in find(curb, vehicle, arrival, departure) {
-    if not found.has(override) { found[override] = minute }
+    if override.sets_a_ban_aside() and not found.has(override) { found[override] = minute }
   }
 
   found
@@ -78,7 +89,8 @@ pub fn other_kinds(curb: Curb, vehicle: Vehicle, start: Minute, end: Minute) -> 
 
   VehicleKind.all.filter(kind => {
     other = Vehicle { kind, permits: copy vehicle.permits }
-    kind != vehicle.kind and not find(curb, other, start, end).is_empty()
+    kind != vehicle.kind
+      and find(curb, other, start, end).any((override, _) => override.sets_a_ban_aside())
   })
 }
 
@@ -129,6 +141,15 @@ pub fn find(curb: Curb, vehicle: Vehicle, start: Minute, end: Minute) -> Map<Ove
     now = next
   }
 
+  prove every minute in start..end {
+    every loser: Ruling {
+      if ruling_at(curb, vehicle, minute) is some(winner)
+          and (Override { winner, loser }).happens(curb, vehicle, minute) {
+        found.has(Override { winner, loser })
+      }
+    }
+  }
+
   found
 }
 
@@ -170,8 +191,9 @@ fn at_minute(curb: Curb, vehicle: Vehicle, minute: Minute) -> List<Override> {
             and override.happens(curb, vehicle, minute))
       }
 
-      if clause.effect(curb.holidays, vehicle, minute) == :banned {
-        found.push(Override { winner, loser: Ruling { sign, clause: position, effect: :banned } })
+      effect = clause.effect(curb.holidays, vehicle, minute) else continue
+      if needs_warning(winner.effect, effect) {
+        found.push(Override { winner, loser: Ruling { sign, clause: position, effect } })
       }
     }
   }

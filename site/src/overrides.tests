@@ -1,6 +1,9 @@
 import ./cases
 import ./clause { Clause }
-import ./helpers { always, at, car, cleaning, loading, resident, stack, truck, two_hours }
+import ./helpers {
+  always, at, car, cleaning, loading, one_sign, resident, posted_limit, stack, truck, weekdays,
+  two_hours,
+}
 import ./model { Case }
 import ./precedence { Sign }
 
@@ -33,6 +36,24 @@ test "one ban doesn't hide another on the same sign" {
   signs = [Sign { id: 0, clauses: [two_hours] }, Sign { id: 1, clauses: [no_parking, cleaning] }]
   expect reported(Curb { signs, holidays: [] }, car)
     == [(0, 1, 0, at("2027-01-11 08:00")), (0, 1, 1, at("2027-01-12 09:00"))]
+}
+
+const quarter_hour = posted_limit(15, weekdays, 9, 18)
+
+test "a longer limit outranks a shorter one, and a zone's limit counts on either side" {
+  expect reported(stack([two_hours, quarter_hour]), car) == [(0, 1, 0, at("2027-01-11 09:00"))]
+  expect reported(stack([two_hours, loading]), truck) == [(0, 1, 0, at("2027-01-11 08:00"))]
+  early = posted_limit(15, weekdays, 7, 9)
+  expect reported(stack([loading, early]), truck) == [(0, 1, 0, at("2027-01-11 07:00"))]
+}
+
+test "a limit isn't outranked by free parking, a ban, one as short, or one on its own sign" {
+  expect reported(stack([each(free, no_parking, quarter_hour), quarter_hour]), car).is_empty()
+  expect reported(stack([quarter_hour, two_hours]), car).is_empty()
+  expect reported(one_sign([two_hours, quarter_hour]), car).is_empty()
+
+  // The longer limit has to rule, and not just apply.
+  expect reported(stack([free, two_hours, quarter_hour]), car).is_empty()
 }
 
 fn modeled(case: Case) -> Map<Override, Minute> {

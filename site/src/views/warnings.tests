@@ -139,3 +139,27 @@ test "neither sample pole has an outranked limit, for any kind of vehicle" {
     expect outranked(tab).is_empty()
   }
 }
+
+test "an outranked limit is looked for in the 366 days from the week that's drawn, and no others" {
+  set_time_limit(120s)
+  on_one_day = Schedule { ..always, dates: span("2028-01-11", "2028-01-11") }
+  short = Clause { rule: :time_limit(15), schedule: on_one_day }
+  tab = open_signs([[two_hours], [short]], "2027-01-11", each("10:00", ""))
+  expect tab.has_text(css(".outranked"), "as on Tue, Jan 11, 8:00 AM.")
+  tab.click("Previous week")
+  expect outranked(tab).is_empty()
+
+  // Unlike a ban, it isn't warned of for being in the stay.
+  arrive(tab, "2028-01-11", "10:00")
+  expect outranked(tab).size == 2
+  tab.click("Next week")
+  expect outranked(tab).is_empty()
+}
+
+test "a limit that's outranked only for another kind of vehicle gets no line" {
+  short = Clause { rule: :time_limit(15), schedule: always, only_for: :taxi }
+  tab = open_signs([[two_hours], [short]], "2027-01-11", "10:00")
+  expect tab.count(css(".alert")) == 0
+  tab.click("Taxi")
+  expect outranked(tab).size == 2
+}
