@@ -3,7 +3,7 @@ import ../clause { Clause }
 import ../helpers { always, hours, posted_limit, weekdays }
 import ../link
 import ../pole { Pole }
-import ./driver { arrive, choose, open_at, open_signs, set_grace, step_notes }
+import ./driver { arrive, choose, headline, open_at, open_signs, set_grace, step_notes }
 
 with test_tabs
 
@@ -119,4 +119,26 @@ test "a long stay is folded in the middle" {
   // There are nine mornings in the bus zone, ten gaps round them, and the violation.
   tab.click("Show 12 more steps")
   expect tab.count(css(".step")) == 20
+}
+
+fn open_two_hours(zone: Str) -> BrowserTab {
+  var pole = Pole("Elm")
+  pole.add_sign([Clause { rule: :time_limit(120), schedule: always }])
+  tab = open_blank_tab()
+  tab.set_time_zone(zone)
+  tab.visit("/#{link.encode(pole)}")
+  tab
+}
+
+test "a stay past the last date there is doesn't change the clocks" {
+  tab = open_at("9999-12-31", "23:59")
+  expect headline(tab) == "Leave before 10:00 AM Sat, Jan 1, the next day"
+  expect not tab.has_text(css(".story"), "The clocks change")
+}
+
+test "a stay through the hour that's repeated goes by the clock face, and says so" {
+  tab = open_two_hours("America/Los_Angeles")
+  arrive(tab, "2027-11-07", "00:30")
+  expect headline(tab) == "Leave before 2:30 AM Sun, Nov 7, the same day"
+  expect tab.has_text(css(".story"), "The clocks change")
 }
