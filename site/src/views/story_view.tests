@@ -142,3 +142,22 @@ test "a stay through the hour that's repeated goes by the clock face, and says s
   expect headline(tab) == "Leave before 2:30 AM Sun, Nov 7, the same day"
   expect tab.has_text(css(".story"), "The clocks change")
 }
+
+test "at either end of the dates, a stay is warned of just where the clocks change" {
+  set_time_limit(120s)
+  (zone, has_summer_time) = each(
+    ("UTC", false),
+    ("Asia/Tokyo", false),
+    ("America/Chicago", true),
+    ("Australia/Sydney", true),
+  )
+  short = open_two_hours(zone)
+  for (date, time) in [("1000-01-01", "00:00"), ("9999-12-31", "21:00"), ("9999-12-31", "23:59")] {
+    arrive(short, date, time)
+    expect not short.has_text(css(".story"), "The clocks change")
+  }
+
+  long = open_slow_pole(zone)
+  arrive(long, "9999-12-31", "23:59")
+  expect long.has_text(css(".story"), "The clocks change") == has_summer_time
+}

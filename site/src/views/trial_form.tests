@@ -1,5 +1,8 @@
+import random
 import test_tabs { BrowserTab, css }
-import ./driver { headline, open_at }
+import ../helpers { at }
+import ../time_words
+import ./driver { arrival, headline, open_at }
 
 with test_tabs
 
@@ -43,4 +46,47 @@ test "a time with its hour erased gets no answer" {
   expect has_no_answer(tab)
   tab.press("9")
   expect headline(tab) == "Leave before 11:00 AM Mon, Jan 11, the same day"
+}
+
+// The first step is at the arrival, and the browser gives a blank for a field that isn't valid.
+fn answers_what_the_fields_show(tab: BrowserTab) -> Bool {
+  (date, time) = (tab.value("Arrival date"), tab.value("Arrival time"))
+  if date.is_empty() or date < "1000" or time.is_empty() { return has_no_answer(tab) }
+  tab.texts(css(".step time")).first() == time_words.moment(at("{date} {time}"))
+}
+
+const field_keys: List<Text> = ["0", "1", "2", "3", "9", "backspace", "up", "down", "left", "right"]
+
+test "whatever is typed or pressed, an answer is for what the fields show" {
+  set_time_limit(5m)
+  tab = open_in_chromium()
+  var dice = random.new(each(1, 2, 3, 4))
+  for _ in 0..8 {
+    click_first_part(tab, if dice.below(3) == 0 { "Arrival time" } else { "Arrival date" })
+    for _ in 0..1 + dice.below(8) {
+      tab.press(field_keys[dice.below(field_keys.size)])
+      expect answers_what_the_fields_show(tab)
+    }
+
+    match dice.below(4) {
+      0 => tab.click("Truck")
+      1 => tab.click(css("[data-day=Wed]"))
+      2 => {
+        // A finger that drags leaves the focus in the field.
+        tab.finger_down(css("[data-day=Thu]"), 100, 20)
+        tab.finger_move(css("[data-day=Thu]"), 300, 20)
+        tab.finger_up()
+      }
+      else => {}
+    }
+
+    expect answers_what_the_fields_show(tab)
+  }
+}
+
+test "the arrow keys stop at the first and the last minute that the fields take" {
+  (date, time, key) = each(("1000-01-01", "00:00", "left"), ("9999-12-31", "23:59", "right"))
+  tab = open_at(date, time)
+  tab.press_in(css(".days"), key)
+  expect answers_what_the_fields_show(tab) and arrival(tab) == "{date} {time}"
 }
