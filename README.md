@@ -63,6 +63,8 @@ Grace is saved and undone as a sign is. A new pole from the menu starts with the
 
 A double click or tap that removes something, or closes a dialog or a menu, does that once and nothing else. A double tap is two within half a second, at about one spot. On a button that stays, such as *Undo* or *Next week*, each press counts.
 
+An answer is always for the date and time that the arrival's fields show. While either is blank, unfinished or impossible, there's none. A year before 1000 counts as unfinished, and the week won't move the arrival before that year or after 9999.
+
 The week keeps still during a press or a drag, and for half a second after it. If the answer grows or shrinks meanwhile, the rest of the page moves. *Show the arrival* and *Show the violation* wait until the press is over.
 
 ## What's proved
@@ -122,7 +124,7 @@ These hold for any signs, holidays, grace, vehicle and arrival, whenever the cod
 
 The proofs stop at values. It's only tested that the page passes them the chosen pole's signs, holidays and grace, the vehicle, the arrival and the week, that it looks a full 366 days ahead, and that it shows what comes back. That includes all of the words, such as "1 hr 30 min" for 90 minutes, and the drawing.
 
-So are a new sign's exact place, the editor's controls and menus, which drafts count as finished, how permits and holidays' names are spelled, which permits an officer is offered, that a new pole gets the open one's holidays and grace and a link's pole doesn't, dragging and that the week keeps still, double clicks, saving, undo, two tabs at once, packing and unpacking a link, matching its name to a saved pole's, the warning that the clocks change, and the one that a pole lists no holidays. Nothing proves that the code always returns without a panic.
+So are a new sign's exact place, the editor's controls and menus, which drafts count as finished, how permits and holidays' names are spelled, which permits an officer is offered, that a new pole gets the open one's holidays and grace and a link's pole doesn't, dragging and that the week keeps still, reading the arrival's fields, double clicks, saving, undo, two tabs at once, packing and unpacking a link, matching its name to a saved pole's, the warning that the clocks change, and the one that a pole lists no holidays. Nothing proves that the code always returns without a panic.
 
 In case a claim misstates a rule, stays, departures with grace, periods, the advice on permits, the bans that are set aside and the limits that are outranked are also compared with a separate minute-by-minute model (model.tests). It covers six weeks from the arrival, on generated poles with every kind of rule, schedule, dates and holiday, and up to four signs of three clauses. Stays, departures, advice and those two warnings are also compared on signs that are crowded with up to five limits. For departures, a ban is added that begins soon after the violation.
 

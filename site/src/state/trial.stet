@@ -9,8 +9,11 @@ import ./poles
 pub var kind = VehicleKind.car
 var permits: List<Text> = []
 
-// Either is none while its field is blank or half typed.
-pub var date: time.Date? = calendar.field_date(now())
+// A year before 1000 is one that's still being typed.
+pub type ArrivalDate = time.Date where it.year >= 1000, "Enter the year in full."
+
+// Either is none while its field is blank, unfinished or impossible.
+pub var date: ArrivalDate? = date_at(now())
 pub var time_of_day: time.TimeOfDay? = calendar.field_time(now())
 
 // The week that's drawn follows the arrival, and can also be turned without moving that.
@@ -39,6 +42,8 @@ pub fn now() -> Minute {
   (moment + (locale.utc_offset(moment) else 0s)).ms().floor_div(60_000)
 }
 
+fn date_at(minute: Minute) -> ArrivalDate? { ArrivalDate.of(try calendar.field_date(minute)) }
+
 pub fn set_kind(chosen: VehicleKind) { @kind = chosen }
 
 pub fn set_permit(permit: Str, is_held: Bool) {
@@ -46,17 +51,29 @@ pub fn set_permit(permit: Str, is_held: Bool) {
   if is_held { @permits.push(permit) }
 }
 
-pub fn set_date(chosen: time.Date?) {
+pub fn set_date(chosen: ArrivalDate?) {
   @date = chosen
-  if chosen is some(day) { show_week_of(day.day_number()) }
+  show_week_of_date()
+}
+
+fn show_week_of_date() {
+  if @date is some(day) { show_week_of(day.day_number()) }
 }
 
 pub fn set_time(chosen: time.TimeOfDay?) { @time_of_day = chosen }
 
 pub fn arrive_at(minute: Minute) {
-  day = calendar.field_date(minute) else return
+  day = date_at(minute) else return
   set_date(day)
   set_time(calendar.field_time(minute))
 }
 
 pub fn show_week_of(day: Day) { @monday = calendar.monday_of(day) }
+
+// These are here because only a var's own file can tie a field to it. A tied field stores none for
+// text that's unfinished or impossible, which a handler would never hear of.
+pub view DateField(...input) {
+  <input type="date" max="9999-12-31" value={edit @date} on.input={show_week_of_date()} .../>
+}
+
+pub view TimeField(...input) {<input type="time" value={edit @time_of_day} .../>}

@@ -8,7 +8,7 @@ const step = 15
 const steps_a_day = minutes_a_day / step
 
 // It keeps the fields as they were, to put them back if the drag is called off.
-data Drag { pointer: Int, date: time.Date?, time_of_day: time.TimeOfDay? }
+data Drag { pointer: Int, date: trial.ArrivalDate?, time_of_day: time.TimeOfDay? }
 
 table minutes_for_key(key: Str) -> Int? {
   "ArrowLeft"  => -step

@@ -1,6 +1,6 @@
 .trial { display: flex; flex-wrap: wrap; align-content: space-between; gap: 0.8rem 1.5rem }
 .trial fieldset { width: 100% }
-.trial input[type="date"], .trial input[type="time"] { flex: 1; width: auto; min-width: 0 }
+.trial .arrival-field { flex: 1; width: auto; min-width: 0 }
 
 .vehicle { flex: 1 1 0; flex-direction: column; justify-content: start; gap: 0; padding: 0.4rem 0.15rem 0.1rem }
 .vehicle :global(svg) { width: 1.5rem; height: 1.5rem }

@@ -15,19 +15,8 @@ pub view TrialForm() {
     </fieldset>
     <fieldset>
       <legend>"Arrives at "<b>{poles.pole.name}</b></legend>
-      <input
-        type="date"
-        aria-label="Arrival date"
-        max="9999-12-31"
-        value={trial.date}
-        on.input={trial.set_date(value)}
-      />
-      <input
-        type="time"
-        aria-label="Arrival time"
-        value={trial.time_of_day}
-        on.input={trial.set_time(value)}
-      />
+      <trial.DateField class="arrival-field" aria-label="Arrival date"/>
+      <trial.TimeField class="arrival-field" aria-label="Arrival time"/>
       <button on.click={trial.arrive_at(trial.now())}>"Now"</button>
     </fieldset>
     <Permits/>
