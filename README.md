@@ -25,7 +25,7 @@ A clock pauses outside its hours, and doesn't start over each day. Under "2 hour
 
 The week shows the clause that rules. A step lasts until another clause rules or a clock starts or stops, and shows what's left on each clock that counted. The last step tries each permit that the broken clause names, added to the vehicle's own, from the same arrival. It says that the permit *would lift this* if that puts off or removes the first violation. Otherwise it says that the permit *wouldn't help*, and names the sign that would then be responsible.
 
-Hours include their first minute and not their last, and overnight hours belong to the day on which they begin. Alternate weeks run from Monday, and keep their step over New Year. A zone bans every kind of vehicle but its own. Permits' names are put in capitals, with plain spaces and no invisible characters. The page looks 366 days ahead. If it finds no violation, it says *No limit* where no clause can restrict the vehicle, leaving out those that have expired by the arrival, and otherwise *A year*. It counts minutes by the clock face, and warns if the device's clocks change before the departure.
+Hours include their first minute and not their last, and overnight hours belong to the day on which they begin. Alternate weeks run from Monday, and keep their step over New Year. A zone bans every kind of vehicle but its own. Permits' names are put in capitals, with plain spaces and no invisible characters. The page looks 366 days ahead. If it finds no violation, it says *No limit* where no clause can restrict the vehicle, leaving out those that have expired by the arrival, and otherwise *A year*. It counts minutes by the clock face, and warns if the device's clocks change before the departure. An arrival or a departure at a time which the clocks repeat or skip may get no warning.
 
 A new sign that has only No parking, No stopping, Street cleaning or Permit parking only clauses goes on top. One that has only time limits goes just under the lowest sign that can ban or that has a time limit shorter than its own longest. Any other goes just under the lowest sign that can ban. If there's no such sign, it goes on top. Dates and holidays play no part in this. The sample poles, saved poles, links and edited signs keep their order, but a sign that's saved after another tab has removed it is placed as a new one.
 

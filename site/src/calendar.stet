@@ -4,7 +4,7 @@ import time
 pub const minutes_a_day = 1440
 
 // The calendar repeats exactly every 400 years.
-const days_in_400_years = 146_097
+pub const days_in_400_years = 146_097
 
 // Both are counted from the start of January 1, 1970.
 pub type Day = Int

@@ -1,6 +1,6 @@
 // The steps that lead to the answer.
 import locale
-import ../calendar { Minute, minutes_a_day }
+import ../calendar { Minute, day_of, days_in_400_years, minutes_a_day }
 import ../clause { Vehicle }
 import ../precedence { Curb, Sign }
 import ../stay { Grace, Violation }
@@ -50,9 +50,13 @@ fn do_clocks_change(arrival: Minute, departure: Minute) -> Bool {
   false
 }
 
+// The device can't be asked about a time after the year 9999, in its own zone or in UTC. The
+// calendar repeats, so from that year on it's asked about the same day 400 years before.
 fn utc_offset(minute: Minute) -> Duration? {
+  is_near_the_end = calendar.date_of(day_of(minute)).year >= 9999
+  asked = if is_near_the_end { minute - days_in_400_years * minutes_a_day } else { minute }
   locale.utc_offset(
-    try locale.moment_at(try calendar.field_date(minute), calendar.field_time(minute))
+    try locale.moment_at(try calendar.field_date(asked), calendar.field_time(asked))
   )
 }
 
