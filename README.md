@@ -9,10 +9,6 @@ A web page that reads a stack of parking signs. It draws the week for a vehicle,
 - **A supervisor** presses *Add a sign*, builds its clauses from menus, and drags the signs into their order of precedence. Under the pole, *Grace* sets the minutes that it gives after a time limit, and *Holidays* lists its holidays. *Poles* keeps several poles, and *Share* puts a copy of one in a link. Changes are saved in the browser. They can be undone until the page is reloaded or another tab makes a change, and that goes for deleting a pole too.
 - **An officer** picks a vehicle, ticks its permits, and types an arrival or drags it along the week. The steps under the week show how the stay adds up.
 
-## A question for the owner
-
-Should grace ever run into a ban? The ticket on grace makes no exception, but SPEC.md says that the departure time never does, so the page stops grace where a ban begins. Downtown, with 10 minutes of grace, a car that arrives at 1:55 PM on a Monday must leave before No stopping begins at 4:00 PM, and the answer says "Grace 5 min".
-
 ## The rules
 
 1. At each minute, the highest sign that applies to the vehicle decides. On that sign, the strictest clause that applies rules: a ban, then the shortest limit, then free parking.
