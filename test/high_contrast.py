@@ -54,9 +54,12 @@ class Page:
     def boxes(self, selector):
         return self.each(selector, "it.getBoundingClientRect().toJSON()")
 
-    def open(self, url, scheme):
-        theme = {"forced-colors": "active", "prefers-color-scheme": scheme}
+    def set_theme(self, forced):
+        theme = {"forced-colors": "active" if forced else "none", "prefers-color-scheme": self.scheme}
         self.call("Emulation.setEmulatedMedia", features=[{"name": k, "value": v} for k, v in theme.items()])
+
+    def open(self, url, scheme):
+        self.scheme = scheme
         self.call("Emulation.setDeviceMetricsOverride", width=1400, height=1400, deviceScaleFactor=1, mobile=False)
         self.call("Page.navigate", url=f"{url}?{scheme}")
         deadline = time.monotonic() + 60
@@ -122,13 +125,50 @@ def check_choices(page, selector, ticked):
         assert ticked[i] == ticked[j] or distance(colors[i], colors[j]) >= 2 * APART, f"{selector} {i} looks like {j}"
 
 
-def check(page):
+def check_every_drawing(page):
+    """Whatever is only a patch of color in the usual look still shows, with its own edge."""
+    page.set_theme(forced=False)
+    page.each("main :is(div, span, i):empty, .block, .pin", """{
+        const { backgroundColor, backgroundImage } = getComputedStyle(it)
+        it.toggleAttribute('data-patch', backgroundColor != 'rgba(0, 0, 0, 0)' || backgroundImage != 'none')
+    }""")
+    page.set_theme(forced=True)
     page.look()
+    blank = page.color(0, 0, 2, 2)
+    names, boxes = page.each("[data-patch]", "it.className"), page.boxes("[data-patch]")
+    assert len(boxes) > 40
+    for name, box in zip(names, boxes):
+        for side in ["left", "right"]:
+            lines = [page.color(box[side] + x, box["y"] + 2, 1, box["height"] - 4) for x in range(-2, 2)]
+            assert any(distance(line, blank) >= 4 * APART for line in lines), f"{name} has no {side} edge"
+
+
+def check_every_box(page, within):
+    """Each checkbox and radio button looks different once it has been pressed."""
+    selector = f"{within} input:is([type=checkbox], [type=radio])"
+    count = len(page.boxes(selector))
+    assert count > 5
+
+    # The first radio button starts out chosen, so it goes last.
+    for i in reversed(range(count)):
+        before = page.inside(page.boxes(selector)[i])
+        page.run(f"document.querySelectorAll('{selector}')[{i}].click()")
+        page.look()
+        assert distance(before, page.inside(page.boxes(selector)[i])) >= 2 * APART, f"box {i} in {within} looks the same"
+
+
+def check(page):
+    check_every_drawing(page)
     check_monday(page)
     check_choices(page, ".vehicle", [True] + [False] * 4)
+    check_every_box(page, "main")
     page.each("[aria-label='Edit sign 4']", "it.click()")
     page.look()
     check_choices(page, "dialog .choice", [True] * 6 + [False])
+    page.enter("dialog select:has([value=monthly])", "monthly")
+    page.look()
+    check_every_box(page, "dialog")
+    page.each("dialog footer [type=button]", "it.click()")
 
 
 def main():
