@@ -63,6 +63,8 @@ An answer is always for the date and time that the arrival's fields show. While 
 
 The week keeps still during a press or a drag, and for half a second after it. If the answer grows or shrinks meanwhile, the rest of the page moves. *Show the arrival* and *Show the violation* wait until the press is over.
 
+In a high-contrast theme (forced colors), bans are striped, limits are dotted and unrestricted hours are blank. The stay's line, and whatever is chosen or ticked, have the theme's highlight color.
+
 ## What's proved
 
 These hold for any signs, holidays, grace, vehicle and arrival, whenever the code returns an answer. Two limits apply throughout. Minutes are counted by the clock face, so when the clocks change, a real stay can be an hour longer or shorter. And a vehicle doesn't count as *banned* while a higher sign sets the ban aside.
@@ -118,7 +120,7 @@ These hold for any signs, holidays, grace, vehicle and arrival, whenever the cod
 
 ## What's only tested
 
-The proofs stop at values. It's only tested that the page passes them the chosen pole's signs, holidays and grace, the vehicle, the arrival and the week, that it looks a full 366 days ahead, and that it shows what comes back. That includes all of the words, such as "1 hr 30 min" for 90 minutes, and the drawing.
+The proofs stop at values. It's only tested that the page passes them the chosen pole's signs, holidays and grace, the vehicle, the arrival and the week, that it looks a full 366 days ahead, and that it shows what comes back. That includes all of the words, such as "1 hr 30 min" for 90 minutes, and the drawing. A page test can't force colors, so test/high_contrast.py reads the built page's pixels in Chromium's emulation of them. It needs Python 3.
 
 So are a new sign's exact place, the editor's controls and menus, which drafts count as finished, how permits and holidays' names are spelled, which permits an officer is offered, that a new pole gets the open one's holidays and grace and a link's pole doesn't, dragging and that the week keeps still, reading the arrival's fields, double clicks, saving, undo, two tabs at once, packing and unpacking a link, matching its name to a saved pole's, the warning that the clocks change, and the one that a pole lists no holidays. Nothing proves that the code always returns without a panic.
 

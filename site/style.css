@@ -78,3 +78,19 @@ legend { margin-bottom: 0.3rem; padding: 0; font-size: inherit; font-weight: 500
   .page { padding-inline: 0.6rem }
   main { grid-template-columns: minmax(0, 1fr) }
 }
+
+/* A high-contrast theme takes away backgrounds, so these are drawn again in the theme's own colors. */
+@media (forced-colors: active) {
+  .choice:has(:checked) {
+    forced-color-adjust: none;
+    border-color: Highlight;
+    outline-color: CanvasText;
+    background: Highlight;
+    color: HighlightText;
+  }
+
+  .tone-banned, .tone-limited, .tone-open { forced-color-adjust: none; box-shadow: inset 0 0 0 1px CanvasText; color: CanvasText }
+  .tone-banned { background: repeating-linear-gradient(-45deg, Canvas 0 3px, CanvasText 3px 6px) }
+  .tone-limited { background: radial-gradient(CanvasText 1px, Canvas 1.3px) 0 0 / 5px 5px }
+  .tone-open { background: Canvas }
+}

@@ -11,3 +11,5 @@ i { align-self: stretch; border-radius: 3px }
   .step { grid-template-columns: 0.7rem 1fr; margin-bottom: 0.4rem }
   i { grid-area: 1 / 1 / span 3 }
 }
+
+@media (forced-colors: active) { .end-mark { background: CanvasText } }

@@ -83,3 +83,14 @@ h3 span { color: var(--muted-foreground); font-weight: 400 }
   h3 { flex-direction: column; align-items: start; justify-content: center; gap: 0; font-size: 0.78rem }
   .hours span:nth-child(even) { display: none }
 }
+
+@media (forced-colors: active) {
+  /* Highlight can be see-through, so it has a backing. */
+  .week { --stay: linear-gradient(Highlight, Highlight) Canvas }
+  .track, .holiday + .track { border-radius: 0 }
+  .block { box-shadow: inset 0 0 0 1px CanvasText }
+  .block b, .block span { border-radius: 0; background: Canvas }
+  .block span { margin-left: 0; padding-right: 0.2rem }
+  .stay, .pin, .key-stay { forced-color-adjust: none; box-shadow: 0 0 0 2px Canvas; color: HighlightText }
+  .violation, .arrival.banned { background: CanvasText; color: Canvas }
+}
