@@ -1,5 +1,7 @@
 import test_tabs { css, open_tab }
-import ./driver { add_pole, facts, open_at }
+import ../clause { Clause }
+import ../helpers { always }
+import ./driver { add_pole, facts, headline, open_at, open_signs }
 
 with test_tabs
 
@@ -91,4 +93,16 @@ test "both menus offer every 5 minutes up to an hour, every hour up to 12, and a
   tab.type("Rule", "Loading or reserved zone")
   expected.insert(0, "no limit")
   expect tab.texts(css(".menus:first-child label:nth-child(3) option")) == expected
+}
+
+test "a link's limit that the menu doesn't offer is listed first, and is kept" {
+  tab = open_signs([[Clause { rule: :time_limit(7), schedule: always }]], "2027-01-11", "10:00")
+  expect headline(tab) == "Leave before 10:07 AM Mon, Jan 11, the same day"
+  tab.click("Edit sign 1")
+  expect tab.value("Longest stay") == "7"
+  expect tab.texts(css(".menus:first-child label:nth-child(2) option"))[..2]
+    == ["7 minutes", "5 minutes"]
+  tab.click("Save the sign")
+  expect not tab.is_visible("Save the sign")
+  expect headline(tab) == "Leave before 10:07 AM Mon, Jan 11, the same day"
 }

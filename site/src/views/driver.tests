@@ -50,6 +50,9 @@ pub fn headline(tab: BrowserTab) -> Text { tab.texts(css(".verdict h2")).join(""
 
 pub fn facts(tab: BrowserTab) -> List<Text> { tab.texts(css(".verdict dd")) }
 
+// Gives what each kind of vehicle says, from the car to the bus.
+pub fn lengths(tab: BrowserTab) -> List<Text> { tab.texts(css(".vehicle small")) }
+
 pub fn titles(tab: BrowserTab) -> List<Text> { tab.texts(css(".street .legend strong")) }
 
 pub fn tags(tab: BrowserTab) -> List<Text> { tab.texts(css(".tag")) }
@@ -88,15 +91,17 @@ pub fn except_holidays(tab: BrowserTab, sign: Int) {
   tab.click("Save the sign")
 }
 
-pub fn add_mlk_day(tab: BrowserTab) {
+pub fn add_floating_holiday(tab: BrowserTab, name: Str, which: Str, weekday: Str, month: Str) {
   tab.click("Add a holiday")
-  tab.type("Name", "MLK Day")
+  tab.type("Name", name)
   tab.type("Falls on", "A weekday of a month, each year")
-  tab.type("Which one", "3rd")
-  tab.type("Weekday", "Monday")
-  tab.type("Month", "January")
+  tab.type("Which one", which)
+  tab.type("Weekday", weekday)
+  tab.type("Month", month)
   tab.click("Save the holiday")
 }
+
+pub fn add_mlk_day(tab: BrowserTab) { add_floating_holiday(tab, "MLK Day", "3rd", "Monday", "January") }
 
 pub fn add_holiday_on(tab: BrowserTab, name: Str, date: Str) {
   tab.click("Add a holiday")

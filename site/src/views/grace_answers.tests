@@ -3,7 +3,8 @@ import test_tabs { BrowserTab, css }
 import ../clause { Clause }
 import ../helpers { always, hours }
 import ./driver {
-  add_holiday_on, add_pole, arrive, choose, facts, headline, open_at, open_signs, set_grace, tags,
+  add_holiday_on, add_pole, arrive, choose, facts, headline, lengths, open_at, open_signs,
+  set_grace, tags,
 }
 
 with test_tabs
@@ -15,8 +16,6 @@ fn open_with_grace(minutes: Int, date: Str, time: Str) -> BrowserTab {
   set_grace(tab, minutes)
   tab
 }
-
-fn lengths(tab: BrowserTab) -> List<Text> { tab.texts(css(".vehicle small")) }
 
 fn style(tab: BrowserTab, selector: Str) -> Text { tab.attribute(css(selector), "style") else "" }
 

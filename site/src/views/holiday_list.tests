@@ -1,5 +1,7 @@
 import test_tabs { css, open_tab }
 import ../helpers { mlk_day, parade }
+import ../link
+import ../pole { Pole }
 import ./driver {
   add_holiday_on, add_mlk_day, choose, holidays, open_with_holidays, pole_name, saved_holidays,
   type_month_day,
@@ -83,6 +85,26 @@ test "a holiday is saved to its own pole, though another tab has deleted that" {
   expect pole_name(first) == "Market St & 4th" and holidays(first) == ["King Day"]
   choose(first, "Alder Ave & 19th")
   expect holidays(first).is_empty()
+}
+
+test "a half-entered holiday outlasts a link that's opened in its tab, but not Escape" {
+  set_time_limit(120s)
+  tab = open_tab("/")
+  tab.click("Add a holiday")
+  tab.type("Name", "Parade")
+  tab.type("Date", "2027-01-26")
+  tab.visit("/#{link.encode(Pole("Elm"))}")
+  expect pole_name(tab) == "Elm" and tab.is_visible("Save the holiday")
+  tab.click("Save the holiday")
+  expect pole_name(tab) == "Market St & 4th" and holidays(tab) == ["Parade"]
+  choose(tab, "Elm")
+  expect holidays(tab).is_empty()
+
+  tab.click("Add a holiday")
+  tab.type("Name", "Fair")
+  expect tab.count(css("dialog[open]")) == 1
+  tab.press("escape")
+  expect tab.count(css("dialog[open]")) == 0 and holidays(tab).is_empty()
 }
 
 test "Use for all poles replaces the other lists, and leaves nothing to undo if they match" {

@@ -28,6 +28,14 @@ test "a pole is added, renamed and deleted" {
   expect pole_name(tab) == "Oak St"
 }
 
+test "a new pole's name is trimmed, and numbered if it's taken" {
+  tab = open_tab("/")
+  for number in [2, 3] {
+    add_pole(tab, " Alder Ave & 19th ")
+    expect pole_name(tab) == "Alder Ave & 19th ({number})"
+  }
+}
+
 test "Undo goes to the pole that it changes" {
   tab = open_tab("/")
   tab.click("Remove sign 1")

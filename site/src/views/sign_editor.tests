@@ -6,7 +6,9 @@ import ../link
 import ../pole { Pole }
 import ../samples
 import ../wording
-import ./driver { choose, facts, open_at, pole_name, titles }
+import ./driver {
+  add_holiday_on, arrive, choose, facts, headline, holidays, open_at, pole_name, set_grace, titles,
+}
 
 with test_tabs
 
@@ -168,6 +170,28 @@ test "the editor says so if saving would replace another tab's change" {
   second.click("Save the sign")
   expect first.texts(css(".editor .warning"))
     == ["This sign has been changed in another tab. Saving here will replace that change."]
+}
+
+test "saving puts back a pole that another tab has deleted, with its holidays and its grace" {
+  set_time_limit(120s)
+  first = open_tab("/")
+  set_grace(first, 10)
+  add_holiday_on(first, "MLK Day", "2027-01-18")
+  first.click("Edit sign 4")
+  first.type("Longest stay", "3 hours")
+  choose(open_tab("/"), "Delete this pole")
+  first.click("Save the sign")
+  expect pole_name(first) == "Market St & 4th"
+  expect holidays(first) == ["MLK Day"] and first.value("Grace") == "10"
+
+  arrive(first, "2027-01-18", "10:00")
+  expect headline(first) == "Leave before 1:10 PM Mon, Jan 18, the same day"
+  expect facts(first)[1..]
+    == ["Sign 4: 3 hour parking", "3 hr 10 min", "10 min", "MLK Day (Jan 18)"]
+
+  // The pole and its new sign came back in one change.
+  first.click("Undo")
+  expect pole_name(first) == "Alder Ave & 19th" and first.is_disabled("Undo")
 }
 
 type Meddling = add_a_pole | delete | remove_the_sign | move_the_sign | rewrite_the_sign

@@ -1,9 +1,13 @@
 import test_tabs { css, open_blank_tab, open_tab, wait }
 import ../clause { Clause }
-import ../helpers { hours, mlk_day, parade, posted_limit, weekdays }
+import ../helpers { always, hours, mlk_day, parade, posted_limit, weekdays }
 import ../link
 import ../pole { Pole }
-import ./driver { arrive, facts, headline, open_at, open_signs, open_with_holidays, step_notes }
+import ../schedule { Schedule }
+import ./driver {
+  add_floating_holiday, arrive, facts, headline, lengths, open_at, open_signs, open_with_holidays,
+  set_grace, step_notes,
+}
 
 with test_tabs
 
@@ -134,4 +138,59 @@ test "the answer names each holiday from the arrival's date to the violation's" 
   arrive(tab, "2027-01-18", "23:59")
   expect facts(tab)[0] == "Tue, Jan 26, 8:00 AM"
   expect facts(tab)[3..] == ["MLK Day (Jan 18), Parade (Jan 26)"]
+}
+
+test "a truck gets the loading zone and then two hours, and its permit shortens that" {
+  tab = open_at("2027-01-11", "08:30")
+  tab.click("Truck")
+  expect headline(tab) == "Leave before 11:00 AM Mon, Jan 11, the same day"
+  expect facts(tab) == ["Mon, Jan 11, 11:00 AM", "Sign 4: 2 hour parking", "2 hr 30 min"]
+  expect tab.texts(css(".step strong"))
+    == ["Sign 3: Loading zone", "Sign 4: 2 hour parking", "Sign 4: 2 hour parking"]
+  expect step_notes(tab) == [
+    "30 min counted, which leaves 0 min.",
+    "2 hr counted, which leaves 0 min.",
+    "The 2 hour limit is used up. Permit ZONE A or DISABLED would lift this.",
+  ]
+  expect lengths(tab) == ["banned", "banned", "2h 30m", "banned", "banned"]
+
+  tab.click("CONTRACTOR")
+  expect headline(tab) == "Leave before 10:30 AM Mon, Jan 11, the same day"
+  expect lengths(tab) == List.filled(5, "2h")
+}
+
+test "a ban that never ends has no opening and no grace, and with its permit there's no limit" {
+  ban = Clause { rule: :no_parking, schedule: always, except_permits: ["CITY"] }
+  tab = open_signs([[ban]], "2027-01-11", "10:00")
+  set_grace(tab, 15)
+  expect headline(tab).contains("Can’t park")
+  expect tab.texts(css(".verdict dt")) == ["First violation", "Responsible", "May park from"]
+  expect facts(tab)[2] == "No time in the next 366 days"
+  expect tab.count(css(".verdict button")) == 0 and tab.count(css(".stay")) == 0
+
+  tab.click("CITY")
+  expect headline(tab) == "May stay No limit No sign makes this vehicle move."
+  expect lengths(tab) == List.filled(5, "no limit")
+  expect tab.count(css(".day:has(.stay)")) == 7
+}
+
+test "a limit pauses over a long weekend, and its grace follows" {
+  set_time_limit(120s)
+  schedule = Schedule { ..hours(weekdays, 8, 18), on_holidays: :except }
+  tab = open_signs([[Clause { rule: :time_limit(120), schedule }]], "2027-05-28", "17:00")
+  set_grace(tab, 5)
+  add_floating_holiday(tab, "Memorial Day", "last", "Monday", "May")
+  expect headline(tab) == "Leave before 9:05 AM Tue, Jun 1, 4 days later"
+  expect facts(tab) == [
+    "Tue, Jun 1, 9:00 AM",
+    "Sign 1: 2 hour parking",
+    "3 days 16 hr 5 min",
+    "5 min",
+    "Memorial Day (May 31)",
+  ]
+  expect lengths(tab) == List.filled(5, "3d 16h 5m")
+
+  arrive(tab, "2027-05-21", "17:00")
+  expect headline(tab) == "Leave before 9:05 AM Mon, May 24, 3 days later"
+  expect facts(tab)[3..] == ["5 min"]
 }

@@ -1,11 +1,13 @@
 import test_tabs { BrowserTab, css, open_tab }
 import ../calendar { Weekday }
 import ../clause { Clause, VehicleKind }
-import ../helpers { always, hours, posted_limit, span, two_hours }
+import ../helpers { always, hours, posted_limit, span, two_hours, weekdays }
 import ../link
 import ../pole { Pole }
 import ../schedule { Schedule }
-import ./driver { arrive, choose, facts, move_up, open_at, open_signs, set_grace, start_daily_ban }
+import ./driver {
+  arrive, choose, facts, headline, move_up, open_at, open_signs, set_grace, start_daily_ban,
+}
 
 with test_tabs
 
@@ -162,4 +164,41 @@ test "a limit that's outranked only for another kind of vehicle gets no line" {
   expect tab.count(css(".alert")) == 0
   tab.click("Taxi")
   expect outranked(tab).size == 2
+}
+
+// These are the four warnings of the test below, in their order.
+fn four_warnings(ban_date: Str, limit_date: Str) -> List<Text> {
+  [
+    "A sign mentions holidays, but this pole lists no holidays. Add them under the pole.",
+    "Sign 1: 4 hour parking lets this car park during Sign 2: Street cleaning, as on Tue, {ban_date}, 9:00 AM.",
+    "If a ban should hold, drag its sign higher.",
+    "A ban is set aside for motorcycles, trucks, taxis and buses. Choose that kind of vehicle to see which.",
+    "Sign 1: 4 hour parking outranks Sign 3: 30 minute parking, as on Mon, {limit_date}, 12:00 PM.",
+    "If a shorter limit should hold, drag its sign higher.",
+  ]
+}
+
+test "four warnings show in their order, follow the week, and need no arrival" {
+  set_time_limit(120s)
+  lunch = Schedule { ..hours(weekdays, 12, 14), on_holidays: :except }
+  signs: List<List<Clause>> = [
+    [posted_limit(240, weekdays, 8, 18)],
+    [Clause { rule: :street_cleaning, schedule: hours([:tuesday], 9, 11) }],
+    [Clause { rule: :time_limit(30), schedule: lunch }],
+  ]
+
+  tab = open_signs(signs, "2027-01-11", "10:00")
+  set_grace(tab, 10)
+  lines = css("p.warning, .warning li")
+  answer = ("Leave before 2:10 PM Mon, Jan 11, the same day", "Sign 1: 4 hour parking")
+  expect (headline(tab), facts(tab)[1]) == answer
+  expect tab.texts(lines) == four_warnings("Jan 12", "Jan 11")
+
+  tab.click("Next week")
+  expect (headline(tab), facts(tab)[1]) == answer
+  expect tab.texts(lines) == four_warnings("Jan 19", "Jan 18")
+
+  tab.type("Arrival time", "")
+  expect headline(tab).starts_with("When does it arrive?") and facts(tab).is_empty()
+  expect tab.texts(lines) == four_warnings("Jan 19", "Jan 18")
 }
