@@ -43,14 +43,8 @@ view Page() {
           <Verdict/>
           <Warnings/>
           <Week/>
-          if trial.arrival is some(arrival) and trial.violation is some(violation) {
-            <Story
-              curb={poles.curb}
-              vehicle={trial.vehicle}
-              arrival={arrival}
-              violation={violation}
-              grace={poles.pole.grace}
-            />
+          if trial.answer is some(answer) and answer.violation() is some(violation) {
+            <Story curb={poles.curb} vehicle={trial.vehicle} answer={answer} violation={violation}/>
           }
         </div>
         <div class="post"><PoleView/><GraceMenu/><HolidayList/></div>

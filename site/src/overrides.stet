@@ -1,6 +1,7 @@
 // Finds the bans that precedence sets aside. That's right for a loading zone above "No parking",
 // and costs someone a tow if a time limit was dragged above street cleaning by mistake. It also
 // finds the limits that a longer one outranks, which then do nothing.
+import ./answer
 import ./calendar { Minute }
 import ./clause { Effect, Vehicle, VehicleKind }
 import ./precedence { Curb, Ruling, ruling_at }
@@ -47,9 +48,7 @@ pub fn with_stay(
   grace: Grace,
 ) -> Map<Override, Minute> {
   // Nobody is told to stay through a posted ban, without a warning that names it.
-  spec told = stay.first_violation(curb, vehicle, arrival)?.departure(curb, vehicle, grace)
-    else (arrival + stay.horizon)
-  claim every minute in arrival..told {
+  claim every minute in arrival..answer.of_stay(curb, vehicle, arrival, grace).stay_end() {
     every ban: Ruling {
       if ban.effect == :banned and is_posted(curb, vehicle, ban, minute) {
         ruling_at(curb, vehicle, minute) is some(winner)
@@ -64,10 +63,9 @@ pub fn with_stay(
       or (override.loser.effect == :banned and override.happens(curb, vehicle, minute))
   }
 
-  departure = stay.first_violation(curb, vehicle, arrival)?.departure(curb, vehicle, grace)
-    else (arrival + stay.horizon)
+  end = answer.of_stay(curb, vehicle, arrival, grace).stay_end()
   var found = known
-  for override, minute in find(curb, vehicle, arrival, departure) {
+  for override, minute in find(curb, vehicle, arrival, end) {
     if override.sets_a_ban_aside() and not found.has(override) { found[override] = minute }
   }
 

@@ -1,9 +1,10 @@
 // The vehicle and the arrival that an officer is trying.
 import locale
 import time
+import ../answer { Answer, of_stay }
 import ../calendar { Day, Minute }
 import ../clause { Vehicle, VehicleKind }
-import ../stay
+import ../stay { Violation }
 import ./poles
 
 pub var kind = VehicleKind.car
@@ -27,14 +28,13 @@ pub live arrival: Minute? = if @date is some(day) and @time_of_day is some(of_da
   none
 }
 
-pub live violation: stay.Violation? = if @arrival is some(minute) {
-  stay.first_violation(poles.curb, @vehicle, minute)
-} else {
-  none
-}
+pub live answer: Answer? = answer_for(@vehicle)
+pub live violation: Violation? = @answer?.violation()
 
-// When to be gone by, with any grace. It's none just when the violation is.
-pub live departure: Minute? = @violation?.departure(poles.curb, @vehicle, poles.pole.grace)
+// Returns none while there's no arrival.
+pub fn answer_for(tried: Vehicle) -> Answer? {
+  of_stay(poles.curb, tried, try @arrival, poles.pole.grace)
+}
 
 // The minute that this device's clock shows.
 pub fn now() -> Minute {

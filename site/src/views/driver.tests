@@ -101,7 +101,9 @@ pub fn add_floating_holiday(tab: BrowserTab, name: Str, which: Str, weekday: Str
   tab.click("Save the holiday")
 }
 
-pub fn add_mlk_day(tab: BrowserTab) { add_floating_holiday(tab, "MLK Day", "3rd", "Monday", "January") }
+pub fn add_mlk_day(tab: BrowserTab) {
+  add_floating_holiday(tab, "MLK Day", "3rd", "Monday", "January")
+}
 
 pub fn add_holiday_on(tab: BrowserTab, name: Str, date: Str) {
   tab.click("Add a holiday")

@@ -1,9 +1,10 @@
 // The steps that lead to the answer.
 import locale
+import ../answer { Answer }
 import ../calendar { Minute, day_of, days_in_400_years, minutes_a_day }
 import ../clause { Vehicle }
 import ../precedence { Curb, Sign }
-import ../stay { Grace, Violation }
+import ../stay { Violation }
 import ../story { Step }
 import ../time_words
 import ../wording
@@ -12,9 +13,9 @@ import ./sign_face { tone }
 // A long stay shows this many steps at each end, until someone asks for the rest.
 const steps_at_each_end = 4
 
-pub view Story(curb: Curb, vehicle: Vehicle, arrival: Minute, violation: Violation, grace: Grace) {
+pub view Story(curb: Curb, vehicle: Vehicle, answer: Answer, violation: Violation) {
   var shows_all = false
-  live steps = story.steps(curb, vehicle, arrival, violation)
+  live steps = story.steps(curb, vehicle, answer.arrival, violation)
   live folded = if @shows_all { 0 } else { max(@steps.size - 2 * steps_at_each_end, 0) }
 
   <section class="card story">
@@ -32,7 +33,7 @@ pub view Story(curb: Curb, vehicle: Vehicle, arrival: Minute, violation: Violati
         }
       }
     </ol>
-    if do_clocks_change(arrival, violation.departure(curb, vehicle, grace)) {
+    if do_clocks_change(answer.arrival, answer.stay_end()) {
       <p class="alert warning">
         "The clocks change during this stay. Its minutes are counted by the clock face, so allow for the change."
       </p>

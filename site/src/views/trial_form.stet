@@ -3,7 +3,6 @@ import icons { Icon }
 import ../clause { Vehicle, VehicleKind }
 import ../state/poles
 import ../state/trial
-import ../stay
 import ../time_words
 import ./sign_face { vehicle_icon }
 
@@ -25,7 +24,7 @@ pub view TrialForm() {
 
 // Each choice says how long that kind could stay, so they can be compared at a glance.
 view VehicleChoice(kind: VehicleKind) {
-  live vehicle = Vehicle { ..trial.vehicle, kind }
+  live answer = trial.answer_for(Vehicle { ..trial.vehicle, kind })
 
   <label class="choice vehicle">
     <input
@@ -37,15 +36,12 @@ view VehicleChoice(kind: VehicleKind) {
     />
     <Icon name={vehicle_icon(kind)}/>
     <span>{kind.label}</span>
-    if trial.arrival is some(arrival) {
-      match stay.first_violation(poles.curb, @vehicle, arrival) {
-        none if stay.is_endless(poles.curb, @vehicle, arrival) => <small>"no limit"</small>
-        none => <small>"a year"</small>
-        some(violation) if violation.at == arrival => <small class="danger">"banned"</small>
-        some(violation) => {
-          departure = violation.departure(poles.curb, @vehicle, poles.pole.grace)
-          <small>{time_words.short_length(departure - arrival)}</small>
-        }
+    if @answer is some(answer) {
+      match answer.outcome {
+        :banned(_) => <small class="danger">"banned"</small>
+        :leave_before(_, _) => <small>{time_words.short_length(answer.stay_minutes())}</small>
+        :no_limit => <small>"no limit"</small>
+        :a_year => <small>"a year"</small>
       }
     }
   </label>

@@ -1,4 +1,5 @@
 // The answer: when staying becomes a violation, and which sign says so.
+import ../answer { Answer }
 import ../calendar { Minute, clock_time_of, day_of }
 import ../holiday
 import ../precedence { Curb, Sign }
@@ -16,54 +17,36 @@ pub view Verdict() {
     aria-label="The answer"
     aria-live="polite"
   >
-    match (trial.arrival, trial.violation) {
-      (none, _) => <Headline
-        lead="When does it arrive?"
-        answer="– : –"
-        detail="Enter a date and a time."
-      />
-      (some(arrival), none) => {
-        if stay.is_endless(poles.curb, trial.vehicle, arrival) {
-          <Headline lead="May stay" answer="No limit" detail="No sign makes this vehicle move."/>
-        } else {
-          <Headline
-            lead="May stay"
-            answer="A year"
-            detail="That’s as far ahead as this page looks."
-          />
-        }
-        <dl>
-          <Fact name="First violation">"None in the next {time_words.length(stay.horizon)}"</Fact>
-        </dl>
+    if trial.answer is some(answer) {
+      match answer.outcome {
+        :banned(violation) => <Banned curb={poles.curb} violation={violation}/>
+        :leave_before(_, violation) => <LeaveBefore
+          curb={poles.curb}
+          answer={answer}
+          violation={violation}
+        />
+        :no_limit => <NoViolation answer="No limit" detail="No sign makes this vehicle move."/>
+        :a_year => <NoViolation answer="A year" detail="That’s as far ahead as this page looks."/>
       }
-      (some(arrival), some(violation)) if violation.at == arrival => <Banned
-        curb={poles.curb}
-        violation={violation}
-      />
-      (some(arrival), some(violation)) => <Departure
-        curb={poles.curb}
-        arrival={arrival}
-        violation={violation}
-      />
+    } else {
+      <Headline lead="When does it arrive?" answer="– : –" detail="Enter a date and a time."/>
     }
   </section>
 }
 
-view Departure(curb: Curb, arrival: Minute, violation: Violation) {
-  live departure = violation.departure(curb, trial.vehicle, poles.pole.grace)
-
+view LeaveBefore(curb: Curb, answer: Answer, violation: Violation) {
   <Headline
     lead="Leave before"
-    answer={time_words.clock(clock_time_of(@departure))}
-    detail={time_words.date_after(day_of(arrival), day_of(@departure))}
+    answer={time_words.clock(clock_time_of(answer.stay_end()))}
+    detail={time_words.date_after(day_of(answer.arrival), day_of(answer.stay_end()))}
   />
   <dl>
     <Cause signs={curb.signs} violation={violation}/>
-    <Fact name="May stay">{time_words.length(@departure - arrival)}</Fact>
-    if @departure > violation.at {
-      <Fact name="Grace">{time_words.length(@departure - violation.at)}</Fact>
+    <Fact name="May stay">{time_words.length(answer.stay_minutes())}</Fact>
+    if answer.grace_minutes() > 0 {
+      <Fact name="Grace">{time_words.length(answer.grace_minutes())}</Fact>
     }
-    <Holidays curb={curb} first={arrival} last={violation.at}/>
+    <Holidays curb={curb} first={answer.arrival} last={violation.at}/>
   </dl>
 }
 
@@ -87,6 +70,11 @@ view Banned(curb: Curb, violation: Violation) {
     </Fact>
     <Holidays curb={curb} first={violation.at} last={violation.at}/>
   </dl>
+}
+
+view NoViolation(answer: Str, detail: Str) {
+  <Headline lead="May stay" answer={answer} detail={detail}/>
+  <dl><Fact name="First violation">"None in the next {time_words.length(stay.horizon)}"</Fact></dl>
 }
 
 view Holidays(curb: Curb, first: Minute, last: Minute) {

@@ -1,11 +1,11 @@
 // The week as this vehicle finds it, with a row for each day and its stay laid on top.
 import icons { Icon }
+import ../answer { Answer }
 import ../calendar { Day, Minute, day_of, minutes_a_day, monday_of, start_of }
 import ../holiday
 import ../precedence { Sign }
 import ../state/poles
 import ../state/trial
-import ../stay
 import ../time_words
 import ../timeline { Period }
 import ../wording
@@ -104,7 +104,7 @@ view DayRow(day: Day) {
     <div class="track">
       for period in @periods { <Block signs={poles.pole.signs} period={period}/> }
     </div>
-    if trial.arrival is some(arrival) { <StayLine day={day} arrival={arrival}/> }
+    if trial.answer is some(answer) { <StayLine day={day} answer={answer}/> }
   </div>
 }
 
@@ -130,25 +130,28 @@ view Block(signs: [Sign], period: Period) {
   </div>
 }
 
-view StayLine(day: Day, arrival: Minute) {
-  live departure = trial.departure else (arrival + stay.horizon)
-  live start = max(arrival - start_of(day), 0)
-  live end = min(@departure - start_of(day), minutes_a_day)
+view StayLine(day: Day, answer: Answer) {
+  live start = max(answer.arrival - start_of(day), 0)
+  live end = min(answer.stay_end() - start_of(day), minutes_a_day)
 
   if @start < @end {
     <div
       class="stay"
-      class.with-grace={trial.departure != trial.violation?.at}
+      class.with-grace={answer.grace_minutes() > 0}
       style.left="{percent(@start)}%"
       style.width="{percent(@end - @start)}%"
     ></div>
   }
-  if day_of(arrival) == day {
-    <div class="pin arrival" class.banned={@departure == arrival} style.left="{percent(@start)}%">
+  if day_of(answer.arrival) == day {
+    <div
+      class="pin arrival"
+      class.banned={answer.outcome is :banned(_)}
+      style.left="{percent(@start)}%"
+    >
       <Icon name={vehicle_icon(trial.kind)}/>
     </div>
   }
-  if trial.violation is some(violation) and day_of(violation.at) == day and violation.at > arrival {
+  if answer.outcome is :leave_before(_, violation) and day_of(violation.at) == day {
     <div class="pin violation" style.left="{percent(violation.at - start_of(day))}%">
       <Icon name={icons.ticket_x}/>
     </div>
