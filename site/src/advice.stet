@@ -15,20 +15,20 @@ pub spec fn Advice.is_true(
   curb: Curb,
   vehicle: Vehicle,
   arrival: Minute,
-  departure: Minute,
+  violation_at: Minute,
 ) -> Bool {
   every holder: Vehicle {
     if holder.kind == vehicle.kind and holder.permits == vehicle.permits + [@permit] {
       match @even_so {
-        none => every minute in arrival..=departure {
+        none => every minute in arrival..=violation_at {
           not is_violation(curb, holder, arrival, minute)
         }
-        some(violation) => arrival <= violation.at <= departure
-          and (every minute in arrival..violation.at {
+        some(even_so) => arrival <= even_so.at <= violation_at
+          and (every minute in arrival..even_so.at {
             not is_violation(curb, holder, arrival, minute)
           })
-          and violation.is_real(curb, holder, arrival)
-          and violation.names_the_strictest(curb, holder, arrival)
+          and even_so.is_real(curb, holder, arrival)
+          and even_so.names_the_strictest(curb, holder, arrival)
       }
     }
   }

@@ -3,6 +3,9 @@ import time
 
 pub const minutes_a_day = 1440
 
+// The page looks a year ahead, by when every week and season has come round.
+pub const horizon_days = 366
+
 // The calendar repeats exactly every 400 years.
 pub const days_in_400_years = 146_097
 

@@ -114,7 +114,7 @@ pub proof fn a_new_ban_holds(
 }
 
 // Nobody may stay longer because a sign of bans was added.
-pub proof fn a_new_ban_never_puts_off_a_departure(
+pub proof fn a_new_ban_never_puts_off_a_violation(
   before: Curb,
   after: Curb,
   position: Size,
@@ -163,7 +163,7 @@ pub proof fn a_new_ban_never_puts_off_the_end_of_grace(
     }
   }
 
-  a_new_ban_never_puts_off_a_departure(before, after, position, clauses, vehicle, arrival)
+  a_new_ban_never_puts_off_a_violation(before, after, position, clauses, vehicle, arrival)
 
   // The old departure came after the whole grace, or at a ban, which still holds.
   prove if stay.first_violation(before, vehicle, arrival) returns some(earlier) {

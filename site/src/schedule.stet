@@ -1,6 +1,8 @@
 // When a clause is in force.
 import time
-import ./calendar { ClockTime, Day, Minute, Weekday, clock_time_of, day_of, minutes_a_day }
+import ./calendar {
+  ClockTime, Day, Minute, Weekday, clock_time_of, day_of, horizon_days, minutes_a_day,
+}
 import ./dates { Dates, is_within }
 import ./holiday { Holiday, is_holiday }
 
@@ -143,17 +145,17 @@ pub fn Schedule.next_change(self, minute: Minute) -> Minute {
   minute + (edge - now)
 }
 
-// Lists the first few days on which the hours begin, in the year from `start`.
+// Lists the first few days on which the hours begin, from `start` to the horizon.
 pub fn Schedule.next_days(self, holidays: [Holiday], start: Day, count: Size) -> List<Day> {
   claim result.size <= count and every day in result { day >= start and @begins_on(holidays, day) }
   claim every i in 1..result.size { result[i - 1] < result[i] }
 
   // None is skipped.
-  spec end = if result.size < count { start + 366 } else { result.last() else start }
+  spec end = if result.size < count { start + horizon_days } else { result.last() else start }
   claim every day in start..end { result.has(day) or not @begins_on(holidays, day) }
 
   var found = List<Day>()
-  for day in start..start + 366 {
+  for day in start..start + horizon_days {
     invariant every earlier in start..day {
       found.has(earlier) or not @begins_on(holidays, earlier)
     }

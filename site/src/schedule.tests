@@ -1,4 +1,4 @@
-import ./helpers { at, hours, mlk_day, parade, season, span, weekdays }
+import ./helpers { always, at, day_at, hours, mlk_day, parade, season, span, weekdays }
 
 test "hours include their first minute and not their last" {
   schedule = hours(weekdays, 9, 18)
@@ -107,3 +107,8 @@ expect days_with(Schedule { ..even_tuesdays, on_holidays: :except }) == [12, 9, 
 expect days_with(Schedule { ..even_tuesdays, on_holidays: :also }) == [12, 18, 26]
 expect days_with(Schedule { days: [], on_holidays: :also }) == [18, 26]
 expect days_with(Schedule { days: [], on_holidays: :also, dates: season((1, 19), (1, 31)) }) == [26]
+
+test "the next days are looked for in 366 days, and no more" {
+  late = Schedule { ..always, dates: span("2028-01-11", "2028-01-12") }
+  expect late.next_days([], day_at("2027-01-11"), 4) == [day_at("2028-01-11")]
+}

@@ -1,13 +1,13 @@
 // How long a vehicle may stay. The spec functions say what a violation is, a minute at a time, and
 // `first_violation` is proved to agree with them, though it jumps from one change to the next.
-import ./calendar { Minute, minutes_a_day }
+import ./calendar { Minute, horizon_days, minutes_a_day }
 import ./clause { Effect, Vehicle }
 import ./clocks { LimitClock, Tally, is_running, minutes_on }
 import ./precedence { Curb, Ruling, ruling_at }
 import ./timeline
 
-// The search looks a year ahead, by when every week and season has come round.
-pub const horizon = 366 * minutes_a_day
+// How far a search looks ahead, in minutes.
+pub const horizon = horizon_days * minutes_a_day
 
 // The minutes that a pole gives after a time limit runs out.
 pub type Grace = Int where it is 0 | 5 | 10 | 15
@@ -64,8 +64,8 @@ pub fn first_violation(
   arrival: Minute,
   within: Size = horizon,
 ) -> Violation? {
-  spec departure = result?.at else (arrival + within)
-  claim every minute in arrival..departure { not is_violation(curb, vehicle, arrival, minute) }
+  spec lawful_until = result?.at else (arrival + within)
+  claim every minute in arrival..lawful_until { not is_violation(curb, vehicle, arrival, minute) }
   claim if result is some(violation) {
     arrival <= violation.at < arrival + within
       and is_violation(curb, vehicle, arrival, violation.at)
@@ -74,10 +74,12 @@ pub fn first_violation(
   }
 
   // Whoever leaves by then is never here during a ban.
-  claim every minute in arrival..departure { ruling_at(curb, vehicle, minute)?.effect != :banned }
+  claim every minute in arrival..lawful_until {
+    ruling_at(curb, vehicle, minute)?.effect != :banned
+  }
 
   // Nor do they spend longer under any limit than it gives.
-  claim keeps_every_limit(curb, vehicle, arrival, departure)
+  claim keeps_every_limit(curb, vehicle, arrival, lawful_until)
 
   end = arrival + within
   var now = arrival, tally = Tally()

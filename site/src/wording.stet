@@ -1,6 +1,6 @@
 // The words on a sign.
 import time
-import ./calendar { Day, Weekday }
+import ./calendar { Day, Weekday, horizon_days }
 import ./clause { Clause, Effect, Limit }
 import ./dates { Span }
 import ./holiday { Holiday, HolidayDate, Observance }
@@ -156,8 +156,8 @@ pub fn source(signs: [Sign], ruling: Ruling) -> Text {
 // "Jan 12, Jan 26, Feb 9…", with no dots if those are the last.
 pub fn dates(schedule: Schedule, holidays: [Holiday], start: Day) -> Text {
   found = schedule.next_days(holidays, start, 4)
-  if found.is_empty() { return "None in the next 366 days" }
+  if found.is_empty() { return "None in the next {horizon_days} days" }
   shown = found[..min(found.size, 3)].map(time_words.month_and_day).join(", ")
-  is_ending = schedule.dates is :span(span) and span.last.day_number() < start + 366
+  is_ending = schedule.dates is :span(span) and span.last.day_number() < start + horizon_days
   if is_ending and found.size <= 3 { shown } else { "{shown}…" }
 }

@@ -1,6 +1,6 @@
 // The answer: when staying becomes a violation, and which sign says so.
 import ../answer { Answer }
-import ../calendar { Minute, clock_time_of, day_of }
+import ../calendar { Minute, clock_time_of, day_of, horizon_days }
 import ../holiday
 import ../precedence { Curb, Sign }
 import ../state/poles
@@ -65,7 +65,7 @@ view Banned(curb: Curb, violation: Violation) {
           {time_words.moment(opening)}
         </button>
       } else {
-        "No time in the next {time_words.length(stay.horizon)}"
+        "No time in the next {horizon_days} days"
       }
     </Fact>
     <Holidays curb={curb} first={violation.at} last={violation.at}/>
@@ -74,7 +74,7 @@ view Banned(curb: Curb, violation: Violation) {
 
 view NoViolation(answer: Str, detail: Str) {
   <Headline lead="May stay" answer={answer} detail={detail}/>
-  <dl><Fact name="First violation">"None in the next {time_words.length(stay.horizon)}"</Fact></dl>
+  <dl><Fact name="First violation">"None in the next {horizon_days} days"</Fact></dl>
 }
 
 view Holidays(curb: Curb, first: Minute, last: Minute) {
