@@ -2,6 +2,7 @@
 // says how long a vehicle may stay reads it from here.
 import ./calendar { Minute }
 import ./clause { Vehicle }
+import ./pole { Pole }
 import ./precedence { Curb, ruling_at }
 import ./stay { Grace, Violation }
 
@@ -62,4 +63,12 @@ pub fn of_stay(curb: Curb, vehicle: Vehicle, arrival: Minute, grace: Grace) -> A
   }
 
   Answer { arrival, outcome }
+}
+
+// Grace never changes the first violation, or the sign responsible.
+pub proof fn grace_changes_no_violation(one: Pole, other: Pole, vehicle: Vehicle, arrival: Minute) {
+  require one.signs == other.signs and one.holidays == other.holidays
+  claim if stay.first_violation(one.curb(), vehicle, arrival) returns found {
+    if stay.first_violation(other.curb(), vehicle, arrival) returns theirs { found == theirs }
+  }
 }

@@ -1,6 +1,7 @@
 // All the poles that someone keeps. This is what's saved.
 import json { Json }
 import ./clause { Clause }
+import ./copies
 import ./draft
 import ./holiday { Holiday }
 import ./pole { Pole, is_holiday_put, is_holiday_removed, is_moved, is_put, is_removed }
@@ -152,7 +153,7 @@ pub fn Beat.find_copy(self, wanted: Pole) -> Int? {
 
   for id, pole in @poles {
     is_namesake = pole.name == wanted.name or is_numbered(pole.name, wanted.name)
-    if is_namesake and pole.says_the_same_as(wanted) { return id }
+    if is_namesake and copies.is_copy(pole, wanted) { return id }
   }
 
   none
