@@ -52,6 +52,24 @@ pub fn date_of(day: Day) -> CalendarDate {
   CalendarDate { year, month: date.month, day: date.day }
 }
 
+// Which of a month's Tuesdays, for instance.
+pub table Ordinal | label: Str {
+  first           | "1st"
+  second          | "2nd"
+  third           | "3rd"
+  fourth          | "4th"
+  last            | "last"
+}
+
+pub fn Ordinal.includes(self, day: Day) -> Bool {
+  date = date_of(day)
+  if self == :last {
+    return date.day + 7 > time.days_in_month(date.year, date.month)
+  }
+
+  (date.day - 1) / 7 == Int(self)
+}
+
 // One known day, and how each day follows the one before, settle the whole calendar. An i32 reaches
 // five million years each way.
 pub proof fn weeks_follow_on(day: i32) {

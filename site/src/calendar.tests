@@ -1,4 +1,5 @@
 import time
+import ./helpers { day_at }
 
 test "days agree with the standard calendar" (number: time.DayNumber) {
   date = time.Date.from_day_number(number)
@@ -9,3 +10,10 @@ test "days agree with the standard calendar" (number: time.DayNumber) {
 
 expect date_of(2_932_897) == CalendarDate { year: 10_000, month: 1, day: 1 }
 expect (day_of(-1), clock_time_of(-1)) == (-1, 1439)
+
+test "a month's first and last weeks are seven days long" {
+  expect Ordinal.first.includes(day_at("2027-01-07"))
+  expect Ordinal.second.includes(day_at("2027-01-08"))
+  expect Ordinal.last.includes(day_at("2027-02-22"))
+  expect not Ordinal.last.includes(day_at("2028-02-22"))
+}

@@ -2,14 +2,14 @@
 // times, so that clauses often overlap, tie and lift each other.
 import random
 import time
-import ./calendar { ClockTime, Day, Weekday }
+import ./calendar { ClockTime, Day, Ordinal, Weekday }
 import ./clause { Clause, Limit, Rule, Vehicle, VehicleKind }
 import ./dates { Dates, MonthDay, Span }
 import ./helpers { at }
 import ./holiday { Holiday, HolidayDate }
 import ./model { Case }
 import ./precedence { Curb, Sign }
-import ./schedule { OnHolidays, Ordinal, Schedule, Weeks }
+import ./schedule { OnHolidays, Schedule, Weeks }
 
 // Arrivals come in the 90 days after one of these: before day 0, a year of 53 weeks, a leap day, a
 // century without one, the end of the calendar's 400 years, and the ends of a date field's range.

@@ -2,10 +2,10 @@
 // may be incomplete.
 import time
 import unicode
-import ./calendar { ClockTime, Weekday }
+import ./calendar { ClockTime, Ordinal, Weekday }
 import ./clause { Clause, Limit, Rule, VehicleKind }
 import ./dates { Dates, MonthDay, Span }
-import ./schedule { OnHolidays, Ordinal, Schedule, Weeks }
+import ./schedule { OnHolidays, Schedule, Weeks }
 
 pub table Kind    | label: Str {
   time_limit      | "Time limit"

@@ -1,8 +1,7 @@
 // The days that a pole treats as holidays. None moves off a weekend.
 import time
-import ./calendar { CalendarDate, Day, Weekday }
+import ./calendar { CalendarDate, Day, Ordinal, Weekday }
 import ./dates { MonthDay }
-import ./schedule { Ordinal }
 
 pub type HolidayDate =
   | once(time.Date)

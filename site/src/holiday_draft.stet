@@ -2,10 +2,9 @@
 // incomplete.
 import time
 import unicode
-import ./calendar { Weekday }
+import ./calendar { Ordinal, Weekday }
 import ./draft { MonthDayDraft, Problem }
 import ./holiday { Holiday, HolidayDate }
-import ./schedule { Ordinal }
 
 pub table HolidayKind | label: Str {
   once                | "One date"

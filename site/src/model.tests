@@ -1,13 +1,13 @@
 // A slow model of the rules in README.md, which paints each clause's hours onto a strip of minutes.
 // It shares the program's types, and must call none of its functions.
 import time
-import ./calendar { ClockTime, Day, Minute, Weekday }
+import ./calendar { ClockTime, Day, Minute, Ordinal, Weekday }
 import ./clause { Clause, Effect, Rule, Vehicle, VehicleKind }
 import ./dates { Dates }
 import ./helpers { at }
 import ./holiday { Holiday }
 import ./precedence { Curb, Ruling }
-import ./schedule { Ordinal, Schedule, Weeks }
+import ./schedule { Schedule, Weeks }
 import ./stay { Violation }
 
 // Six weeks from the arrival take in every week of some month.

@@ -1,19 +1,10 @@
 // When a clause is in force.
 import time
 import ./calendar {
-  ClockTime, Day, Minute, Weekday, clock_time_of, day_of, horizon_days, minutes_a_day,
+  ClockTime, Day, Minute, Ordinal, Weekday, clock_time_of, day_of, horizon_days, minutes_a_day,
 }
 import ./dates { Dates, is_within }
 import ./holiday { Holiday, is_holiday }
-
-// Which of a month's Tuesdays, for instance.
-pub table Ordinal | label: Str {
-  first           | "1st"
-  second          | "2nd"
-  third           | "3rd"
-  fourth          | "4th"
-  last            | "last"
-}
 
 pub type Weeks = weekly | alternate(is_odd: Bool) | monthly(List<Ordinal>)
 
@@ -61,15 +52,6 @@ spec fn is_usual_day(schedule: Schedule, day: Day) -> Bool {
 pub spec fn is_in_hours(schedule: Schedule, day: Day, minute: Minute) -> Bool {
   last_day = if schedule.end > schedule.start { day } else { day + 1 }
   day * 24 * 60 + schedule.start <= minute < last_day * 24 * 60 + schedule.end
-}
-
-pub fn Ordinal.includes(self, day: Day) -> Bool {
-  date = calendar.date_of(day)
-  if self == :last {
-    return date.day + 7 > time.days_in_month(date.year, date.month)
-  }
-
-  (date.day - 1) / 7 == Int(self)
 }
 
 fn Weeks.includes(self, day: Day) -> Bool {

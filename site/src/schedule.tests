@@ -51,13 +51,6 @@ test "the fourth Tuesday of a month isn't always its last" {
   expect tuesdays(:monthly([:last])) == [29, 26]
 }
 
-test "a month's first and last weeks are seven days long" {
-  expect Ordinal.first.includes(day_of(at("2027-01-07 00:00")))
-  expect Ordinal.second.includes(day_of(at("2027-01-08 00:00")))
-  expect Ordinal.last.includes(day_of(at("2027-02-22 00:00")))
-  expect not Ordinal.last.includes(day_of(at("2028-02-22 00:00")))
-}
-
 test "a night is within the dates if it begins within them" {
   schedule = Schedule { ..hours(Weekday.all, 22, 6), dates: span("2027-01-20", "2027-01-21") }
   expect schedule.covers([], at(each("2027-01-20 22:00", "2027-01-22 05:59")))

@@ -1,11 +1,11 @@
 // The words on a sign.
 import time
-import ./calendar { Day, Weekday, horizon_days }
+import ./calendar { Day, Ordinal, Weekday, horizon_days }
 import ./clause { Clause, Effect, Limit }
 import ./dates { Span }
 import ./holiday { Holiday, HolidayDate, Observance }
 import ./precedence { Ruling, Sign }
-import ./schedule { Ordinal, Schedule }
+import ./schedule { Schedule }
 import ./time_words
 
 pub fn title(clause: Clause) -> Text {

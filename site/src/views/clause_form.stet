@@ -2,10 +2,10 @@
 import text_search
 import time
 import widgets/combobox
-import ../calendar { Weekday }
+import ../calendar { Ordinal, Weekday }
 import ../clause { Limit, VehicleKind }
 import ../draft { ClauseDraft, Extent, Kind, MonthDayDraft, Repeat, permit_names }
-import ../schedule { OnHolidays, Ordinal, Schedule }
+import ../schedule { OnHolidays, Schedule }
 import ../state/poles
 import ../state/trial
 import ../wording

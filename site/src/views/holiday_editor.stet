@@ -1,10 +1,9 @@
 // The dialog in which a holiday is entered. Nothing on the pole changes until it's saved.
 import widgets/dialog
-import ../calendar { Weekday }
+import ../calendar { Ordinal, Weekday }
 import ../holiday { Holiday }
 import ../holiday_draft { HolidayDraft, HolidayKind }
 import ../pole { Pole }
-import ../schedule { Ordinal }
 import ../state/poles
 import ./clause_form { MonthDayMenus, MonthOptions }
 import ./sign_editor { DeletedPole }
