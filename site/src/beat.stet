@@ -2,9 +2,9 @@
 import json { Json }
 import ./clause { Clause }
 import ./copies
-import ./draft
 import ./holiday { Holiday }
 import ./pole { Pole, is_holiday_put, is_holiday_removed, is_moved, is_put, is_removed }
+import ./spelling
 import ./stay { Grace }
 
 pub type Beat { pub readonly poles: Map<Int, Pole>, next_id: Int }
@@ -35,7 +35,7 @@ pub fn from_save(text: Str) -> Beat? {
   var beat = saved
   for id, pole in saved.poles {
     for sign in pole.signs {
-      beat.apply(id, :put_sign(sign.id, draft.respelled(sign.clauses)))
+      beat.apply(id, :put_sign(sign.id, spelling.respelled(sign.clauses)))
     }
   }
 

@@ -1,10 +1,11 @@
 // A holiday while it's being entered. It remembers the fields that its kind doesn't use, and may be
 // incomplete.
 import time
-import unicode
 import ./calendar { Ordinal, Weekday }
-import ./draft { MonthDayDraft, Problem }
+import ./date_draft { MonthDayDraft, entered_date, of_month_day }
 import ./holiday { Holiday, HolidayDate }
+import ./problem { Problem }
+import ./spelling
 
 pub table HolidayKind | label: Str {
   once                | "One date"
@@ -36,14 +37,14 @@ spec fn HolidayDraft.shows(self, shown: HolidayDate) -> Bool {
 pub fn HolidayDraft.holiday(self) -> Holiday {
   claim if succeeds { @shows(result.date) }
 
-  if unicode.words(draft.visible(@name)).is_empty() { fail Problem.no_name }
+  name = spelling.holiday_name(@name) else fail Problem.no_name
   date: HolidayDate = match @kind {
-    :once => :once(draft.entered_date(@date))
+    :once => :once(entered_date(@date))
     :yearly => :yearly(@month_day.month_day())
     :floating => :floating(@ordinal, @weekday, @month)
   }
 
-  Holiday { name: unicode.words(@name).join(" "), date }
+  Holiday { name, date }
 }
 
 pub fn HolidayDraft.finished(self) -> Holiday? {
@@ -61,11 +62,7 @@ pub fn of_holiday(holiday: Holiday) -> HolidayDraft {
   name = holiday.name
   match holiday.date {
     :once(date) => HolidayDraft { name, kind: :once, date }
-    :yearly(month_day) => HolidayDraft {
-      name,
-      kind: :yearly,
-      month_day: draft.of_month_day(month_day),
-    }
+    :yearly(month_day) => HolidayDraft { name, kind: :yearly, month_day: of_month_day(month_day) }
     :floating(ordinal, weekday, month) => HolidayDraft {
       name,
       kind: :floating,

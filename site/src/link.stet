@@ -2,10 +2,11 @@
 import codec
 import json { Json }
 import ./clause { Clause }
-import ./draft
+import ./clause_draft
 import ./holiday { Holiday }
 import ./holiday_draft
 import ./pole { Pole }
+import ./spelling
 import ./stay { Grace }
 
 data Contents is Json {
@@ -27,7 +28,10 @@ pub fn encode(pole: Pole) -> Text {
 // Returns none if the link is damaged, or has anything that couldn't have been entered.
 pub fn decode(text: Str) -> Pole? {
   contents = try json.try_decode<Contents>(try (try codec.from_base64(text)).utf8())
-  pole_of(Contents { ..contents, signs: contents.signs.map(clauses => draft.respelled(clauses)) })
+  pole_of(Contents {
+    ..contents,
+    signs: contents.signs.map(clauses => spelling.respelled(clauses)),
+  })
 }
 
 fn pole_of(contents: Contents) -> Pole? {
@@ -53,7 +57,7 @@ fn pole_of(contents: Contents) -> Pole? {
   pole
 }
 
-fn can_be_built(clause: Clause) -> Bool { draft.of_clause(clause).finished() == clause }
+fn can_be_built(clause: Clause) -> Bool { clause_draft.of_clause(clause).finished() == clause }
 
 fn can_be_entered(holiday: Holiday) -> Bool {
   holiday_draft.of_holiday(holiday).finished() == holiday

@@ -7,10 +7,10 @@ fn link_to(signs: List<List<Clause>>) -> Text {
   codec.base64_url(json.encode(Contents { name: "Elm", signs }))
 }
 
-test "a link keeps every sign, in its order" (name: Text, drafts: [draft.ClauseDraft; 5]) {
+test "a link keeps every sign, in its order" (name: Text, drafts: [clause_draft.ClauseDraft; 5]) {
   var sent = Pole(name)
   for part in drafts {
-    tidy = draft.ClauseDraft { ..part, permits: draft.permit_names(part.permits) }
+    tidy = clause_draft.ClauseDraft { ..part, permits: spelling.permit_names(part.permits) }
     added = sent.add_sign([tidy.finished() else continue])
     sent.move_sign(sent.signs[added].id, 0)
   }

@@ -4,8 +4,10 @@ import time
 import widgets/combobox
 import ../calendar { Ordinal, Weekday }
 import ../clause { Limit, VehicleKind }
-import ../draft { ClauseDraft, Extent, Kind, MonthDayDraft, Repeat, permit_names }
+import ../clause_draft { ClauseDraft, Extent, Kind, Repeat }
+import ../date_draft { MonthDayDraft }
 import ../schedule { OnHolidays, Schedule }
+import ../spelling { permit_names }
 import ../state/poles
 import ../state/trial
 import ../wording

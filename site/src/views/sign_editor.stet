@@ -2,7 +2,7 @@
 import icons { Icon }
 import router
 import widgets/dialog
-import ../draft { ClauseDraft }
+import ../clause_draft { ClauseDraft }
 import ../pole { Pole }
 import ../precedence { Sign }
 import ../state/poles
@@ -17,7 +17,7 @@ data Part { key id: Int, draft: ClauseDraft = ClauseDraft {} }
 
 fn parts_of(sign: Sign?) -> List<Part> {
   clauses = sign?.clauses else return [Part { id: 0 }]
-  List.filled_by(clauses.size, i => Part { id: i, draft: draft.of_clause(clauses[i]) })
+  List.filled_by(clauses.size, i => Part { id: i, draft: clause_draft.of_clause(clauses[i]) })
 }
 
 pub view SignEditor(editing: Editing, on.close) {

@@ -1,10 +1,11 @@
 // A clause while it's being built from menus. It remembers the menus that its kind doesn't use, and
 // may be incomplete.
 import time
-import unicode
 import ./calendar { ClockTime, Ordinal, Weekday }
 import ./clause { Clause, Limit, Rule, VehicleKind }
-import ./dates { Dates, MonthDay, Span }
+import ./date_draft { MonthDayDraft, entered_date, of_month_day }
+import ./dates { Dates, Span }
+import ./problem { Problem }
 import ./schedule { OnHolidays, Schedule, Weeks }
 
 pub table Kind    | label: Str {
@@ -29,39 +30,6 @@ pub table Extent | label: Str {
   span           | "From one date to another"
 }
 
-pub table Problem | message: Str {
-  no_days         | "Pick at least one day."
-  no_ordinals     | "Pick at least one week of the month."
-  no_hours        | "Enter both times, or tick All day."
-  same_hours      | "The two times are the same. Change one, or tick All day."
-  no_permit       | "Name the permit that lets a vehicle park."
-  no_such_day     | "That month doesn’t have that day."
-  no_date         | "A date is missing, or doesn’t exist."
-  backward_dates  | "The last date is before the first."
-  no_name         | "Give the holiday a name."
-}
-
-pub data MonthDayDraft { month: time.Month, day: time.Day }
-
-pub spec fn MonthDayDraft.shows(self, shown: MonthDay) -> Bool {
-  @month == shown.month and @day == shown.day
-}
-
-pub fn MonthDayDraft.month_day(self) -> MonthDay {
-  dates.month_day(@month, @day) else fail Problem.no_such_day
-}
-
-pub fn of_month_day(shown: MonthDay) -> MonthDayDraft {
-  MonthDayDraft { month: shown.month, day: shown.day }
-}
-
-// A field is none for February 30 too. It has no year 0, so only a damaged link can give that.
-pub fn entered_date(field: time.Date?) -> time.Date {
-  date = field else fail Problem.no_date
-  if date.year == 0 { fail Problem.no_date }
-  date
-}
-
 pub data ClauseDraft {
   kind: Kind = :time_limit,
   limit: Limit = 60,
@@ -82,32 +50,6 @@ pub data ClauseDraft {
   first_date: time.Date? = none,
   last_date: time.Date? = none,
   permits: List<Text> = [],
-}
-
-// Permits are compared by name, so each is spelled one way, in capitals as on a sign.
-pub fn permit_names(typed: [Text]) -> List<Text> {
-  var names = List<Text>()
-  for entry in typed {
-    name = unicode.words(unicode.nfc(unicode.upper(unicode.nfd(visible(entry))))).join(" ")
-    if not name.is_empty() and not names.has(name) { names.push(name) }
-  }
-
-  names
-}
-
-// Pasted text can carry soft hyphens and other characters that don't show.
-pub fn visible(text: Str) -> Text {
-  var shown = ""
-  for character in text.chars {
-    if not unicode.is_default_ignorable(character) { shown.push_char(character) }
-  }
-
-  shown
-}
-
-// A save or a link from an earlier version of the page may spell a permit another way.
-pub fn respelled(clauses: [Clause]) -> List<Clause> {
-  clauses.map(clause => Clause { ..clause, except_permits: permit_names(clause.except_permits) })
 }
 
 // The clause says what the menus that are showing say.
