@@ -13,6 +13,7 @@ pub type Beat { pub readonly poles: Map<Int, Pole>, next_id: Int }
 
 pub Beat is Json
 
+// An edit to one pole.
 pub type Change =
   | put_sign(id: Int?, clauses: List<Clause>)
   | move_sign(id: Int, to: Size)
@@ -21,7 +22,6 @@ pub type Change =
   | remove_holiday(Holiday)
   | set_grace(Grace)
   | rename(Text)
-  | delete
 
 pub fn Beat.new(take first: Pole) -> Beat {
   var poles = Map<Int, Pole>()
@@ -56,33 +56,42 @@ spec fn is_changed(before: Pole, after: Pole, change: Change) -> Bool {
       :put_sign(id, clauses) => is_put(before.signs, after.signs, id, clauses)
       :move_sign(id, to) => is_moved(before.signs, after.signs, id, to)
       :remove_sign(id) => is_removed(before.signs, after.signs, id)
-      :put_holiday(_, _) | :remove_holiday(_) | :set_grace(_) | :rename(_) | :delete =>
+      :put_holiday(_, _) | :remove_holiday(_) | :set_grace(_) | :rename(_) =>
         after.signs == before.signs
     }
+}
+
+pub fn Change.apply_to(self, edit pole: Pole) {
+  claim is_changed(old pole, pole, self)
+
+  match self {
+    :put_sign(id, clauses) => pole.put_sign(id, clauses)
+    :move_sign(id, to) => pole.move_sign(id, to)
+    :remove_sign(id) => pole.remove_sign(id)
+    :put_holiday(was, holiday) => pole.put_holiday(was, holiday)
+    :remove_holiday(holiday) => pole.remove_holiday(holiday)
+    :set_grace(grace) => pole.grace = grace
+    :rename(name) => pole.name = name
+  }
 }
 
 pub fn Beat.apply(edit self, pole_id: Int, change: Change) {
   claim every id, kept in old @poles { id == pole_id or @poles.get(id) == kept }
   claim every id, _ in @poles { (old @poles).has(id) }
   claim if (old @poles).get(pole_id) is some(before) {
-    if change == :delete and old @poles.size > 1 {
-      not @poles.has(pole_id)
-    } else {
-      @poles.get(pole_id) is some(after) and is_changed(before, after, change)
-    }
+    @poles.get(pole_id) is some(after) and is_changed(before, after, change)
   }
 
-  if not @poles.has(pole_id) { return }
-  match change {
-    :put_sign(id, clauses) => @poles[pole_id].put_sign(id, clauses)
-    :move_sign(id, to) => @poles[pole_id].move_sign(id, to)
-    :remove_sign(id) => @poles[pole_id].remove_sign(id)
-    :put_holiday(was, holiday) => @poles[pole_id].put_holiday(was, holiday)
-    :remove_holiday(holiday) => @poles[pole_id].remove_holiday(holiday)
-    :set_grace(grace) => @poles[pole_id].grace = grace
-    :rename(name) => @poles[pole_id].name = name
-    :delete => if @poles.size > 1 { @poles.swap_remove(pole_id) }
-  }
+  if @poles.has(pole_id) { change.apply_to(edit @poles[pole_id]) }
+}
+
+// The last pole stays.
+pub fn Beat.delete(edit self, pole_id: Int) {
+  claim every id, kept in old @poles { id == pole_id or @poles.get(id) == kept }
+  claim every id, _ in @poles { (old @poles).has(id) }
+  claim if old @poles.size > 1 { not @poles.has(pole_id) } else { @poles == old @poles }
+
+  if @poles.size > 1 { @poles.swap_remove(pole_id) }
 }
 
 pub fn Beat.add(edit self, take pole: Pole) -> ignorable Int {

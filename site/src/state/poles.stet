@@ -3,8 +3,6 @@ import storage
 import extra/undo { History }
 import widgets/toasts
 import ../beat { Beat, Change }
-import ../clause { Clause }
-import ../holiday { Holiday }
 import ../pole { Pole }
 import ../samples
 
@@ -46,39 +44,29 @@ pub fn receive(sent: Pole) {
 }
 
 // Changes the pole that's open.
-pub fn apply(change: Change) {
+pub fn apply(change: Change) { save((edit kept, id) => kept.apply(id, change)) }
+
+pub fn delete() { save((edit kept, id) => kept.delete(id)) }
+
+// Gives every other pole the open one's holidays.
+pub fn share_holidays() { save((edit kept, id) => kept.share_holidays(id)) }
+
+// Saves an edit, which is given the open pole's id, as one step to undo. One that changes nothing
+// isn't a step.
+fn save(change: fn(edit Beat, Int)) {
   id = copy @open_id
   before = copy @saved.value
-  @saved.change(it => it.apply(id, change))
+  @saved.change(it => change(edit it, id))
   if @saved.value != before { @history.record(before) }
 }
 
-// Gives every other pole the open one's holidays, in one change.
-pub fn share_holidays() {
-  id = copy @open_id
-  before = copy @saved.value
-  @saved.change(it => it.share_holidays(id))
-  if @saved.value != before { @history.record(before) }
-}
-
-// Saves a sign to its own pole, and opens that. If it has been deleted, `as_it_was` is put back.
-pub fn put_sign(pole_id: Int, take as_it_was: Pole, sign_id: Int?, clauses: [Clause]) {
+// Opens a pole and changes it. If it has been deleted, `as_it_was` is put back with the change.
+pub fn apply_at(pole_id: Int, take as_it_was: Pole, change: Change) {
   if @all.has(pole_id) {
     open(pole_id)
-    apply(:put_sign(sign_id, clauses))
+    apply(change)
   } else {
-    as_it_was.put_sign(sign_id, clauses)
-    add(as_it_was)
-  }
-}
-
-// Saves a holiday to its own pole, in the same way.
-pub fn put_holiday(pole_id: Int, take as_it_was: Pole, was: Holiday?, holiday: Holiday) {
-  if @all.has(pole_id) {
-    open(pole_id)
-    apply(:put_holiday(was, holiday))
-  } else {
-    as_it_was.put_holiday(was, holiday)
+    change.apply_to(edit as_it_was)
     add(as_it_was)
   }
 }

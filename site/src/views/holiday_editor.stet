@@ -18,7 +18,7 @@ pub view HolidayEditor(editing: Editing, on.close) {
 
   fn save() {
     holiday = @typed.finished() else return
-    poles.put_holiday(editing.pole_id, editing.pole, editing.holiday, holiday)
+    poles.apply_at(editing.pole_id, editing.pole, :put_holiday(editing.holiday, holiday))
     on.close()
   }
 

@@ -13,7 +13,7 @@ pub view PoleMenu() {
 
   fn delete() {
     toasts.show("Deleted {poles.pole.name}. Undo brings it back.")
-    poles.apply(:delete)
+    poles.delete()
   }
 
   <menus.Menu>

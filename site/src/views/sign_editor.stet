@@ -37,7 +37,7 @@ pub view SignEditor(editing: Editing, on.close) {
 
   fn save() {
     if not @is_complete { return }
-    poles.put_sign(editing.pole_id, editing.pole, editing.sign?.id, @clauses)
+    poles.apply_at(editing.pole_id, editing.pole, :put_sign(editing.sign?.id, @clauses))
     on.close()
   }
 

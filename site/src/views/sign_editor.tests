@@ -200,7 +200,7 @@ type Meddling = add_a_pole | delete | remove_the_sign | move_the_sign | rewrite_
 fn meddle(edit saved: Beat, step: Meddling) {
   match step {
     :add_a_pole => _ = saved.add(Pole("Oak St"))
-    :delete => saved.apply(0, :delete)
+    :delete => saved.delete(0)
     :remove_the_sign => saved.apply(0, :remove_sign(3))
     :move_the_sign => saved.apply(0, :move_sign(3, 0))
     :rewrite_the_sign => saved.apply(0, :put_sign(3, [cleaning]))
