@@ -4,7 +4,7 @@
 .menus > fieldset { flex-basis: 15rem }
 .menus :is(select, input[type="time"], input[type="date"]) { width: 100% }
 .menus > .all-day { flex: none; padding-block: 0.4rem }
-.menus > .month-day { flex-basis: 12rem }
-.month-day { display: grid; grid-template-columns: minmax(0, 1fr) 4.5rem }
+.menus > .season { flex-basis: 12rem }
+.season :global(select) { width: 100% }
 .choice { flex: 1; padding-inline: 0.2rem }
 .permit-field { display: block }

@@ -1,16 +1,15 @@
 // The menus for one clause.
 import text_search
-import time
 import widgets/combobox
 import ../calendar { Ordinal, Weekday }
 import ../clause { Limit, VehicleKind }
 import ../clause_draft { ClauseDraft, Extent, Kind, Repeat }
-import ../date_draft { MonthDayDraft }
 import ../schedule { OnHolidays, Schedule }
 import ../spelling { permit_names }
 import ../state/poles
 import ../state/trial
 import ../wording
+import ./month_menus { MonthDayMenus }
 
 const usual_limits: List<Limit> = [
   5, 10, 15, 20, 25, 30, 35, 40, 45, 50, 55, 60, 90,
@@ -139,26 +138,12 @@ view DateMenus(edit part: ClauseDraft) {
 
 view DateFields(edit part: ClauseDraft) {
   if @part.extent == :season {
-    <MonthDayMenus label="Season begins" chosen={edit @part.season_first}/>
-    <MonthDayMenus label="Season ends" chosen={edit @part.season_last}/>
+    <MonthDayMenus class="season" label="Season begins" chosen={edit @part.season_first}/>
+    <MonthDayMenus class="season" label="Season ends" chosen={edit @part.season_last}/>
   } else {
     <label>"First date" <input type="date" max="9999-12-31" value={edit @part.first_date}/></label>
     <label>"Last date" <input type="date" max="9999-12-31" value={edit @part.last_date}/></label>
   }
-}
-
-pub view MonthDayMenus(label: Str, edit chosen: MonthDayDraft) {
-  <fieldset class="month-day">
-    <legend>{label}</legend>
-    <select aria-label="{label}, month" value={edit @chosen.month}><MonthOptions/></select>
-    <select aria-label="{label}, day" value={edit @chosen.day}>
-      for day in 1..=31 { <option value="{day}">"{day}"</option> }
-    </select>
-  </fieldset>
-}
-
-pub view MonthOptions() {
-  for i, name in time.month_names key i { <option value="{i + 1}">{name}</option> }
 }
 
 view PermitField(edit permits: List<Text>) {

@@ -3,22 +3,16 @@ import widgets/dialog
 import ../calendar { Ordinal, Weekday }
 import ../holiday { Holiday }
 import ../holiday_draft { HolidayDraft, HolidayKind }
-import ../pole { Pole }
-import ../state/poles
-import ./clause_form { MonthDayMenus, MonthOptions }
-import ./sign_editor { DeletedPole }
+import ./editing { Conflict, Editing }
+import ./month_menus { MonthDayMenus, MonthOptions }
 
-// As with a sign, the editor keeps the pole and the holiday as it found them. With no `holiday`, it
-// adds a new one.
-pub data Editing { pole_id: Int, pole: Pole, holiday: Holiday? }
-
-pub view HolidayEditor(editing: Editing, on.close) {
-  var typed = editing.holiday.map(holiday_draft.of_holiday) else HolidayDraft {}
-  live title = if editing.holiday is none { "New holiday" } else { "Edit the holiday" }
+pub view HolidayEditor(editing: Editing<Holiday>, on.close) {
+  var typed = editing.original.map(holiday_draft.of_holiday) else HolidayDraft {}
+  live title = if editing.original is none { "New holiday" } else { "Edit the holiday" }
 
   fn save() {
     holiday = @typed.finished() else return
-    poles.apply_at(editing.pole_id, editing.pole, :put_holiday(editing.holiday, holiday))
+    editing.save(:put_holiday(editing.original, holiday))
     on.close()
   }
 
@@ -30,7 +24,12 @@ pub view HolidayEditor(editing: Editing, on.close) {
       if @typed.problem() is some(problem) {
         <p class="alert" class.danger={@typed != HolidayDraft {}} role="alert">{problem.message}</p>
       }
-      <Conflict editing={editing}/>
+      <Conflict
+        editing={editing}
+        is_changed_on={(pole, original) => not pole.holidays.has(original)}
+      >
+        "This holiday has been changed or removed in another tab. Saving here will add it as a new one."
+      </Conflict>
       <footer>
         <button type="button" on.click={on.close()}>"Cancel"</button>
         <button class="primary" disabled={@typed.finished() is none}>"Save the holiday"</button>
@@ -59,18 +58,5 @@ view DateFields(edit typed: HolidayDraft) {
       </select>
       <select aria-label="Month" value={edit @typed.month}><MonthOptions/></select>
     </fieldset>
-  }
-}
-
-// Says what saving would do after another tab's change.
-view Conflict(editing: Editing) {
-  if poles.all.get(editing.pole_id) is some(pole) {
-    if editing.holiday is some(holiday) and not pole.holidays.has(holiday) {
-      <p class="alert warning" role="alert">
-        "This holiday has been changed or removed in another tab. Saving here will add it as a new one."
-      </p>
-    }
-  } else {
-    <DeletedPole name={editing.pole.name}/>
   }
 }

@@ -4,14 +4,11 @@ import widgets/toasts
 import ../holiday { Holiday }
 import ../state/poles
 import ../wording
-import ./holiday_editor { Editing, HolidayEditor }
+import ./editing { Editing, begin_editing }
+import ./holiday_editor { HolidayEditor }
 
 pub view HolidayList() {
-  var editing: Editing? = none
-
-  fn open_editor(take holiday: Holiday?) {
-    @editing = Editing { pole_id: poles.open_id, pole: poles.pole, holiday }
-  }
+  var editing: Editing<Holiday>? = none
 
   fn use_for_all() {
     poles.share_holidays()
@@ -27,12 +24,14 @@ pub view HolidayList() {
       // button that was pressed would stay, and be the next holiday's.
       <ul class="list" key={poles.pole.holidays.size}>
         for i, holiday in poles.pole.holidays key i {
-          <HolidayRow holiday={holiday} on.open={open_editor(holiday)}/>
+          <HolidayRow holiday={holiday} on.open={@editing = begin_editing(some(holiday))}/>
         }
       </ul>
     }
     <div class="row">
-      <button on.click={open_editor(none)}><Icon name={icons.plus}/>"Add a holiday"</button>
+      <button on.click={@editing = begin_editing<Holiday>(none)}>
+        <Icon name={icons.plus}/>"Add a holiday"
+      </button>
       <button disabled={poles.all.size == 1} on.click={use_for_all()}>"Use for all poles"</button>
     </div>
   </section>

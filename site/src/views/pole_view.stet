@@ -6,15 +6,12 @@ import ../standing
 import ../state/poles
 import ../state/trial
 import ../wording
-import ./sign_editor { Editing, SignEditor }
+import ./editing { Editing, begin_editing }
+import ./sign_editor { SignEditor }
 import ./sign_face { SignFace }
 
 pub view PoleView() {
-  var editing: Editing? = none
-
-  fn open_editor(take sign: Sign?) {
-    @editing = Editing { pole_id: poles.open_id, pole: poles.pole, sign }
-  }
+  var editing: Editing<Sign>? = none
 
   <section class="street" aria-label="The pole" tabindex="-1">
     <h2 class="blade">{poles.pole.name}</h2>
@@ -28,10 +25,10 @@ pub view PoleView() {
       on.move={poles.apply(:move_sign(value.id, value.to.index))}
     >
       view row(sign) {
-        <MountedSign sign={sign} on.open={open_editor(sign)}/>
+        <MountedSign sign={sign} on.open={@editing = begin_editing(some(sign))}/>
       }
     </Sortable>
-    <button class="primary" on.click={open_editor(none)}>
+    <button class="primary" on.click={@editing = begin_editing<Sign>(none)}>
       <Icon name={icons.plus}/>"Add a sign"
     </button>
     <p class="sidewalk">
@@ -44,7 +41,7 @@ pub view PoleView() {
   </section>
   if @editing is some(editing) {
     <SignEditor
-      key={(editing.pole_id, editing.sign?.id)}
+      key={(editing.pole_id, editing.original?.id)}
       editing={editing}
       on.close={@editing = none}
     />

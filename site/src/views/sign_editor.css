@@ -1,7 +1,7 @@
 .editor { width: min(62rem, 100vw - 1rem); max-width: none }
 
 form { display: grid; grid-template-columns: minmax(0, 1fr) 20rem; align-items: start; gap: 1rem; max-width: none }
-footer, form > .warning { grid-column: 1 / -1 }
+footer, form > :global(.warning) { grid-column: 1 / -1 }
 footer { justify-content: end }
 
 .parts, .part { display: grid; grid-template-columns: minmax(0, 1fr); gap: 0.8rem }

@@ -5,13 +5,9 @@ import widgets/dialog
 import ../clause_draft { ClauseDraft }
 import ../pole { Pole }
 import ../precedence { Sign }
-import ../state/poles
 import ./clause_form { ClauseForm }
+import ./editing { Conflict, Editing }
 import ./sign_face { SignFace }
-
-// The editor keeps the pole and the sign as it found them, since another tab may change or delete
-// either, and a link may open another pole. With no `sign`, it builds a new one.
-pub data Editing { pole_id: Int, pole: Pole, sign: Sign? }
 
 data Part { key id: Int, draft: ClauseDraft = ClauseDraft {} }
 
@@ -20,12 +16,12 @@ fn parts_of(sign: Sign?) -> List<Part> {
   List.filled_by(clauses.size, i => Part { id: i, draft: clause_draft.of_clause(clauses[i]) })
 }
 
-pub view SignEditor(editing: Editing, on.close) {
-  var parts = parts_of(editing.sign)
-  live is_changed = @parts != parts_of(editing.sign)
+pub view SignEditor(editing: Editing<Sign>, on.close) {
+  var parts = parts_of(editing.original)
+  live is_changed = @parts != parts_of(editing.original)
   live clauses = @parts.filter_map(part => part.draft.finished())
   live is_complete = @clauses.size == @parts.size
-  live title = if editing.sign is none { "Build a sign" } else { "Edit the sign" }
+  live title = if editing.original is none { "Build a sign" } else { "Edit the sign" }
 
   task guard_changes {
     run while @is_changed
@@ -37,7 +33,7 @@ pub view SignEditor(editing: Editing, on.close) {
 
   fn save() {
     if not @is_complete { return }
-    poles.apply_at(editing.pole_id, editing.pole, :put_sign(editing.sign?.id, @clauses))
+    editing.save(:put_sign(editing.original?.id, @clauses))
     on.close()
   }
 
@@ -88,7 +84,9 @@ pub view SignEditor(editing: Editing, on.close) {
           <p>"Where clauses on one sign overlap, the strictest rules."</p>
         }
       </aside>
-      <Conflict editing={editing}/>
+      <Conflict editing={editing} is_changed_on={is_rewritten}>
+        "This sign has been changed in another tab. Saving here will replace that change."
+      </Conflict>
       <footer>
         <button type="button" on.click={on.close()}>"Cancel"</button>
         <button class="primary" disabled={not @is_complete}>"Save the sign"</button>
@@ -97,21 +95,6 @@ pub view SignEditor(editing: Editing, on.close) {
   </dialog.AlertDialog>
 }
 
-// Says what saving would do to another tab's work.
-view Conflict(editing: Editing) {
-  if poles.all.get(editing.pole_id) is some(pole) {
-    if pole.signs.any(sign => sign.id == editing.sign?.id and sign != editing.sign) {
-      <p class="alert warning" role="alert">
-        "This sign has been changed in another tab. Saving here will replace that change."
-      </p>
-    }
-  } else {
-    <DeletedPole name={editing.pole.name}/>
-  }
-}
-
-pub view DeletedPole(name: Str) {
-  <p class="alert warning" role="alert">
-    "{name} has been deleted in another tab. Saving here will put it back."
-  </p>
+fn is_rewritten(pole: Pole, original: Sign) -> Bool {
+  pole.signs.any(sign => sign.id == original.id and sign != original)
 }
