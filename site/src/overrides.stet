@@ -1,6 +1,6 @@
-// Finds the bans that precedence sets aside. That's right for a loading zone above "No parking",
-// and costs someone a tow if a time limit was dragged above street cleaning by mistake. It also
-// finds the limits that a longer one outranks, which then do nothing.
+// Finds the clauses that precedence overrides, which are of two sorts. A ban that's set aside is
+// right for a loading zone above "No parking", and costs someone a tow if a time limit was dragged
+// above street cleaning by mistake. A limit that a longer one outranks does nothing.
 import ./answer
 import ./calendar { Minute }
 import ./clause { Effect, Vehicle, VehicleKind }
@@ -10,7 +10,24 @@ import ./timeline
 
 pub data Override { winner: Ruling, loser: Ruling }
 
-pub fn Override.sets_a_ban_aside(self) -> Bool { @loser.effect == :banned }
+// Each override has the first minute at which it happens. One search finds both sorts.
+pub data Findings {
+  bans_set_aside: Map<Override, Minute> = Map(),
+  limits_outranked: Map<Override, Minute> = Map(),
+}
+
+spec fn Findings.first_minute(self, override: Override) -> Minute? {
+  if override.loser.effect == :banned {
+    @bans_set_aside.get(override)
+  } else {
+    @limits_outranked.get(override)
+  }
+}
+
+fn Findings.note(edit self, override: Override, minute: Minute) {
+  edit sort = if override.loser.effect == :banned { @bans_set_aside } else { @limits_outranked }
+  if not sort.has(override) { sort[override] = minute }
+}
 
 // Free parking above a limit is an ordinary way to give some hours off.
 table needs_warning(winner: Effect, loser: Effect) -> Bool {
@@ -38,71 +55,13 @@ spec fn Override.happens(self, curb: Curb, vehicle: Vehicle, minute: Minute) -> 
     }
 }
 
-// Adds the stay's bans to what was found from the week that's drawn. That week can be turned away
-// from the stay, and two monthly clauses may not meet again for over a year.
-pub fn with_stay(
-  known: Map<Override, Minute>,
-  curb: Curb,
-  vehicle: Vehicle,
-  arrival: Minute,
-  grace: Grace,
-) -> Map<Override, Minute> {
-  // Nobody is told to stay through a posted ban, without a warning that names it.
-  claim every minute in arrival..answer.of_stay(curb, vehicle, arrival, grace).stay_end() {
-    every ban: Ruling {
-      if ban.effect == :banned and is_posted(curb, vehicle, ban, minute) {
-        ruling_at(curb, vehicle, minute) is some(winner)
-          and result.has(Override { winner, loser: ban })
-      }
-    }
-  }
-
-  claim every override, minute in known { result.get(override) == minute }
-  claim every override, minute in result {
-    known.has(override)
-      or (override.loser.effect == :banned and override.happens(curb, vehicle, minute))
-  }
-
-  end = answer.of_stay(curb, vehicle, arrival, grace).stay_end()
-  var found = known
-  for override, minute in find(curb, vehicle, arrival, end) {
-    if override.sets_a_ban_aside() and not found.has(override) { found[override] = minute }
-  }
-
-  found
-}
-
-// Lists each other kind of vehicle for which a ban is set aside, if it has this one's permits.
-pub fn other_kinds(curb: Curb, vehicle: Vehicle, start: Minute, end: Minute) -> List<VehicleKind> {
+pub fn find(curb: Curb, vehicle: Vehicle, start: Minute, end: Minute) -> Findings {
   require start <= end
-  claim every kind: VehicleKind {
-    result.has(kind)
-      == (kind != vehicle.kind and any minute in start..end {
-        any override: Override {
-          override.loser.effect == :banned
-            and override.happens(curb, Vehicle { ..vehicle, kind }, minute)
-        }
-      })
-  }
-
-  VehicleKind.all.filter(kind => {
-    other = Vehicle { kind, permits: copy vehicle.permits }
-    kind != vehicle.kind
-      and find(curb, other, start, end).any((override, _) => override.sets_a_ban_aside())
-  })
-}
-
-// Gives each one the first minute at which it happens.
-pub fn find(curb: Curb, vehicle: Vehicle, start: Minute, end: Minute) -> Map<Override, Minute> {
-  require start <= end
-  claim every override, minute in result {
-    start <= minute < end and override.happens(curb, vehicle, minute)
-  }
-
+  claim are_true(result, curb, vehicle, start, end)
   claim has_all(result, curb, vehicle, start, end)
 
   // A supervisor who's warned of nothing can trust that no limit gives way to a longer one.
-  claim if result.is_empty() {
+  claim if result.limits_outranked.is_empty() {
     every minute in start..end {
       every posted: Ruling {
         if is_posted(curb, vehicle, posted, minute)
@@ -114,17 +73,18 @@ pub fn find(curb: Curb, vehicle: Vehicle, start: Minute, end: Minute) -> Map<Ove
     }
   }
 
-  var found = Map<Override, Minute>(), now = start
+  var found = Findings {}, now = start
   while now < end {
     invariant start <= now <= end and has_all(found, curb, vehicle, start, now)
+    invariant are_true(found, curb, vehicle, start, now)
 
     current = at_minute(curb, vehicle, now)
     for i, override in current {
       invariant has_all(found, curb, vehicle, start, now)
-      invariant every _, first in found { first <= now }
-      invariant every done in current[..i] { found.has(done) }
+      invariant are_true(found, curb, vehicle, start, now + 1)
+      invariant every done in current[..i] { found.first_minute(done) is not none }
 
-      if not found.has(override) { found[override] = now }
+      found.note(override, now)
     }
 
     next = timeline.next_change(curb, now, end)
@@ -143,7 +103,7 @@ pub fn find(curb: Curb, vehicle: Vehicle, start: Minute, end: Minute) -> Map<Ove
     every loser: Ruling {
       if ruling_at(curb, vehicle, minute) is some(winner)
           and (Override { winner, loser }).happens(curb, vehicle, minute) {
-        found.has(Override { winner, loser })
+        found.first_minute(Override { winner, loser }) is not none
       }
     }
   }
@@ -151,17 +111,32 @@ pub fn find(curb: Curb, vehicle: Vehicle, start: Minute, end: Minute) -> Map<Ove
   found
 }
 
-spec fn has_all(
-  found: Map<Override, Minute>,
+// Each one is listed with its own sort, and happens at the minute that's given.
+spec fn are_true(
+  found: Findings,
   curb: Curb,
   vehicle: Vehicle,
   start: Minute,
   end: Minute,
 ) -> Bool {
+  (every override, minute in found.bans_set_aside {
+    override.loser.effect == :banned
+      and start <= minute < end
+      and override.happens(curb, vehicle, minute)
+  })
+    and every override, minute in found.limits_outranked {
+      override.loser.effect is :limited(_)
+        and start <= minute < end
+        and override.happens(curb, vehicle, minute)
+    }
+}
+
+// Each one that happens is listed, with no later a minute than that.
+spec fn has_all(found: Findings, curb: Curb, vehicle: Vehicle, start: Minute, end: Minute) -> Bool {
   every minute in start..end {
     every override: Override {
       if override.happens(curb, vehicle, minute) {
-        found.get(override) is some(first) and first <= minute
+        found.first_minute(override) is some(first) and first <= minute
       }
     }
   }
@@ -197,4 +172,63 @@ fn at_minute(curb: Curb, vehicle: Vehicle, minute: Minute) -> List<Override> {
   }
 
   found
+}
+
+// Adds the bans that are set aside during the stay to those known from the week that's drawn. That
+// week can be turned away from the stay, and two monthly clauses may not meet again for over a
+// year.
+pub fn with_bans_in_stay(
+  known: Map<Override, Minute>,
+  curb: Curb,
+  vehicle: Vehicle,
+  arrival: Minute,
+  grace: Grace,
+) -> Map<Override, Minute> {
+  // Nobody is told to stay through a posted ban, without a warning that names it.
+  claim every minute in arrival..answer.of_stay(curb, vehicle, arrival, grace).stay_end() {
+    every ban: Ruling {
+      if ban.effect == :banned and is_posted(curb, vehicle, ban, minute) {
+        ruling_at(curb, vehicle, minute) is some(winner)
+          and result.has(Override { winner, loser: ban })
+      }
+    }
+  }
+
+  claim every override, minute in known { result.get(override) == minute }
+  claim every override, minute in result {
+    known.has(override)
+      or (override.loser.effect == :banned and override.happens(curb, vehicle, minute))
+  }
+
+  end = answer.of_stay(curb, vehicle, arrival, grace).stay_end()
+  var found = known
+  for override, minute in find(curb, vehicle, arrival, end).bans_set_aside {
+    if not found.has(override) { found[override] = minute }
+  }
+
+  found
+}
+
+// Lists each other kind of vehicle for which a ban is set aside, if it has this one's permits.
+pub fn other_kinds_with_a_ban_set_aside(
+  curb: Curb,
+  vehicle: Vehicle,
+  start: Minute,
+  end: Minute,
+) -> List<VehicleKind> {
+  require start <= end
+  claim every kind: VehicleKind {
+    result.has(kind)
+      == (kind != vehicle.kind and any minute in start..end {
+        any override: Override {
+          override.loser.effect == :banned
+            and override.happens(curb, Vehicle { ..vehicle, kind }, minute)
+        }
+      })
+  }
+
+  VehicleKind.all.filter(kind => {
+    other = Vehicle { kind, permits: copy vehicle.permits }
+    kind != vehicle.kind and not find(curb, other, start, end).bans_set_aside.is_empty()
+  })
 }

@@ -37,7 +37,7 @@ test "a new ban goes on top, where no old limit can set it aside" {
   tab.type("Rule", "No stopping")
   tab.click("Save the sign")
   expect facts(tab) == ["Mon, Jan 11, 10:00 AM", "Sign 1: No stopping", "Mon, Jan 11, 6:00 PM"]
-  expect tab.count(css(".overrides")) == 0
+  expect tab.count(css(".set-aside")) == 0
 }
 
 test "a new limit goes under a shorter one" {

@@ -1,3 +1,3 @@
 .alert { margin: 0; padding-inline: 1.2rem; border-radius: 1rem }
-ul.alert { display: grid; gap: 0.2rem; list-style: none }
+.overrides { display: grid; gap: 0.2rem; list-style: none }
 li { margin: 0 }

@@ -1,8 +1,7 @@
-// Points out each ban that the order of the signs sets aside for this vehicle, and each other kind
-// of vehicle for which it does so. It also points out each limit that a longer one outranks, and
-// says when the signs need holidays and have none.
-import ../calendar
-import ../overrides
+// The page's warnings. Most are about the pole's signs, and stand together under the answer.
+import ../calendar { Minute }
+import ../overrides { Override }
+import ../precedence { Sign }
 import ../state/poles
 import ../state/trial
 import ../stay
@@ -11,16 +10,17 @@ import ../wording
 
 pub view Warnings() {
   live start = calendar.start_of(trial.monday)
-  live ahead = overrides.find(poles.curb, trial.vehicle, @start, @start + stay.horizon)
-  live found = if trial.arrival is some(arrival) {
-    overrides.with_stay(@ahead, poles.curb, trial.vehicle, arrival, poles.pole.grace)
+  live end = @start + stay.horizon
+  live ahead = overrides.find(poles.curb, trial.vehicle, @start, @end)
+  live bans = if trial.arrival is some(arrival) {
+    overrides.with_bans_in_stay(
+      @ahead.bans_set_aside, poles.curb, trial.vehicle, arrival, poles.pole.grace,
+    )
   } else {
-    @ahead
+    @ahead.bans_set_aside
   }
 
-  live bans = @found.filter((override, _) => override.sets_a_ban_aside())
-  live limits = @found.filter((override, _) => not override.sets_a_ban_aside())
-  live others = overrides.other_kinds(poles.curb, trial.vehicle, @start, @start + stay.horizon)
+  live others = overrides.other_kinds_with_a_ban_set_aside(poles.curb, trial.vehicle, @start, @end)
 
   if poles.pole.lacks_holidays() {
     <p class="alert warning no-holidays">
@@ -28,17 +28,14 @@ pub view Warnings() {
     </p>
   }
   if not @bans.is_empty() {
-    <ul class="alert warning overrides" aria-label="Bans that are set aside">
-      for override, minute in @bans {
-        <li>
-          <b>{wording.source(poles.pole.signs, override.winner)}</b>
-          " lets this {trial.kind.name} park during "
-          <b>{wording.source(poles.pole.signs, override.loser)}</b>
-          ", as on {time_words.moment(minute)}."
-        </li>
-      }
-      <li>"If a ban should hold, drag its sign higher."</li>
-    </ul>
+    <OverrideList
+      class="set-aside"
+      aria-label="Bans that are set aside"
+      signs={poles.pole.signs}
+      listed={@bans}
+      verb="lets this {trial.kind.name} park during"
+      remedy="If a ban should hold, drag its sign higher."
+    />
   }
   if not @others.is_empty() {
     <p class="alert warning other-kinds">
@@ -46,17 +43,28 @@ pub view Warnings() {
       "Choose that kind of vehicle to see which."
     </p>
   }
-  if not @limits.is_empty() {
-    <ul class="alert warning outranked" aria-label="Limits that are outranked">
-      for override, minute in @limits {
-        <li>
-          <b>{wording.source(poles.pole.signs, override.winner)}</b>
-          " outranks "
-          <b>{wording.source(poles.pole.signs, override.loser)}</b>
-          ", as on {time_words.moment(minute)}."
-        </li>
-      }
-      <li>"If a shorter limit should hold, drag its sign higher."</li>
-    </ul>
+  if not @ahead.limits_outranked.is_empty() {
+    <OverrideList
+      class="outranked"
+      aria-label="Limits that are outranked"
+      signs={poles.pole.signs}
+      listed={@ahead.limits_outranked}
+      verb="outranks"
+      remedy="If a shorter limit should hold, drag its sign higher."
+    />
   }
+}
+
+view OverrideList(signs: [Sign], listed: Map<Override, Minute>, verb: Str, remedy: Str, ...ul) {
+  <ul class="alert warning overrides" ...>
+    for override, minute in listed {
+      <li>
+        <b>{wording.source(signs, override.winner)}</b>
+        " {verb} "
+        <b>{wording.source(signs, override.loser)}</b>
+        ", as on {time_words.moment(minute)}."
+      </li>
+    }
+    <li>{remedy}</li>
+  </ul>
 }

@@ -13,9 +13,9 @@ with test_tabs
 
 test "moving a limit above a ban brings a warning" {
   tab = open_at("2027-01-18", "10:00")
-  expect tab.count(css(".overrides")) == 0
+  expect tab.count(css(".set-aside")) == 0
   move_up(tab, 4, places: 2)
-  expect tab.texts(css(".overrides li")) == [
+  expect tab.texts(css(".set-aside li")) == [
     "Sign 2: 2 hour parking lets this car park during Sign 4: Loading zone, as on Mon, Jan 18, 8:00 AM.",
     "Sign 2: 2 hour parking lets this car park during Sign 3: Street cleaning, as on Tue, Jan 26, 8:00 AM.",
     "If a ban should hold, drag its sign higher.",
@@ -26,16 +26,16 @@ test "moving a limit above a ban brings a warning" {
 
   // With the limit lifted, nothing outranks the bans.
   tab.click("ZONE A")
-  expect tab.count(css(".overrides")) == 0
+  expect tab.count(css(".set-aside")) == 0
 }
 
 test "a loading zone above a ban brings a warning that names both signs, for trucks alone" {
   tab = open_at("2027-01-11", "10:00")
   move_up(tab, 3)
-  expect tab.count(css(".overrides")) == 0
+  expect tab.count(css(".set-aside")) == 0
   tab.click("Truck")
   tab.type("Arrival time", each("10:00", ""))
-  expect tab.texts(css(".overrides li")).first()
+  expect tab.texts(css(".set-aside li")).first()
     == "Sign 2: Loading zone lets this truck park during Sign 3: Street cleaning, as on Tue, Jan 12, 8:00 AM."
 }
 
@@ -49,7 +49,7 @@ test "a ban that's set aside for another kind of vehicle gets a line, with the t
   expect tab.count(css(".other-kinds")) == 0
   tab.click("CONTRACTOR")
   tab.click("Truck")
-  expect tab.count(css(".overrides")) == 1 and tab.count(css(".other-kinds")) == 0
+  expect tab.count(css(".set-aside")) == 1 and tab.count(css(".other-kinds")) == 0
 }
 
 // These meet when a month begins on a Monday, as in July 2030, and next in September 2031.
@@ -76,13 +76,13 @@ test "the warning about a stay outlasts turning the week" {
   arrive(tab, "2030-06-30", "23:00")
   expect facts(tab)[0] == "Mon, Aug 5, 2:00 AM"
   warning = "Sign 1: Free parking lets this car park during Sign 2: Street cleaning, as on Mon, Jul 1, 2:00 AM."
-  expect tab.texts(css(".overrides li")).first() == warning
+  expect tab.texts(css(".set-aside li")).first() == warning
   tab.click("Show the violation")
-  expect tab.texts(css(".overrides li")).first() == warning
+  expect tab.texts(css(".set-aside li")).first() == warning
 
   // Outside the stay, it looks a year ahead of the week.
   arrive(tab, "2030-09-03", "12:00")
-  expect tab.has_text(css(".overrides"), "as on Mon, Sep 1, 2:00 AM.")
+  expect tab.has_text(css(".set-aside"), "as on Mon, Sep 1, 2:00 AM.")
 }
 
 test "a ban that's set aside during the grace is warned of, whichever week is drawn" {
@@ -91,9 +91,9 @@ test "a ban that's set aside during the grace is warned of, whichever week is dr
   tab = open_signs([[two_hours], [ban]], "2027-01-11", "10:00")
   tab.click("Next week")
   set_grace(tab, 5)
-  expect tab.count(css(".overrides")) == 0
+  expect tab.count(css(".set-aside")) == 0
   set_grace(tab, 10)
-  expect tab.texts(css(".overrides li")).first()
+  expect tab.texts(css(".set-aside li")).first()
     == "Sign 1: 2 hour parking lets this car park during Sign 2: No parking, as on Mon, Jan 11, 12:05 PM."
 }
 
@@ -112,7 +112,7 @@ test "a new limit that goes under a longer one brings a warning, until it holds"
     "Sign 3: 4 hour parking outranks Sign 4: 15 minute parking, as on Mon, Jan 11, 9:00 AM.",
     "If a shorter limit should hold, drag its sign higher.",
   ]
-  expect tab.count(css(".overrides, .other-kinds")) == 0
+  expect tab.count(css(".set-aside, .other-kinds")) == 0
 
   if each(true, false) { tab.click("ZONE C") } else { move_up(tab, 4) }
   expect outranked(tab).is_empty() and facts(tab)[0] == "Mon, Jan 11, 10:15 AM"
