@@ -1,6 +1,5 @@
 ol { display: grid; gap: 2px; margin: 0.6rem 0 0; padding: 0; list-style: none }
 li { margin: 0 }
-.alert { margin-top: 0.7rem }
 
 .step { display: grid; grid-template-columns: 10rem 0.7rem 13rem 1fr; align-items: center; gap: 0 0.8rem; min-height: 2rem }
 time { color: var(--muted-foreground); font-variant-numeric: tabular-nums }

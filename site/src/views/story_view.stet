@@ -1,7 +1,5 @@
-// The steps that lead to the answer.
-import locale
+// The steps that lead to the answer, with the warning under them if the clocks change meanwhile.
 import ../answer { Answer }
-import ../calendar { Minute, day_of, days_in_400_years, minutes_a_day }
 import ../clause { Vehicle }
 import ../precedence { Curb, Sign }
 import ../stay { Violation }
@@ -9,6 +7,7 @@ import ../story { Step }
 import ../time_words
 import ../wording
 import ./sign_face { tone }
+import ./warnings { ClockChangeWarning }
 
 // A long stay shows this many steps at each end, until someone asks for the rest.
 const steps_at_each_end = 4
@@ -33,32 +32,8 @@ pub view Story(curb: Curb, vehicle: Vehicle, answer: Answer, violation: Violatio
         }
       }
     </ol>
-    if do_clocks_change(answer.arrival, answer.stay_end()) {
-      <p class="alert warning">
-        "The clocks change during this stay. Its minutes are counted by the clock face, so allow for the change."
-      </p>
-    }
+    <ClockChangeWarning answer={answer}/>
   </section>
-}
-
-// It looks at each day, since the clocks can change and change back during a long stay.
-fn do_clocks_change(arrival: Minute, departure: Minute) -> Bool {
-  last = utc_offset(departure)
-  for minute in arrival..departure by minutes_a_day {
-    if utc_offset(minute) != last { return true }
-  }
-
-  false
-}
-
-// The device can't be asked about a time after the year 9999, in its own zone or in UTC. The
-// calendar repeats, so from that year on it's asked about the same day 400 years before.
-fn utc_offset(minute: Minute) -> Duration? {
-  is_near_the_end = calendar.date_of(day_of(minute)).year >= 9999
-  asked = if is_near_the_end { minute - days_in_400_years * minutes_a_day } else { minute }
-  locale.utc_offset(
-    try locale.moment_at(try calendar.field_date(asked), calendar.field_time(asked))
-  )
 }
 
 view StepRow(signs: [Sign], step: Step, is_violation: Bool) {

@@ -1,4 +1,6 @@
-// The page's warnings. Most are about the pole's signs, and stand together under the answer.
+// The warnings that go with an answer. Those about the signs stand together under it, and the one
+// that the clocks change is drawn under the steps.
+import ../answer { Answer }
 import ../calendar { Minute }
 import ../overrides { Override }
 import ../precedence { Sign }
@@ -6,6 +8,7 @@ import ../state/poles
 import ../state/trial
 import ../stay
 import ../time_words
+import ../time_zone
 import ../wording
 
 pub view Warnings() {
@@ -67,4 +70,12 @@ view OverrideList(signs: [Sign], listed: Map<Override, Minute>, verb: Str, remed
     }
     <li>{remedy}</li>
   </ul>
+}
+
+pub view ClockChangeWarning(answer: Answer) {
+  if time_zone.do_clocks_change(answer.arrival, answer.stay_end()) {
+    <p class="alert warning clock-change">
+      "The clocks change during this stay. Its minutes are counted by the clock face, so allow for the change."
+    </p>
+  }
 }
