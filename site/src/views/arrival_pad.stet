@@ -1,14 +1,11 @@
 // Lets a pointer or the arrow keys move the arrival over the week's seven rows.
-import time
 import ../calendar { minutes_a_day, start_of }
+import ../state/press
 import ../state/trial
 import ./double_press
 
 const step = 15
 const steps_a_day = minutes_a_day / step
-
-// It keeps the fields as they were, to put them back if the drag is called off.
-data Drag { pointer: Int, date: trial.ArrivalDate?, time_of_day: time.TimeOfDay? }
 
 table minutes_for_key(key: Str) -> Int? {
   "ArrowLeft"  => -step
@@ -24,58 +21,46 @@ fn arrive_under(pointer: PointerEvent) {
   trial.arrive_at(start_of(trial.monday + row) + column * step)
 }
 
-pub view ArrivalPad(children: view(), on.begin, on.end, ...div) {
-  var drag: Drag? = none
+fn put_down(pointer: PointerEvent) {
+  if pointer.button != 0 or (press.pointer is some(other) and other != pointer.id) { return }
+  press.begin(pointer.id)
 
-  fn begin(pointer: PointerEvent) {
-    if pointer.button != 0 or (@drag is some(other) and other.pointer != pointer.id) { return }
-    @drag = Drag { pointer: pointer.id, date: trial.date, time_of_day: trial.time_of_day }
-    on.begin()
+  // A finger may only be about to scroll the page.
+  if not pointer.touch { arrive_under(pointer) }
+}
 
-    // A finger may only be about to scroll the page.
-    if not pointer.touch { arrive_under(pointer) }
+fn lift(pointer: PointerEvent) {
+  if press.pointer != pointer.id { return }
+  press.end()
+  if pointer.touch { arrive_under(pointer) }
+}
+
+// A second click is only known at its mousedown, which comes just after the press has begun.
+fn call_off_if_dropped() {
+  if double_press.is_dropping { press.call_off() }
+}
+
+fn follow_key(key: KeyEvent) {
+  if key.key == "Escape" { press.call_off() }
+  if key.alt or key.ctrl or key.meta { return }
+  if minutes_for_key(key.key) is some(minutes) and trial.arrival is some(arrival) {
+    key.prevent_default()
+    trial.arrive_at(arrival + minutes)
   }
+}
 
-  fn finish(pointer: PointerEvent) {
-    if @drag?.pointer != pointer.id { return }
-    @drag = none
-    on.end()
-    if pointer.touch { arrive_under(pointer) }
-  }
-
-  fn call_off() {
-    before = @drag.take() else return
-    on.end()
-    shown = copy trial.monday
-    trial.set_date(before.date)
-    trial.set_time(before.time_of_day)
-    trial.show_week_of(shown)
-  }
-
-  // A second click is only known at its mousedown, which comes just after the drag has begun.
-  fn call_off_if_dropped() {
-    if double_press.is_dropping { call_off() }
-  }
-
-  fn press(key: KeyEvent) {
-    if key.key == "Escape" { call_off() }
-    if key.alt or key.ctrl or key.meta { return }
-    if minutes_for_key(key.key) is some(minutes) and trial.arrival is some(arrival) {
-      key.prevent_default()
-      trial.arrive_at(arrival + minutes)
-    }
-  }
-
+pub view ArrivalPad(children: view(), ...div) {
   <div
+    id={press.rows_id}
     role="group"
     tabindex="0"
     aria-label="Days of the week. The arrow keys move the arrival."
-    on.pointerdown={begin(event)}
+    on.pointerdown={put_down(event)}
     on.mousedown={call_off_if_dropped()}
-    on.pointermove={if @drag?.pointer == event.id { arrive_under(event) }}
-    on.pointerup={finish(event)}
-    on.pointercancel={call_off()}
-    on.keydown={press(event)}
+    on.pointermove={if press.pointer == event.id { arrive_under(event) }}
+    on.pointerup={lift(event)}
+    on.pointercancel={press.call_off()}
+    on.keydown={follow_key(event)}
     ...
   >
     children()

@@ -8,6 +8,6 @@
 .vehicles { flex-wrap: nowrap }
 .vehicles > .vehicle { min-width: min-content }
 
-/* There's room for two lines, so that the week doesn't move while an arrival is dragged along it. */
+/* There's room for two lines, so that the tiles keep their size as the arrival changes. */
 .vehicle small { min-height: 2.4em; font-size: 0.72rem; font-weight: 400; line-height: 1.2; text-align: center }
 .vehicle:has(:checked) small { color: inherit }

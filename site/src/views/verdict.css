@@ -9,10 +9,9 @@
   color: #f3f5f7;
 }
 
-/* There's room for two lines of holidays, so that the week doesn't move during a drag across one. */
+/* There's room for two lines of holidays and one of grace, so the card seldom changes size as they
+   come and go. That's only for the look, since Steady keeps the week still. */
 .has-holidays { --holidays-room: 4.5rem }
-
-/* The line for grace comes and goes during a drag too. */
 .has-grace { --grace-room: 2.5rem }
 
 h2 { display: grid; margin: 0; --glow: #7fe3a8 }

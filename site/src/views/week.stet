@@ -5,41 +5,23 @@ import ../calendar { Day, Minute, day_of, minutes_a_day, monday_of, start_of }
 import ../holiday
 import ../precedence { Sign }
 import ../state/poles
+import ../state/press
 import ../state/trial
 import ../time_words
 import ../timeline { Period }
 import ../wording
 import ./arrival_pad { ArrivalPad }
 import ./sign_face { tone, vehicle_icon }
-import ./steady
-
-// The minutes that the heading's links lead to.
-data Marks { arrival: Minute?, violation: Minute? }
 
 pub view Week() {
-  live marks = Marks { arrival: trial.arrival, violation: trial.violation?.at }
-
-  // A link that comes or goes can wrap the heading, so the links wait until a press is over.
-  var marks_at_press: Marks? = none
-
-  fn begin_press() {
-    @marks_at_press = @marks
-    steady.hold()
-  }
-
-  fn end_press() {
-    @marks_at_press = none
-    steady.let_go()
-  }
-
   <section class="card week" aria-label="The week">
-    <Heading marks={@marks_at_press else @marks}/>
+    <Heading/>
     <div class="hours" aria-hidden="true">
       for hour in 0..24 by 3 {
         <span>{time_words.clock(hour * 60).replace(":00", "")}</span>
       }
     </div>
-    <ArrivalPad class="days" on.begin={begin_press()} on.end={end_press()}>
+    <ArrivalPad class="days">
       for offset in 0..7 { <DayRow day={trial.monday + offset}/> }
     </ArrivalPad>
     <ul class="key">
@@ -52,7 +34,7 @@ pub view Week() {
   </section>
 }
 
-view Heading(marks: Marks) {
+view Heading() {
   live sunday = trial.monday + 6
   live dates = "{time_words.month_and_day(trial.monday)} – {time_words.month_and_day(@sunday)}"
 
@@ -60,9 +42,12 @@ view Heading(marks: Marks) {
     <h2>
       "{@dates}, {calendar.date_of(@sunday).year} "<small>"for this {trial.kind.name}"</small>
     </h2>
-    if marks.arrival is some(arrival) { <WeekLink minute={arrival} label="Show the arrival"/> }
-    if marks.violation is some(violation) and violation != marks.arrival {
-      <WeekLink minute={violation} label="Show the violation"/>
+    // A link that comes or goes can wrap the heading, so the links wait until a press is over.
+    if press.settled_answer is some(answer) {
+      <WeekLink minute={answer.arrival} label="Show the arrival"/>
+      if answer.outcome is :leave_before(_, violation) {
+        <WeekLink minute={violation.at} label="Show the violation"/>
+      }
     }
     <button
       class="icon ghost"
