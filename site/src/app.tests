@@ -1,5 +1,5 @@
 import test_tabs { css, open_tab }
-import ./views/driver { facts, open_at }
+import ./views/driver { facts, move_to_chromium, open_at }
 
 with test_tabs
 
@@ -30,9 +30,7 @@ test "the fields for dates and holidays fit a small phone" {
 
 test "retyping one part of the date keeps the others" {
   tab = open_at("2027-01-11", "10:00")
-
-  // Asking for a size moves the test to Chromium, where a date field has parts.
-  _ = tab.bounding_box("Arrival date")
+  move_to_chromium(tab)
   tab.press_in("Arrival date", "backspace")
   tab.press("2")
   expect facts(tab)[0] == "Thu, Feb 11, 12:00 PM"

@@ -1,9 +1,13 @@
-import test_tabs { BrowserTab, css, open_blank_tab, wait }
+import test_tabs { BrowserTab, css, wait }
 import ../helpers { mlk_day }
 import ../holiday { Holiday }
-import ./driver { arrival, arrive, facts, headline, open_at, open_with_holidays, set_grace }
+import ./driver { Device, arrival, facts, headline, open_at, open_with_holidays, set_grace }
 
 with test_tabs
+
+fn phone(width: Int, height: Int) -> Device {
+  Device { window: (width, height), has_touch_screen: true }
+}
 
 fn point(tab: BrowserTab, day: Str, hour: Int) {
   row = css("[data-day={day}]")
@@ -33,11 +37,7 @@ test "Escape calls off a drag" {
 }
 
 test "a tap sets the arrival, and a finger that scrolls doesn't" {
-  tab = open_blank_tab()
-  tab.add_touch_screen()
-  tab.resize(390, 800)
-  tab.visit("/")
-  arrive(tab, "2027-01-11", "10:07")
+  tab = open_at("2027-01-11", "10:07", device: phone(390, 800))
   tab.tap(css("[data-day=Sun]"))
   expect arrival(tab) == "2027-01-17 12:00"
   tab.finger_down(css("[data-day=Sat]"), 50, 10)
@@ -91,11 +91,7 @@ test "the week doesn't move as the line for grace comes and goes during a drag" 
 
 test "a finger that slides level along a day stays on that day" {
   set_time_limit(120s)
-  tab = open_blank_tab()
-  tab.add_touch_screen()
-  tab.resize(each(390, 360, 430), 844)
-  tab.visit("/")
-  arrive(tab, "2027-01-11", "10:00")
+  tab = open_at("2027-01-11", "10:00", device: phone(each(390, 360, 430), 844))
   row = css("[data-day=Sat]")
   size = tab.bounding_box(row)
   tab.finger_down(row, size.width * 10.0 / 24.0, size.height / 2.0)

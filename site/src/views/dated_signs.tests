@@ -4,8 +4,8 @@ import ../clause { Clause }
 import ../helpers { always, span, two_hours }
 import ../schedule { Schedule }
 import ./driver {
-  add_pole, arrive, facts, headline, open_at, open_signs, start_daily_ban, tags, type_month_day,
-  type_span,
+  add_pole, arrive, facts, headline, lengths, move_to_chromium, open_at, open_signs,
+  start_daily_ban, tags, type_month_day, type_span,
 }
 
 with test_tabs
@@ -81,13 +81,13 @@ test "a sign expires when its last night ends, and one that's far ahead still is
   expect headline(tab).contains("Can’t park") and tags(tab) == ["Sign 1 · Rules on arrival"]
   tab.type("Arrival time", "06:00")
   expect headline(tab).contains("No limit") and tags(tab) == ["Sign 1 · Expired"]
-  expect tab.texts(css(".vehicle small")) == List.filled(5, "no limit")
+  expect lengths(tab) == List.filled(5, "no limit")
 
   tab.click("Edit sign 1")
   type_span(tab, "2028-06-01", "2028-06-02")
   tab.click("Save the sign")
   expect headline(tab).contains("A year") and tags(tab) == ["Sign 1 · Inactive on arrival"]
-  expect tab.texts(css(".vehicle small")) == List.filled(5, "a year")
+  expect lengths(tab) == List.filled(5, "a year")
 }
 
 test "Expired comes before any other tag, but only once every clause has expired" {
@@ -111,9 +111,7 @@ test "Expired comes before any other tag, but only once every clause has expired
 test "a last date that's retyped as February 30 isn't saved as the one before" {
   set_time_limit(120s)
   tab = open_at("2027-01-11", "10:00")
-
-  // Asking for a size moves the test to Chromium, where a date field has parts.
-  _ = tab.bounding_box("Arrival date")
+  move_to_chromium(tab)
   tab.click("Edit sign 1")
   tab.type("Dates", "From one date to another")
   tab.type("Last date", "2027-01-30")

@@ -1,10 +1,11 @@
-import json
-import test_tabs { BrowserTab, css, open_blank_tab, role, wait }
+import test_tabs { BrowserTab, css, role, wait }
 import ../dates { MonthDay }
 import ../helpers { mlk_day }
 import ../holiday { Holiday }
-import ../samples
-import ./driver { arrival, except_holidays, facts, headline, holidays, open_at, open_with_holidays }
+import ./driver {
+  Device, arrival, except_holidays, facts, headline, holidays, move_to_chromium, open_at,
+  open_with_holidays,
+}
 
 with test_tabs
 
@@ -28,7 +29,7 @@ test "a double click removes one holiday" {
 test "a double click that closes the editor leaves the arrival alone" {
   set_time_limit(120s)
   tab = open_at("2027-01-11", "10:00")
-  _ = tab.bounding_box(css(".week"))  // This moves the test to Chromium, which has a layout.
+  move_to_chromium(tab)
   tab.click("Edit sign 4")
   tab.double_click(each("Save the sign", "Cancel"))
   expect tab.count(css("dialog.editor")) == 0 and arrival(tab) == "2027-01-11 10:00"
@@ -59,22 +60,15 @@ type Pointer = mouse | finger
 
 // Returns what the page shows, once the errand's last step has been pressed once or twice.
 fn outcome(errand: Errand, pointer: Pointer, is_double: Bool) -> Text {
-  var saved = samples.first_beat()
-  for holiday in [new_year, mlk_day, mlk_day, presidents] {
-    saved.apply(0, :put_holiday(none, holiday))
+  device = Device {
+    browser: "{is_double}",
+    window: if pointer == :finger { (390, 844) } else { (1280, 800) },
+    has_touch_screen: pointer == :finger,
   }
 
-  tab = open_blank_tab(browser: "{is_double}")
-  tab.store(:local, "beat", json.encode(saved))
-  if pointer == :finger {
-    tab.add_touch_screen()
-    tab.resize(390, 844)
-  } else {
-    tab.resize(1280, 800)
-  }
-
-  tab.visit("/")
-  _ = tab.bounding_box(css("html"))
+  listed: List<Holiday> = [new_year, mlk_day, mlk_day, presidents]
+  tab = open_with_holidays(listed, "2027-03-01", "09:00", device: device)
+  move_to_chromium(tab)
   last = errand.steps.size - 1
   for step in errand.steps[..last] { tab.click(step) }
 

@@ -1,6 +1,6 @@
 // Steps that the page tests share.
 import json
-import test_tabs { BrowserTab, css, open_blank_tab, open_tab }
+import test_tabs { BrowserTab, css, open_blank_tab }
 import ../beat { Beat }
 import ../clause { Clause }
 import ../holiday { Holiday }
@@ -17,31 +17,65 @@ pub fn arrival(tab: BrowserTab) -> Text {
   "{tab.value("Arrival date")} {tab.value("Arrival time")}"
 }
 
-// The downtown pole's street is cleaned on January 12 and 26, 2027.
-pub fn open_at(date: Str, time: Str) -> BrowserTab {
-  tab = open_tab("/")
+// What has to be settled before the page loads. Tabs in one `browser` share their storage.
+pub data Device {
+  browser: Text = "tab",
+  time_zone: Text? = none,
+  window: (Int, Int)? = none,
+  has_touch_screen: Bool = false,
+}
+
+fn open_blank(device: Device) -> BrowserTab {
+  tab = open_blank_tab(browser: device.browser)
+  if device.time_zone is some(zone) { tab.set_time_zone(zone) }
+  if device.has_touch_screen { tab.add_touch_screen() }
+  if device.window is some((width, height)) { tab.resize(width, height) }
+  tab
+}
+
+fn visit_at(tab: BrowserTab, address: Str, date: Str, time: Str) -> BrowserTab {
+  tab.visit(address)
   arrive(tab, date, time)
   tab
+}
+
+// The downtown pole's street is cleaned on January 12 and 26, 2027.
+pub fn open_at(date: Str, time: Str, device: Device = Device {}) -> BrowserTab {
+  visit_at(open_blank(device), "/", date, time)
 }
 
 // Opens a pole that has these signs, from the top down.
-pub fn open_signs(signs: [List<Clause>], date: Str, time: Str) -> BrowserTab {
+pub fn open_signs(
+  signs: [List<Clause>],
+  date: Str,
+  time: Str,
+  device: Device = Device {},
+) -> BrowserTab {
   var pole = Pole("Elm")
   for clauses in signs { pole.append_sign(clauses) }
-  tab = open_tab("/#{link.encode(pole)}")
-  arrive(tab, date, time)
-  tab
+  visit_at(open_blank(device), "/#{link.encode(pole)}", date, time)
 }
 
 // Opens the downtown pole, which has been saved with these holidays.
-pub fn open_with_holidays(listed: [Holiday], date: Str, time: Str) -> BrowserTab {
+pub fn open_with_holidays(
+  listed: [Holiday],
+  date: Str,
+  time: Str,
+  device: Device = Device {},
+) -> BrowserTab {
   var saved = samples.first_beat()
   for holiday in listed { saved.apply(0, :put_holiday(none, holiday)) }
-  tab = open_blank_tab()
+  tab = open_blank(device)
   tab.store(:local, "beat", json.encode(saved))
-  tab.visit("/")
-  arrive(tab, date, time)
-  tab
+  visit_at(tab, "/", date, time)
+}
+
+// The simulated browser has no layout, so a press lands only on its target, and its date and time
+// fields have no parts to type in. Asking for a size moves the test to Chromium, which has both.
+pub fn move_to_chromium(tab: BrowserTab) { _ = tab.bounding_box(css("html")) }
+
+pub fn style(tab: BrowserTab, selector: Str) -> Text {
+  tab.attribute(css(selector), "style") else panic("it has no style")
 }
 
 pub fn step_notes(tab: BrowserTab) -> List<Text> { tab.texts(css(".step span")) }

@@ -4,7 +4,7 @@ import ../clause { Clause }
 import ../helpers { always, hours }
 import ./driver {
   add_holiday_on, add_pole, arrive, choose, facts, headline, lengths, open_at, open_signs,
-  set_grace, tags,
+  set_grace, style, tags,
 }
 
 with test_tabs
@@ -16,8 +16,6 @@ fn open_with_grace(minutes: Int, date: Str, time: Str) -> BrowserTab {
   set_grace(tab, minutes)
   tab
 }
-
-fn style(tab: BrowserTab, selector: Str) -> Text { tab.attribute(css(selector), "style") else "" }
 
 test "grace puts off the departure, and leaves the violation, the steps and the tags alone" {
   tab = open_with_grace(10, "2027-01-11", "10:00")

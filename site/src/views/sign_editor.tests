@@ -7,7 +7,8 @@ import ../pole { Pole }
 import ../samples
 import ../wording
 import ./driver {
-  add_holiday_on, arrive, choose, facts, headline, holidays, open_at, pole_name, set_grace, titles,
+  add_holiday_on, arrive, choose, facts, headline, holidays, lengths, open_at, pole_name, set_grace,
+  titles,
 }
 
 with test_tabs
@@ -80,7 +81,7 @@ test "a loading zone becomes a taxi stand with no limit" {
   tab.type("Reserved for", "taxis")
   tab.type("Longest stay", "no limit")
   tab.click("Save the sign")
-  expect tab.texts(css(".vehicle small")) == ["banned", "banned", "banned", "5h", "banned"]
+  expect lengths(tab) == ["banned", "banned", "banned", "5h", "banned"]
 }
 
 test "a permit that's typed and not entered is still saved, in one spelling" {

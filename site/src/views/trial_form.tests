@@ -2,14 +2,13 @@ import random
 import test_tabs { BrowserTab, css }
 import ../helpers { at }
 import ../time_words
-import ./driver { arrival, headline, open_at }
+import ./driver { arrival, headline, move_to_chromium, open_at }
 
 with test_tabs
 
-// Asking for a size moves the test to Chromium, where a date or a time has parts.
 fn open_in_chromium() -> BrowserTab {
   tab = open_at("2027-01-11", "10:00")
-  _ = tab.bounding_box("Arrival date")
+  move_to_chromium(tab)
   tab
 }
 

@@ -1,8 +1,6 @@
-import test_tabs { css, open_blank_tab, open_tab, wait }
+import test_tabs { css, open_blank_tab, wait }
 import ../clause { Clause }
 import ../helpers { always, hours, mlk_day, parade, posted_limit, weekdays }
-import ../link
-import ../pole { Pole }
 import ../schedule { Schedule }
 import ./driver {
   add_floating_holiday, arrive, facts, headline, lengths, open_at, open_signs, open_with_holidays,
@@ -52,11 +50,11 @@ test "a permit can let a banned car come back sooner" {
 
 test "each kind of vehicle shows its own stay" {
   tab = open_at("2027-01-11", "07:00")
-  expect tab.texts(css(".vehicle small")) == ["banned", "banned", "30m", "banned", "banned"]
+  expect lengths(tab) == ["banned", "banned", "30m", "banned", "banned"]
   tab.click("Truck")
   expect facts(tab) == ["Mon, Jan 11, 7:30 AM", "Sign 3: Loading zone", "30 min"]
   tab.click("CONTRACTOR")
-  expect tab.texts(css(".vehicle small")) == ["3h", "3h", "3h", "3h", "3h"]
+  expect lengths(tab) == ["3h", "3h", "3h", "3h", "3h"]
 }
 
 test "a blank field gets a question, and no stale answer" {
@@ -85,16 +83,13 @@ test "a stay can run past the last date there is" {
 
 test "a limit that outlasts the search isn't called no limit" {
   // An hour a week uses up 72 hours in 72 weeks.
-  var pole = Pole("Elm")
-  pole.add_sign([
-    Clause { rule: :time_limit(72 * 60), schedule: hours([:sunday], 8, 9), except_permits: ["A"] },
-  ])
-  tab = open_tab("/#{link.encode(pole)}")
+  slow = Clause { ..posted_limit(72 * 60, [:sunday], 8, 9), except_permits: ["A"] }
+  tab = open_signs([[slow]], "2027-03-01", "09:00")
   expect headline(tab) == "May stay A year That’s as far ahead as this page looks."
-  expect tab.texts(css(".vehicle small"))[0] == "a year"
+  expect lengths(tab)[0] == "a year"
   tab.click("A")
   expect headline(tab) == "May stay No limit No sign makes this vehicle move."
-  expect tab.texts(css(".vehicle small"))[0] == "no limit"
+  expect lengths(tab)[0] == "no limit"
 }
 
 const workday_limit = posted_limit(120, weekdays, 8, 18)

@@ -1,9 +1,7 @@
-import test_tabs { BrowserTab, css, open_tab }
+import test_tabs { BrowserTab, css }
 import ../calendar { Weekday }
 import ../clause { Clause, VehicleKind }
 import ../helpers { always, hours, posted_limit, span, two_hours, weekdays }
-import ../link
-import ../pole { Pole }
 import ../schedule { Schedule }
 import ./driver {
   arrive, choose, facts, headline, move_up, open_at, open_signs, set_grace, start_daily_ban,
@@ -67,13 +65,9 @@ test "the line for other kinds looks 366 days from the week that's drawn" {
 }
 
 test "the warning about a stay outlasts turning the week" {
-  var pole = Pole("Elm")
-  pole.add_sign([Clause { rule: :street_cleaning, schedule: first_monday }])
-  pole.add_sign([Clause { rule: :free_parking, schedule: last_sunday }])
-  pole.move_sign(pole.signs[1].id, 0)
-
-  tab = open_tab("/#{link.encode(pole)}")
-  arrive(tab, "2030-06-30", "23:00")
+  free = Clause { rule: :free_parking, schedule: last_sunday }
+  ban = Clause { rule: :street_cleaning, schedule: first_monday }
+  tab = open_signs([[free], [ban]], "2030-06-30", "23:00")
   expect facts(tab)[0] == "Mon, Aug 5, 2:00 AM"
   warning = "Sign 1: Free parking lets this car park during Sign 2: Street cleaning, as on Mon, Jul 1, 2:00 AM."
   expect tab.texts(css(".set-aside li")).first() == warning

@@ -1,7 +1,7 @@
 import test_tabs { BrowserTab, css }
 import ../helpers { mlk_day, parade }
 import ../holiday { Holiday }
-import ./driver { open_at, open_with_holidays }
+import ./driver { open_at, open_with_holidays, style }
 
 with test_tabs
 
@@ -13,8 +13,6 @@ fn blocks(tab: BrowserTab, day: Str) -> List<Text> {
 
   labels
 }
-
-fn style(tab: BrowserTab, selector: Str) -> Text? { tab.attribute(css(selector), "style") }
 
 test "a cleaning Tuesday is drawn differently from the next one" {
   tab = open_at("2027-01-11", "10:00")
