@@ -1,5 +1,5 @@
 import test_tabs { css, open_tab }
-import ./views/driver { facts, move_to_chromium, open_at }
+import ./views/driver { open_at }
 
 with test_tabs
 
@@ -26,14 +26,6 @@ test "the fields for dates and holidays fit a small phone" {
     tab.type("Dates", extent)
     expect not tab.overflows_horizontally(css(".editor"))
   }
-}
-
-test "retyping one part of the date keeps the others" {
-  tab = open_at("2027-01-11", "10:00")
-  move_to_chromium(tab)
-  tab.press_in("Arrival date", "backspace")
-  tab.press("2")
-  expect facts(tab)[0] == "Thu, Feb 11, 12:00 PM"
 }
 
 test "random use never breaks the page" {

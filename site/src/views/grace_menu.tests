@@ -1,5 +1,7 @@
 import test_tabs { css, open_tab }
-import ./driver { add_mlk_day, add_pole, choose, holidays, pole_name, set_grace }
+import ./driver {
+  add_mlk_day, add_pole, arrive, choose, facts, headline, holidays, open_at, pole_name, set_grace,
+}
 
 with test_tabs
 
@@ -44,4 +46,24 @@ test "a sign that's saved keeps the grace that another tab has set meanwhile" {
   first.click("Save the sign")
   expect first.value("Grace") == "15" and second.value("Grace") == "15"
   expect second.has_text(css(".street"), "3 hour parking")
+}
+
+test "each pole's own grace outlasts a reload, and one Undo takes it back" {
+  set_time_limit(120s)
+  tab = open_at("2027-01-11", "10:00")
+  set_grace(tab, 10)
+  tab.reload()
+  expect tab.value("Grace") == "10"
+  choose(tab, "Alder Ave & 19th")
+  arrive(tab, "2027-01-11", "10:00")
+  expect headline(tab) == "Leave before 2:00 PM Mon, Jan 11, the same day"
+  set_grace(tab, 15)
+  expect headline(tab) == "Leave before 2:15 PM Mon, Jan 11, the same day"
+  tab.click("Undo")
+  expect headline(tab) == "Leave before 2:00 PM Mon, Jan 11, the same day"
+
+  choose(tab, "Market St & 4th")
+  add_pole(tab, "Elm St")
+  expect tab.value("Grace") == "10"
+  expect headline(tab).contains("No limit") and facts(tab) == ["None in the next 366 days"]
 }

@@ -1,5 +1,8 @@
 import test_tabs { open_tab, wait }
-import ./driver { add_pole, choose, facts, open_at, pole_name, titles }
+import ../helpers { parade }
+import ./driver {
+  add_pole, choose, facts, holidays, open_at, open_with_holidays, pole_name, titles,
+}
 
 with test_tabs
 
@@ -100,4 +103,23 @@ test "Undo and Redo either show the pole that they change, or say that it's gone
     expect (pole_name(tab) == "Elm St") == keeps_it
     expect tab.is_visible("Removed Elm St.") == not keeps_it
   }
+}
+
+test "a new pole starts with its own copy of the open pole's holidays" {
+  set_time_limit(120s)
+  tab = open_with_holidays([parade], "2027-01-25", "12:00")
+  add_pole(tab, "Elm")
+  expect holidays(tab) == ["Parade"]
+  tab.click("Add a sign")
+  tab.type("Rule", "No parking")
+  for day in ["Mon", "Tue", "Wed", "Thu", "Fri", "Sun"] { tab.click(day) }
+  tab.type("From", "10:00")
+  tab.type("Until", "16:00")
+  tab.type("On holidays", "And holidays")
+  tab.click("Save the sign")
+  expect tab.is_visible("Sundays, and holidays") and facts(tab)[0] == "Tue, Jan 26, 10:00 AM"
+  tab.click("Remove Parade")
+  expect facts(tab)[0] == "Sun, Jan 31, 10:00 AM"
+  choose(tab, "Market St & 4th")
+  expect holidays(tab) == ["Parade"]
 }

@@ -1,5 +1,11 @@
 import test_tabs { css, open_tab }
-import ./driver { choose, facts, move_up, open_at, titles }
+import ../clause { Clause }
+import ../helpers { always, span, two_hours }
+import ../schedule { Schedule }
+import ./driver {
+  add_pole, choose, facts, headline, lengths, move_up, open_at, open_signs, start_daily_ban, tags,
+  titles, type_span,
+}
 
 with test_tabs
 
@@ -71,4 +77,41 @@ test "the other sample pole has its signs in their order" {
   tab = open_tab("/")
   choose(tab, "Alder Ave & 19th")
   expect titles(tab) == ["Street cleaning", "Bus zone", "4 hour parking", "Permit parking only"]
+}
+
+test "a sign expires when its last night ends, and one that's far ahead still isn't no limit" {
+  set_time_limit(120s)
+  tab = open_at("2027-01-22", "05:59")
+  add_pole(tab, "Elm")
+  start_daily_ban(tab, "22:00", "06:00")
+  type_span(tab, "2027-01-20", "2027-01-21")
+  tab.click("Save the sign")
+  expect headline(tab).contains("Can’t park") and tags(tab) == ["Sign 1 · Rules on arrival"]
+  tab.type("Arrival time", "06:00")
+  expect headline(tab).contains("No limit") and tags(tab) == ["Sign 1 · Expired"]
+  expect lengths(tab) == List.filled(5, "no limit")
+
+  tab.click("Edit sign 1")
+  type_span(tab, "2028-06-01", "2028-06-02")
+  tab.click("Save the sign")
+  expect headline(tab).contains("A year") and tags(tab) == ["Sign 1 · Inactive on arrival"]
+  expect lengths(tab) == List.filled(5, "a year")
+}
+
+test "Expired comes before any other tag, but only once every clause has expired" {
+  over = Clause {
+    rule: :no_parking,
+    schedule: Schedule { ..always, dates: span("2027-01-04", "2027-01-10") },
+  }
+
+  signs: List<List<Clause>> = [
+    [Clause { ..over, only_for: :bus }],
+    [Clause { ..over, except_permits: ["ZONE A"] }],
+    [over, two_hours],
+  ]
+
+  tab = open_signs(signs, "2027-01-11", "07:00")
+  tab.click("ZONE A")
+  expect tags(tab) == ["Sign 1 · Expired", "Sign 2 · Expired", "Sign 3 · Inactive on arrival"]
+  expect headline(tab).contains("No limit")
 }

@@ -1,8 +1,8 @@
 import random
-import test_tabs { BrowserTab, css }
+import test_tabs { BrowserTab, css, open_blank_tab, wait }
 import ../helpers { at }
 import ../time_words
-import ./driver { arrival, headline, move_to_chromium, open_at }
+import ./driver { arrival, arrive, facts, headline, lengths, move_to_chromium, open_at }
 
 with test_tabs
 
@@ -88,4 +88,44 @@ test "the arrow keys stop at the first and the last minute that the fields take"
   tab = open_at(date, time)
   tab.press_in(css(".days"), key)
   expect answers_what_the_fields_show(tab) and arrival(tab) == "{date} {time}"
+}
+
+test "retyping one part of the date keeps the others" {
+  tab = open_in_chromium()
+  tab.press_in("Arrival date", "backspace")
+  tab.press("2")
+  expect facts(tab)[0] == "Thu, Feb 11, 12:00 PM"
+}
+
+test "a blank field gets a question, and no stale answer" {
+  tab = open_at("2027-01-11", "10:00")
+  tab.type(each("Arrival date", "Arrival time"), "")
+  expect headline(tab).contains("Enter a date and a time.") and facts(tab).is_empty()
+  arrive(tab, "2027-01-16", "19:00")
+  expect headline(tab) == "Leave before 6:00 AM Mon, Jan 18, 2 days later"
+}
+
+test "the arrival starts at the device's own time, and Now catches up with it" {
+  // A test's clock starts at 9:00 UTC on March 1, 2027.
+  tab = open_blank_tab()
+  tab.set_time_zone("Pacific/Honolulu")
+  tab.visit("/")
+  expect (tab.value("Arrival date"), tab.value("Arrival time")) == ("2027-02-28", "23:00")
+  wait(90m)
+  tab.click("Now")
+  expect (tab.value("Arrival date"), tab.value("Arrival time")) == ("2027-03-01", "00:30")
+}
+
+test "a stay can run past the last date there is" {
+  tab = open_at("9999-12-31", "21:00")
+  expect facts(tab)[0] == "Sat, Jan 1, 10:00 AM"
+}
+
+test "each kind of vehicle shows its own stay" {
+  tab = open_at("2027-01-11", "07:00")
+  expect lengths(tab) == ["banned", "banned", "30m", "banned", "banned"]
+  tab.click("Truck")
+  expect facts(tab) == ["Mon, Jan 11, 7:30 AM", "Sign 3: Loading zone", "30 min"]
+  tab.click("CONTRACTOR")
+  expect lengths(tab) == ["3h", "3h", "3h", "3h", "3h"]
 }

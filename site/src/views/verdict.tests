@@ -1,10 +1,10 @@
-import test_tabs { css, open_blank_tab, wait }
+import test_tabs { BrowserTab, css }
 import ../clause { Clause }
 import ../helpers { always, hours, mlk_day, parade, posted_limit, weekdays }
 import ../schedule { Schedule }
 import ./driver {
-  add_floating_holiday, arrive, facts, headline, lengths, open_at, open_signs, open_with_holidays,
-  set_grace, step_notes,
+  add_floating_holiday, add_holiday_on, arrive, facts, headline, lengths, open_at, open_signs,
+  open_with_holidays, set_grace, step_notes, style, tags,
 }
 
 with test_tabs
@@ -46,39 +46,6 @@ test "a permit can let a banned car come back sooner" {
   expect facts(tab)[2] == "Mon, Jan 11, 9:00 AM"
   tab.click("CONTRACTOR")
   expect facts(tab)[2] == "Mon, Jan 11, 7:00 AM"
-}
-
-test "each kind of vehicle shows its own stay" {
-  tab = open_at("2027-01-11", "07:00")
-  expect lengths(tab) == ["banned", "banned", "30m", "banned", "banned"]
-  tab.click("Truck")
-  expect facts(tab) == ["Mon, Jan 11, 7:30 AM", "Sign 3: Loading zone", "30 min"]
-  tab.click("CONTRACTOR")
-  expect lengths(tab) == ["3h", "3h", "3h", "3h", "3h"]
-}
-
-test "a blank field gets a question, and no stale answer" {
-  tab = open_at("2027-01-11", "10:00")
-  tab.type(each("Arrival date", "Arrival time"), "")
-  expect headline(tab).contains("Enter a date and a time.") and facts(tab).is_empty()
-  arrive(tab, "2027-01-16", "19:00")
-  expect headline(tab) == "Leave before 6:00 AM Mon, Jan 18, 2 days later"
-}
-
-test "the arrival starts at the device's own time, and Now catches up with it" {
-  // A test's clock starts at 9:00 UTC on March 1, 2027.
-  tab = open_blank_tab()
-  tab.set_time_zone("Pacific/Honolulu")
-  tab.visit("/")
-  expect (tab.value("Arrival date"), tab.value("Arrival time")) == ("2027-02-28", "23:00")
-  wait(90m)
-  tab.click("Now")
-  expect (tab.value("Arrival date"), tab.value("Arrival time")) == ("2027-03-01", "00:30")
-}
-
-test "a stay can run past the last date there is" {
-  tab = open_at("9999-12-31", "21:00")
-  expect facts(tab)[0] == "Sat, Jan 1, 10:00 AM"
 }
 
 test "a limit that outlasts the search isn't called no limit" {
@@ -188,4 +155,86 @@ test "a limit pauses over a long weekend, and its grace follows" {
   arrive(tab, "2027-05-21", "17:00")
   expect headline(tab) == "Leave before 9:05 AM Mon, May 24, 3 days later"
   expect facts(tab)[3..] == ["5 min"]
+}
+
+const one_hour = Clause { rule: :time_limit(60), schedule: always }
+
+fn open_with_grace(minutes: Int, date: Str, time: Str) -> BrowserTab {
+  tab = open_at(date, time)
+  set_grace(tab, minutes)
+  tab
+}
+
+test "grace puts off the departure, and leaves the violation, the steps and the tags alone" {
+  tab = open_with_grace(10, "2027-01-11", "10:00")
+  expect headline(tab) == "Leave before 12:10 PM Mon, Jan 11, the same day"
+  expect tab.texts(css(".verdict dt")) == ["First violation", "Responsible", "May stay", "Grace"]
+  expect facts(tab) == ["Mon, Jan 11, 12:00 PM", "Sign 4: 2 hour parking", "2 hr 10 min", "10 min"]
+  expect lengths(tab) == ["2h 10m", "2h 10m", "2h 10m", "2h 10m", "2h 10m"]
+  expect style(tab, ".stay.with-grace").contains("width: 9.027")
+  shown = (tab.texts(css(".step")), tags(tab), style(tab, ".violation"))
+
+  set_grace(tab, 0)
+  expect headline(tab) == "Leave before 12:00 PM Mon, Jan 11, the same day"
+  expect facts(tab) == ["Mon, Jan 11, 12:00 PM", "Sign 4: 2 hour parking", "2 hr"]
+  expect style(tab, ".stay:not(.with-grace)").contains("width: 8.333")
+  expect (tab.texts(css(".step")), tags(tab), style(tab, ".violation")) == shown
+}
+
+test "a zone's limit gets grace, and a vehicle that it bans gets none" {
+  tab = open_with_grace(5, "2027-01-11", "06:15")
+  expect lengths(tab) == ["banned", "banned", "35m", "banned", "banned"]
+  expect headline(tab).contains("Can’t park") and facts(tab).size == 3
+  tab.click("Truck")
+  expect headline(tab) == "Leave before 6:50 AM Mon, Jan 11, the same day"
+  expect facts(tab) == ["Mon, Jan 11, 6:45 AM", "Sign 3: Loading zone", "35 min", "5 min"]
+  expect lengths(tab) == ["banned", "banned", "35m", "banned", "banned"]
+}
+
+test "grace runs past the limit's hours, and follows a limit that's broken as they begin" {
+  tab = open_with_grace(10, "2027-01-16", "17:55")
+  expect headline(tab) == "Leave before 8:05 PM Sat, Jan 16, the same day"
+  expect facts(tab)[0] == "Sat, Jan 16, 7:55 PM"
+  tab.click("CONTRACTOR")
+  tab.type("Arrival time", "18:00")
+  expect headline(tab) == "Leave before 8:10 AM Mon, Jan 18, 2 days later"
+  expect facts(tab)
+    == ["Mon, Jan 18, 8:00 AM", "Sign 4: 2 hour parking", "1 day 14 hr 10 min", "10 min"]
+}
+
+test "grace runs past midnight, and the violation's mark stays behind" {
+  tab = open_signs([[one_hour]], "2027-01-11", "22:50")
+  mark = style(tab, "[data-day=Mon] .violation")
+  set_grace(tab, 15)
+  expect headline(tab) == "Leave before 12:05 AM Tue, Jan 12, the next day"
+  expect facts(tab) == ["Mon, Jan 11, 11:50 PM", "Sign 1: 1 hour parking", "1 hr 15 min", "15 min"]
+  expect style(tab, "[data-day=Tue] .stay").starts_with("left: 0%; width: 0.347")
+  expect mark.starts_with("left: 99.30") and style(tab, "[data-day=Mon] .violation") == mark
+  expect tab.count(css(".stay")) == 2 and tab.count(css(".violation")) == 1
+}
+
+test "the answer's holidays still end on the violation's date" {
+  tab = open_signs([[one_hour]], "2027-01-11", "22:50")
+  set_grace(tab, 15)
+  add_holiday_on(tab, "Fair", "2027-01-12")
+  expect facts(tab)[3..] == ["15 min"]
+  tab.type("Arrival time", "23:00")
+  expect facts(tab)[3..] == ["15 min", "Fair (Jan 12)"]
+}
+
+test "grace stops where a ban begins, and none is given on a ban" {
+  tab = open_with_grace(10, "2027-01-11", "13:55")
+  expect headline(tab) == "Leave before 4:00 PM Mon, Jan 11, the same day"
+  expect facts(tab) == ["Mon, Jan 11, 3:55 PM", "Sign 4: 2 hour parking", "2 hr 5 min", "5 min"]
+  expect lengths(tab) == ["2h 5m", "2h 5m", "2h 5m", "2h 5m", "2h 5m"]
+  tab.type("Arrival time", "14:00")
+  expect headline(tab) == "Leave before 4:00 PM Mon, Jan 11, the same day"
+  expect facts(tab) == ["Mon, Jan 11, 4:00 PM", "Sign 1: No stopping", "2 hr"]
+}
+
+test "each kind of vehicle's grace stops at its own bans" {
+  trucks_out = Clause { rule: :no_parking, schedule: hours([:monday], 12, 13), only_for: :truck }
+  tab = open_signs([[trucks_out], [one_hour]], "2027-01-11", "10:55")
+  set_grace(tab, 15)
+  expect lengths(tab) == ["1h 15m", "1h 15m", "1h 5m", "1h 15m", "1h 15m"]
 }

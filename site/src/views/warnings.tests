@@ -4,7 +4,8 @@ import ../clause { Clause, VehicleKind }
 import ../helpers { always, hours, posted_limit, span, two_hours, weekdays }
 import ../schedule { Schedule }
 import ./driver {
-  arrive, choose, facts, headline, move_up, open_at, open_signs, set_grace, start_daily_ban,
+  add_mlk_day, arrive, choose, except_holidays, facts, headline, move_up, open_at, open_signs,
+  set_grace, start_daily_ban, step_notes, type_month_day,
 }
 
 with test_tabs
@@ -195,4 +196,31 @@ test "four warnings show in their order, follow the week, and need no arrival" {
   tab.type("Arrival time", "")
   expect headline(tab).starts_with("When does it arrive?") and facts(tab).is_empty()
   expect tab.texts(lines) == four_warnings("Jan 19", "Jan 18")
+}
+
+test "a clock pauses over a holiday, and a warning says when none is listed" {
+  set_time_limit(120s)
+  tab = open_signs([[posted_limit(120, weekdays, 8, 18)]], "2027-01-15", "17:00")
+  expect tab.count(css(".no-holidays")) == 0
+  except_holidays(tab, 1)
+  expect facts(tab)[0] == "Mon, Jan 18, 9:00 AM"
+  expect tab.has_text(css(".no-holidays"), "this pole lists no holidays")
+  add_mlk_day(tab)
+  expect facts(tab)[0] == "Tue, Jan 19, 9:00 AM" and tab.count(css(".no-holidays")) == 0
+  expect step_notes(tab)[..3] == [
+    "1 hr counted, which leaves 1 hr.",
+    "3 days 14 hr, with no clock running.",
+    "1 hr counted, which leaves 0 min.",
+  ]
+
+  // In 2027 it's a Sunday, and isn't moved to the Monday.
+  tab.click("Add a holiday")
+  tab.type("Name", "July 4")
+  tab.type("Falls on", "A month and day, each year")
+  type_month_day(tab, "Each year on", "July", 4)
+  tab.click("Save the holiday")
+  arrive(tab, "2027-07-05", "10:00")
+  expect facts(tab)[0] == "Mon, Jul 5, 12:00 PM"
+  arrive(tab, "2028-07-04", "10:00")
+  expect facts(tab)[0] == "Wed, Jul 5, 10:00 AM"
 }
