@@ -55,14 +55,25 @@ pub fn of_stay(curb: Curb, vehicle: Vehicle, arrival: Minute, grace: Grace) -> A
     ruling_at(curb, vehicle, minute)?.effect != :banned
   }
 
+  before_grace(curb, vehicle, arrival).with_grace(curb, vehicle, grace)
+}
+
+// This half is the slow one, since it may search a whole year. The page keeps what it returns, so
+// that a change of grace needs no new search.
+pub fn before_grace(curb: Curb, vehicle: Vehicle, arrival: Minute) -> Answer {
   outcome: Outcome = match stay.first_violation(curb, vehicle, arrival) {
     some(violation) if violation.at == arrival => :banned(violation)
-    some(violation) => :leave_before(violation.departure(curb, vehicle, grace), violation)
+    some(violation) => :leave_before(violation.at, violation)
     none if stay.is_endless(curb, vehicle, arrival) => :no_limit
     none => :a_year
   }
 
   Answer { arrival, outcome }
+}
+
+pub fn Answer.with_grace(self, curb: Curb, vehicle: Vehicle, grace: Grace) -> Answer {
+  :leave_before(_, violation) = @outcome else return self
+  Answer { ..self, outcome: :leave_before(violation.departure(curb, vehicle, grace), violation) }
 }
 
 // Grace never changes the first violation, or the sign responsible.

@@ -1,7 +1,7 @@
 // The vehicle and the arrival that an officer is trying.
 import locale
 import time
-import ../answer { Answer, of_stay }
+import ../answer { Answer, before_grace }
 import ../calendar { Day, Minute }
 import ../clause { Vehicle, VehicleKind }
 import ../stay { Violation }
@@ -20,7 +20,7 @@ pub var time_of_day: time.TimeOfDay? = calendar.field_time(now())
 // The week that's drawn follows the arrival, and can also be turned without moving that.
 pub var monday = calendar.monday_of(calendar.day_of(now()))
 
-pub live vehicle = Vehicle { kind: @kind, permits: @permits }
+pub live vehicle = vehicle_of(@kind)
 
 pub live arrival: Minute? = if @date is some(day) and @time_of_day is some(of_day) {
   calendar.start_of(day.day_number()) + calendar.from_field_time(of_day)
@@ -28,13 +28,22 @@ pub live arrival: Minute? = if @date is some(day) and @time_of_day is some(of_da
   none
 }
 
-pub live answer: Answer? = answer_for(@vehicle)
+// Every kind's answer is on show, so choosing another kind needs no new search.
+live searched: Map<VehicleKind, Answer> = if @arrival is some(minute) {
+  Map.of(VehicleKind.all, tried => (tried, before_grace(poles.curb, vehicle_of(tried), minute)))
+} else {
+  Map()
+}
+
+pub live answer: Answer? = answer_for(@kind)
 pub live violation: Violation? = @answer?.violation()
 
 // Returns none while there's no arrival.
-pub fn answer_for(tried: Vehicle) -> Answer? {
-  of_stay(poles.curb, tried, try @arrival, poles.pole.grace)
+pub fn answer_for(tried: VehicleKind) -> Answer? {
+  @searched.get(tried)?.with_grace(poles.curb, vehicle_of(tried), poles.pole.grace)
 }
+
+fn vehicle_of(tried: VehicleKind) -> Vehicle { Vehicle { kind: tried, permits: @permits } }
 
 // The minute that this device's clock shows.
 pub fn now() -> Minute {

@@ -1,6 +1,6 @@
 // Where an officer picks a vehicle, its permits and an arrival.
 import icons { Icon }
-import ../clause { Vehicle, VehicleKind }
+import ../clause { VehicleKind }
 import ../state/poles
 import ../state/trial
 import ../time_words
@@ -24,8 +24,6 @@ pub view TrialForm() {
 
 // Each choice says how long that kind could stay, so they can be compared at a glance.
 view VehicleChoice(kind: VehicleKind) {
-  live answer = trial.answer_for(Vehicle { ..trial.vehicle, kind })
-
   <label class="choice vehicle">
     <input
       type="radio"
@@ -36,7 +34,7 @@ view VehicleChoice(kind: VehicleKind) {
     />
     <Icon name={vehicle_icon(kind)}/>
     <span>{kind.label}</span>
-    if @answer is some(answer) {
+    if trial.answer_for(kind) is some(answer) {
       match answer.outcome {
         :banned(_) => <small class="danger">"banned"</small>
         :leave_before(_, _) => <small>{time_words.short_length(answer.stay_minutes())}</small>
