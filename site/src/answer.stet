@@ -41,6 +41,7 @@ pub fn Answer.grace_minutes(self) -> Int {
   if @outcome is :leave_before(departure, violation) { departure - violation.at } else { 0 }
 }
 
+// The whole answer. The page takes the same two steps, but one at a time.
 pub fn of_stay(curb: Curb, vehicle: Vehicle, arrival: Minute, grace: Grace) -> Answer {
   spec first = stay.first_violation(curb, vehicle, arrival)
   claim result.arrival == arrival and result.violation() == first
@@ -58,7 +59,7 @@ pub fn of_stay(curb: Curb, vehicle: Vehicle, arrival: Minute, grace: Grace) -> A
   before_grace(curb, vehicle, arrival).with_grace(curb, vehicle, grace)
 }
 
-// This half is the slow one, since it may search a whole year. The page keeps what it returns, so
+// This step is the slow one, since it may search a whole year. The page keeps what it returns, so
 // that a change of grace needs no new search.
 pub fn before_grace(curb: Curb, vehicle: Vehicle, arrival: Minute) -> Answer {
   outcome: Outcome = match stay.first_violation(curb, vehicle, arrival) {

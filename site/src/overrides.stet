@@ -60,7 +60,7 @@ pub fn find(curb: Curb, vehicle: Vehicle, start: Minute, end: Minute) -> Finding
   claim are_true(result, curb, vehicle, start, end)
   claim has_all(result, curb, vehicle, start, end)
 
-  // A supervisor who's warned of nothing can trust that no limit gives way to a longer one.
+  // A supervisor who's warned of no limit can trust that none gives way to a longer one.
   claim if result.limits_outranked.is_empty() {
     every minute in start..end {
       every posted: Ruling {
