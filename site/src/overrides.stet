@@ -229,6 +229,17 @@ pub fn other_kinds_with_a_ban_set_aside(
 
   VehicleKind.all.filter(kind => {
     other = Vehicle { kind, permits: copy vehicle.permits }
-    kind != vehicle.kind and not find(curb, other, start, end).bans_set_aside.is_empty()
+    kind != vehicle.kind and has_a_ban_set_aside(curb, other, start, end)
   })
+}
+
+fn has_a_ban_set_aside(curb: Curb, vehicle: Vehicle, start: Minute, end: Minute) -> Bool {
+  require start <= end
+  claim result == any minute in start..end {
+    any override: Override {
+      override.loser.effect == :banned and override.happens(curb, vehicle, minute)
+    }
+  }
+
+  not find(curb, vehicle, start, end).bans_set_aside.is_empty()
 }
